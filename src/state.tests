@@ -1,0 +1,27 @@
+// These tests break each rule in `State.rules` on purpose, since the routes never do.
+
+// Returns whether the rules let `user_id` make this edit, when Ann organizes the show "0".
+fn is_allowed(user_id: Str, make_edit: fn(edit State)) -> Bool {
+  var before = State {}
+  put_show(edit before, "0", "ann")
+  var after = copy before, tx = saved_state.fake_tx(user_id, Moment.epoch())
+  make_edit(edit after)
+  saved_state.run_rules(before, after, edit tx)
+  tx.broken_rule is none
+}
+
+fn put_show(edit state: State, id: Str, organizer: Str) {
+  state.shows.put(id, Private(id, Show { name: "Nebula", organizer, limit: 4096 }))
+}
+
+test "only its organizer changes a show" {
+  expect is_allowed("ann", state => state.shows.remove("0"))
+  expect not is_allowed("bo", state => state.shows.remove("0"))
+  expect not is_allowed("bo", state => put_show(edit state, "0", "bo"))
+  expect not is_allowed("bo", state => put_show(edit state, "1", "ann"))
+}
+
+test "an organizer has at most 20 shows" {
+  expect is_allowed("ann", state => for i in 1..20 { put_show(edit state, "{i}", "ann") })
+  expect not is_allowed("ann", state => for i in 1..21 { put_show(edit state, "{i}", "ann") })
+}
