@@ -18,7 +18,29 @@ spec data Steps { count: Int }
 
 // Whether any chain of references leads from `roots` to the piece at `target`.
 pub spec fn reaches(pieces: [Piece], roots: [Size], target: Int) -> Bool {
+  opaque
   any steps: Steps { leads_to(pieces, roots, target, steps.count) }
+}
+
+// Whether the program would need the piece at `at`, without the scenes at the positions `dropped`.
+pub spec fn is_needed(build: Build, at: Int, dropped: [Size]) -> Bool {
+  reaches(build.pieces, build.common, at) or any number, scene in build.scenes {
+    not dropped.has(number) and reaches(build.pieces, scene.roots, at)
+  }
+}
+
+// The size of the program without those scenes.
+pub spec fn needed_bytes(build: Build, dropped: [Size]) -> Int {
+  needed_bytes_before(build, dropped, build.pieces.size)
+}
+
+// The same, for only the pieces before the position `end`.
+pub spec fn needed_bytes_before(build: Build, dropped: [Size], end: Int) -> Int {
+  decreases end
+
+  last = build.pieces.get(end - 1) else return 0
+  earlier = needed_bytes_before(build, dropped, end - 1)
+  if is_needed(build, end - 1, dropped) { earlier + last.size } else { earlier }
 }
 
 // Returns a flag for each piece, which is set if `roots` reach it.
