@@ -120,15 +120,18 @@ proof fn nothing_is_missed(pieces: [Piece], roots: [Size], flags: [Bool], steps:
 // Who needs one piece. `scenes` are positions in the build's list.
 pub data Need { is_common: Bool, scenes: List<Size> }
 
+// Whether this is who needs the piece at `at`.
+pub spec fn Need.is_for(self, build: Build, at: Int) -> Bool {
+  @is_common == reaches(build.pieces, build.common, at)
+    and (every scene in @scenes { scene < build.scenes.size })
+    and every number, scene in build.scenes {
+      @scenes.has(number) == reaches(build.pieces, scene.roots, at)
+    }
+}
+
 // Whether `needs` says who needs each of the build's pieces.
 pub spec fn describes(needs: [Need], build: Build) -> Bool {
-  needs.size == build.pieces.size and every at, need in needs {
-    need.is_common == reaches(build.pieces, build.common, at)
-      and (every scene in need.scenes { scene < build.scenes.size })
-      and every number, scene in build.scenes {
-        need.scenes.has(number) == reaches(build.pieces, scene.roots, at)
-      }
-  }
+  needs.size == build.pieces.size and every at, need in needs { need.is_for(build, at) }
 }
 
 pub fn needs_of(build: Build) -> List<Need> {

@@ -1,0 +1,134 @@
+// Splits each piece evenly among the members who use it. A piece that the common code needs is
+// overhead, and costs its other users nothing.
+import fnv
+import splitmix
+import server/store
+import ./build { Build, ByteCount, Name, Piece }
+import ./usage { Need, reaches }
+
+pub data Share { member: Name, bytes: ByteCount }
+
+// One piece, with a share for each member who uses it. An unreachable piece has none.
+pub type Line {
+  pub readonly name: Name,
+  pub readonly size: ByteCount,
+  pub readonly is_common: Bool,
+  pub readonly shares: List<Share>,
+}
+  claim every rank, share in @shares {
+    share.bytes == portion(@size, @is_common, @shares.size, rank)
+  }
+
+  // A piece that members pay for is paid for exactly once.
+  claim @shares.sum(share => share.bytes)
+    == if @is_common or @shares.is_empty() { 0 } else { @size }
+
+pub Line is store.Row
+
+// What the user at `rank` pays for a piece. The first few each take one of the odd bytes.
+fn portion(size: ByteCount, is_common: Bool, users: Size, rank: Size) -> ByteCount {
+  require rank < users
+  claim if is_common { result == 0 } else { size / users <= result <= size.ceil_div(users) }
+
+  if is_common { 0 } else if rank < size % users { size / users + 1 } else { size / users }
+}
+
+// Whether any of the member's scenes reaches the piece at `at`.
+pub spec fn is_used_by(build: Build, at: Int, member: Str) -> Bool {
+  any scene in build.scenes {
+    scene.owner == member and reaches(build.pieces, scene.roots, at)
+  }
+}
+
+// Whether the line is for the piece at `at`, and has one share for each user and no others.
+pub spec fn Line.is_for(self, build: Build, at: Size) -> Bool {
+  at < build.pieces.size
+    and @name == build.pieces[at].name
+    and @size == build.pieces[at].size
+    and @is_common == reaches(build.pieces, build.common, at)
+    and (every share in @shares { is_used_by(build, at, share.member) })
+    and (every scene in build.scenes {
+      if reaches(build.pieces, scene.roots, at) {
+        any share in @shares { share.member == scene.owner }
+      }
+    })
+    and @shares.all_distinct(share => share.member)
+}
+
+// Returns a line for each of the build's pieces.
+pub fn divide(build: Build) -> List<Line> {
+  claim result.size == build.pieces.size
+  claim every at, line in result { line.is_for(build, at) }
+
+  var lines = List<Line>()
+  for at, need in usage.needs_of(build) {
+    invariant lines.size == at
+    invariant every done, line in lines { line.is_for(build, done) }
+
+    lines.push(line_for(build, at, need))
+  }
+
+  lines
+}
+
+fn line_for(build: Build, at: Size, need: Need) -> Line {
+  proved require at < build.pieces.size, need.is_for(build, at)
+  claim result.is_for(build, at)
+
+  members = owners(build, need)
+  users = in_turn(members, build.pieces[at].name)
+  proof permutation_distinct(users, members, member => member)
+  prove every member in members { is_used_by(build, at, member) }
+  prove every member in users { members.has(member) }
+  prove every number, scene in build.scenes {
+    if need.scenes.has(number) { users.has(scene.owner) }
+  }
+
+  split(build.pieces[at], need.is_common, users)
+}
+
+// A member counts once, however many of their scenes need the piece.
+fn owners(build: Build, need: Need) -> List<Name> {
+  proved require every scene in need.scenes { scene < build.scenes.size }
+  claim every scene in need.scenes { result.has(build.scenes[scene].owner) }
+  claim every member in result {
+    any scene in need.scenes { build.scenes[scene].owner == member }
+  }
+
+  claim every rank, member in result {
+    every other in 0..rank { result[other] != member }
+  }
+
+  var members = List<Name>()
+  for scene in need.scenes { members.push_unique(build.scenes[scene].owner) }
+  members
+}
+
+// Orders a piece's users for its odd bytes. The order differs from piece to piece, so that they
+// don't all fall on one member, but it's the same in every build.
+fn in_turn(members: [Name], piece: Str) -> List<Name> {
+  claim is_permutation(result, members)
+
+  seed = fnv.hash_64(piece)
+  members.sorted_by(member => (splitmix.mix(fnv.hash_64(member, earlier: seed)), member[..]))
+}
+
+fn split(piece: Piece, is_common: Bool, users: [Name]) -> Line {
+  claim result.name == piece.name and result.size == piece.size and result.is_common == is_common
+  claim result.shares.size == users.size
+  claim every rank, share in result.shares { share.member == users[rank] }
+
+  var shares = List<Share>()
+  for rank, member in users {
+    invariant shares.sum(share => share.bytes)
+      == if is_common or users.is_empty() {
+        0
+      } else {
+        rank * (piece.size / users.size) + min(rank, piece.size % users.size)
+      }
+
+    shares.push(Share { member, bytes: portion(piece.size, is_common, users.size, rank) })
+  }
+
+  Line { name: piece.name, size: piece.size, is_common, shares }
+}
