@@ -1,12 +1,18 @@
-// Splits each piece evenly among the members who use it. A piece that the common code needs is
-// overhead, and costs its other users nothing.
+// Splits each piece evenly among the members who use it, and remembers which bytes fell on a member
+// through no change of theirs. A piece that the common code needs is overhead, and costs its other
+// users nothing.
 import fnv
 import splitmix
 import server/store
 import ./build { Build, ByteCount, Name, Piece }
 import ./usage { Need, reaches }
 
-pub data Share { member: Name, bytes: ByteCount }
+// `excused` is the part of `bytes` that fell on the member because others stopped sharing the
+// piece.
+pub data Share { member: Name, bytes: ByteCount, excused: ByteCount = 0 } where excused <= bytes
+
+// What the share takes from the member's allowance.
+pub fn Share.counted(self) -> ByteCount { @bytes - @excused }
 
 // One piece, with a share for each member who uses it. An unreachable piece has none.
 pub type Line {
@@ -131,4 +137,69 @@ fn split(piece: Piece, is_common: Bool, users: [Name]) -> Line {
   }
 
   Line { name: piece.name, size: piece.size, is_common, shares }
+}
+
+// Whether two lines are for the same piece and make the same charges, whatever they excuse.
+pub spec fn Line.charges_as(self, other: Line) -> Bool {
+  @name == other.name
+    and @size == other.size
+    and @is_common == other.is_common
+    and @shares.size == other.shares.size
+    and every rank, share in @shares {
+      share.member == other.shares[rank].member and share.bytes == other.shares[rank].bytes
+    }
+}
+
+// Returns this line with its excuses, given the same piece's line in the last accepted build.
+fn Line.following(self, earlier: Line) -> Line {
+  claim result.charges_as(self)
+
+  // Whoever left or joined, a piece that hasn't grown counts for no more than it did.
+  claim every share in result.shares {
+    if @size <= earlier.size and earlier.share_of(share.member) is some(before) {
+      share.counted() <= before.counted()
+    }
+  }
+
+  // Nothing is excused to someone who has just begun to use the piece.
+  claim every share in result.shares {
+    if earlier.share_of(share.member) is none { share.excused == 0 }
+  }
+
+  shares = @shares.map(share => Share { ..share, excused: earlier.excuse_for(share, @size) })
+  Line { ..self, shares }
+}
+
+pub fn Line.share_of(self, member: Str) -> Share? {
+  @shares.first_where(share => share.member == member)
+}
+
+// How much to excuse of `share`, in a later version of this piece whose size is `new_size`. The
+// excuse moves by as much as the change of users has moved the member's charge. So it grows when
+// someone leaves and shrinks when someone joins, and a change of size alone is the member's own.
+fn Line.excuse_for(self, share: Share, new_size: ByteCount) -> ByteCount {
+  claim result <= share.bytes
+  claim match @share_of(share.member) {
+    none => result == 0
+    some(before) => new_size > @size or share.bytes - result <= before.counted()
+  }
+
+  rank = @shares.find_where(before => before.member == share.member) else return 0
+  with_same_users = portion(new_size, @is_common, @shares.size, rank)
+  (@shares[rank].excused + share.bytes - with_same_users).clamp(0, share.bytes)
+}
+
+// Returns a new build's lines with their excuses, given those of the last accepted build. A piece
+// is known by its name.
+pub fn excuse(lines: [Line], earlier: [Line]) -> List<Line> {
+  claim result.size == lines.size
+  claim every at, line in result { line.charges_as(lines[at]) }
+
+  var positions = Map<Text, Size>()
+  for at, line in earlier { positions[line.name] = at }
+  lines.map(line => if positions.get(line.name) is some(at) {
+    line.following(earlier[at])
+  } else {
+    line
+  })
 }

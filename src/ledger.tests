@@ -1,8 +1,6 @@
 import ./samples { linked, piece, scene }
 
-fn Line.bytes_of(self, member: Str) -> Int? {
-  @shares.first_where(share => share.member == member)?.bytes
-}
+fn Line.bytes_of(self, member: Str) -> Int? { @share_of(member)?.bytes }
 
 test "a piece is split among members, and not among their scenes" {
   scenes = [scene("a", "ann", "noise"), scene("b", "ann", "noise"), scene("c", "bo", "noise")]
@@ -25,4 +23,48 @@ test "odd bytes are spread among the members, whatever order the scenes are in" 
   }
 
   expect divide(linked(pieces, scenes.reversed())) == lines
+}
+
+// Takes one piece through a series of builds, each with a size and the names of its users, among
+// whom "common" is the common code. Returns what Ann is charged and excused in the last of them.
+fn ann_after(versions: [(Int, Str)]) -> (Int, Int) {
+  var lines = List<Line>()
+  for (size, users) in versions {
+    scenes = users.words().filter(user => user != "common").map(user => scene(user, user, "noise"))
+    common = if users.contains("common") { "noise" } else { "" }
+    lines = excuse(divide(linked([piece("noise", size)], scenes, common)), lines)
+  }
+
+  share = lines[0].share_of("ann") else panic("Ann uses the piece")
+  (share.bytes, share.excused)
+}
+
+test "what falls on a member when others leave is excused, in later builds too" {
+  expect ann_after([(90, "ann bo cy"), (90, "ann bo")]) == (45, 15)
+  expect ann_after([(90, "ann bo cy"), (90, "ann bo"), (90, "ann"), (90, "ann")]) == (90, 60)
+}
+
+test "a piece that the common code stops using is excused in full" {
+  expect ann_after([(90, "ann common"), (90, "ann")]) == (90, 90)
+}
+
+test "someone who joins takes the excused bytes back, so coming and going earns nothing" {
+  expect ann_after([(90, "ann bo"), (90, "ann"), (90, "ann cy")]) == (45, 0)
+  expect ann_after([(90, "ann bo"), (90, "ann"), (90, "ann bo cy")]) == (30, 0)
+  expect ann_after([(90, "ann bo"), (90, "ann"), (90, "ann bo"), (90, "ann")]) == (90, 45)
+}
+
+test "growing or shrinking an inherited piece counts in full" {
+  expect ann_after([(90, "ann bo"), (90, "ann"), (200, "ann")]) == (200, 45)
+  expect ann_after([(90, "ann bo"), (90, "ann"), (50, "ann")]) == (50, 45)
+  expect ann_after([(90, "ann bo"), (90, "ann"), (10, "ann")]) == (10, 10)
+}
+
+test "growth in the build where someone leaves counts as if they had stayed" {
+  expect ann_after([(90, "ann bo"), (200, "ann")]) == (200, 100)
+}
+
+test "a member who takes a piece over, or comes back to it, isn't excused" {
+  expect ann_after([(90, "bo"), (90, "ann")]) == (90, 0)
+  expect ann_after([(90, "ann bo"), (90, "ann"), (90, ""), (90, "ann")]) == (90, 0)
 }
