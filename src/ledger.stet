@@ -21,6 +21,12 @@ pub type Line {
   pub readonly is_common: Bool,
   pub readonly shares: List<Share>,
 }
+  // Nobody has two shares.
+  // allow(slow-guard): a saved line has at most one share for each of a show's few members
+  claim every rank, share in @shares {
+    every other in 0..rank { @shares[other].member != share.member }
+  }
+
   claim every rank, share in @shares {
     share.bytes == portion(@size, @is_common, @shares.size, rank)
   }
@@ -30,6 +36,8 @@ pub type Line {
     == if @is_common or @shares.is_empty() { 0 } else { @size }
 
 pub Line is store.Row
+
+pub fn Line.is_reachable(self) -> Bool { @is_common or not @shares.is_empty() }
 
 // What the user at `rank` pays for a piece. The first few each take one of the odd bytes.
 fn portion(size: ByteCount, is_common: Bool, users: Size, rank: Size) -> ByteCount {
@@ -46,7 +54,7 @@ pub spec fn is_used_by(build: Build, at: Int, member: Str) -> Bool {
   }
 }
 
-// Whether the line is for the piece at `at`, and has one share for each user and no others.
+// Whether the line is for the piece at `at`, and has a share for each user and no others.
 pub spec fn Line.is_for(self, build: Build, at: Size) -> Bool {
   at < build.pieces.size
     and @name == build.pieces[at].name
@@ -58,7 +66,6 @@ pub spec fn Line.is_for(self, build: Build, at: Size) -> Bool {
         any share in @shares { share.member == scene.owner }
       }
     })
-    and @shares.all_distinct(share => share.member)
 }
 
 // Returns a line for each of the build's pieces.
@@ -120,6 +127,7 @@ fn in_turn(members: [Name], piece: Str) -> List<Name> {
 }
 
 fn split(piece: Piece, is_common: Bool, users: [Name]) -> Line {
+  proved require users.all_distinct(member => member)
   claim result.name == piece.name and result.size == piece.size and result.is_common == is_common
   claim result.shares.size == users.size
   claim every rank, share in result.shares { share.member == users[rank] }
