@@ -16,6 +16,8 @@ pub type Totals {
 
 pub Totals is store.Row
 
+pub fn Totals.new() -> Totals { Totals {} }
+
 pub fn Totals.charge(self, member: Str) -> Charge { @charges.get(member) else Charge {} }
 
 pub fn add_up(lines: [Line]) -> Totals {

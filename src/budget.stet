@@ -1,0 +1,105 @@
+// Divides a size limit into an allowance for each member, and a reserve that pays for the overhead.
+import server/store
+import ./build { ByteCount }
+import ./totals { Totals }
+
+pub type SizeLimit = Int where 1 <= it <= 1 << 32
+
+pub type Budget {
+  pub readonly limit: SizeLimit,
+  pub readonly reserve: ByteCount,
+  pub readonly allowances: Map<Text, ByteCount> = Map(),
+  pub readonly totals: Totals = Totals.new(),  // of the last accepted build
+}
+  // No byte is made or lost.
+  claim @reserve + @allowances.values().sum() == @limit
+
+  // The accepted build fits.
+  claim @totals.reachable <= @limit and @totals.overhead <= @reserve
+  claim every member, charge in @totals.charges {
+    charge.counted <= (@allowances.get(member) else 0)
+  }
+
+pub Budget is store.Row
+
+pub type Holder = reserve | member(Text)
+pub type BudgetError = not_a_member | already_a_member | is_charged | too_few_spare(Int)
+
+pub fn Budget.new(limit: SizeLimit) -> Budget { Budget { limit, reserve: limit } }
+
+pub fn Budget.allowance(self, holder: Holder) -> ByteCount? {
+  match holder {
+    :reserve => @reserve
+    :member(name) => @allowances.get(name)
+  }
+}
+
+// Excused bytes are in use too, so they're never spare.
+pub fn Budget.used(self, holder: Holder) -> Size {
+  match holder {
+    :reserve => @totals.overhead
+    :member(name) => @totals.charge(name).bytes
+  }
+}
+
+pub fn Budget.spare(self, holder: Holder) -> ByteCount {
+  max((@allowance(holder) else 0) - @used(holder), 0)
+}
+
+// A new member has no bytes until some are reassigned to them.
+pub fn Budget.add_member(edit self, name: Str) {
+  claim fails == (old @allowances).has(name)
+  claim if succeeds { @allowances.get(name) == 0 }
+  claim every other: Text {
+    other == name or @allowances.get(other) == (old @allowances).get(other)
+  }
+
+  if @allowances.has(name) { fail BudgetError.already_a_member }
+  @allowances[name] = 0
+}
+
+// Their allowance goes back to the reserve.
+pub fn Budget.remove_member(edit self, name: Str) {
+  claim succeeds == ((old @allowances).has(name) and not @totals.charges.has(name))
+  claim if succeeds { not @allowances.has(name) } else { identical(self, old self) }
+  claim every other: Text {
+    other == name or @allowances.get(other) == (old @allowances).get(other)
+  }
+
+  if @totals.charges.has(name) { fail BudgetError.is_charged }
+  @reserve += @allowances.swap_remove(name) else fail BudgetError.not_a_member
+}
+
+pub fn Budget.reassign(edit self, from: Holder, to: Holder, bytes: ByteCount) {
+  require from != to
+  claim succeeds
+    == ((old self).allowance(from) is not none
+      and (old self).allowance(to) is not none
+      and bytes <= (old self).spare(from))
+  claim if fails { identical(self, old self) }
+  claim if succeeds {
+    every holder: Holder {
+      moved = if holder == from { -bytes } else if holder == to { bytes } else { 0 }
+      (@allowance(holder) else 0) == ((old self).allowance(holder) else 0) + moved
+    }
+  }
+
+  // Nobody loses a byte that they're using.
+  claim every holder: Holder {
+    (@allowance(holder) else 0) >= min((old self).allowance(holder) else 0, (old self).used(holder))
+  }
+
+  from_allowance = @allowance(from) else fail BudgetError.not_a_member
+  to_allowance = @allowance(to) else fail BudgetError.not_a_member
+  if bytes > @spare(from) { fail BudgetError.too_few_spare(@spare(from)) }
+
+  match from {
+    :reserve => @reserve = from_allowance - bytes
+    :member(name) => @allowances[name] = from_allowance - bytes
+  }
+
+  match to {
+    :reserve => @reserve = to_allowance + bytes
+    :member(name) => @allowances[name] = to_allowance + bytes
+  }
+}
