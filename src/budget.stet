@@ -103,3 +103,48 @@ pub fn Budget.reassign(edit self, from: Holder, to: Holder, bytes: ByteCount) {
     :member(name) => @allowances[name] = to_allowance + bytes
   }
 }
+
+pub data Overrun { needed: Int, allowed: Int }
+pub data MemberOverrun { member: Text, needed: Int, allowed: Int }
+pub type Problem = over_limit(Overrun) | over_reserve(Overrun) | over_allowance(MemberOverrun)
+
+// Takes a new build's totals if they fit. Otherwise it returns every reason why they don't.
+pub fn Budget.submit(edit self, take totals: Totals) -> List<Problem> {
+  claim result.is_empty()
+    == (old totals.reachable <= @limit
+      and old totals.overhead <= @reserve
+      and every member, charge in old totals.charges {
+        charge.counted <= (@allowances.get(member) else 0)
+      })
+
+  claim identical(self, Budget {
+    ..old self,
+    totals: if result.is_empty() { old totals } else { old @totals },
+  })
+
+  // A member is only blamed if more counts against them than in the last accepted build.
+  claim every problem in result {
+    if problem is :over_allowance(over) {
+      (old totals).charge(over.member).counted > (old @totals).charge(over.member).counted
+    }
+  }
+
+  var problems = List<Problem>()
+  if totals.reachable > @limit {
+    problems.push(:over_limit(Overrun { needed: totals.reachable, allowed: @limit }))
+  }
+
+  if totals.overhead > @reserve {
+    problems.push(:over_reserve(Overrun { needed: totals.overhead, allowed: @reserve }))
+  }
+
+  for member, charge in totals.charges {
+    allowed = @allowances.get(member) else 0
+    if charge.counted > allowed {
+      problems.push(:over_allowance(MemberOverrun { member, needed: charge.counted, allowed }))
+    }
+  }
+
+  if problems.is_empty() { @totals = totals }
+  problems
+}

@@ -1,3 +1,6 @@
+import ./ledger { Line }
+import ./samples { linked, piece, scene }
+
 // A limit of 1,000 bytes, of which Ann and Bo have 400 each.
 fn shared_budget() -> Budget {
   var budget = Budget(1000)
@@ -29,4 +32,51 @@ test "adding a member again doesn't reset their allowance, and removing them ret
   budget.remove_member("ann")
   expect budget.reserve == 600
   expect budget.remove_member("ann") fails :not_a_member
+}
+
+// A build in which Ann uses a routine of 600 bytes, and Bo may. The sizes are of their other work.
+fn lines_of(ann: Int, bo: Int, bo_shares: Bool = true, header: Int = 0) -> List<Line> {
+  pieces = [
+    piece("header", header),
+    piece("synth", 600),
+    piece("art", ann, "synth"),
+    piece("tune", bo),
+  ]
+  scenes = [
+    scene("a", "ann", "art"),
+    scene("b", "bo", if bo_shares { "tune synth" } else { "tune" }),
+  ]
+  ledger.divide(linked(pieces, scenes, "header"))
+}
+
+test "a build may fill every allowance, and one more byte is refused" {
+  var budget = shared_budget()
+  expect budget.submit(totals.add_up(lines_of(100, 100, header: 200))) == []
+  expect budget.submit(totals.add_up(lines_of(101, 100, header: 201))) == [
+    :over_limit(Overrun { needed: 1002, allowed: 1000 }),
+    :over_reserve(Overrun { needed: 201, allowed: 200 }),
+    :over_allowance(MemberOverrun { member: "ann", needed: 401, allowed: 400 }),
+  ]
+  expect budget.totals.reachable == 1000
+}
+
+test "bytes in use aren't spare, and their user can't be removed" {
+  var budget = shared_budget()
+  expect budget.submit(totals.add_up(lines_of(70, 0, header: 190))) == []
+  expect budget.reassign(:member("ann"), :reserve, 31) fails :too_few_spare(30)
+  expect budget.reassign(:reserve, :member("ann"), 11) fails :too_few_spare(10)
+  expect budget.remove_member("ann") fails :is_charged
+}
+
+test "a member who is left with a routine keeps the room that she had, but the limit still holds" {
+  var budget = shared_budget()
+  shared = lines_of(70, 0)
+  expect budget.submit(totals.add_up(shared)) == []
+
+  expect budget.submit(totals.add_up(ledger.excuse(lines_of(100, 0, false), shared))) == []
+  expect budget.used(:member("ann")) == 700 and budget.spare(:member("ann")) == 0
+  expect budget.submit(totals.add_up(ledger.excuse(lines_of(101, 0, false), shared)))
+    == [:over_allowance(MemberOverrun { member: "ann", needed: 401, allowed: 400 })]
+  expect budget.submit(totals.add_up(ledger.excuse(lines_of(100, 400, false), shared)))
+    == [:over_limit(Overrun { needed: 1100, allowed: 1000 })]
 }
