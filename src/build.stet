@@ -49,6 +49,7 @@ spec fn Manifest.has_at(self, targets: [Size], names: [Name]) -> Bool {
 
 // Returns the build that a manifest describes.
 pub fn link(manifest: Manifest) -> Build {
+  claim if succeeds { result.pieces.all_distinct(piece => piece.name) }
   claim if succeeds { manifest.has_at(result.common, manifest.common) }
   claim if succeeds {
     result.pieces.size == manifest.pieces.size and every at, piece in result.pieces {
@@ -74,10 +75,14 @@ pub fn link(manifest: Manifest) -> Build {
   if references > max_references { fail LinkError.too_many_references }
 
   positions = positions_by_name(manifest.pieces.map(piece => piece.name), "pieces")
+  prove every at, piece in manifest.pieces { positions.get(piece.name) == at }
   _ = positions_by_name(manifest.scenes.map(scene => scene.name), "scenes")
 
   var pieces = List<Piece>(), scenes = List<Scene>()
   for at, piece in manifest.pieces {
+    invariant pieces.size == at
+      and every done, linked in pieces { positions.get(linked.name) == done }
+
     refs = resolve(piece.refs, positions, "pieces[{at}].refs")
     pieces.push(Piece { name: piece.name, size: piece.size, refs })
   }

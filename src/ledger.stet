@@ -39,6 +39,10 @@ pub Line is store.Row
 
 pub fn Line.is_reachable(self) -> Bool { @is_common or not @shares.is_empty() }
 
+pub fn Line.share_of(self, member: Str) -> Share? {
+  @shares.first_where(share => share.member == member)
+}
+
 // What the user at `rank` pays for a piece. The first few each take one of the odd bytes.
 fn portion(size: ByteCount, is_common: Bool, users: Size, rank: Size) -> ByteCount {
   require rank < users
@@ -158,16 +162,18 @@ pub spec fn Line.charges_as(self, other: Line) -> Bool {
     }
 }
 
-// Returns this line with its excuses, given the same piece's line in the last accepted build.
-fn Line.following(self, earlier: Line) -> Line {
-  claim result.charges_as(self)
-
-  // Whoever left or joined, a piece that hasn't grown counts for no more than it did.
-  claim every share in result.shares {
+// Whoever left or joined, a piece that hasn't grown counts for no more than it did.
+pub spec fn Line.is_fair_after(self, earlier: Line) -> Bool {
+  every share in @shares {
     if @size <= earlier.size and earlier.share_of(share.member) is some(before) {
       share.counted() <= before.counted()
     }
   }
+}
+
+// Returns this line with its excuses, given the same piece's line in the last accepted build.
+fn Line.following(self, earlier: Line) -> Line {
+  claim result.charges_as(self) and result.is_fair_after(earlier)
 
   // Nothing is excused to someone who has just begun to use the piece.
   claim every share in result.shares {
@@ -176,10 +182,6 @@ fn Line.following(self, earlier: Line) -> Line {
 
   shares = @shares.map(share => Share { ..share, excused: earlier.excuse_for(share, @size) })
   Line { ..self, shares }
-}
-
-pub fn Line.share_of(self, member: Str) -> Share? {
-  @shares.first_where(share => share.member == member)
 }
 
 // How much to excuse of `share`, in a later version of this piece whose size is `new_size`. The
@@ -202,12 +204,30 @@ fn Line.excuse_for(self, share: Share, new_size: ByteCount) -> ByteCount {
 pub fn excuse(lines: [Line], earlier: [Line]) -> List<Line> {
   claim result.size == lines.size
   claim every at, line in result { line.charges_as(lines[at]) }
+  claim if earlier.all_distinct(line => line.name) {
+    every line in result {
+      every before in earlier {
+        if before.name == line.name { line.is_fair_after(before) }
+      }
+    }
+  }
+
+  positions = positions_by_name(earlier)
+  var excused = List<Line>()
+  for line in lines {
+    excused.push(
+      if positions.get(line.name) is some(at) { line.following(earlier[at]) } else { line }
+    )
+  }
+
+  excused
+}
+
+fn positions_by_name(lines: [Line]) -> Map<Text, Size> {
+  claim every name, at in result { at < lines.size and lines[at].name == name }
+  claim every line in lines { result.has(line.name) }
 
   var positions = Map<Text, Size>()
-  for at, line in earlier { positions[line.name] = at }
-  lines.map(line => if positions.get(line.name) is some(at) {
-    line.following(earlier[at])
-  } else {
-    line
-  })
+  for at, line in lines { positions[line.name] = at }
+  positions
 }
