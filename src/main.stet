@@ -10,12 +10,13 @@ import server/http
 import server/members
 import server/private_rows
 import server/saved_state
+import ./access
 import ./accounts
 import ./shows
 import ./state { database }
 
-// No route can look inside a show's rows by itself.
-claim never uses private_rows.read_as except [state.State.rules]
+// A route can only look inside a show's rows for a caller whom src/access.stet has let in.
+claim never uses private_rows.read_as except [access.viewer_for, state.State.rules]
 
 fn add_routes(edit router: http.Router<Text>) {
   accounts.add_routes(edit router)

@@ -3,18 +3,55 @@ import json { Json }
 import server/http { Created, Reply, Request, Response, SignedIn }
 import server/private_rows { Private }
 import server/verbs { Verbs }
-import ./state { database, Show, ShowName, SizeLimit }
+import ./access
+import ./budget { Budget, SizeLimit }
+import ./report { Report }
+import ./state { database, Show, ShowName }
 
-pub fn add_routes(edit router: http.Router<Text>) { router.write("POST /shows", create) }
+pub fn add_routes(edit router: http.Router<Text>) {
+  router.write("POST /shows", create)
+  router.read("GET /shows", list)
+  router.read("GET /shows/:show", get)
+}
 
 data NewShow is Json { name: ShowName, limit: SizeLimit }
-data ShowReply is Json { id: Text, name: Text, limit: Int }
 
+// Whoever creates a show is its organizer, and its first member.
 fn create(caller: SignedIn<Text>, request: Request, new: NewShow) -> Response {
   database.write(request, caller, (state, tx) => {
+    organizer = tx.members.get(tx.user_id) else panic("accounts are never deleted")
+    var show = Show {
+      name: new.name,
+      organizer: organizer.id,
+      accounts: Map(),
+      budget: Budget(new.limit),
+    }
+
+    show.accounts[organizer.name] = organizer.id
+    show.budget.add_member(organizer.name) catch _ { panic("a new budget has no members") }
+
     id = tx.new_id()
-    show = Show { name: new.name, organizer: tx.user_id, limit: new.limit }
     state.shows.insert(id, Private(id, show))
-    Created(ShowReply { id, name: new.name, limit: new.limit }).respond()
+    Created(report.of(id, show)).respond()
   })
+}
+
+type PageSize = Int where 1 <= it <= 200
+data Page is http.Query { from: Text = "", limit: PageSize = 50 }
+data ListedShow { id: Text, name: Text }
+data ShowList is Json { shows: List<ListedShow>, next: Text? }
+
+fn list(caller: SignedIn<Text>, request: Request, wanted: Page) -> ShowList {
+  database.read(request, state => {
+    rows = state.shows.all_with_key(it => it.account, caller.id)
+    page = rows.page(wanted.from, wanted.limit, (id, _) => {
+      ListedShow { id, name: access.viewer_for(state, caller, id).show.name }
+    })
+
+    ShowList { shows: page.items, next: page.next }
+  })
+}
+
+fn get(caller: SignedIn<Text>, show: Str) -> Report {
+  report.of(show, access.viewer_for(database.state(), caller, show).show)
 }

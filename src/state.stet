@@ -1,21 +1,26 @@
 // The stored data, and the rules that every change to it has to pass.
-import server/private_rows { Private }
+import server/private_rows { Private, Reader }
 import server/saved_state { Tx }
 import server/store
+import ./budget { Budget }
 
 const max_shows_per_organizer = 20
 
 pub type ShowName = Text where 1 <= it.char_count() <= 100
-pub type SizeLimit = Int where 1 <= it <= 1 << 32
 
-// `organizer` is an account's id.
-pub data Show { name: ShowName, organizer: Text, limit: SizeLimit }
+pub data Show {
+  name: ShowName,
+  organizer: Text,            // an account's id
+  accounts: Map<Text, Text>,  // the id of each member's account, by the member's name
+  budget: Budget,
+}
 
-pub data ShowIndexes { organizer: store.Index<Text> }
+pub data ShowIndexes { organizer: store.Index<Text>, account: store.Index<Text> }
 
 pub ShowIndexes is store.Indexes<Text, Private<Show>> {
   fn add_keys(edit self, _id: Text, stored: Private<Show>) {
     @organizer.add(stored.read_for_index(@organizer).organizer)
+    for account in stored.read_for_index(@account).accounts.values() { @account.add(account) }
   }
 }
 
@@ -34,13 +39,18 @@ pub State is saved_state.Stored {
   fn rules(before: State, after: State, edit tx: Tx) {
     State { shows } = after  // A new table won't compile until it's listed here.
 
-    only_organizer = shows.all_changes(before.shows, (id, old_row, new_row) => {
-      reader = private_rows.read_as(id)
-      (old_row is none or old_row?.read(reader)?.organizer == tx.user_id)
-        and (new_row is none or new_row?.read(reader)?.organizer == tx.user_id)
+    only_organizer = shows.all_changes(before.shows, (id, _, _) => {
+      versions(before, after, private_rows.read_as(id)).all(show => show.organizer == tx.user_id)
     })
 
     tx.guard_rule("only its organizer changes a show", only_organizer)
+
+    same_people = shows.all_changes(before.shows, (id, _, _) => {
+      versions(before, after, private_rows.read_as(id))
+        .all(show => Set.of(show.accounts.keys()) == Set.of(show.budget.allowances.keys()))
+    })
+
+    tx.guard_rule("those who have an allowance are those who may see the show", same_people)
 
     tx.guard_rule(
       "an organizer has a limited number of shows",
@@ -48,4 +58,11 @@ pub State is saved_state.Stored {
       message: "You organize too many shows.",
     )
   }
+}
+
+// The show as it was and as it is, or just one of those if the change adds or removes it.
+fn versions(before: State, after: State, reader: Reader) -> List<Show> {
+  [before.shows.get(reader.owner), after.shows.get(reader.owner)].filter_map(
+    row => row?.read(reader)
+  )
 }

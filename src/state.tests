@@ -10,8 +10,12 @@ fn is_allowed(user_id: Str, make_edit: fn(edit State)) -> Bool {
   tx.broken_rule is none
 }
 
+fn new_show(organizer: Str) -> Show {
+  Show { name: "Nebula", organizer, accounts: Map(), budget: Budget(4096) }
+}
+
 fn put_show(edit state: State, id: Str, organizer: Str) {
-  state.shows.put(id, Private(id, Show { name: "Nebula", organizer, limit: 4096 }))
+  state.shows.put(id, Private(id, new_show(organizer)))
 }
 
 test "only its organizer changes a show" {
@@ -24,4 +28,12 @@ test "only its organizer changes a show" {
 test "an organizer has at most 20 shows" {
   expect is_allowed("ann", state => for i in 1..20 { put_show(edit state, "{i}", "ann") })
   expect not is_allowed("ann", state => for i in 1..21 { put_show(edit state, "{i}", "ann") })
+}
+
+test "an account and an allowance are added together" {
+  var show = new_show("ann")
+  show.accounts["bo"] = "bo's id"
+  expect not is_allowed("ann", state => state.shows.put("0", Private("0", show)))
+  show.budget.add_member("bo")
+  expect is_allowed("ann", state => state.shows.put("0", Private("0", show)))
 }

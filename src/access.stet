@@ -1,0 +1,21 @@
+// Who may do what. Handlers get at a show's rows only through these functions.
+import error
+import server/http { SignedIn }
+import server/private_rows { Reader }
+import ./state { Show, State }
+
+// A caller who has been let in to one show, and that show as it was then.
+pub check Viewer { reader: Reader, pub readonly show: Show }
+
+// Someone else's show gets 404, as if it didn't exist.
+pub fn viewer_for(state: State, caller: SignedIn<Text>, show_id: Str) -> Viewer {
+  claim if succeeds {
+    result.reader.owner == show_id and result.show.accounts.values().has(caller.id)
+  }
+
+  reader = private_rows.read_as(show_id)
+  stored = error.found(state.shows.get(show_id))
+  show = error.found(stored.read(reader))
+  if not show.accounts.values().has(caller.id) { fail error.not_found() }
+  Viewer { reader, show }
+}
