@@ -19,3 +19,16 @@ pub fn viewer_for(state: State, caller: SignedIn<Text>, show_id: Str) -> Viewer 
   if not show.accounts.values().has(caller.id) { fail error.not_found() }
   Viewer { reader, show }
 }
+
+pub fn organizer_for(state: State, caller: SignedIn<Text>, show_id: Str) -> Viewer {
+  claim if succeeds {
+    result.reader.owner == show_id and result.show.organizer == caller.id
+  }
+
+  viewer = viewer_for(state, caller, show_id)
+  if viewer.show.organizer != caller.id {
+    fail error.forbidden("only the organizer may do that", code: "not_organizer")
+  }
+
+  viewer
+}

@@ -12,6 +12,7 @@ import server/private_rows
 import server/saved_state
 import ./access
 import ./accounts
+import ./crew
 import ./shows
 import ./state { database }
 
@@ -21,6 +22,7 @@ claim never uses private_rows.read_as except [access.viewer_for, state.State.rul
 fn add_routes(edit router: http.Router<Text>) {
   accounts.add_routes(edit router)
   shows.add_routes(edit router)
+  crew.add_routes(edit router)
   router.health("/healthz", () => true)
 }
 

@@ -27,8 +27,7 @@ fn create(caller: SignedIn<Text>, request: Request, new: NewShow) -> Response {
       budget: Budget(new.limit),
     }
 
-    show.accounts[organizer.name] = organizer.id
-    show.budget.add_member(organizer.name) catch _ { panic("a new budget has no members") }
+    show.add_member(organizer.name, organizer.id) catch _ { panic("a new show has no members") }
 
     id = tx.new_id()
     state.shows.insert(id, Private(id, show))

@@ -15,6 +15,16 @@ pub data Show {
   budget: Budget,
 }
 
+pub fn Show.add_member(edit self, name: Str, account: Str) {
+  @budget.add_member(name)
+  @accounts[name] = account
+}
+
+pub fn Show.remove_member(edit self, name: Str) {
+  @budget.remove_member(name)
+  _ = @accounts.swap_remove(name)
+}
+
 pub data ShowIndexes { organizer: store.Index<Text>, account: store.Index<Text> }
 
 pub ShowIndexes is store.Indexes<Text, Private<Show>> {

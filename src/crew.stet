@@ -1,0 +1,75 @@
+// The organizer's routes for a show's members and their allowances. Each returns the new report.
+import error
+import json { Json }
+import server/http { Request, Response, SignedIn }
+import server/private_rows { Private }
+import server/verbs { Verbs }
+import ./access
+import ./budget { BudgetError, Holder, SizeLimit }
+import ./report
+import ./state { database, Show, State }
+
+const max_members = 32
+
+pub fn add_routes(edit router: http.Router<Text>) {
+  router.write("POST /shows/:show/members", add_member)
+  router.write("DELETE /shows/:show/members/:name", remove_member)
+  router.write("POST /shows/:show/transfers", transfer)
+}
+
+data NewMember is Json { name: Text }
+
+fn add_member(caller: SignedIn<Text>, request: Request, show: Str, new: NewMember) -> Response {
+  database.write(request, caller, (state, tx) => {
+    var edited = access.organizer_for(state, caller, show).show
+    account = tx.members.by_name(new.name)
+      else fail error.conflict("nobody has joined by that name", code: "no_such_account")
+    edited.add_member(account.name, account.id) catch e { fail refusal(e) }
+    if edited.accounts.size > max_members {
+      fail error.conflict("a show may have at most {max_members} members", code: "too_many_members")
+    }
+
+    save(edit state, show, edited, 201)
+  })
+}
+
+fn remove_member(caller: SignedIn<Text>, request: Request, show: Str, name: Str) -> Response {
+  database.write(request, caller, (state, _) => {
+    var edited = access.organizer_for(state, caller, show).show
+    if error.found(edited.accounts.get(name)) == edited.organizer {
+      fail error.conflict("the organizer can't be removed", code: "is_organizer")
+    }
+
+    edited.remove_member(name) catch e { fail refusal(e) }
+    save(edit state, show, edited, 200)
+  })
+}
+
+// A side that's left out is the reserve.
+data Transfer is Json { from: Text?, to: Text?, bytes: SizeLimit }
+
+fn holder(name: Text?) -> Holder { :member(name else return :reserve) }
+
+fn transfer(caller: SignedIn<Text>, request: Request, show: Str, wanted: Transfer) -> Response {
+  database.write(request, caller, (state, _) => {
+    var edited = access.organizer_for(state, caller, show).show
+    (from, to) = (holder(wanted.from), holder(wanted.to))
+    error.check(from != to, "from and to must differ")
+    edited.budget.reassign(from, to, wanted.bytes) catch e { fail refusal(e) }
+    save(edit state, show, edited, 200)
+  })
+}
+
+fn save(edit state: State, id: Str, show: Show, status: http.Success) -> Response {
+  state.shows.put(id, Private(id, show))
+  http.json_of(status, report.of(id, show))
+}
+
+fn refusal(reason: BudgetError) -> error.Error {
+  match reason {
+    :not_a_member => error.conflict("the show has no member by that name", code: "not_a_member")
+    :already_a_member => error.conflict("they're already a member", code: "already_a_member")
+    :is_charged => error.conflict("the last build has scenes of theirs", code: "owns_scenes")
+    :too_few_spare(spare) => error.conflict("only {spare} bytes are spare", code: "too_few_spare")
+  }
+}
