@@ -2,7 +2,8 @@
 import error
 import server/http { SignedIn }
 import server/private_rows { Reader }
-import ./state { Show, State }
+import ./build { Build }
+import ./state { Accepted, Show, State }
 
 // A caller who has been let in to one show, and that show as it was then.
 pub check Viewer { reader: Reader, pub readonly show: Show }
@@ -31,4 +32,10 @@ pub fn organizer_for(state: State, caller: SignedIn<Text>, show_id: Str) -> View
   }
 
   viewer
+}
+
+// Before a show's first build, this is an empty one.
+pub fn Viewer.last_build(self, state: State) -> Accepted {
+  stored = state.builds.get(@reader.owner) else return Accepted { build: Build.empty(), lines: [] }
+  stored.read(@reader) else panic("a show owns its build")
 }

@@ -1,4 +1,5 @@
 // Divides a size limit into an allowance for each member, and a reserve that pays for the overhead.
+import json { Json }
 import server/store
 import ./build { ByteCount }
 import ./totals { Totals }
@@ -107,6 +108,7 @@ pub fn Budget.reassign(edit self, from: Holder, to: Holder, bytes: ByteCount) {
 pub data Overrun { needed: Int, allowed: Int }
 pub data MemberOverrun { member: Text, needed: Int, allowed: Int }
 pub type Problem = over_limit(Overrun) | over_reserve(Overrun) | over_allowance(MemberOverrun)
+pub Problem is Json { tag = :member("kind") }
 
 // Takes a new build's totals if they fit. Otherwise it returns every reason why they don't.
 pub fn Budget.submit(edit self, take totals: Totals) -> List<Problem> {

@@ -3,7 +3,7 @@
 import json { Json }
 import server/store
 
-const max_references = 200_000
+pub const max_references = 200_000
 
 pub type Name = Text where 1 <= it.size <= 500
 pub type ByteCount = Int where 0 <= it <= 1 << 32
@@ -37,6 +37,8 @@ pub type Build {
   }
 
 pub Build is store.Row
+
+pub fn Build.empty() -> Build { Build {} }
 
 // The text is the path of the field at fault, such as "pieces[3].refs[0]".
 pub type LinkError = repeated_name(Text) | unknown_piece(Text) | too_many_references

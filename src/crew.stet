@@ -35,9 +35,15 @@ fn add_member(caller: SignedIn<Text>, request: Request, show: Str, new: NewMembe
 
 fn remove_member(caller: SignedIn<Text>, request: Request, show: Str, name: Str) -> Response {
   database.write(request, caller, (state, _) => {
-    var edited = access.organizer_for(state, caller, show).show
+    viewer = access.organizer_for(state, caller, show)
+    var edited = copy viewer.show
     if error.found(edited.accounts.get(name)) == edited.organizer {
       fail error.conflict("the organizer can't be removed", code: "is_organizer")
+    }
+
+    // A scene that reaches no piece has no charge, but still needs its owner.
+    if viewer.last_build(state).build.scenes.any(scene => scene.owner == name) {
+      fail refusal(:is_charged)
     }
 
     edited.remove_member(name) catch e { fail refusal(e) }

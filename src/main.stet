@@ -14,6 +14,7 @@ import ./access
 import ./accounts
 import ./crew
 import ./shows
+import ./uploads
 import ./state { database }
 
 // A route can only look inside a show's rows for a caller whom src/access.stet has let in.
@@ -23,6 +24,7 @@ fn add_routes(edit router: http.Router<Text>) {
   accounts.add_routes(edit router)
   shows.add_routes(edit router)
   crew.add_routes(edit router)
+  uploads.add_routes(edit router)
   router.health("/healthz", () => true)
 }
 

@@ -3,7 +3,9 @@ import json
 import tasks
 import server/access_test { Customer }
 import server/request_search
-import server/scenarios { Reply, TestClient, anonymous, as_user }
+import server/scenarios { Reply, TestClient, anonymous, as_user, kill, start }
+import ./build { Manifest }
+import ./samples { manifest, piece, scene }
 
 fn with_server(scenario: fn()) { scenarios.run(main, scenario) }
 
@@ -107,6 +109,126 @@ test "two transfers can't both take the same spare bytes" with scenarios {
   })
 }
 
+// Ann uses a synth of 600 bytes, and Bo may. The sizes are of their other work.
+fn sample_build(art: Int, tune: Int, bo_shares: Bool = true) -> Manifest {
+  pieces = [
+    piece("header", 50),
+    piece("synth", 500, "mixer"),
+    piece("mixer", 100, "synth"),
+    piece("art", art, "synth header"),
+    piece("tune", tune),
+    piece("sketch", 9000, "art"),
+  ]
+  song = scene("song", "bo", if bo_shares { "tune mixer" } else { "tune" })
+  manifest(pieces, [scene("tunnel", "ann", "art"), song], "header")
+}
+
+fn upload(client: TestClient, show: Str, sent: Manifest) -> Reply {
+  client.post("{show}/builds", json.encode(sent))
+}
+
+test "a build that fits is charged, and one that doesn't changes nothing" with scenarios {
+  with_server(() => {
+    (ann, bo, show) = start_show()
+    accepted = upload(ann, show, sample_build(70, 20))
+    expect accepted.status() == 201 and accepted.int_at("reachable") == 740
+    expect accepted.int_at("reserve.overhead") == 50
+    expect accepted.int_at("members.0.charged") == 370
+      and accepted.int_at("members.1.charged") == 320
+
+    refused = upload(ann, show, sample_build(70, 101))
+    expect refused.status() == 409 and refused.text_at("error") == "over_budget"
+    expect refused.json_at("problems")
+      == `[{"kind":"over_allowance","member":"bo","needed":401,"allowed":400}]`
+    expect upload(bo, show, sample_build(0, 0)).status() == 403
+    expect ann.delete("{show}/members/bo").text_at("error") == "owns_scenes"
+    expect bo.get(show).body == accepted.body
+  })
+}
+
+test "a faulty manifest's refusal names the field" with scenarios {
+  with_server(() => {
+    (ann, _, show) = start_show()
+    dangling = upload(ann, show, manifest([piece("a", 1, "b")], []))
+    expect dangling.status() == 400 and dangling.text_at("field") == "pieces[0].refs[0]"
+    twins = upload(ann, show, manifest([piece("a", 1), piece("a", 1)], []))
+    expect twins.status() == 400 and twins.text_at("field") == "pieces[1].name"
+    stranger = upload(ann, show, manifest([], [scene("intro", "cy", "")]))
+    expect stranger.status() == 409 and stranger.text_at("field") == "scenes[0].owner"
+    negative = ann.post("{show}/builds", `{"pieces":[{"name":"a","size":-1}],"scenes":[]}`)
+    expect negative.status() == 400 and negative.text_at("field") == "pieces[0].size"
+  })
+}
+
+test "a member isn't refused when another stops sharing, even after a crash" with scenarios {
+  with_server(() => {
+    (ann, _, show) = start_show()
+    expect upload(ann, show, sample_build(70, 20)).status() == 201
+    alone = upload(ann, show, sample_build(70, 20, bo_shares: false))
+    expect alone.json_at("members.0")
+      == `{"name":"ann","is_organizer":true,"allowance":400,"charged":670,"excused":300,"spare":0}`
+
+    kill()
+    start([])
+    expect upload(ann, show, sample_build(100, 20, bo_shares: false)).int_at("build") == 3
+    expect upload(ann, show, sample_build(101, 20, bo_shares: false)).text_at("problems.0.member")
+      == "ann"
+  })
+}
+
+test "an upload and a transfer can't both take the same spare bytes" with scenarios {
+  with_server(() => {
+    (ann, _, show) = start_show()
+    statuses = simulate(only: [], () => tasks.map_index(2, i => {
+      reply = if i == 0 {
+        upload(ann, show, sample_build(100, 0))
+      } else {
+        ann.post("{show}/transfers", `{"from":"ann","bytes":1}`)
+      }
+
+      reply.status()
+    }))
+
+    expect statuses == [201, 409] or statuses == [409, 200]
+  })
+}
+
+test "a member isn't removed while a build with their scene is accepted" with scenarios {
+  with_server(() => {
+    (ann, _, show) = start_show()
+    statuses = simulate(only: [], () => tasks.map_index(2, i => {
+      reply = if i == 0 {
+        upload(ann, show, manifest([], [scene("blank", "bo", "")]))
+      } else {
+        ann.delete("{show}/members/bo")
+      }
+
+      reply.status()
+    }))
+
+    expect statuses == [201, 409] or statuses == [409, 200]
+  })
+}
+
+// This runs many times, with a crash, a power loss or a disk fault at each write in turn.
+test "whatever fails, an acknowledged change is kept and a retry doesn't repeat it" with scenarios {
+  with_server(() => {
+    (ann, _, show) = start_show()
+    replies = simulate(() => tasks.map_index(2, i => keyed_change(ann, show, i)))
+    if replies[0].end is :status(201) { expect ann.get(show).int_at("build") == 1 }
+    if replies[1].end is :status(200) { expect ann.get(show).int_at("members.1.allowance") == 410 }
+
+    expect tasks.map_index(2, i => keyed_change(ann, show, i).status()) == [201, 200]
+    saved = ann.get(show)
+    expect saved.int_at("build") == 1 and saved.int_at("members.1.allowance") == 410
+  })
+}
+
+fn keyed_change(organizer: TestClient, show: Str, i: Int) -> Reply {
+  keyed = organizer.with_header("idempotency-key", "key-{i}")
+  if i == 0 { upload(keyed, show, sample_build(70, 20)) } else { give(keyed, show, "bo", 10) }
+}
+
 fn set_up_group(name: Str) -> Customer {
   (organizer, member, leaver) = (sign_up(name), sign_up("{name}-artist"), sign_up("{name}-leaver"))
   show = create_show(organizer, 1000, "{name} show")
@@ -114,6 +236,10 @@ fn set_up_group(name: Str) -> Customer {
   _ = give(organizer, show, "{name}-artist", 400)
   back = json.object().put("from", "{name}-artist").put("bytes", 10).finish()
   _ = organizer.post("{show}/transfers", back)
+  (sine, noise) = ("{name}-sine", "{name}-noise")
+  pieces = [piece(sine, 10), piece(noise, 10), piece("{name}-art", 100, "{sine} {noise}")]
+  scenes = [scene("{name}-intro", "{name}-artist", "{name}-art {sine}")]
+  _ = upload(organizer, show, manifest(pieces, scenes, "{sine} {noise}"))
   Customer {
     people: [organizer, member],
     leavers: [(leaver, organizer.new_request("DELETE", "{show}/members/{name}-leaver", ""))],

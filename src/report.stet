@@ -6,6 +6,7 @@ pub data Report is Json {
   id: Text,
   name: Text,
   limit: Int,
+  build: Int,
   reachable: Int,
   reserve: Reserve,
   members: List<Member>,
@@ -40,6 +41,7 @@ pub fn of(id: Str, show: Show) -> Report {
     id,
     name: show.name,
     limit: budget.limit,
+    build: show.build_number,
     reachable: budget.totals.reachable,
     reserve: Reserve {
       allowance: budget.reserve,

@@ -3,6 +3,8 @@ import server/private_rows { Private, Reader }
 import server/saved_state { Tx }
 import server/store
 import ./budget { Budget }
+import ./build { Build }
+import ./ledger { Line }
 
 const max_shows_per_organizer = 20
 
@@ -13,7 +15,11 @@ pub data Show {
   organizer: Text,            // an account's id
   accounts: Map<Text, Text>,  // the id of each member's account, by the member's name
   budget: Budget,
+  build_number: Size = 0,  // how many builds have been accepted
 }
+
+// A show's last accepted build, with a line for each piece. It's large, so it has a row of its own.
+pub data Accepted { build: Build, lines: List<Line> }
 
 pub fn Show.add_member(edit self, name: Str, account: Str) {
   @budget.add_member(name)
@@ -37,6 +43,7 @@ pub ShowIndexes is store.Indexes<Text, Private<Show>> {
 // A show's id is both the key and the owner of its rows.
 pub type State {
   pub shows: store.Table<Text, Private<Show>, store.InMemory, ShowIndexes> = store.Table(),
+  pub builds: store.Table<Text, Private<Accepted>> = store.Table(),
 }
 
 pub State is store.Tables
@@ -47,7 +54,7 @@ pub State is saved_state.Stored {
   keeps_members = true
 
   fn rules(before: State, after: State, edit tx: Tx) {
-    State { shows } = after  // A new table won't compile until it's listed here.
+    State { shows, builds } = after  // A new table won't compile until it's listed here.
 
     only_organizer = shows.all_changes(before.shows, (id, _, _) => {
       versions(before, after, private_rows.read_as(id)).all(show => show.organizer == tx.user_id)
@@ -62,6 +69,14 @@ pub State is saved_state.Stored {
 
     tx.guard_rule("those who have an allowance are those who may see the show", same_people)
 
+    // The rules above then cover builds too.
+    numbered = builds.all_changes(before.builds, (id, _, _) => {
+      reader = private_rows.read_as(id)
+      before.build_number(reader) != after.build_number(reader)
+    })
+
+    tx.guard_rule("a build changes only along with its show's build number", numbered)
+
     tx.guard_rule(
       "an organizer has a limited number of shows",
       shows.count_by(it => it.organizer, tx.user_id) <= max_shows_per_organizer,
@@ -75,4 +90,8 @@ fn versions(before: State, after: State, reader: Reader) -> List<Show> {
   [before.shows.get(reader.owner), after.shows.get(reader.owner)].filter_map(
     row => row?.read(reader)
   )
+}
+
+fn State.build_number(self, reader: Reader) -> Size? {
+  @shows.get(reader.owner)?.read(reader)?.build_number
 }

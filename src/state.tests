@@ -37,3 +37,16 @@ test "an account and an allowance are added together" {
   show.budget.add_member("bo")
   expect is_allowed("ann", state => state.shows.put("0", Private("0", show)))
 }
+
+fn put_build(edit state: State, id: Str) {
+  state.builds.put(id, Private(id, Accepted { build: Build.empty(), lines: [] }))
+}
+
+test "a build changes only along with its show's build number" {
+  expect not is_allowed("ann", state => put_build(edit state, "0"))
+  expect not is_allowed("ann", state => put_build(edit state, "no show"))
+  expect is_allowed("ann", state => {
+    put_build(edit state, "0")
+    state.shows.put("0", Private("0", Show { ..new_show("ann"), build_number: 1 }))
+  })
+}

@@ -1,0 +1,82 @@
+// The route that checks a new build, and saves it if it fits.
+import error
+import json { Json }
+import server/http { Request, Response, SignedIn }
+import server/private_rows { Private }
+import server/verbs { Verbs }
+import ./access
+import ./budget { Problem }
+import ./build { LinkError, Manifest }
+import ./ledger
+import ./report
+import ./state { Accepted, database, Show }
+import ./totals
+
+pub fn add_routes(edit router: http.Router<Text>) {
+  router.with(http.Options { max_body: 8 << 20, cpu: 2s }, group => {
+    group.write("POST /shows/:show/builds", upload)
+  })
+}
+
+data Refusal is Json { error: Text, message: Text, problems: List<Problem> }
+
+fn upload(
+  caller: SignedIn<Text>,
+  request: Request,
+  show: Str,
+  body: http.Later<Manifest>,
+) -> Response {
+  // The search is slow, so it runs before the change. Checking the caller and the owners first
+  // limits who can start one, and how many shares it makes.
+  checked = access.organizer_for(database.state(), caller, show).show
+  manifest = body.read()
+  check_owners(manifest, checked)
+  divided = request.compute(() => {
+    linked = build.link(manifest) catch e { fail refusal(e) }
+    Frozen.of((linked, ledger.divide(linked)))
+  })
+
+  database.write(request, caller, (state, _) => {
+    viewer = access.organizer_for(state, caller, show)
+    var edited = viewer.show
+    check_owners(manifest, edited)  // One may have been removed since.
+    lines = ledger.excuse(divided.1, viewer.last_build(state).lines)
+    problems = edited.budget.submit(totals.add_up(lines))
+    if not problems.is_empty() {
+      return http.json(409, json.encode(Refusal {
+        error: "over_budget",
+        message: "the build doesn't fit",
+        problems,
+      }))
+    }
+
+    edited.build_number += 1
+    state.builds.put(show, Private(show, Accepted { build: divided.0, lines }))
+    state.shows.put(show, Private(show, edited))
+    http.json_of(201, report.of(show, edited))
+  })
+}
+
+fn check_owners(manifest: Manifest, show: Show) {
+  if manifest.scenes.find_where(scene => not show.accounts.has(scene.owner)) is some(at) {
+    fail error.with_field(
+      error.conflict("isn't a member of the show", code: "not_a_member"),
+      "scenes[{at}].owner",
+    )
+  }
+}
+
+fn refusal(reason: LinkError) -> error.Error {
+  match reason {
+    :repeated_name(field) =>
+      error.with_field(error.bad_request("is used twice", code: "repeated_name"), field)
+    :unknown_piece(field) => error.with_field(
+      error.bad_request("isn't a piece of this build", code: "unknown_piece"),
+      field,
+    )
+    :too_many_references => error.bad_request(
+      "a build may have at most {build.max_references} references",
+      code: "too_many_references",
+    )
+  }
+}
