@@ -12,6 +12,7 @@ import server/private_rows
 import server/saved_state
 import ./access
 import ./accounts
+import ./breakdown
 import ./crew
 import ./shows
 import ./uploads
@@ -25,6 +26,7 @@ fn add_routes(edit router: http.Router<Text>) {
   shows.add_routes(edit router)
   crew.add_routes(edit router)
   uploads.add_routes(edit router)
+  breakdown.add_routes(edit router)
   router.health("/healthz", () => true)
 }
 

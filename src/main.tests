@@ -229,6 +229,36 @@ fn keyed_change(organizer: TestClient, show: Str, i: Int) -> Reply {
   if i == 0 { upload(keyed, show, sample_build(70, 20)) } else { give(keyed, show, "bo", 10) }
 }
 
+test "members see what dropping scenes would free" with scenarios {
+  with_server(() => {
+    (ann, bo, show) = start_show()
+    expect bo.get("{show}/scenes").body == `{"build":0,"scenes":[]}`
+    _ = upload(ann, show, sample_build(70, 20))
+    expect bo.get("{show}/scenes").json_at("scenes")
+      == `[{"name":"tunnel","owner":"ann","frees":70},{"name":"song","owner":"bo","frees":20}]`
+    expect bo.get("{show}/saving?scene=song").body
+      == `{"build":1,"frees":20,"pieces":[{"name":"tune","size":20}]}`
+    expect bo.get("{show}/saving?scene=song&scene=tunnel").int_at("frees") == 690
+    expect bo.get("{show}/saving?scene=credits").status() == 404
+    expect bo.get("{show}/saving").status() == 400
+  })
+}
+
+test "members see who pays for each piece, a page at a time" with scenarios {
+  with_server(() => {
+    (ann, bo, show) = start_show()
+    _ = upload(ann, show, sample_build(70, 20))
+    _ = upload(ann, show, sample_build(70, 20, bo_shares: false))
+    first = bo.get("{show}/pieces?limit=5")
+    expect first.text_at("pieces.0.status") == "common" and first.int_at("next") == 5
+    expect first.json_at("pieces.1")
+      == `{"name":"synth","size":500,"status":"charged","shares":[{"member":"ann","charged":500,"excused":250}]}`
+    expect bo.get("{show}/pieces?from=5").body
+      == `{"build":2,"pieces":[{"name":"sketch","size":9000,"status":"unreachable","shares":[]}]}`
+    expect bo.get("{show}/pieces?from=99").int_at("pieces.size") == 0
+  })
+}
+
 fn set_up_group(name: Str) -> Customer {
   (organizer, member, leaver) = (sign_up(name), sign_up("{name}-artist"), sign_up("{name}-leaver"))
   show = create_show(organizer, 1000, "{name} show")
@@ -240,6 +270,7 @@ fn set_up_group(name: Str) -> Customer {
   pieces = [piece(sine, 10), piece(noise, 10), piece("{name}-art", 100, "{sine} {noise}")]
   scenes = [scene("{name}-intro", "{name}-artist", "{name}-art {sine}")]
   _ = upload(organizer, show, manifest(pieces, scenes, "{sine} {noise}"))
+  _ = member.get("{show}/saving?scene={name}-intro")
   Customer {
     people: [organizer, member],
     leavers: [(leaver, organizer.new_request("DELETE", "{show}/members/{name}-leaver", ""))],
