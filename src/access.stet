@@ -1,6 +1,8 @@
 // Who may do what. Handlers get at a show's rows only through these functions.
 import error
+import server/api_keys
 import server/http { SignedIn }
+import server/members { Members }
 import server/private_rows { Reader }
 import ./build { Build }
 import ./state { Accepted, Show, State }
@@ -14,11 +16,9 @@ pub fn viewer_for(state: State, caller: SignedIn<Text>, show_id: Str) -> Viewer 
     result.reader.owner == show_id and result.show.accounts.values().has(caller.id)
   }
 
-  reader = private_rows.read_as(show_id)
-  stored = error.found(state.shows.get(show_id))
-  show = error.found(stored.read(reader))
-  if not show.accounts.values().has(caller.id) { fail error.not_found() }
-  Viewer { reader, show }
+  viewer = open(state, private_rows.read_as(show_id))
+  if not viewer.show.accounts.values().has(caller.id) { fail error.not_found() }
+  viewer
 }
 
 pub fn organizer_for(state: State, caller: SignedIn<Text>, show_id: Str) -> Viewer {
@@ -32,6 +32,28 @@ pub fn organizer_for(state: State, caller: SignedIn<Text>, show_id: Str) -> View
   }
 
   viewer
+}
+
+// Lets in the show's organizer, or its build machine.
+pub fn uploader_for(
+  state: State,
+  accounts: Members,
+  caller: SignedIn<Text>,
+  show_id: Str,
+) -> Viewer {
+  claim if succeeds {
+    result.reader.owner == show_id
+      and (result.show.organizer == caller.id or api_keys.team_of(accounts, caller) == show_id)
+  }
+
+  if api_keys.team_of(accounts, caller) != show_id { return organizer_for(state, caller, show_id) }
+  open(state, private_rows.read_as(show_id))
+}
+
+fn open(state: State, take reader: Reader) -> Viewer {
+  stored = error.found(state.shows.get(reader.owner))
+  show = error.found(stored.read(reader))
+  Viewer { reader, show }
 }
 
 // Before a show's first build, this is an empty one.

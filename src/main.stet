@@ -14,17 +14,23 @@ import ./access
 import ./accounts
 import ./breakdown
 import ./crew
+import ./machines
 import ./shows
 import ./uploads
 import ./state { database }
 
 // A route can only look inside a show's rows for a caller whom src/access.stet has let in.
-claim never uses private_rows.read_as except [access.viewer_for, state.State.rules]
+claim never uses private_rows.read_as except [
+  access.viewer_for,
+  access.uploader_for,
+  state.State.rules,
+]
 
 fn add_routes(edit router: http.Router<Text>) {
   accounts.add_routes(edit router)
   shows.add_routes(edit router)
   crew.add_routes(edit router)
+  machines.add_routes(edit router)
   uploads.add_routes(edit router)
   breakdown.add_routes(edit router)
   router.health("/healthz", () => true)

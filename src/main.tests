@@ -3,7 +3,7 @@ import json
 import tasks
 import server/access_test { Customer }
 import server/request_search
-import server/scenarios { Reply, TestClient, anonymous, as_user, kill, start }
+import server/scenarios { Reply, TestClient, anonymous, as_user, kill, start, wait }
 import ./build { Manifest }
 import ./samples { manifest, piece, scene }
 
@@ -259,6 +259,38 @@ test "members see who pays for each piece, a page at a time" with scenarios {
   })
 }
 
+// Returns a client that signs in with a new key of the show's, and the path of that key.
+fn add_machine(organizer: TestClient, show: Str, label: Str = "farm") -> (TestClient, Text) {
+  made = organizer.post("{show}/keys", json.object().put("label", label).finish())
+  machine = as_user(label).with_header("authorization", "Bearer {made.text_at("key")}")
+  (machine, "{show}/keys/{made.text_at("id")}")
+}
+
+test "a build machine's key only uploads, only to its show, and only until it's revoked"
+    with scenarios {
+  with_server(() => {
+    (ann, bo, show) = start_show()
+    (machine, key) = add_machine(ann, show)
+    expect upload(machine, show, sample_build(70, 20)).status() == 201
+    expect upload(machine, create_show(ann, 1000), manifest([], [])).status() == 404
+    expect give(machine, show, "bo", 1).status() == 401 and machine.get(show).status() == 401
+    expect bo.post("{show}/keys", `{"label":"mine"}`).status() == 403
+    expect ann.get("{show}/keys").int_at("keys.size") == 1
+
+    expect ann.delete(key).status() == 204
+    expect upload(machine, show, sample_build(70, 20)).status() == 401
+  })
+}
+
+test "an old session needs the password to make a key" with scenarios {
+  with_server(() => {
+    (ann, _, show) = start_show()
+    wait(11m)
+    expect ann.post("{show}/keys", `{"label":"farm"}`).status() == 403
+    expect ann.post("{show}/keys", `{"label":"farm","password":"ann password"}`).status() == 201
+  })
+}
+
 fn set_up_group(name: Str) -> Customer {
   (organizer, member, leaver) = (sign_up(name), sign_up("{name}-artist"), sign_up("{name}-leaver"))
   show = create_show(organizer, 1000, "{name} show")
@@ -271,10 +303,15 @@ fn set_up_group(name: Str) -> Customer {
   scenes = [scene("{name}-intro", "{name}-artist", "{name}-art {sine}")]
   _ = upload(organizer, show, manifest(pieces, scenes, "{sine} {noise}"))
   _ = member.get("{show}/saving?scene={name}-intro")
+  (machine, _) = add_machine(organizer, show, "{name}-farm")
   Customer {
-    people: [organizer, member],
+    people: [organizer, member, machine],
     leavers: [(leaver, organizer.new_request("DELETE", "{show}/members/{name}-leaver", ""))],
-    refused: [(member, "POST DELETE /shows/:show/*")],
+    refused: [
+      (member, "POST DELETE /shows/:show/*"),
+      (member, "GET /shows/:show/keys"),
+      (machine, "/shows/* except /shows/:show/builds"),
+    ],
   }
 }
 

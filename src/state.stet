@@ -1,4 +1,5 @@
 // The stored data, and the rules that every change to it has to pass.
+import server/api_keys
 import server/private_rows { Private, Reader }
 import server/saved_state { Tx }
 import server/store
@@ -56,11 +57,18 @@ pub State is saved_state.Stored {
   fn rules(before: State, after: State, edit tx: Tx) {
     State { shows, builds } = after  // A new table won't compile until it's listed here.
 
-    only_organizer = shows.all_changes(before.shows, (id, _, _) => {
-      versions(before, after, private_rows.read_as(id)).all(show => show.organizer == tx.user_id)
+    by_right = shows.all_changes(before.shows, (id, _, _) => {
+      changed = versions(before, after, private_rows.read_as(id))
+      changed.all(show => show.organizer == tx.user_id)
+        or (is_build_machine(tx, id)
+          and changed is [earlier, later]
+          and later.is_set_up_as(earlier))
     })
 
-    tx.guard_rule("only its organizer changes a show", only_organizer)
+    tx.guard_rule(
+      "only its organizer changes a show, apart from its build machine's uploads",
+      by_right,
+    )
 
     same_people = shows.all_changes(before.shows, (id, _, _) => {
       versions(before, after, private_rows.read_as(id))
@@ -94,4 +102,15 @@ fn versions(before: State, after: State, reader: Reader) -> List<Show> {
 
 fn State.build_number(self, reader: Reader) -> Size? {
   @shows.get(reader.owner)?.read(reader)?.build_number
+}
+
+fn is_build_machine(tx: Tx, show_id: Str) -> Bool {
+  api_keys.list(tx.members, :team(show_id)).any(key => tx.user_id == "key:{key.id}")
+}
+
+// Whether two versions of a show differ only in what an upload changes.
+fn Show.is_set_up_as(self, other: Show) -> Bool {
+  self == Show { ..other, budget: @budget, build_number: @build_number }
+    and @budget.limit == other.budget.limit
+    and @budget.allowances == other.budget.allowances
 }

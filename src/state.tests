@@ -50,3 +50,15 @@ test "a build changes only along with its show's build number" {
     state.shows.put("0", Private("0", Show { ..new_show("ann"), build_number: 1 }))
   })
 }
+
+test "an upload may not change a show's organizer, limit or allowances" {
+  var show = new_show("ann")
+  show.add_member("bo", "bo's id")
+  expect Show { ..show, build_number: 1 }.is_set_up_as(show)
+  expect not Show { ..show, organizer: "bo" }.is_set_up_as(show)
+  expect not Show { ..new_show("ann"), budget: Budget(8192) }.is_set_up_as(new_show("ann"))
+
+  var richer = copy show
+  richer.budget.reassign(:reserve, :member("bo"), 1)
+  expect not richer.is_set_up_as(show)
+}

@@ -13,9 +13,10 @@ import ./state { Accepted, database, Show }
 import ./totals
 
 pub fn add_routes(edit router: http.Router<Text>) {
-  router.with(http.Options { max_body: 8 << 20, cpu: 2s }, group => {
-    group.write("POST /shows/:show/builds", upload)
-  })
+  router.with(
+    http.Options { max_body: 8 << 20, cpu: 2s, caller_kinds: ["_", "team_key"] },
+    group => { group.write("POST /shows/:show/builds", upload) },
+  )
 }
 
 data Refusal is Json { error: Text, message: Text, problems: List<Problem> }
@@ -28,7 +29,7 @@ fn upload(
 ) -> Response {
   // The search is slow, so it runs before the change. Checking the caller and the owners first
   // limits who can start one, and how many shares it makes.
-  checked = access.organizer_for(database.state(), caller, show).show
+  checked = access.uploader_for(database.state(), database.members(), caller, show).show
   manifest = body.read()
   check_owners(manifest, checked)
   divided = request.compute(() => {
@@ -36,8 +37,8 @@ fn upload(
     Frozen.of((linked, ledger.divide(linked)))
   })
 
-  database.write(request, caller, (state, _) => {
-    viewer = access.organizer_for(state, caller, show)
+  database.write(request, caller, (state, tx) => {
+    viewer = access.uploader_for(state, tx.members, caller, show)
     var edited = viewer.show
     check_owners(manifest, edited)  // One may have been removed since.
     lines = ledger.excuse(divided.1, viewer.last_build(state).lines)

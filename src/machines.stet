@@ -1,0 +1,53 @@
+// The organizer's routes for the keys of a show's build machine. A key can only upload builds.
+import json { Json }
+import server/account
+import server/api_keys
+import server/http { Request, Response, SignedIn }
+import server/members
+import server/verbs { Verbs }
+import ./access
+import ./state { database }
+
+pub fn add_routes(edit router: http.Router<Text>) {
+  router.with(members.slow, group => group.write("POST /shows/:show/keys", create))
+  router.read("GET /shows/:show/keys", list)
+  router.write("DELETE /shows/:show/keys/:key", revoke)
+}
+
+data NewKey is Json { label: Text, password: account.Password? }
+data KeyReply is Json { id: Text, label: Text, created_at: Moment }
+data KeyList is Json { keys: List<KeyReply> }
+
+fn reply(key: api_keys.Key) -> KeyReply {
+  KeyReply { id: key.id, label: key.label, created_at: key.created_at }
+}
+
+// A key outlasts the session that made it, so one that's over ten minutes old needs the password.
+fn create(caller: SignedIn<Text>, request: Request, show: Str, new: NewKey) -> Response {
+  api_keys.create(
+    request,
+    caller,
+    new.password,
+    new.label,
+    database,
+    password_grace: 10m,
+    (state, _, key) => {
+      _ = access.organizer_for(state, caller, show)
+      http.json_of(201, reply(key))
+    },
+    rights: :team(show),
+  )
+}
+
+fn list(caller: SignedIn<Text>, show: Str) -> KeyList {
+  _ = access.organizer_for(database.state(), caller, show)
+  KeyList { keys: api_keys.list(database.members(), :team(show)).map(key => reply(key)) }
+}
+
+fn revoke(caller: SignedIn<Text>, request: Request, show: Str, key: Str) -> Response {
+  database.write(request, caller, (state, tx) => {
+    _ = access.organizer_for(state, caller, show)
+    api_keys.revoke(edit tx, :team(show), key)
+    http.empty(204)
+  })
+}
