@@ -291,6 +291,22 @@ test "an old session needs the password to make a key" with scenarios {
   })
 }
 
+test "deleting a show ends its keys, and makes room for another show" with scenarios {
+  with_server(() => {
+    (ann, bo, show) = start_show()
+    (machine, _) = add_machine(ann, show)
+    expect upload(machine, show, sample_build(70, 20)).status() == 201
+    for _ in 1..20 { _ = create_show(ann, 256) }
+    expect ann.post("/shows", `{"name":"One more","limit":256}`).status() == 409
+
+    expect bo.delete(show).status() == 403
+    expect ann.delete(show).status() == 204
+    expect bo.get(show).status() == 404
+    expect upload(machine, show, sample_build(70, 20)).status() == 401
+    expect ann.post("/shows", `{"name":"One more","limit":256}`).status() == 201
+  })
+}
+
 fn set_up_group(name: Str) -> Customer {
   (organizer, member, leaver) = (sign_up(name), sign_up("{name}-artist"), sign_up("{name}-leaver"))
   show = create_show(organizer, 1000, "{name} show")

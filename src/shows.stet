@@ -1,5 +1,6 @@
 // The routes for shows.
 import json { Json }
+import server/api_keys
 import server/http { Created, Reply, Request, Response, SignedIn }
 import server/private_rows { Private }
 import server/verbs { Verbs }
@@ -12,6 +13,7 @@ pub fn add_routes(edit router: http.Router<Text>) {
   router.write("POST /shows", create)
   router.read("GET /shows", list)
   router.read("GET /shows/:show", get)
+  router.write("DELETE /shows/:show", delete)
 }
 
 data NewShow is Json { name: ShowName, limit: SizeLimit }
@@ -53,4 +55,14 @@ fn list(caller: SignedIn<Text>, request: Request, wanted: Page) -> ShowList {
 
 fn get(caller: SignedIn<Text>, show: Str) -> Report {
   report.of(show, access.viewer_for(database.state(), caller, show).show)
+}
+
+fn delete(caller: SignedIn<Text>, request: Request, show: Str) -> Response {
+  database.write(request, caller, (state, tx) => {
+    _ = access.organizer_for(state, caller, show)
+    state.shows.remove(show)
+    state.builds.remove(show)
+    api_keys.revoke_team_keys(edit tx, show)
+    http.empty(204)
+  })
 }

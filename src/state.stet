@@ -85,6 +85,9 @@ pub State is saved_state.Stored {
 
     tx.guard_rule("a build changes only along with its show's build number", numbered)
 
+    no_orphans = shows.all_changes(before.shows, (id, _, _) => shows.has(id) or not builds.has(id))
+    tx.guard_rule("a deleted show leaves no build behind", no_orphans)
+
     tx.guard_rule(
       "an organizer has a limited number of shows",
       shows.count_by(it => it.organizer, tx.user_id) <= max_shows_per_organizer,

@@ -62,3 +62,10 @@ test "an upload may not change a show's organizer, limit or allowances" {
   richer.budget.reassign(:reserve, :member("bo"), 1)
   expect not richer.is_set_up_as(show)
 }
+
+test "a deleted show leaves no build behind" {
+  expect not is_allowed("ann", state => {
+    put_build(edit state, "0")
+    state.shows.remove("0")
+  })
+}
