@@ -1,10 +1,12 @@
 // These tests run the real server on a simulated network, disk and clock.
 import json
+import random
 import tasks
 import server/access_test { Customer }
 import server/request_search
 import server/scenarios { Reply, TestClient, anonymous, as_user, kill, start, wait }
 import ./build { Manifest }
+import ./model { Model }
 import ./samples { manifest, piece, scene }
 
 fn with_server(scenario: fn()) { scenarios.run(main, scenario) }
@@ -304,6 +306,77 @@ test "deleting a show ends its keys, and makes room for another show" with scena
     expect bo.get(show).status() == 404
     expect upload(machine, show, sample_build(70, 20)).status() == 401
     expect ann.post("/shows", `{"name":"One more","limit":256}`).status() == 201
+  })
+}
+
+// Up to `most` of the six pieces that `edited_at_random` uses.
+fn random_names(edit rng: random.Rng, most: Size) -> Text {
+  List.filled_by(rng.below(most + 1), _ => "p{rng.below(6)}").join(" ")
+}
+
+// Changes a few parts of a build. Sizes are multiples of 6, so that up to three members split them
+// evenly.
+fn edited_at_random(edit rng: random.Rng, sent: Manifest) -> Manifest {
+  var pieces = copy sent.pieces[..], scenes = copy sent.scenes[..], common = sent.common.join(" ")
+  for _ in 0..=rng.below(3) {
+    at = rng.below(11)
+    match at {
+      0..=5 => pieces[at] = piece("p{at}", 6 * rng.below(10), random_names(edit rng, 2))
+      6..=9 =>
+        scenes[at - 6] = scene("s{at - 6}", model.names[rng.below(3)], random_names(edit rng, 2))
+      else => common = random_names(edit rng, 1)
+    }
+  }
+
+  manifest(pieces, scenes, common)
+}
+
+test "a series of builds is charged, quoted and refused as the model says" (seed: u64)
+    with scenarios {
+  with_server(() => {
+    (limit, allowance, reserve) = (200, 48, 56)
+    ann = sign_up("ann")
+    show = create_show(ann, limit)
+    for name in ["bo", "cy"] {
+      _ = sign_up(name)
+      _ = add_member(ann, show, name)
+    }
+
+    for name in model.names { _ = give(ann, show, name, allowance) }
+
+    var rng = random.new(seed)
+    var current = Model {
+      last: manifest(
+        List.filled_by(6, at => piece("p{at}", 36)),
+        List.filled_by(4, at => scene("s{at}", "ann", "")),
+      ),
+    }
+
+    for _ in 0..40 {
+      sent = edited_at_random(edit rng, current.last)
+      next = current.after(sent)
+      (total, overhead) = (model.size_with(sent, sent.scenes), model.size_with(sent, []))
+      fits = total <= limit
+        and overhead <= reserve
+        and model.names.all(name => next.charged(name) - next.excused_to(name) <= allowance)
+      reply = upload(ann, show, sent)
+      expect reply.status() == if fits { 201 } else { 409 }
+      if not fits { continue }
+
+      expect reply.int_at("reachable") == total and reply.int_at("reserve.overhead") == overhead
+      for at, name in model.names {
+        expect reply.int_at("members.{at}.charged") == next.charged(name)
+        expect reply.int_at("members.{at}.excused") == next.excused_to(name)
+      }
+
+      quotes = ann.get("{show}/scenes")
+      for at, dropped in sent.scenes {
+        rest = sent.scenes.filter(kept => kept.name != dropped.name)
+        expect quotes.int_at("scenes.{at}.frees") == total - model.size_with(sent, rest)
+      }
+
+      current = next
+    }
   })
 }
 
