@@ -1,4 +1,4 @@
-// Runs the built server, for what a simulation can't show: real sockets and files.
+// Runs the built server on real sockets and files, with the largest build that the limits allow.
 import exec
 import json { Json }
 import settings
@@ -7,7 +7,43 @@ import web
 
 data Login is Json { name: Text, password: Text }
 data Joined is Json { token: Text }
-data Show is Json { id: Text }
+data Member { charged: Int, excused: Int }
+data Report is Json { id: Text, reachable: Int, members: List<Member> }
+data Saving is Json { frees: Int }
+data SceneList is Json { scenes: List<Saving> }
+data Piece { name: Text, size: Int, refs: List<Text> = [] }
+data PieceList is Json { pieces: List<Piece> }
+data Scene { name: Text, owner: Text, roots: List<Text> }
+data Manifest is Json { pieces: List<Piece>, scenes: List<Scene> }
+
+const member_count = 32
+const piece_count = 10_000
+const scene_count = 200
+const piece_size = 64
+const limit = piece_count * piece_size
+
+// The names are as long as an account's may be, and as a body of 8 MiB has room for.
+fn member_name(at: Int) -> Text { "member{at.zero_pad(58)}" }
+
+fn piece_name(at: Int) -> Text { "piece{(at % piece_count).zero_pad(30)}" }
+
+// Every piece is on one cycle, so each scene needs them all. There are 200,000 references.
+fn largest_build(owners: Int) -> Text {
+  pieces = List.filled_by(piece_count, at => {
+    refs = List.filled_by(if at < scene_count { 19 } else { 20 }, n => piece_name(at + 1 + n * 487))
+    Piece { name: piece_name(at), size: piece_size, refs }
+  })
+
+  scenes = List.filled_by(scene_count, at => {
+    Scene { name: "s{at}", owner: member_name(at % owners), roots: [piece_name(at)] }
+  })
+
+  json.encode(Manifest { pieces, scenes })
+}
+
+fn verify(holds: Bool, what: Str) {
+  if not holds { panic("wrong: {what}") }
+}
 
 // Starts the server, and waits until it says that it's ready.
 fn start() -> exec.Child {
@@ -18,14 +54,47 @@ fn start() -> exec.Child {
   server
 }
 
+fn join(api: web.Client, name: Str) -> Text {
+  api.post_json<Joined>("/join", json.encode(Login { name, password: "a long password" })).token
+}
+
 fn main() {
   url = settings.url("URL") else panic("URL isn't set")
-  var api = web.Client { site: web.site(url) }
+  var api = web.Client { site: web.site(url) }, server = start()
+  tokens = List.filled_by(member_count, at => join(api, member_name(at)))
+  api.auth = web.bearer_from_secret(copy tokens[0], url)
+  id = api.post_json<Report>(
+    "/shows",
+    json.object().put("name", "Big").put("limit", limit).finish(),
+  ).id
+  for at in 0..member_count {
+    name = member_name(at)
+    if at > 0 {
+      _ = api.post_json<Report>("/shows/{id}/members", json.object().put("name", name).finish())
+    }
+
+    transfer = json.object().put("to", name).put("bytes", limit / member_count).finish()
+    _ = api.post_json<Report>("/shows/{id}/transfers", transfer)
+  }
+
+  shared = api.post_json<Report>("/shows/{id}/builds", largest_build(member_count))
+  verify(shared.reachable == limit, "the reachable bytes")
+  verify(shared.members.all(member => member.charged == limit / member_count), "the even split")
+  verify(api.get_json<PieceList>("/shows/{id}/pieces?limit=1000").pieces.size == 1000, "a page")
+  verify(
+    api.get_json<SceneList>("/shows/{id}/scenes").scenes.all(scene => scene.frees == 0),
+    "each saving",
+  )
+  var every_scene: Url = "/shows/{id}/saving?scene=s0"
+  for at in 1..scene_count { every_scene = "{every_scene}&scene=s{at}" }
+  verify(api.get_json<Saving>(every_scene).frees == limit, "the saving of all the scenes")
+
+  // The shares are really on the disk: when one member leaves, the rest are excused her part.
+  _ = exec.stop(server, :kill, 0s)
   server = start()
-  login = Login { name: "ann", password: "a long password" }
-  token = api.post_json<Joined>("/join", json.encode(login)).token
-  api.auth = web.bearer_from_secret(copy token, url)
-  _ = api.post_json<Show>("/shows", `{"name":"Nebula","limit":4096}`)
+  fewer = api.post_json<Report>("/shows/{id}/builds", largest_build(member_count - 1))
+  verify(fewer.members.sum(member => member.charged) == limit, "the sum of the charges")
+  verify(fewer.members.sum(member => member.excused) == limit / member_count, "the excused bytes")
 
   // On Windows, :term is a kill.
   stopped = exec.stop(server, :term, 10s)
