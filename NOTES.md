@@ -23,3 +23,28 @@
 6. Reassigning never makes or loses a byte, and never takes one that I'm using.
 7. Only a show's members see it. Only its organizer changes its members and allowances, and only
    the organizer or the show's build machine uploads builds.
+
+## Other rules that a user would notice
+- A piece is split by members, not by scenes: two of my scenes that use it make one share.
+- A piece's odd bytes go one each to some of its users, in an order drawn from the names of the piece
+  and the members. The same build always gives the same charges.
+- A piece is known from build to build by its name. Its excuse ends if it's renamed, or if I stop
+  using it for one accepted build.
+- A piece that's new to me counts at my full share, even if someone left it in that same build.
+- If a piece that I was left with grows or shrinks later, my whole share of the difference counts.
+  Growth in the very build where someone leaves counts as if they had stayed.
+- The common code is a sharer too: if it stops needing a piece that I use, my share is excused.
+- Spare bytes are an allowance less the whole charge, excused or not, and never under 0. So a member
+  can have nothing spare and still have room to grow.
+- Overhead has to fit the reserve, even if members have bytes to spare. The organizer moves those.
+- A build is accepted or refused as a whole. Only the last accepted one is kept, and uploads count in
+  the order in which they're saved.
+- A build is refused if any reference dangles, even from an unreachable piece, if two pieces or two
+  scenes have one name, or if a scene's owner isn't a member.
+- A scene may have no roots, and several scenes may have the same ones.
+- Builds, transfers and removals name a member exactly as the report does, capitals included.
+- Anyone may join the service, and an organizer may add any account without asking. A new member's
+  allowance is 0.
+- The organizer can't be removed, and nor can a member who owns a scene in the last build. A removed
+  member's allowance goes to the reserve.
+- A show's name, limit and organizer never change. Accounts can't be renamed or deleted.
