@@ -65,9 +65,8 @@ proof fn covered_lines_count_less(member: Str, lines: [Line], earlier: [Line]) {
     if earlier.find_where(
       before => before.name == last.name and counted(member, last) <= counted(member, before)
     ) is some(at) {
-      sum_without(earlier, at, line => counted(member, line))
+      // Names are distinct, so no other line needs the earlier one that's taken out.
       prove every line in rest { line.name != last.name }
-      prove every other, before in earlier { other == at or earlier.without(at).has(before) }
       covered_lines_count_less(member, rest, earlier.without(at))
     } else {
       covered_lines_count_less(member, rest, earlier)

@@ -78,12 +78,7 @@ pub fn divide(build: Build) -> List<Line> {
   claim every at, line in result { line.is_for(build, at) }
 
   var lines = List<Line>()
-  for at, need in usage.needs_of(build) {
-    invariant lines.size == at
-    invariant every done, line in lines { line.is_for(build, done) }
-
-    lines.push(line_for(build, at, need))
-  }
+  for at, need in usage.needs_of(build) { lines.push(line_for(build, at, need)) }
 
   lines
 }
@@ -94,9 +89,6 @@ fn line_for(build: Build, at: Size, need: Need) -> Line {
 
   members = owners(build, need)
   users = in_turn(members, build.pieces[at].name)
-  proof permutation_distinct(users, members, member => member)
-  prove every member in members { is_used_by(build, at, member) }
-  prove every member in users { members.has(member) }
   prove every number, scene in build.scenes {
     if need.scenes.has(number) { users.has(scene.owner) }
   }

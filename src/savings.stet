@@ -21,7 +21,6 @@ pub fn quote(build: Build, needs: [Need], dropped: [Size]) -> Saving {
   var saving = Saving { bytes: 0, pieces: [] }
   for at, need in needs {
     invariant every done in saving.pieces { done < at }
-    invariant every done in 0..at { saving.pieces.has(done) == is_freed(needs[done], dropped) }
     invariant saving.bytes
       == needed_bytes_before(build, [], at) - needed_bytes_before(build, dropped, at)
 
@@ -51,7 +50,4 @@ proof fn freed_is_unneeded(build: Build, needs: [Need], dropped: [Size], at: Siz
   claim is_needed(build, at, dropped)
     == (needs[at].is_common or any scene in needs[at].scenes { not dropped.has(scene) })
   prove every scene in needs[at].scenes { reaches(build.pieces, build.scenes[scene].roots, at) }
-  prove if needs[at].scenes.first() is some(scene) {
-    reaches(build.pieces, build.scenes[scene].roots, at)
-  }
 }

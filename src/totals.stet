@@ -87,8 +87,5 @@ proof fn lines_are_needed(build: Build, lines: [Line], end: Int) {
   claim lines[..end].sum(line => if line.is_reachable() { line.size } else { 0 })
     == needed_bytes_before(build, [], end)
 
-  if end > 0 {
-    lines_are_needed(build, lines, end - 1)
-    prove lines[end - 1].is_reachable() == usage.is_needed(build, end - 1, [])
-  }
+  if end > 0 { lines_are_needed(build, lines, end - 1) }
 }

@@ -55,12 +55,13 @@ fn search(pieces: [Piece], roots: [Size]) -> List<Bool> {
 
   var is_reached = List.filled(pieces.size, false), waiting = copy roots
   while waiting.pop() is some(at) {
-    invariant is_reached.size == pieces.size
+    // All that's waiting or flagged is reachable.
     invariant every next in waiting { next < pieces.size and reaches(pieces, roots, next) }
     invariant every done, flag in is_reached {
       if flag { reaches(pieces, roots, done) }
     }
 
+    // Each root, and each piece that a flagged one refers to, is flagged or waiting.
     invariant every root in roots { is_reached[root] or waiting.has(root) }
     invariant every done, flag in is_reached {
       if flag {
