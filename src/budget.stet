@@ -85,9 +85,9 @@ pub fn Budget.reassign(edit self, from: Holder, to: Holder, bytes: ByteCount) {
     }
   }
 
-  // Nobody loses a byte that they're using.
-  claim every holder: Holder {
-    (@allowance(holder) else 0) >= min((old self).allowance(holder) else 0, (old self).used(holder))
+  // No member loses a byte that they're using. Budget's own claim says that of the reserve.
+  claim every member, allowance in @allowances {
+    allowance >= min((old @allowances).get(member) else 0, @totals.charge(member).bytes)
   }
 
   from_allowance = @allowance(from) else fail BudgetError.not_a_member
