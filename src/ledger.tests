@@ -68,3 +68,14 @@ test "a member who takes a piece over, or comes back to it, isn't excused" {
   expect ann_after([(90, "bo"), (90, "ann")]) == (90, 0)
   expect ann_after([(90, "ann bo"), (90, "ann"), (90, ""), (90, "ann")]) == (90, 0)
 }
+
+test "an odd byte that falls on a member is excused with the rest" {
+  for size in 0..=12 {
+    for others in ["bo", "cy", "bo cy"] {
+      (shared, _) = ann_after([(size, "ann {others}")])
+      expect ann_after([(size, "ann {others}"), (size, "ann")]) == (size, size - shared)
+      expect ann_after([(size, "ann {others}"), (size, "ann"), (size, "ann {others}")])
+        == (shared, 0)
+    }
+  }
+}

@@ -1,5 +1,5 @@
 // These tests run the real server on a simulated network, disk and clock.
-import json
+import json { Json }
 import random
 import tasks
 import server/access_test { Customer }
@@ -314,21 +314,97 @@ fn random_names(edit rng: random.Rng, most: Size) -> Text {
   List.filled_by(rng.below(most + 1), _ => "p{rng.below(6)}").join(" ")
 }
 
-// Changes a few parts of a build. Sizes are multiples of 6, so that up to three members split them
-// evenly.
+// Changes a few parts of a build. Some sizes are so small that they're nothing but odd bytes.
 fn edited_at_random(edit rng: random.Rng, sent: Manifest) -> Manifest {
-  var pieces = copy sent.pieces[..], scenes = copy sent.scenes[..], common = sent.common.join(" ")
+  var pieces = sent.pieces.sorted_by(piece => piece.name[..])
+  var scenes = sent.scenes.sorted_by(scene => scene.name[..]), common = sent.common.join(" ")
   for _ in 0..=rng.below(3) {
     at = rng.below(11)
     match at {
-      0..=5 => pieces[at] = piece("p{at}", 6 * rng.below(10), random_names(edit rng, 2))
+      0..=5 => {
+        size = rng.below(if rng.below(4) == 0 { 4 } else { 56 })
+        pieces[at] = piece("p{at}", size, random_names(edit rng, 2))
+      }
       6..=9 =>
         scenes[at - 6] = scene("s{at - 6}", model.names[rng.below(3)], random_names(edit rng, 2))
       else => common = random_names(edit rng, 1)
     }
   }
 
+  // Pieces and scenes are known by their names, so their order must make no difference.
+  rng.shuffle(edit pieces)
+  rng.shuffle(edit scenes)
   manifest(pieces, scenes, common)
+}
+
+// Returns the path of a new show, in which each of the model's members has this allowance.
+fn start_model_show(organizer: TestClient, limit: Int, allowance: Int) -> Text {
+  show = create_show(organizer, limit)
+  for name in ["bo", "cy"] { _ = add_member(organizer, show, name) }
+  for name in model.names { _ = give(organizer, show, name, allowance) }
+  show
+}
+
+data ListedShare { member: Text, charged: Int, excused: Int }
+data ListedLine { name: Text, size: Int, shares: List<ListedShare> }
+data LineList is Json { pieces: List<ListedLine> }
+
+fn listed_lines(member: TestClient, show: Str) -> List<ListedLine> {
+  json.decode<LineList>(member.get("{show}/pieces").body).pieces
+}
+
+// Finds who takes each piece's first and second odd byte, in a show of its own where everyone
+// shares every piece. The model then holds the server to that order, whatever the size and the
+// users are.
+fn find_turns(organizer: TestClient) -> Map<Text, List<Text>> {
+  show = start_model_show(organizer, 100, 10)
+  scenes = model.names.map(name => scene(name, name, "p0 p1 p2 p3 p4 p5"))
+  var turns = Map<Text, List<Text>>()
+  for size in 1..=3 {
+    _ = upload(organizer, show, manifest(List.filled_by(6, at => piece("p{at}", size)), scenes))
+    for line in listed_lines(organizer, show) {
+      edit order = turns.get_or_insert(line.name, [])
+      for share in line.shares {
+        if share.charged > 0 { order.push_unique(share.member) }
+      }
+
+      expect order.size == size
+    }
+  }
+
+  turns
+}
+
+// Compares the report, the piece list and the quotes with the model.
+fn expect_to_match(member: TestClient, show: Str, expected: Model) {
+  sent = expected.last
+  total = model.size_with(sent, sent.scenes)
+  report = member.get(show)
+  expect report.int_at("reachable") == total
+  expect report.int_at("reserve.overhead") == model.size_with(sent, [])
+  for at, name in model.names {
+    expect report.int_at("members.{at}.charged") == expected.charged(name)
+    expect report.int_at("members.{at}.excused") == expected.excused_to(name)
+  }
+
+  lines = listed_lines(member, show)
+  expect lines.size == sent.pieces.size
+  for at, line in lines {
+    expect line.name == sent.pieces[at].name and line.size == sent.pieces[at].size
+    expect line.shares.sorted_by(share => share.member[..]) == model.names.filter_map(name => {
+      charged = try expected.price(name, line.name, line.size)
+      ListedShare { member: name, charged, excused: expected.excused_of(name, line.name) }
+    })
+  }
+
+  quotes = member.get("{show}/scenes")
+  for at, dropped in sent.scenes {
+    rest = sent.scenes.filter(kept => kept.name != dropped.name)
+    expect quotes.int_at("scenes.{at}.frees") == total - model.size_with(sent, rest)
+  }
+
+  pair = member.get("{show}/saving?scene={sent.scenes[0].name}&scene={sent.scenes[1].name}")
+  expect pair.int_at("frees") == total - model.size_with(sent, sent.scenes[2..])
 }
 
 test "a series of builds is charged, quoted and refused as the model says" (seed: u64)
@@ -336,46 +412,37 @@ test "a series of builds is charged, quoted and refused as the model says" (seed
   with_server(() => {
     (limit, allowance, reserve) = (200, 48, 56)
     ann = sign_up("ann")
-    show = create_show(ann, limit)
-    for name in ["bo", "cy"] {
-      _ = sign_up(name)
-      _ = add_member(ann, show, name)
-    }
-
-    for name in model.names { _ = give(ann, show, name, allowance) }
+    for name in ["bo", "cy"] { _ = sign_up(name) }
+    show = start_model_show(ann, limit, allowance)
 
     var rng = random.new(seed)
     var current = Model {
+      turns: find_turns(ann),
       last: manifest(
-        List.filled_by(6, at => piece("p{at}", 36)),
+        List.filled_by(6, at => piece("p{at}", 35)),
         List.filled_by(4, at => scene("s{at}", "ann", "")),
       ),
     }
 
+    expect upload(ann, show, current.last).status() == 201
     for _ in 0..40 {
       sent = edited_at_random(edit rng, current.last)
       next = current.after(sent)
-      (total, overhead) = (model.size_with(sent, sent.scenes), model.size_with(sent, []))
-      fits = total <= limit
-        and overhead <= reserve
-        and model.names.all(name => next.charged(name) - next.excused_to(name) <= allowance)
+      blamed = model.names.filter(name => next.charged(name) - next.excused_to(name) > allowance)
+      fits = model.size_with(sent, sent.scenes) <= limit
+        and model.size_with(sent, []) <= reserve
+        and blamed.is_empty()
       reply = upload(ann, show, sent)
-      expect reply.status() == if fits { 201 } else { 409 }
-      if not fits { continue }
-
-      expect reply.int_at("reachable") == total and reply.int_at("reserve.overhead") == overhead
-      for at, name in model.names {
-        expect reply.int_at("members.{at}.charged") == next.charged(name)
-        expect reply.int_at("members.{at}.excused") == next.excused_to(name)
+      if fits {
+        expect reply.status() == 201 and reply.body == ann.get(show).body
+        current = next
+      } else {
+        expect reply.status() == 409
+        expect model.names.filter(name => reply.contains("\"member\":\"{name}\"")) == blamed
       }
 
-      quotes = ann.get("{show}/scenes")
-      for at, dropped in sent.scenes {
-        rest = sent.scenes.filter(kept => kept.name != dropped.name)
-        expect quotes.int_at("scenes.{at}.frees") == total - model.size_with(sent, rest)
-      }
-
-      current = next
+      // After a refusal, this shows that nothing has changed.
+      expect_to_match(ann, show, current)
     }
   })
 }

@@ -1,6 +1,5 @@
 // A slow, plain model of a show, written from NOTES.md, for src/main.tests to compare the server
-// with. It takes only the manifest's types from the code. Its sizes have to divide evenly, since it
-// doesn't say who pays an odd byte.
+// with. It takes only the manifest's types from the code.
 import ./build { ListedScene, Manifest }
 
 pub const names: List<Text> = ["ann", "bo", "cy"]
@@ -26,26 +25,33 @@ pub fn size_with(sent: Manifest, scenes: [ListedScene]) -> Int {
   sent.pieces.sum(piece => if needed.has(piece.name) { piece.size } else { 0 })
 }
 
-// What the member would pay for a piece of this name and size, or none if they don't use it.
-fn price(sent: Manifest, member: Str, piece: Str, size: Int) -> Int? {
-  users = names.filter(name => {
-    sent.scenes.any(scene => scene.owner == name and reached(sent, scene.roots).has(piece))
+// `turns` has the order in which the members take each piece's odd bytes, which NOTES.md leaves to
+// the server. `excused` is by member and piece.
+pub data Model {
+  turns: Map<Text, List<Text>>,
+  last: Manifest,
+  excused: Map<(Text, Text), Int> = Map(),
+}
+
+// What the member would pay in the last build for a piece of this name and size, or none if they
+// don't use it. The bytes are dealt out one at a time.
+pub fn Model.price(self, member: Str, piece: Str, size: Int) -> Int? {
+  users = @turns[piece].filter(name => {
+    @last.scenes.any(scene => scene.owner == name and reached(@last, scene.roots).has(piece))
   })
 
   if not users.has(member) { return none }
-  if reached(sent, sent.common).has(piece) { 0 } else { size / users.size }
+  if reached(@last, @last.common).has(piece) { return 0 }
+  List.filled_by(size, byte => byte % users.size).count(turn => users[turn] == member)
 }
 
-// `excused` is by member and piece.
-pub data Model { last: Manifest, excused: Map<(Text, Text), Int> = Map() }
-
 pub fn Model.after(self, sent: Manifest) -> Model {
-  var next = Model { last: sent }
+  var next = Model { turns: @turns, last: sent }
   for member in names {
     for piece in sent.pieces {
-      now = price(sent, member, piece.name, piece.size) else continue
-      had_all_stayed = price(@last, member, piece.name, piece.size) else continue
-      own = max(had_all_stayed - (@excused.get((member, piece.name)) else 0), 0)
+      now = next.price(member, piece.name, piece.size) else continue
+      had_all_stayed = @price(member, piece.name, piece.size) else continue
+      own = max(had_all_stayed - @excused_of(member, piece.name), 0)
       if now > own { next.excused[(member, piece.name)] = now - own }
     }
   }
@@ -53,10 +59,14 @@ pub fn Model.after(self, sent: Manifest) -> Model {
   next
 }
 
+pub fn Model.excused_of(self, member: Str, piece: Str) -> Int {
+  @excused.get((member, piece)) else 0
+}
+
 pub fn Model.charged(self, member: Str) -> Int {
-  @last.pieces.sum(piece => price(@last, member, piece.name, piece.size) else 0)
+  @last.pieces.sum(piece => @price(member, piece.name, piece.size) else 0)
 }
 
 pub fn Model.excused_to(self, member: Str) -> Int {
-  @last.pieces.sum(piece => @excused.get((member, piece.name)) else 0)
+  @last.pieces.sum(piece => @excused_of(member, piece.name))
 }
