@@ -72,10 +72,14 @@ pub spec fn Line.is_for(self, build: Build, at: Size) -> Bool {
     })
 }
 
+pub spec fn Line.excuses_nothing(self) -> Bool {
+  every share in @shares { share.excused == 0 }
+}
+
 // Returns a line for each of the build's pieces.
 pub fn divide(build: Build) -> List<Line> {
   claim result.size == build.pieces.size
-  claim every at, line in result { line.is_for(build, at) }
+  claim every at, line in result { line.is_for(build, at) and line.excuses_nothing() }
 
   var lines = List<Line>()
   for at, need in usage.needs_of(build) { lines.push(line_for(build, at, need)) }
@@ -85,7 +89,7 @@ pub fn divide(build: Build) -> List<Line> {
 
 fn line_for(build: Build, at: Size, need: Need) -> Line {
   proved require at < build.pieces.size, need.is_for(build, at)
-  claim result.is_for(build, at)
+  claim result.is_for(build, at) and result.excuses_nothing()
 
   members = owners(build, need)
   users = in_turn(members, build.pieces[at].name)
@@ -125,7 +129,7 @@ fn in_turn(members: [Name], piece: Str) -> List<Name> {
 fn split(piece: Piece, is_common: Bool, users: [Name]) -> Line {
   proved require users.all_distinct(member => member)
   claim result.name == piece.name and result.size == piece.size and result.is_common == is_common
-  claim result.shares.size == users.size
+  claim result.shares.size == users.size and result.excuses_nothing()
   claim every rank, share in result.shares { share.member == users[rank] }
 
   var shares = List<Share>()
@@ -163,9 +167,54 @@ pub spec fn Line.is_fair_after(self, earlier: Line) -> Bool {
   }
 }
 
+// How much more the member would pay if only the piece's size had changed, to `new_size`. It's
+// negative if they'd pay less. This doesn't call `portion`, so that a slip there can't hide.
+pub spec fn Line.own_growth(self, member: Str, new_size: Int) -> Int {
+  rank = @shares.find_where(share => share.member == member) else return 0
+  if @is_common { return 0 }
+  (new_size + @shares.size - 1 - rank) / @shares.size - @shares[rank].bytes
+}
+
+// What counts against each member is exactly what did before, plus their own growth, as far as
+// their share allows. The rest of the share is excused. A member who is new to the piece has no
+// excuse.
+pub spec fn Line.is_excused_after(self, earlier: Line) -> Bool {
+  every share in @shares {
+    match earlier.share_of(share.member) {
+      none => share.excused == 0
+      some(before) => {
+        own = before.bytes - before.excused + earlier.own_growth(share.member, @size)
+        share.bytes - share.excused == min(max(own, 0), share.bytes)
+      }
+    }
+  }
+}
+
+// Growth can't hide in an excuse. However large the piece gets, a member's whole charge counts, or
+// else at least an even share among its earlier users does, less what was excused already.
+pub spec fn Line.hides_no_growth_after(self, earlier: Line) -> Bool {
+  earlier.is_common or every share in @shares {
+    share.excused == 0
+      or (earlier.share_of(share.member) is some(before)
+        and share.excused <= before.excused + share.bytes - @size / earlier.shares.size)
+  }
+}
+
+// Whether `lines` have just the excuses that they should, after a build that had the `earlier`
+// ones.
+pub spec fn are_excused_after(lines: [Line], earlier: [Line]) -> Bool {
+  every line in lines {
+    (line.excuses_nothing() or any before in earlier { before.name == line.name })
+      and every before in earlier {
+        if before.name == line.name { line.is_excused_after(before) }
+      }
+  }
+}
+
 // Returns this line with its excuses, given the same piece's line in the last accepted build.
 fn Line.following(self, earlier: Line) -> Line {
   claim result.charges_as(self) and result.is_fair_after(earlier)
+  claim result.is_excused_after(earlier) and result.hides_no_growth_after(earlier)
 
   // Nothing is excused to someone who has just begun to use the piece.
   claim every share in result.shares {
@@ -186,6 +235,11 @@ fn Line.excuse_for(self, share: Share, new_size: ByteCount) -> ByteCount {
     some(before) => new_size > @size or share.bytes - result <= before.counted()
   }
 
+  claim if @share_of(share.member) is some(before) {
+    own = before.bytes - before.excused + @own_growth(share.member, new_size)
+    share.bytes - result == min(max(own, 0), share.bytes)
+  }
+
   rank = @shares.find_where(before => before.member == share.member) else return 0
   with_same_users = portion(new_size, @is_common, @shares.size, rank)
   (@shares[rank].excused + share.bytes - with_same_users).clamp(0, share.bytes)
@@ -199,9 +253,16 @@ pub fn excuse(lines: [Line], earlier: [Line]) -> List<Line> {
   claim if earlier.all_distinct(line => line.name) {
     every line in result {
       every before in earlier {
-        if before.name == line.name { line.is_fair_after(before) }
+        if before.name == line.name {
+          line.is_fair_after(before) and line.hides_no_growth_after(before)
+        }
       }
     }
+  }
+
+  claim if earlier.all_distinct(line => line.name)
+      and every line in lines { line.excuses_nothing() } {
+    are_excused_after(result, earlier)
   }
 
   positions = positions_by_name(earlier)
