@@ -76,10 +76,24 @@ pub spec fn Line.excuses_nothing(self) -> Bool {
   every share in @shares { share.excused == 0 }
 }
 
+// Whether one member takes an odd byte of this piece before another does.
+pub spec fn goes_before(piece: Str, first: Str, second: Str) -> Bool {
+  seed = fnv.hash_64(piece)
+  (turn(first, seed), first) < (turn(second, seed), second)
+}
+
+// Whether the shares are in an order that depends on nothing but the names.
+pub spec fn Line.is_in_turn(self) -> Bool {
+  every rank, share in @shares {
+    every other in 0..rank { goes_before(@name, @shares[other].member, share.member) }
+  }
+}
+
 // Returns a line for each of the build's pieces.
 pub fn divide(build: Build) -> List<Line> {
   claim result.size == build.pieces.size
   claim every at, line in result { line.is_for(build, at) and line.excuses_nothing() }
+  claim every line in result { line.is_in_turn() }
 
   var lines = List<Line>()
   for at, need in usage.needs_of(build) { lines.push(line_for(build, at, need)) }
@@ -89,7 +103,7 @@ pub fn divide(build: Build) -> List<Line> {
 
 fn line_for(build: Build, at: Size, need: Need) -> Line {
   proved require at < build.pieces.size, need.is_for(build, at)
-  claim result.is_for(build, at) and result.excuses_nothing()
+  claim result.is_for(build, at) and result.excuses_nothing() and result.is_in_turn()
 
   members = owners(build, need)
   users = in_turn(members, build.pieces[at].name)
@@ -120,11 +134,17 @@ fn owners(build: Build, need: Need) -> List<Name> {
 // Orders a piece's users for its odd bytes. The order differs from piece to piece, so that they
 // don't all fall on one member, but it's the same in every build.
 fn in_turn(members: [Name], piece: Str) -> List<Name> {
+  proved require members.all_distinct(member => member)
   claim is_permutation(result, members)
+  claim every rank, member in result {
+    every other in 0..rank { goes_before(piece, result[other], member) }
+  }
 
   seed = fnv.hash_64(piece)
-  members.sorted_by(member => (splitmix.mix(fnv.hash_64(member, earlier: seed)), member[..]))
+  members.sorted_by(member => (turn(member, seed), member[..]))
 }
+
+fn turn(member: Str, seed: u64) -> u64 { splitmix.mix(fnv.hash_64(member, earlier: seed)) }
 
 fn split(piece: Piece, is_common: Bool, users: [Name]) -> Line {
   proved require users.all_distinct(member => member)
