@@ -131,6 +131,20 @@ pub fn Budget.submit(edit self, take totals: Totals) -> List<Problem> {
     }
   }
 
+  // A member is blamed exactly when what counts against them is over their allowance.
+  claim every problem in result {
+    if problem is :over_allowance(over) {
+      over.needed == (old totals).charge(over.member).counted
+        and over.allowed == (@allowances.get(over.member) else 0)
+        and over.needed > over.allowed
+    }
+  }
+
+  claim every member, charge in old totals.charges {
+    charge.counted <= (@allowances.get(member) else 0)
+      or any problem in result { problem is :over_allowance(over) and over.member == member }
+  }
+
   var problems = List<Problem>()
   if totals.reachable > @limit {
     problems.push(:over_limit(Overrun { needed: totals.reachable, allowed: @limit }))

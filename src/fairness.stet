@@ -1,7 +1,7 @@
 // The proof that a member isn't refused merely because someone else stopped sharing a routine.
-// `Budget.submit` only blames a member if more counts against them than before, and this shows that
-// no change by anyone else can cause that.
-import ./ledger { Line }
+// `Budget.submit` only blames a member for what counts against them, and this shows that nothing
+// but their own changes can add to that.
+import ./ledger { Line, are_excused_after }
 import ./totals { add_up }
 
 // Whether the member used each of their pieces in `earlier` too, and none of those has grown.
@@ -28,10 +28,54 @@ pub proof fn others_never_count_against(member: Str, lines: [Line], earlier: [Li
     one_line_is_covered(member, lines[at], line, earlier)
   }
 
-  covered_lines_count_less(member, later, earlier)
+  paired_sums(later, earlier, line => counted(member, line), before => counted(member, before))
 }
 
-spec fn counted(member: Str, line: Line) -> Int { line.share_of(member)?.counted() else 0 }
+// How many bytes the member has taken on since `earlier`, less those that they've given up. Who
+// else uses a piece only matters if it's new to the member.
+pub spec fn own_change(member: Str, lines: [Line], earlier: [Line]) -> Int {
+  lines.sum(line => taken_on(member, line, earlier))
+    - earlier.sum(before => if still_uses(member, before, lines) {
+      0
+    } else {
+      counted(member, before)
+    })
+}
+
+// A piece that shrinks gives back no more than counted against the member.
+spec fn taken_on(member: Str, line: Line, earlier: [Line]) -> Int {
+  share = line.share_of(member) else return 0
+  before = earlier.first_where(each => each.name == line.name) else return share.bytes
+  if before.share_of(member) is none { return share.bytes }
+  max(before.own_growth(member, line.size), -counted(member, before))
+}
+
+spec fn still_uses(member: Str, before: Line, lines: [Line]) -> Bool {
+  any line in lines {
+    line.name == before.name and line.share_of(member) is not none
+  }
+}
+
+// Whoever leaves, a member keeps all the room that they had. `earlier` may have any excuses, so
+// this covers the build where someone leaves and every later one.
+pub proof fn only_own_changes_count(member: Str, lines: [Line], earlier: [Line]) {
+  require lines.all_distinct(line => line.name), earlier.all_distinct(line => line.name)
+  require are_excused_after(lines, earlier)
+  claim lines.sum(line => counted(member, line))
+    <= earlier.sum(before => counted(member, before)) + own_change(member, lines, earlier)
+
+  paired_sums(
+    lines,
+    earlier,
+    line => counted(member, line) - taken_on(member, line, earlier),
+    before => if still_uses(member, before, lines) { counted(member, before) } else { 0 },
+  )
+}
+
+pub spec fn counted(member: Str, line: Line) -> Int {
+  share = line.share_of(member) else return 0
+  share.bytes - share.excused
+}
 
 // Whether the line counts for nothing, or for no more than an earlier line of the same name.
 spec fn is_covered(member: Str, line: Line, earlier: [Line]) -> Bool {
@@ -53,23 +97,28 @@ proof fn one_line_is_covered(member: Str, line: Line, excused: Line, earlier: [L
   claim is_covered(member, excused, earlier)
 }
 
-// Pairs the last line with its earlier one, and goes on with the rest of each list.
-proof fn covered_lines_count_less(member: Str, lines: [Line], earlier: [Line]) {
-  require lines.all_distinct(line => line.name)
-  require every line in lines { is_covered(member, line, earlier) }
+// If each line is worth nothing, or no more than an earlier line of the same name was, then the
+// lines add up to no more than the earlier ones did. This pairs the last line with its earlier one,
+// and goes on with the rest of each list.
+proof fn paired_sums(lines: [Line], earlier: [Line], now: fn(Line) -> Int, then: fn(Line) -> Int) {
+  require lines.all_distinct(line => line.name), every before in earlier { then(before) >= 0 }
+  require every line in lines {
+    now(line) <= 0
+      or any before in earlier { before.name == line.name and now(line) <= then(before) }
+  }
+
   decreases lines.size
-  claim lines.sum(line => counted(member, line)) <= earlier.sum(line => counted(member, line))
+  claim lines.sum(now) <= earlier.sum(then)
 
   if lines.last() is some(last) {
     rest = lines[..lines.size - 1]
-    if earlier.find_where(
-      before => before.name == last.name and counted(member, last) <= counted(member, before)
-    ) is some(at) {
+    if earlier.find_where(before => before.name == last.name and now(last) <= then(before))
+        is some(at) {
       // Names are distinct, so no other line needs the earlier one that's taken out.
       prove every line in rest { line.name != last.name }
-      covered_lines_count_less(member, rest, earlier.without(at))
+      paired_sums(rest, earlier.without(at), now, then)
     } else {
-      covered_lines_count_less(member, rest, earlier)
+      paired_sums(rest, earlier, now, then)
     }
   }
 }
