@@ -2,7 +2,7 @@
 // `Budget.submit` only blames a member for what counts against them, and this shows that nothing
 // but their own changes can add to that.
 import ./ledger { Line, are_excused_after }
-import ./totals { add_up }
+import ./totals { Totals, add_up }
 
 // Whether the member used each of their pieces in `earlier` too, and none of those has grown.
 spec fn adds_nothing(member: Str, lines: [Line], earlier: [Line]) -> Bool {
@@ -72,7 +72,30 @@ pub proof fn only_own_changes_count(member: Str, lines: [Line], earlier: [Line])
   )
 }
 
-pub spec fn counted(member: Str, line: Line) -> Int {
+pub proof fn own_change_ignores_excuses(
+  member: Str,
+  excused: [Line],
+  lines: [Line],
+  earlier: [Line],
+) {
+  require excused.size == lines.size, every at, line in excused { line.charges_as(lines[at]) }
+  claim own_change(member, excused, earlier) == own_change(member, lines, earlier)
+
+  prove every at, line in excused {
+    taken_on(member, line, earlier) == taken_on(member, lines[at], earlier)
+  }
+
+  prove every before in earlier {
+    still_uses(member, before, excused) == still_uses(member, before, lines)
+  }
+}
+
+pub proof fn counted_adds_up(member: Text, sums: Totals, lines: [Line]) {
+  require sums.are_of(lines)
+  claim sums.charge(member).counted == lines.sum(line => counted(member, line))
+}
+
+spec fn counted(member: Str, line: Line) -> Int {
   share = line.share_of(member) else return 0
   share.bytes - share.excused
 }

@@ -101,6 +101,27 @@ pub fn divide(build: Build) -> List<Line> {
   lines
 }
 
+// Whether there's a line for each of the build's pieces, whatever the lines excuse.
+pub spec fn are_for(lines: [Line], build: Build) -> Bool {
+  lines.size == build.pieces.size
+    and lines.all_distinct(line => line.name)
+    and every at, line in lines { line.is_for(build, at) and line.is_in_turn() }
+}
+
+// A new build and its lines, before any excuses. They're worked out before the change that saves
+// them, whose proof knows only what this type claims.
+pub type Divided { pub readonly build: Build, pub readonly lines: List<Line> }
+  claim are_for(@lines, @build)
+  claim every line in @lines { line.excuses_nothing() }
+
+pub fn Divided.new(take build: Build) -> Divided {
+  proved require build.pieces.all_distinct(piece => piece.name)
+  claim result.build == old build
+
+  lines = divide(build)
+  Divided { build, lines }
+}
+
 fn line_for(build: Build, at: Size, need: Need) -> Line {
   proved require at < build.pieces.size, need.is_for(build, at)
   claim result.is_for(build, at) and result.excuses_nothing() and result.is_in_turn()

@@ -20,16 +20,18 @@ pub fn Totals.new() -> Totals { Totals {} }
 
 pub fn Totals.charge(self, member: Str) -> Charge { @charges.get(member) else Charge {} }
 
-pub fn add_up(lines: [Line]) -> Totals {
-  claim result.reachable == lines.sum(line => if line.is_reachable() { line.size } else { 0 })
-  claim result.overhead == lines.sum(line => if line.is_common { line.size } else { 0 })
-  claim every member: Text {
-    result.charge(member).bytes == lines.sum(line => line.share_of(member)?.bytes else 0)
-  }
+// Whether these are the totals of those lines.
+pub spec fn Totals.are_of(self, lines: [Line]) -> Bool {
+  @reachable == lines.sum(line => if line.is_reachable() { line.size } else { 0 })
+    and @overhead == lines.sum(line => if line.is_common { line.size } else { 0 })
+    and every member: Text {
+      @charge(member).bytes == lines.sum(line => line.share_of(member)?.bytes else 0)
+        and @charge(member).counted == lines.sum(line => line.share_of(member)?.counted() else 0)
+    }
+}
 
-  claim every member: Text {
-    result.charge(member).counted == lines.sum(line => line.share_of(member)?.counted() else 0)
-  }
+pub fn add_up(lines: [Line]) -> Totals {
+  claim result.are_of(lines)
 
   var totals = Totals {}
   for line in lines { totals.add(line) }
@@ -82,7 +84,7 @@ pub proof fn total_is_the_reachable_bytes(build: Build, earlier: [Line]) {
   lines_are_needed(build, lines, lines.size)
 }
 
-proof fn lines_are_needed(build: Build, lines: [Line], end: Int) {
+pub proof fn lines_are_needed(build: Build, lines: [Line], end: Int) {
   require 0 <= end <= lines.size, every at, line in lines { line.is_for(build, at) }
   claim lines[..end].sum(line => if line.is_reachable() { line.size } else { 0 })
     == needed_bytes_before(build, [], end)

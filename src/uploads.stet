@@ -7,10 +7,10 @@ import server/verbs { Verbs }
 import ./access
 import ./budget { Problem }
 import ./build { LinkError, Manifest }
-import ./ledger
+import ./intake
+import ./ledger { Divided }
 import ./report
-import ./state { Accepted, database, Show }
-import ./totals
+import ./state { database, Show }
 
 pub fn add_routes(edit router: http.Router<Text>) {
   router.with(
@@ -34,27 +34,25 @@ fn upload(
   check_owners(manifest, checked)
   divided = request.compute(() => {
     linked = build.link(manifest) catch e { fail refusal(e) }
-    Frozen.of((linked, ledger.divide(linked)))
+    Frozen.of(Divided(linked))
   })
 
   database.write(request, caller, (state, tx) => {
     viewer = access.uploader_for(state, tx.members, caller, show)
     var edited = viewer.show
     check_owners(manifest, edited)  // One may have been removed since.
-    lines = ledger.excuse(divided.1, viewer.last_build(state).lines)
-    problems = edited.budget.submit(totals.add_up(lines))
-    if not problems.is_empty() {
-      return http.json(409, json.encode(Refusal {
+    match take intake.submit(edit edited, viewer.last_build(state), divided) {
+      :refused(problems) => http.json(409, json.encode(Refusal {
         error: "over_budget",
         message: "the build doesn't fit",
         problems,
       }))
+      :accepted(accepted) => {
+        state.builds.put(show, Private(show, accepted))
+        state.shows.put(show, Private(show, edited))
+        http.json_of(201, report.of(show, edited))
+      }
     }
-
-    edited.build_number += 1
-    state.builds.put(show, Private(show, Accepted { build: divided.0, lines }))
-    state.shows.put(show, Private(show, edited))
-    http.json_of(201, report.of(show, edited))
   })
 }
 

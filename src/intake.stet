@@ -1,0 +1,82 @@
+// Decides whether a show takes a new build. The claims here put the proofs about lines, totals and
+// budgets together, for the whole of an upload.
+import ./budget { Problem }
+import ./fairness { own_change }
+import ./ledger { Divided, Line, are_excused_after, are_for }
+import ./state { Accepted, Show }
+import ./totals
+import ./usage { needed_bytes }
+
+pub type Verdict = accepted(Accepted) | refused(List<Problem>)
+
+// Whether a show's totals, its lines and its build all say the same.
+pub spec fn agrees(show: Show, saved: Accepted) -> Bool {
+  are_for(saved.lines, saved.build) and show.budget.totals.are_of(saved.lines)
+}
+
+// Whether the member's own changes fit the room that they had left.
+spec fn keeps_to_room(member: Str, show: Show, lines: [Line], earlier: [Line]) -> Bool {
+  allowance = show.budget.allowances.get(member) else 0
+  own_change(member, lines, earlier) <= allowance - show.budget.totals.charge(member).counted
+}
+
+// `last` is the show's last accepted build.
+pub fn submit(edit show: Show, last: Accepted, new: Divided) -> Verdict {
+  // A refused build changes nothing, and an accepted one only the totals and the build number.
+  claim match result {
+    :refused(_) => identical(show, old show)
+    :accepted(_) => show.build_number == old show.build_number + 1
+      and identical(show, Show { ..old show, budget: show.budget, build_number: show.build_number })
+      and show.budget.limit == old show.budget.limit
+      and identical(show.budget.allowances, old show.budget.allowances)
+  }
+
+  claim if result is :accepted(next) {
+    next.build == new.build
+      and agrees(show, next)
+      and needed_bytes(new.build, []) <= show.budget.limit
+  }
+
+  claim if agrees(old show, last) and result is :accepted(next) {
+    are_excused_after(next.lines, last.lines)
+  }
+
+  // A member who keeps to their room is never blamed, whatever the others do.
+  claim if agrees(old show, last) and result is :refused(problems) {
+    every problem in problems {
+      if problem is :over_allowance(over) {
+        not keeps_to_room(over.member, old show, new.lines, last.lines)
+      }
+    }
+  }
+
+  // If they all do, only the size limit or the reserve can refuse the build.
+  claim if agrees(old show, last)
+      and needed_bytes(new.build, []) <= show.budget.limit
+      and new.lines.sum(line => if line.is_common { line.size } else { 0 }) <= show.budget.reserve
+      and every member: Text { keeps_to_room(member, old show, new.lines, last.lines) } {
+    result is :accepted(_)
+  }
+
+  lines = ledger.excuse(new.lines, last.lines)
+  prove are_for(lines, new.build)
+  proof totals.lines_are_needed(new.build, lines, lines.size)
+  prove lines.sum(line => if line.is_common { line.size } else { 0 })
+    == new.lines.sum(line => if line.is_common { line.size } else { 0 })
+  sums = totals.add_up(lines)
+  prove every member: Text {
+    if agrees(show, last) and keeps_to_room(member, show, new.lines, last.lines) {
+      sums.charge(member).counted <= (show.budget.allowances.get(member) else 0)
+    }
+  } by {
+    fairness.only_own_changes_count(member, lines, last.lines)
+    fairness.counted_adds_up(member, sums, lines)
+    fairness.counted_adds_up(member, show.budget.totals, last.lines)
+    fairness.own_change_ignores_excuses(member, lines, new.lines, last.lines)
+  }
+
+  problems = show.budget.submit(sums)
+  if not problems.is_empty() { return :refused(problems) }
+  show.build_number += 1
+  :accepted(Accepted { build: new.build, lines })
+}
