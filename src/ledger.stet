@@ -27,8 +27,10 @@ pub type Line {
     every other in 0..rank { @shares[other].member != share.member }
   }
 
+  // The split is even, and the first few take the odd bytes. This can't call `portion`, or proofs
+  // would know nothing about a table whose rows hold lines.
   claim every rank, share in @shares {
-    share.bytes == portion(@size, @is_common, @shares.size, rank)
+    share.bytes == if @is_common { 0 } else { (@size + @shares.size - 1 - rank) / @shares.size }
   }
 
   // A piece that members pay for is paid for exactly once.
