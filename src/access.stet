@@ -5,15 +5,21 @@ import server/http { SignedIn }
 import server/members { Members }
 import server/private_rows { Reader }
 import ./build { Build }
+import ./consistency { saved_build, saved_show }
 import ./state { Accepted, Show, State }
 
 // A caller who has been let in to one show, and that show as it was then.
 pub check Viewer { reader: Reader, pub readonly show: Show }
 
+// Whether this is a viewer of that show, as it's saved in `state`.
+pub spec fn Viewer.is_for(self, state: State, show_id: Str) -> Bool {
+  @reader.owner == show_id and identical(saved_show(state, show_id), some(@show))
+}
+
 // Someone else's show gets 404, as if it didn't exist.
 pub fn viewer_for(state: State, caller: SignedIn<Text>, show_id: Str) -> Viewer {
   claim if succeeds {
-    result.reader.owner == show_id and result.show.accounts.values().has(caller.id)
+    result.is_for(state, show_id) and result.show.accounts.values().has(caller.id)
   }
 
   viewer = open(state, private_rows.read_as(show_id))
@@ -23,7 +29,7 @@ pub fn viewer_for(state: State, caller: SignedIn<Text>, show_id: Str) -> Viewer 
 
 pub fn organizer_for(state: State, caller: SignedIn<Text>, show_id: Str) -> Viewer {
   claim if succeeds {
-    result.reader.owner == show_id and result.show.organizer == caller.id
+    result.is_for(state, show_id) and result.show.organizer == caller.id
   }
 
   viewer = viewer_for(state, caller, show_id)
@@ -42,7 +48,7 @@ pub fn uploader_for(
   show_id: Str,
 ) -> Viewer {
   claim if succeeds {
-    result.reader.owner == show_id
+    result.is_for(state, show_id)
       and (result.show.organizer == caller.id or api_keys.team_of(accounts, caller) == show_id)
   }
 
@@ -58,6 +64,8 @@ fn open(state: State, take reader: Reader) -> Viewer {
 
 // Before a show's first build, this is an empty one.
 pub fn Viewer.last_build(self, state: State) -> Accepted {
+  claim identical(result, saved_build(state, @reader.owner))
+
   stored = state.builds.get(@reader.owner) else return Accepted { build: Build.empty(), lines: [] }
   stored.read(@reader) else panic("a show owns its build")
 }

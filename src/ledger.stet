@@ -105,6 +105,7 @@ pub fn divide(build: Build) -> List<Line> {
 
 // Whether there's a line for each of the build's pieces, whatever the lines excuse.
 pub spec fn are_for(lines: [Line], build: Build) -> Bool {
+  opaque
   lines.size == build.pieces.size
     and lines.all_distinct(line => line.name)
     and every at, line in lines { line.is_for(build, at) and line.is_in_turn() }
@@ -246,6 +247,7 @@ pub spec fn Line.hides_no_growth_after(self, earlier: Line) -> Bool {
 // Whether `lines` have just the excuses that they should, after a build that had the `earlier`
 // ones.
 pub spec fn are_excused_after(lines: [Line], earlier: [Line]) -> Bool {
+  opaque
   every line in lines {
     (line.excuses_nothing() or any before in earlier { before.name == line.name })
       and every before in earlier {

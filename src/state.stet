@@ -5,6 +5,7 @@ import server/saved_state { Tx }
 import server/store
 import ./budget { Budget }
 import ./build { Build }
+import ./consistency { all_are_consistent, excuses_carry_over }
 import ./ledger { Line }
 
 const max_shows_per_organizer = 20
@@ -93,6 +94,12 @@ pub State is saved_state.Stored {
       shows.count_by(it => it.organizer, tx.user_id) <= max_shows_per_organizer,
       message: "You organize too many shows.",
     )
+
+    // These two are only proved, since testing them would repeat an upload's search.
+    if not tx.skips_proof {
+      proved require if all_are_consistent(before) { all_are_consistent(after) }
+      proved require if all_are_consistent(before) { excuses_carry_over(before, after) }
+    }
   }
 }
 

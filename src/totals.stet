@@ -22,6 +22,7 @@ pub fn Totals.charge(self, member: Str) -> Charge { @charges.get(member) else Ch
 
 // Whether these are the totals of those lines.
 pub spec fn Totals.are_of(self, lines: [Line]) -> Bool {
+  opaque
   @reachable == lines.sum(line => if line.is_reachable() { line.size } else { 0 })
     and @overhead == lines.sum(line => if line.is_common { line.size } else { 0 })
     and every member: Text {

@@ -4,13 +4,14 @@ import json { Json }
 import server/http { Request, Response, SignedIn }
 import server/private_rows { Private }
 import server/verbs { Verbs }
-import ./access
+import ./access { Viewer }
 import ./budget { Problem }
-import ./build { LinkError, Manifest }
+import ./build { LinkError, Manifest, Name }
+import ./consistency { all_are_consistent, excuses_carry_over, is_consistent }
 import ./intake
 import ./ledger { Divided }
 import ./report
-import ./state { database, Show }
+import ./state { database, Show, State }
 
 pub fn add_routes(edit router: http.Router<Text>) {
   router.with(
@@ -31,7 +32,7 @@ fn upload(
   // limits who can start one, and how many shares it makes.
   checked = access.uploader_for(database.state(), database.members(), caller, show).show
   manifest = body.read()
-  check_owners(manifest, checked)
+  check_owners(manifest.scenes.map(scene => scene.owner), checked)
   divided = request.compute(() => {
     linked = build.link(manifest) catch e { fail refusal(e) }
     Frozen.of(Divided(linked))
@@ -39,25 +40,39 @@ fn upload(
 
   database.write(request, caller, (state, tx) => {
     viewer = access.uploader_for(state, tx.members, caller, show)
-    var edited = viewer.show
-    check_owners(manifest, edited)  // One may have been removed since.
-    match take intake.submit(edit edited, viewer.last_build(state), divided) {
-      :refused(problems) => http.json(409, json.encode(Refusal {
-        error: "over_budget",
-        message: "the build doesn't fit",
-        problems,
-      }))
-      :accepted(accepted) => {
-        state.builds.put(show, Private(show, accepted))
-        state.shows.put(show, Private(show, edited))
-        http.json_of(201, report.of(show, edited))
-      }
-    }
+    save_if_it_fits(edit state, show, viewer, divided)
   })
 }
 
-fn check_owners(manifest: Manifest, show: Show) {
-  if manifest.scenes.find_where(scene => not show.accounts.has(scene.owner)) is some(at) {
+fn save_if_it_fits(edit state: State, id: Str, viewer: Viewer, new: Divided) -> Response {
+  proved require viewer.is_for(state, id)
+  claim if all_are_consistent(old state) {
+    all_are_consistent(state) and excuses_carry_over(old state, state)
+  }
+
+  var show = copy viewer.show
+
+  // One may have been removed since they were first checked.
+  check_owners(new.build.scenes.map(scene => scene.owner), show)
+  match take intake.submit(edit show, viewer.last_build(state), new) {
+    :refused(problems) => http.json(409, json.encode(Refusal {
+      error: "over_budget",
+      message: "the build doesn't fit",
+      problems,
+    }))
+    :accepted(accepted) => {
+      state.builds.put(id, Private(id, accepted))
+      state.shows.put(id, Private(id, show))
+      prove if all_are_consistent(old state) { is_consistent(state, id) }
+      http.json_of(201, report.of(id, show))
+    }
+  }
+}
+
+fn check_owners(owners: [Name], show: Show) {
+  claim succeeds == every owner in owners { show.budget.allowances.has(owner) }
+
+  if owners.find_where(owner => not show.budget.allowances.has(owner)) is some(at) {
     fail error.with_field(
       error.conflict("isn't a member of the show", code: "not_a_member"),
       "scenes[{at}].owner",
