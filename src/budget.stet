@@ -21,6 +21,8 @@ pub type Budget {
     charge.counted <= (@allowances.get(member) else 0)
   }
 
+  claim every method { @keeps_bytes_used_in(old self) }
+
 pub Budget is store.Row
 
 pub type Holder = reserve | member(Text)
@@ -45,6 +47,13 @@ pub fn Budget.used(self, holder: Holder) -> Size {
 
 pub fn Budget.spare(self, holder: Holder) -> ByteCount {
   max((@allowance(holder) else 0) - @used(holder), 0)
+}
+
+// Whether each member still has all the bytes of their earlier allowance that they were using.
+pub fn Budget.keeps_bytes_used_in(self, earlier: Budget) -> Bool {
+  every member, allowance in earlier.allowances {
+    (@allowances.get(member) else 0) >= min(allowance, earlier.totals.charge(member).bytes)
+  }
 }
 
 // A new member has no bytes until some are reassigned to them.

@@ -78,6 +78,24 @@ pub State is saved_state.Stored {
 
     tx.guard_rule("those who have an allowance are those who may see the show", same_people)
 
+    same_terms = shows.all_changes(before.shows, (id, old_row, new_row) => {
+      earlier = old_row?.read(private_rows.read_as(id)) else return true
+      later = new_row?.read(private_rows.read_as(id)) else return true
+      later.has_terms_of(earlier)
+    })
+
+    kept_terms = tx.keeps_rule("a show's name, limit and organizer never change", same_terms)
+    proved require kept_terms
+
+    only_spare = shows.all_changes(before.shows, (id, old_row, new_row) => {
+      earlier = old_row?.read(private_rows.read_as(id)) else return true
+      later = new_row?.read(private_rows.read_as(id)) else return true
+      later.budget.keeps_bytes_used_in(earlier.budget)
+    })
+
+    kept_bytes_in_use = tx.keeps_rule("no member loses a byte that they're using", only_spare)
+    proved require kept_bytes_in_use
+
     // The rules above then cover builds too.
     numbered = builds.all_changes(before.builds, (id, _, _) => {
       reader = private_rows.read_as(id)
@@ -123,4 +141,8 @@ fn Show.is_set_up_as(self, other: Show) -> Bool {
   self == Show { ..other, budget: @budget, build_number: @build_number }
     and @budget.limit == other.budget.limit
     and @budget.allowances == other.budget.allowances
+}
+
+pub fn Show.has_terms_of(self, other: Show) -> Bool {
+  @name == other.name and @organizer == other.organizer and @budget.limit == other.budget.limit
 }

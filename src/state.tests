@@ -1,4 +1,7 @@
 // These tests break each rule in `State.rules` on purpose, since the routes never do.
+import ./ledger
+import ./samples { linked, piece, scene }
+import ./totals
 
 // Returns whether the rules let `user_id` make this edit, when Ann organizes the show "0".
 fn is_allowed(user_id: Str, make_edit: fn(edit State)) -> Bool {
@@ -68,4 +71,41 @@ test "a deleted show leaves no build behind" {
     put_build(edit state, "0")
     state.shows.remove("0")
   })
+}
+
+test "even its organizer can't change a show's name or limit" {
+  renamed = Show { ..new_show("ann"), name: "Quasar" }
+  enlarged = Show { ..new_show("ann"), budget: Budget(8192) }
+  for show in [renamed, enlarged] {
+    expect not is_allowed("ann", state => state.shows.put("0", Private("0", show)))
+  }
+}
+
+// Bo has this allowance, and is charged 60 bytes, of which 30 are excused.
+fn state_where_bo_has(allowance: Int) -> State {
+  var show = new_show("ann"), state = State {}
+  show.add_member("bo", "bo's id")
+  show.budget.reassign(:reserve, :member("bo"), allowance)
+  scenes = [scene("song", "bo", "synth"), scene("scope", "cy", "synth")]
+  shared = ledger.divide(linked([piece("synth", 60)], scenes))
+  alone = ledger.excuse(ledger.divide(linked([piece("synth", 60)], scenes[..1])), shared)
+  expect show.budget.submit(totals.add_up(alone)) == []
+  state.shows.put("0", Private("0", show))
+  state
+}
+
+fn may_change_allowance(from: Int, to: Int) -> Bool {
+  before = state_where_bo_has(from)
+  var after = copy before, tx = saved_state.fake_tx("ann", Moment.epoch())
+  after.shows.put("0", state_where_bo_has(to).shows.get("0") else panic("it has just been put"))
+  saved_state.run_rules(before, after, edit tx)
+  tx.broken_rule is none
+}
+
+// Excused bytes are in use too.
+test may_change_allowance {
+  100, 60 => true
+  100, 59 => false
+  40, 41  => true
+  40, 39  => false
 }

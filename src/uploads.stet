@@ -7,7 +7,7 @@ import server/verbs { Verbs }
 import ./access { Viewer }
 import ./budget { Problem }
 import ./build { LinkError, Manifest, Name }
-import ./consistency { all_are_consistent, excuses_carry_over, is_consistent }
+import ./consistency { all_are_consistent, excuses_carry_over, is_consistent, saved_show }
 import ./intake
 import ./ledger { Divided }
 import ./report
@@ -49,6 +49,11 @@ fn save_if_it_fits(edit state: State, id: Str, viewer: Viewer, new: Divided) -> 
   claim if all_are_consistent(old state) {
     all_are_consistent(state) and excuses_carry_over(old state, state)
   }
+
+  claim state.shows.differs_only_at(old state.shows, id)
+  claim saved_show(state, id) is some(show)
+    and show.has_terms_of(viewer.show)
+    and show.budget.keeps_bytes_used_in(viewer.show.budget)
 
   var show = copy viewer.show
 
