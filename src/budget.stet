@@ -46,6 +46,11 @@ pub fn Budget.used(self, holder: Holder) -> Size {
 }
 
 pub fn Budget.spare(self, holder: Holder) -> ByteCount {
+  claim result == match holder {
+    :reserve => @reserve - @totals.overhead
+    :member(name) => max((@allowances.get(name) else 0) - @totals.charge(name).bytes, 0)
+  }
+
   max((@allowance(holder) else 0) - @used(holder), 0)
 }
 

@@ -5,6 +5,8 @@ import ./build { Build }
 import ./intake { agrees }
 import ./ledger { are_excused_after }
 import ./state { Accepted, Show, State }
+import ./totals
+import ./usage { needed_bytes }
 
 pub spec fn saved_show(state: State, id: Text) -> Show? {
   (try state.shows.row(id)).read(private_rows.read_as(id))
@@ -44,6 +46,29 @@ pub spec fn excuses_carry_over(before: State, after: State) -> Bool {
         now.build_number == was.build_number + 1
           and are_excused_after(saved_build(after, id).lines, saved_build(before, id).lines)
       }
+    }
+  }
+}
+
+// So a report that lists the members leaves out no charge.
+pub spec fn charges_only_members(show: Show) -> Bool {
+  every name: Text {
+    show.budget.allowances.has(name) or show.budget.totals.charge(name).bytes == 0
+  }
+}
+
+pub proof fn totals_are_the_builds(show: Show, saved: Accepted) {
+  require agrees(show, saved)
+  require every scene in saved.build.scenes { show.budget.allowances.has(scene.owner) }
+  claim show.budget.totals.reachable == needed_bytes(saved.build, [])
+  claim charges_only_members(show)
+
+  totals.lines_are_needed(saved.build, saved.lines, saved.lines.size)
+  prove every name: Text {
+    show.budget.allowances.has(name) or show.budget.totals.charge(name).bytes == 0
+  } by {
+    if not show.budget.allowances.has(name) {
+      prove every line in saved.lines { line.share_of(name) is none }
     }
   }
 }

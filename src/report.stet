@@ -1,6 +1,11 @@
 // A show's budget as its members see it.
 import json { Json }
-import ./state { Show }
+import server/http { SignedIn }
+import ./access
+import ./consistency { charges_only_members, is_consistent, saved_build }
+import ./state { Show, State }
+import ./totals
+import ./usage { needed_bytes }
 
 pub data Report is Json {
   id: Text,
@@ -23,7 +28,51 @@ pub data Member {
   spare: Int,
 }
 
+// The reply to a member who asks for a show's report. Its numbers add up exactly to the bytes that
+// the saved build reaches.
+pub fn for_caller(state: State, caller: SignedIn<Text>, id: Str) -> Report {
+  claim if succeeds and is_consistent(state, id) {
+    result.reachable == needed_bytes(saved_build(state, id).build, [])
+      and result.members.sum(member => member.charged) + result.reserve.overhead == result.reachable
+  }
+
+  // A member's numbers are the sums of their shares in the piece list.
+  claim if succeeds and is_consistent(state, id) {
+    lines = saved_build(state, id).lines
+    every member in result.members {
+      member.charged == lines.sum(line => line.share_of(member.name)?.bytes else 0)
+        and member.charged - member.excused
+          == lines.sum(line => line.share_of(member.name)?.counted() else 0)
+    }
+  }
+
+  show = access.viewer_for(state, caller, id).show
+  prove if is_consistent(state, id) {
+    show.budget.totals.reachable == needed_bytes(saved_build(state, id).build, [])
+      and charges_only_members(show)
+  } by {
+    consistency.totals_are_the_builds(show, saved_build(state, id))
+  }
+
+  of(id, show)
+}
+
 pub fn of(id: Str, show: Show) -> Report {
+  claim result.reachable == show.budget.totals.reachable
+  claim result.members.size == show.budget.allowances.size
+  claim result.members.sum(member => member.allowance) + result.reserve.allowance == result.limit
+  claim if charges_only_members(show) {
+    result.members.sum(member => member.charged) + result.reserve.overhead == result.reachable
+  }
+
+  claim every member in result.members {
+    charge = show.budget.totals.charge(member.name)
+    member.allowance == show.budget.allowances.get(member.name)
+      and member.charged == charge.bytes
+      and member.charged - member.excused == charge.counted
+      and member.spare == max(member.allowance - member.charged, 0)
+  }
+
   budget = show.budget
   members = budget.allowances.map((name, allowance) => {
     charge = budget.totals.charge(name)
@@ -36,6 +85,15 @@ pub fn of(id: Str, show: Show) -> Report {
       spare: budget.spare(:member(name)),
     }
   })
+
+  prove if charges_only_members(show) {
+    members.sum(member => member.charged)
+      == budget.totals.charges.values().sum(charge => charge.bytes)
+  } by {
+    prove members.sum(member => member.charged)
+      == budget.allowances.keys().sum(name => budget.totals.charge(name).bytes)
+    totals.charges_add_up(budget.totals, budget.allowances.keys())
+  }
 
   Report {
     id,

@@ -54,7 +54,7 @@ fn list(caller: SignedIn<Text>, request: Request, wanted: Page) -> ShowList {
 }
 
 fn get(caller: SignedIn<Text>, show: Str) -> Report {
-  report.of(show, access.viewer_for(database.state(), caller, show).show)
+  report.for_caller(database.state(), caller, show)
 }
 
 fn delete(caller: SignedIn<Text>, request: Request, show: Str) -> Response {

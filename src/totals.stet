@@ -92,3 +92,36 @@ pub proof fn lines_are_needed(build: Build, lines: [Line], end: Int) {
 
   if end > 0 { lines_are_needed(build, lines, end - 1) }
 }
+
+// Going through any list of names that has everyone who is charged finds every charge once.
+pub proof fn charges_add_up(totals: Totals, names: [Text]) {
+  require names.all_distinct(name => name)
+  require every name: Text { names.has(name) or totals.charge(name).bytes == 0 }
+  claim names.sum(name => totals.charge(name).bytes)
+    == totals.charges.values().sum(charge => charge.bytes)
+
+  entries = totals.charges.entry_list()
+  entries_add_up(entries, names)
+  prove every name in names { totals.charge(name).bytes == bytes_in(entries, name) }
+}
+
+spec fn bytes_in(entries: [MapEntry<Text, Charge>], name: Text) -> Int {
+  entries.first_where(entry => entry.key == name)?.value.bytes else 0
+}
+
+proof fn entries_add_up(entries: [MapEntry<Text, Charge>], names: [Text]) {
+  require names.all_distinct(name => name), entries.all_distinct(entry => entry.key)
+  require every entry in entries { names.has(entry.key) or entry.value.bytes == 0 }
+  decreases entries.size
+  claim names.sum(name => bytes_in(entries, name)) == entries.sum(entry => entry.value.bytes)
+
+  if entries.last() is some(last) {
+    rest = entries[..entries.size - 1]
+    entries_add_up(rest, names)
+    if names.find(last.key) is some(at) {
+      sum_differs_at(names, at, name => bytes_in(entries, name), name => bytes_in(rest, name))
+    } else {
+      sum_same(names, name => bytes_in(entries, name), name => bytes_in(rest, name))
+    }
+  }
+}
