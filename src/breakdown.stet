@@ -5,10 +5,12 @@ import json { Json }
 import server/http { Request, SignedIn }
 import server/verbs { Verbs }
 import ./access
+import ./build { Build }
+import ./consistency { saved_build }
 import ./ledger { Line }
 import ./savings
-import ./state { database }
-import ./usage
+import ./state { database, State }
+import ./usage { is_needed, needed_bytes }
 
 pub fn add_routes(edit router: http.Router<Text>) {
   router.read("GET /shows/:show/pieces", list_pieces)
@@ -27,20 +29,41 @@ data PieceReply { name: Text, size: Int, status: Status, shares: List<ShareReply
 data PieceList is Json { build: Int, pieces: List<PieceReply>, next: Int? }
 
 fn list_pieces(caller: SignedIn<Text>, request: Request, show: Str, wanted: Page) -> PieceList {
-  database.read(request, state => {
-    viewer = access.viewer_for(state, caller, show)
-    lines = viewer.last_build(state).lines
-    start = min(wanted.from, lines.size)
-    end = min(start + wanted.limit, lines.size)
-    PieceList {
-      build: viewer.show.build_number,
-      pieces: lines[start..end].map(line => piece_reply(line)),
-      next: if end < lines.size { end } else { none },
+  database.read(request, state => pieces_for(state, caller, show, wanted))
+}
+
+pub fn pieces_for(state: State, caller: SignedIn<Text>, show: Str, wanted: Page) -> PieceList {
+  claim if succeeds {
+    lines = saved_build(state, show).lines
+    result.pieces.size == min(max(lines.size - wanted.from, 0), wanted.limit)
+      and every at, piece in result.pieces { piece.shows(lines[wanted.from + at]) }
+  }
+
+  viewer = access.viewer_for(state, caller, show)
+  lines = viewer.last_build(state).lines
+  start = min(wanted.from, lines.size)
+  end = min(start + wanted.limit, lines.size)
+  PieceList {
+    build: viewer.show.build_number,
+    pieces: lines[start..end].map(line => piece_reply(line)),
+    next: if end < lines.size { end } else { none },
+  }
+}
+
+spec fn PieceReply.shows(self, line: Line) -> Bool {
+  @name == line.name
+    and @size == line.size
+    and @shares.size == line.shares.size
+    and every rank, share in line.shares {
+      @shares[rank].member == share.member
+        and @shares[rank].charged == share.bytes
+        and @shares[rank].excused == share.excused
     }
-  })
 }
 
 fn piece_reply(line: Line) -> PieceReply {
+  claim result.shows(line)
+
   status: Status = if line.is_common {
     :common
   } else if line.is_reachable() {
@@ -62,18 +85,28 @@ data SceneReply { name: Text, owner: Text, frees: Int }
 data SceneList is Json { build: Int, scenes: List<SceneReply> }
 
 fn list_scenes(caller: SignedIn<Text>, request: Request, show: Str) -> SceneList {
-  database.read(request, state => {
-    viewer = access.viewer_for(state, caller, show)
-    build = viewer.last_build(state).build
-    needs = usage.needs_of(build)
-    var scenes = List<SceneReply>()
-    for at, scene in build.scenes {
-      frees = savings.quote(build, needs, [at]).bytes
-      scenes.push(SceneReply { name: scene.name, owner: scene.owner, frees })
-    }
+  database.read(request, state => scenes_for(state, caller, show))
+}
 
-    SceneList { build: viewer.show.build_number, scenes }
-  })
+pub fn scenes_for(state: State, caller: SignedIn<Text>, show: Str) -> SceneList {
+  claim if succeeds {
+    saved = saved_build(state, show).build
+    result.scenes.size == saved.scenes.size and every at, scene in result.scenes {
+      scene.name == saved.scenes[at].name
+        and scene.frees == needed_bytes(saved, []) - needed_bytes(saved, [at])
+    }
+  }
+
+  viewer = access.viewer_for(state, caller, show)
+  build = viewer.last_build(state).build
+  needs = usage.needs_of(build)
+  var scenes = List<SceneReply>()
+  for at, scene in build.scenes {
+    frees = savings.quote(build, needs, [at]).bytes
+    scenes.push(SceneReply { name: scene.name, owner: scene.owner, frees })
+  }
+
+  SceneList { build: viewer.show.build_number, scenes }
 }
 
 data Dropped is http.Query { scene: List<Text> }
@@ -86,23 +119,53 @@ fn quote_saving(
   show: Str,
   dropped: Dropped,
 ) -> SavingReply {
-  database.read(request, state => {
-    viewer = access.viewer_for(state, caller, show)
-    error.check(not dropped.scene.is_empty(), "name at least one scene")
-    build = viewer.last_build(state).build
-    var positions = List<Size>()
-    for name in dropped.scene {
-      at = build.scenes.find_where(scene => scene.name == name)
-        else fail error.not_found("the build has no scene by that name")
-      positions.push_unique(at)
+  database.read(request, state => saving_for(state, caller, show, dropped.scene))
+}
+
+pub fn saving_for(state: State, caller: SignedIn<Text>, show: Str, names: [Text]) -> SavingReply {
+  claim if succeeds {
+    saved = saved_build(state, show).build
+    if positions_of(saved, names) returns some(dropped) {
+      result.frees == needed_bytes(saved, []) - needed_bytes(saved, dropped)
+        and every piece in result.pieces {
+          any at, each in saved.pieces {
+            each.name == piece.name
+              and is_needed(saved, at, [])
+              and not is_needed(saved, at, dropped)
+          }
+        }
     }
+  }
 
-    saving = savings.quote(build, usage.needs_of(build), positions)
-    pieces = saving.pieces.map(at => FreedPiece {
-      name: build.pieces[at].name,
-      size: build.pieces[at].size,
-    })
+  viewer = access.viewer_for(state, caller, show)
+  error.check(not names.is_empty(), "name at least one scene")
+  build = viewer.last_build(state).build
+  positions =
+    positions_of(build, names) else fail error.not_found("the build has no scene by that name")
+  saving = savings.quote(build, usage.needs_of(build), positions)
+  pieces =
+    saving.pieces.map(at => FreedPiece { name: build.pieces[at].name, size: build.pieces[at].size })
 
-    SavingReply { build: viewer.show.build_number, frees: saving.bytes, pieces }
-  })
+  SavingReply { build: viewer.show.build_number, frees: saving.bytes, pieces }
+}
+
+// Returns where the scenes with these names are, or none if one of them isn't there.
+fn positions_of(build: Build, names: [Text]) -> List<Size>? {
+  claim (result is not none) == every name in names {
+    any scene in build.scenes { scene.name == name }
+  }
+
+  claim if result is some(found) {
+    (every at in found { at < build.scenes.size and names.has(build.scenes[at].name) })
+      and every name in names {
+        any at in found { build.scenes[at].name == name }
+      }
+  }
+
+  var positions = List<Size>()
+  for name in names {
+    positions.push_unique(try build.scenes.find_where(scene => scene.name == name))
+  }
+
+  positions
 }
