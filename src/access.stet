@@ -22,6 +22,10 @@ pub fn viewer_for(state: State, caller: SignedIn<Text>, show_id: Str) -> Viewer 
     result.is_for(state, show_id) and result.show.accounts.values().has(caller.id)
   }
 
+  claim if saved_show(state, show_id) is some(show) and show.accounts.values().has(caller.id) {
+    succeeds
+  }
+
   viewer = open(state, private_rows.read_as(show_id))
   if not viewer.show.accounts.values().has(caller.id) { fail error.not_found() }
   viewer

@@ -21,12 +21,12 @@ pub fn add_routes(edit router: http.Router<Text>) {
 }
 
 type PageSize = Int where 1 <= it <= 1000
-data Page is http.Query { from: Size = 0, limit: PageSize = 200 }
+pub data Page is http.Query { from: Size = 0, limit: PageSize = 200 }
 
 type Status = common | charged | unreachable
 data ShareReply { member: Text, charged: Int, excused: Int }
 data PieceReply { name: Text, size: Int, status: Status, shares: List<ShareReply> }
-data PieceList is Json { build: Int, pieces: List<PieceReply>, next: Int? }
+pub data PieceList is Json { build: Int, pieces: List<PieceReply>, next: Int? }
 
 fn list_pieces(caller: SignedIn<Text>, request: Request, show: Str, wanted: Page) -> PieceList {
   database.read(request, state => pieces_for(state, caller, show, wanted))
@@ -82,7 +82,7 @@ fn piece_reply(line: Line) -> PieceReply {
 }
 
 data SceneReply { name: Text, owner: Text, frees: Int }
-data SceneList is Json { build: Int, scenes: List<SceneReply> }
+pub data SceneList is Json { build: Int, scenes: List<SceneReply> }
 
 fn list_scenes(caller: SignedIn<Text>, request: Request, show: Str) -> SceneList {
   database.read(request, state => scenes_for(state, caller, show))
@@ -90,15 +90,23 @@ fn list_scenes(caller: SignedIn<Text>, request: Request, show: Str) -> SceneList
 
 pub fn scenes_for(state: State, caller: SignedIn<Text>, show: Str) -> SceneList {
   claim if succeeds {
-    saved = saved_build(state, show).build
-    result.scenes.size == saved.scenes.size and every at, scene in result.scenes {
-      scene.name == saved.scenes[at].name
-        and scene.frees == needed_bytes(saved, []) - needed_bytes(saved, [at])
-    }
+    are_quotes_for(result.scenes, saved_build(state, show).build)
   }
 
   viewer = access.viewer_for(state, caller, show)
-  build = viewer.last_build(state).build
+  SceneList { build: viewer.show.build_number, scenes: quote_each(viewer.last_build(state).build) }
+}
+
+spec fn are_quotes_for(scenes: [SceneReply], build: Build) -> Bool {
+  scenes.size == build.scenes.size and every at, scene in scenes {
+    scene.name == build.scenes[at].name
+      and scene.frees == needed_bytes(build, []) - needed_bytes(build, [at])
+  }
+}
+
+fn quote_each(build: Build) -> List<SceneReply> {
+  claim are_quotes_for(result, build)
+
   needs = usage.needs_of(build)
   var scenes = List<SceneReply>()
   for at, scene in build.scenes {
@@ -106,12 +114,12 @@ pub fn scenes_for(state: State, caller: SignedIn<Text>, show: Str) -> SceneList 
     scenes.push(SceneReply { name: scene.name, owner: scene.owner, frees })
   }
 
-  SceneList { build: viewer.show.build_number, scenes }
+  scenes
 }
 
 data Dropped is http.Query { scene: List<Text> }
 data FreedPiece { name: Text, size: Int }
-data SavingReply is Json { build: Int, frees: Int, pieces: List<FreedPiece> }
+pub data SavingReply is Json { build: Int, frees: Int, pieces: List<FreedPiece> }
 
 fn quote_saving(
   caller: SignedIn<Text>,

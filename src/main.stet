@@ -13,8 +13,10 @@ import server/saved_state
 import ./access
 import ./accounts
 import ./breakdown
+import ./ceiling
 import ./crew
 import ./machines
+import ./privacy
 import ./shows
 import ./uploads
 import ./state { database }

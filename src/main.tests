@@ -5,6 +5,7 @@ import tasks
 import server/access_test { Customer }
 import server/request_search
 import server/scenarios { Reply, TestClient, anonymous, as_user, kill, start, wait }
+import server/two_worlds
 import ./build { Manifest }
 import ./model { Model }
 import ./samples { manifest, piece, scene }
@@ -476,6 +477,39 @@ test "each route keeps groups apart" with scenarios {
 
   // Account names belong to no group, since one person may work on several groups' shows.
   access_test.run(with_server, set_up_group, [:shared_input("POST /shows/:show/members", "name")])
+}
+
+test "an outsider can't tell that a show exists, or what's in it" with scenarios {
+  set_time_limit(5m)
+  two_worlds.run(with_server, worlds => {
+    (ann, bo, cy) = (sign_up("ann"), sign_up("bo"), sign_up("cy"))
+    own = create_show(cy, 1000, "Quasar")
+    _ = add_member(cy, own, "ann")
+    (machine, _) = add_machine(cy, own)
+    _ = worlds.secretly(owner: ann, outsiders: [cy, machine, anonymous()], () => {
+      show = create_show(ann, 1000)
+      _ = add_member(ann, show, "bo")
+      for name in ["ann", "bo"] { _ = give(ann, show, name, 400) }
+      _ = add_machine(ann, show, "rack")
+      expect upload(ann, show, sample_build(70, 20)).status() == 201
+      bo.get(show)
+    })
+
+    worlds.also_get(["/shows?limit=1"])
+  })
+}
+
+test "a removed member learns nothing of later builds" with scenarios {
+  set_time_limit(5m)
+  two_worlds.run(with_server, worlds => {
+    (ann, bo, show) = start_show()
+    expect ann.delete("{show}/members/bo").status() == 200
+    _ = worlds.secretly(owner: ann, outsiders: [bo], () => {
+      upload(ann, show, manifest([piece("art", 70)], [scene("tunnel", "ann", "art")]))
+    })
+
+    worlds.also_get(["{show}/saving?scene=tunnel"])
+  })
 }
 
 test "no sequence of requests breaks a rule" (seed: request_search.Seed) with scenarios {
