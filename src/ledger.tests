@@ -79,3 +79,18 @@ test "an odd byte that falls on a member is excused with the rest" {
     }
   }
 }
+
+test "a piece that grows as the common code leaves it is excused in full" {
+  expect ann_after([(1, "ann common"), (3000, "ann")]) == (3000, 3000)
+}
+
+test "an excuse that a shrinking piece has used up doesn't come back" {
+  expect ann_after([(90, "ann bo"), (90, "ann"), (10, "ann"), (90, "ann")]) == (90, 10)
+}
+
+test "renaming a piece ends its excuse" {
+  shared =
+    divide(linked([piece("noise", 90)], [scene("a", "ann", "noise"), scene("b", "bo", "noise")]))
+  renamed = divide(linked([piece("perlin", 90)], [scene("a", "ann", "perlin")]))
+  expect excuse(renamed, shared)[0].shares == [Share { member: "ann", bytes: 90, excused: 0 }]
+}

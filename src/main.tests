@@ -85,6 +85,24 @@ test "the organizer adds and removes members" with scenarios {
   })
 }
 
+test "a show may have 32 members, and no more" with scenarios {
+  with_server(() => {
+    ann = sign_up("ann")
+    show = create_show(ann, 1000)
+    for number in 2..=33 {
+      wait(10m)  // Sign-ups from one address are limited.
+      _ = sign_up("artist{number}")
+    }
+
+    for number in 2..=32 {
+      expect add_member(ann, show, "artist{number}").status() == 201
+    }
+
+    expect add_member(ann, show, "artist33").text_at("error") == "too_many_members"
+    expect ann.get(show).int_at("members.size") == 32
+  })
+}
+
 test "only the organizer reassigns bytes, and only those that are there" with scenarios {
   with_server(() => {
     (ann, bo, show) = start_show()
@@ -179,6 +197,18 @@ test "a member isn't refused when another stops sharing, even after a crash" wit
   })
 }
 
+test "a member keeps her room in the build where another leaves, and not a byte more"
+    with scenarios {
+  with_server(() => {
+    (ann, _, show) = start_show()
+    expect upload(ann, show, sample_build(70, 20)).status() == 201
+    expect upload(ann, show, sample_build(101, 20, bo_shares: false)).json_at("problems")
+      == `[{"kind":"over_allowance","member":"ann","needed":401,"allowed":400}]`
+    expect upload(ann, show, sample_build(100, 20, bo_shares: false)).int_at("members.0.excused")
+      == 300
+  })
+}
+
 test "an upload and a transfer can't both take the same spare bytes" with scenarios {
   with_server(() => {
     (ann, _, show) = start_show()
@@ -213,6 +243,27 @@ test "a member isn't removed while a build with their scene is accepted" with sc
   })
 }
 
+test "of two uploads at once, the later is excused only by what the earlier one saved"
+    with scenarios {
+  with_server(() => {
+    (ann, _, show) = start_show()
+    expect upload(ann, show, sample_build(70, 20)).status() == 201
+
+    // In one, Bo leaves the synth to Ann. The other ends her use of it, and so any excuse.
+    builds = [sample_build(70, 20, bo_shares: false), manifest([piece("header", 50)], [], "header")]
+    replies = simulate(only: [], () => tasks.map_index(2, i => upload(ann, show, builds[i])))
+    if replies[1].int_at("build") == 3 {
+      expect replies[0].int_at("members.0.excused") == 300
+    } else {
+      expect replies[0].json_at("problems")
+        == `[{"kind":"over_allowance","member":"ann","needed":670,"allowed":400}]`
+    }
+
+    expect ann.get(show).body == replies[1].body
+    expect ann.get("{show}/pieces").int_at("pieces.size") == 1
+  })
+}
+
 // This runs many times, with a crash, a power loss or a disk fault at each write in turn.
 test "whatever fails, an acknowledged change is kept and a retry doesn't repeat it" with scenarios {
   with_server(() => {
@@ -220,6 +271,13 @@ test "whatever fails, an acknowledged change is kept and a retry doesn't repeat 
     replies = simulate(() => tasks.map_index(2, i => keyed_change(ann, show, i)))
     if replies[0].end is :status(201) { expect ann.get(show).int_at("build") == 1 }
     if replies[1].end is :status(200) { expect ann.get(show).int_at("members.1.allowance") == 410 }
+
+    // The totals, the lines and the build are saved together or not at all.
+    expect [
+      ann.get(show).int_at("reachable"),
+      ann.get("{show}/pieces").int_at("pieces.size"),
+      ann.get("{show}/scenes").int_at("scenes.size"),
+    ] is [0, 0, 0] | [740, 6, 2]
 
     expect tasks.map_index(2, i => keyed_change(ann, show, i).status()) == [201, 200]
     saved = ann.get(show)
