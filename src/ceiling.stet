@@ -40,6 +40,8 @@ proof fn one_line_excuses_no_more(line: Line, earlier: Line) {
     if earlier.shares.find_where(before => before.member == share.member) is some(old_rank) {
       nobody_moves_up(line, earlier, old_rank)
       nobody_moves_up(line, earlier, earlier.shares.size - 1)
+
+      // The second call shows that the piece has no fewer users than it had.
       prove rank >= old_rank and line.shares.size >= earlier.shares.size
       later_turn_pays_less(line.size, earlier.shares.size, old_rank, line.shares.size, rank)
     }

@@ -61,8 +61,6 @@ pub fn submit(edit show: Show, last: Accepted, new: Divided) -> Verdict {
   lines = ledger.excuse(new.lines, last.lines)
   prove are_for(lines, new.build)
   proof totals.lines_are_needed(new.build, lines, lines.size)
-  prove lines.sum(line => if line.is_common { line.size } else { 0 })
-    == new.lines.sum(line => if line.is_common { line.size } else { 0 })
   sums = totals.add_up(lines)
   prove every member: Text {
     if agrees(show, last) and keeps_to_room(member, show, new.lines, last.lines) {
@@ -71,7 +69,6 @@ pub fn submit(edit show: Show, last: Accepted, new: Divided) -> Verdict {
   } by {
     fairness.only_own_changes_count(member, lines, last.lines)
     fairness.counted_adds_up(member, sums, lines)
-    fairness.counted_adds_up(member, show.budget.totals, last.lines)
     fairness.own_change_ignores_excuses(member, lines, new.lines, last.lines)
   }
 

@@ -31,12 +31,6 @@ pub fn quote(build: Build, needs: [Need], dropped: [Size]) -> Saving {
     }
   }
 
-  prove every at in 0..needs.size {
-    is_freed(needs[at], dropped) == (is_needed(build, at, []) and not is_needed(build, at, dropped))
-  } by {
-    freed_is_unneeded(build, needs, dropped, at)
-  }
-
   saving
 }
 

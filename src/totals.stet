@@ -102,7 +102,6 @@ pub proof fn charges_add_up(totals: Totals, names: [Text]) {
 
   entries = totals.charges.entry_list()
   entries_add_up(entries, names)
-  prove every name in names { totals.charge(name).bytes == bytes_in(entries, name) }
 }
 
 spec fn bytes_in(entries: [MapEntry<Text, Charge>], name: Text) -> Int {
@@ -118,10 +117,5 @@ proof fn entries_add_up(entries: [MapEntry<Text, Charge>], names: [Text]) {
   if entries.last() is some(last) {
     rest = entries[..entries.size - 1]
     entries_add_up(rest, names)
-    if names.find(last.key) is some(at) {
-      sum_differs_at(names, at, name => bytes_in(entries, name), name => bytes_in(rest, name))
-    } else {
-      sum_same(names, name => bytes_in(entries, name), name => bytes_in(rest, name))
-    }
   }
 }

@@ -55,8 +55,10 @@ fn search(pieces: [Piece], roots: [Size]) -> List<Bool> {
 
   var is_reached = List.filled(pieces.size, false), waiting = copy roots
   while waiting.pop() is some(at) {
-    // All that's waiting or flagged is reachable.
+    // All that's waiting is reachable.
     invariant every next in waiting { next < pieces.size and reaches(pieces, roots, next) }
+
+    // So is all that's flagged.
     invariant every done, flag in is_reached {
       if flag { reaches(pieces, roots, done) }
     }
