@@ -7,6 +7,11 @@
   organizer can't cancel that.
 - **What if excused bytes and everyone's allowances no longer fit together?** The size limit wins.
   The build is refused as too large, and no member is blamed.
+- **Who pays if a piece grows in the very build where someone leaves it?** Those who stay count the
+  growth as if all had stayed, so the leaver's part of it is excused, and only the size limit bounds
+  that. If the leaver is the common code, that's all of it: a common piece of 1 byte that becomes
+  3,000 bytes of mine alone takes nothing from my allowance. Counting all such growth would close
+  that, but would refuse me for growth that I'd have shared if they had stayed.
 - **What is common overhead?** Whatever the build's `common` pieces reach, such as the header, the
   unpacker and the main loop, even if scenes use it too. So the build machine has to leave out the
   main loop's calls to the scenes, or every scene is overhead and dropping one frees nothing.
@@ -18,11 +23,13 @@
    circular references.
 2. I pay only for pieces that my scenes need, and no more than an even share of each, rounded up.
 3. A quoted saving is exactly what would go: it has no piece that anything else needs.
-4. I'm not refused merely because someone else stopped sharing a routine.
-5. An accepted build fits the size limit and every allowance. A refused one changes nothing.
+4. I'm not refused merely because someone else stopped sharing a routine. I keep the room that I had.
+5. An accepted build fits the size limit and every allowance. A refused one changes nothing. My excuse
+   on a piece grows only when someone leaves it.
 6. Reassigning never makes or loses a byte, and never takes one that I'm using.
 7. Only a show's members see it. Only its organizer changes its members and allowances, and only
    the organizer or the show's build machine uploads builds.
+8. A show's report, its piece list and its quotes are all about the same build.
 
 ## Other rules that a user would notice
 - A piece is split by members, not by scenes: two of my scenes that use it make one share.
@@ -32,7 +39,7 @@
   using it for one accepted build.
 - A piece that's new to me counts at my full share, even if someone left it in that same build.
 - If a piece that I was left with grows or shrinks later, my whole share of the difference counts.
-  Growth in the very build where someone leaves counts as if they had stayed.
+  If it shrinks below what's excused, the excuse shrinks with it, and doesn't come back.
 - The common code is a sharer too: if it stops needing a piece that I use, my share is excused.
 - Spare bytes are an allowance less the whole charge, excused or not, and never under 0. So a member
   can have nothing spare and still have room to grow.

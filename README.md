@@ -66,17 +66,38 @@ A build may have 10,000 pieces, 200 scenes and 200,000 references in 8 MiB, with
 
 ## How sure it is
 
-Proved, for any build, with or without cycles:
-- The members' charges and the overhead add up exactly to the bytes that chains of references reach.
-- A member is charged only for pieces that their scenes reach and the common code doesn't, and pays an even share of each, rounded up or down.
-- A quote has exactly the pieces that only the dropped scenes need, and its bytes are what the program would shrink by.
-- A member who takes on no piece, and whose pieces don't grow, is never named in a refusal, whatever the others do.
-- A build is accepted exactly when it fits the limit, its overhead fits the reserve, and each member's unexcused bytes fit their allowance.
-- The allowances and the reserve always add up to the limit. A transfer moves just the bytes asked for, and never one that's in use.
+### Proved
 
-Those proofs are about the functions that do the sums. These are only tested:
-- That the routes give those functions the right build and report their answers, and that just the right number of bytes is excused. Both are compared with a plain model over random series of builds.
+For any build, with or without cycles:
+- **Charges** (src/ledger.stet). A member is charged only for pieces that their scenes reach and the common code doesn't, and pays an even share of each, rounded up or down.
+- **Quotes** (src/savings.stet). A quote has exactly the pieces that only the dropped scenes need, and its bytes are what the program would shrink by.
+- **Fitting** (src/budget.stet). A build's totals are accepted exactly when they fit the limit, the overhead fits the reserve, and each member's unexcused bytes fit their allowance. A refusal names just the members who are over.
+- **Room** (src/intake.stet). A member whose own changes fit the room that they had left is never named in a refusal, in the build where someone leaves or in any later one. If that's so of every member, only the limit or the reserve can refuse the build. A member's own changes are their full share of each new piece, and their share of each old piece's change in size as if its users had stayed the same, less what counted for the pieces that they drop. A piece that shrinks gives back at most what counted for it.
+- **Excuses** (src/ledger.stet, src/ceiling.stet). What counts against a member for a piece is what did before, plus their share of its change in size among its earlier users, but never under 0 or over their charge. Just the rest is excused. Nothing is excused on a piece that's new to them, and an excuse doesn't grow by a byte unless a member or the common code leaves that piece.
+- **Transfers** (src/budget.stet). The allowances and the reserve always add up to the limit. A transfer of spare bytes is accepted, and moves just the bytes asked for.
+
+For every route that saves, including any that's added later (`State.rules`, src/consistency.stet):
+- A show's saved totals are the sums of its saved lines, and those are the shares of its saved build. Each scene's owner has an allowance, and a deleted show leaves no build.
+- A saved build changes only as its number goes up by one, and its excuses then follow from those that were saved before.
+- No member loses a byte that they're using, and a show's name, limit and organizer never change.
+
+For the replies to members (src/report.stet, src/breakdown.stet, src/privacy.stet):
+- The report's charges and overhead add up exactly to the bytes that the saved build reaches, and each member's charged and excused bytes are the sums of their saved shares. The piece list shows those shares, and the quotes are for that same build.
+- To someone who isn't a member of a show, the report, the piece list and the quotes of any show, and their refusals, are the same as if that one didn't exist.
+
+### Where the proofs stop
+- They cover the calls that return, and not one that panics or runs out of time or memory. They take the store's word that a table holds what was put in it.
+- That the saved rows agree is proved from an empty store onward. Nothing checks it at run time, so data that was written some other way could break it.
+- The proofs about replies end at the records that are turned into JSON. They trust sign-in, and each handler to pass on the real caller and inputs. The one about outsiders says nothing of timing, of writes, or of the lists of shows and keys.
+- The room and the excuses are those that NOTES.md defines. Its open questions say where they may be more generous, or less, than you'd expect.
+
+### Checked at run time, on every change
+- Only the organizer changes a show, apart from its own build machine's uploads.
+- Those who have an allowance are those who may see the show, and an organizer has at most 20 shows.
+
+### Only tested
+- That the routes save the build that was sent, and send the answers that were worked out. The server is compared with a plain model over random series of builds, odd bytes included.
 - That a refused build saves nothing, and that nothing acknowledged is lost or done twice through crashes, disk faults and simultaneous requests.
-- That only a show's members see it, and that odd bytes are spread among members.
-
-Checked at run time, on every change: only the organizer changes a show, apart from its own build machine's uploads.
+- That no route at all tells an outsider or a removed member about a show, and who may make and revoke keys.
+- That a faulty manifest is refused and a sound one isn't, that the organizer can't be removed, and the limits on members and references.
+- That odd bytes are spread among members.
