@@ -85,6 +85,25 @@ test "the organizer adds and removes members" with scenarios {
   })
 }
 
+test "any name that can join can be added, given bytes, charged and removed" with scenarios {
+  with_server(() => {
+    ann = sign_up("ann")
+    show = create_show(ann, 1000)
+    for name in ["Sc@rab", "bo@example.com", "kb^fr", "Åke", "the dude", "a%2Fb", "4+4?"] {
+      login = json.object().put("name", name).put("password", "a long password").finish()
+      member = as_user(name).with_login(anonymous().post("/join", login))
+      expect add_member(ann, show, name).status() == 201
+      expect give(ann, show, name, 70).status() == 200
+      _ = upload(ann, show, manifest([piece("art", 70)], [scene("logo", name, "art")]))
+      expect member.get(show).int_at("members.1.charged") == 70
+
+      _ = upload(ann, show, manifest([], []))
+      expect ann.delete("{show}/members/{name.percent_encode()}").status() == 200
+      expect member.get(show).status() == 404
+    }
+  })
+}
+
 test "a show may have 32 members, and no more" with scenarios {
   with_server(() => {
     ann = sign_up("ann")
