@@ -52,6 +52,8 @@
 - Builds, transfers and removals name a member exactly as the report does, capitals included.
 - Anyone may join the service, and an organizer may add any account without asking. A new member's
   allowance is 0.
+- A name belongs to whoever joined by it first. One that looks like an email address is no different:
+  nothing checks whose address it is.
 - The organizer can't be removed, and nor can a member who owns a scene in the last build. A removed
   member's allowance goes to the reserve.
 - A show's name, limit and organizer never change. Accounts can't be renamed or deleted.

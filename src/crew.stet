@@ -22,7 +22,9 @@ data NewMember is Json { name: Text }
 fn add_member(caller: SignedIn<Text>, request: Request, show: Str, new: NewMember) -> Response {
   database.write(request, caller, (state, tx) => {
     var edited = access.organizer_for(state, caller, show).show
-    account = tx.members.by_name(new.name)
+
+    // `by_name` would take a name with an @ for an unconfirmed address. Here it's only a handle.
+    account = tx.members.any_by_name(new.name)
       else fail error.conflict("nobody has joined by that name", code: "no_such_account")
     edited.add_member(account.name, account.id) catch e { fail refusal(e) }
     if edited.accounts.size > max_members {
