@@ -371,6 +371,18 @@ test "an old session needs the password to make a key" with scenarios {
   })
 }
 
+test "only the organizer is told that a show has too many keys" with scenarios {
+  with_server(() => {
+    (ann, bo, show) = start_show()
+    cy = sign_up("cy")
+    for _ in 0..100 { _ = add_machine(ann, show) }
+    body = `{"label":"one more"}`
+    expect ann.post("{show}/keys", body).text_at("error") == "too_many_keys"
+    expect cy.post("{show}/keys", body).body == cy.post("/shows/none/keys", body).body
+    expect bo.post("{show}/keys", body).text_at("error") == "not_organizer"
+  })
+}
+
 test "deleting a show ends its keys, and makes room for another show" with scenarios {
   with_server(() => {
     (ann, bo, show) = start_show()
