@@ -22,8 +22,16 @@ fn reply(key: api_keys.Key) -> KeyReply {
   KeyReply { id: key.id, label: key.label, created_at: key.created_at }
 }
 
+// Whether the caller has been found to be the show's organizer. The library doesn't ask that, and
+// even its refusals tell something about a show's keys.
+spec fn is_let_in(caller: SignedIn<Text>, show: Str) -> Bool {
+  any access.organizer_for(_, asker, id) returned _ { asker.id == caller.id and id == show }
+}
+
 // A key outlasts the session that made it, so one that's over ten minutes old needs the password.
 fn create(caller: SignedIn<Text>, request: Request, show: Str, new: NewKey) -> Response {
+  claim before api_keys.create(rights: rights) { rights == :team(show) and is_let_in(caller, show) }
+
   api_keys.create(
     request,
     caller,
@@ -40,11 +48,15 @@ fn create(caller: SignedIn<Text>, request: Request, show: Str, new: NewKey) -> R
 }
 
 fn list(caller: SignedIn<Text>, show: Str) -> KeyList {
+  claim before api_keys.list(_, owner) { owner == :team(show) and is_let_in(caller, show) }
+
   _ = access.organizer_for(database.state(), caller, show)
   KeyList { keys: api_keys.list(database.members(), :team(show)).map(key => reply(key)) }
 }
 
 fn revoke(caller: SignedIn<Text>, request: Request, show: Str, key: Str) -> Response {
+  claim before api_keys.revoke(_, owner, _) { owner == :team(show) and is_let_in(caller, show) }
+
   database.write(request, caller, (state, tx) => {
     _ = access.organizer_for(state, caller, show)
     api_keys.revoke(edit tx, :team(show), key)

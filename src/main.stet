@@ -4,6 +4,7 @@
 import cores
 import settings
 import system
+import server/api_keys
 import server/auth
 import server/config
 import server/http
@@ -27,6 +28,12 @@ claim never uses private_rows.read_as except [
   access.uploader_for,
   state.State.rules,
 ]
+
+// The library holds a show's keys, and these are the routes that are proved to ask who may see
+// them.
+claim never uses api_keys.create except [machines.create]
+claim never uses api_keys.list except [machines.list, state.State.rules]
+claim never uses api_keys.revoke except [machines.create, machines.revoke]
 
 fn add_routes(edit router: http.Router<Text>) {
   accounts.add_routes(edit router)
