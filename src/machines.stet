@@ -32,6 +32,8 @@ spec fn is_let_in(caller: SignedIn<Text>, show: Str) -> Bool {
 fn create(caller: SignedIn<Text>, request: Request, show: Str, new: NewKey) -> Response {
   claim before api_keys.create(rights: rights) { rights == :team(show) and is_let_in(caller, show) }
 
+  // The library may refuse before it runs the change's own check.
+  _ = access.organizer_for(database.state(), caller, show)
   api_keys.create(
     request,
     caller,
