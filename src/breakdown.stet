@@ -5,7 +5,7 @@ import json { Json }
 import server/http { Request, SignedIn }
 import server/verbs { Verbs }
 import ./access
-import ./build { Build }
+import ./build { Build, Piece }
 import ./consistency { saved_build }
 import ./ledger { Line }
 import ./savings
@@ -39,6 +39,12 @@ pub fn pieces_for(state: State, caller: SignedIn<Text>, show: Str, wanted: Page)
       and every at, piece in result.pieces { piece.shows(lines[wanted.from + at]) }
   }
 
+  // Following `next` skips no piece, and shows none twice.
+  claim if succeeds {
+    shown = wanted.from + result.pieces.size
+    result.next == if shown < saved_build(state, show).lines.size { some(shown) } else { none }
+  }
+
   viewer = access.viewer_for(state, caller, show)
   lines = viewer.last_build(state).lines
   start = min(wanted.from, lines.size)
@@ -53,6 +59,8 @@ pub fn pieces_for(state: State, caller: SignedIn<Text>, show: Str, wanted: Page)
 spec fn PieceReply.shows(self, line: Line) -> Bool {
   @name == line.name
     and @size == line.size
+    and (@status is :common) == line.is_common
+    and (@status is :charged) == (not line.is_common and not line.shares.is_empty())
     and @shares.size == line.shares.size
     and every rank, share in line.shares {
       @shares[rank].member == share.member
@@ -100,6 +108,7 @@ pub fn scenes_for(state: State, caller: SignedIn<Text>, show: Str) -> SceneList 
 spec fn are_quotes_for(scenes: [SceneReply], build: Build) -> Bool {
   scenes.size == build.scenes.size and every at, scene in scenes {
     scene.name == build.scenes[at].name
+      and scene.owner == build.scenes[at].owner
       and scene.frees == needed_bytes(build, []) - needed_bytes(build, [at])
   }
 }
@@ -130,18 +139,30 @@ fn quote_saving(
   database.read(request, state => saving_for(state, caller, show, dropped.scene))
 }
 
+// Whether `listed` has every piece that would go with the `dropped` scenes, and no other.
+spec fn are_freed(listed: [FreedPiece], build: Build, dropped: [Size]) -> Bool {
+  (every freed in listed {
+    any at, piece in build.pieces {
+      freed.is_for(piece) and is_needed(build, at, []) and not is_needed(build, at, dropped)
+    }
+  })
+    and every at, piece in build.pieces {
+      if is_needed(build, at, []) and not is_needed(build, at, dropped) {
+        any freed in listed { freed.is_for(piece) }
+      }
+    }
+}
+
+spec fn FreedPiece.is_for(self, piece: Piece) -> Bool {
+  @name == piece.name and @size == piece.size
+}
+
 pub fn saving_for(state: State, caller: SignedIn<Text>, show: Str, names: [Text]) -> SavingReply {
   claim if succeeds {
     saved = saved_build(state, show).build
     if positions_of(saved, names) returns some(dropped) {
       result.frees == needed_bytes(saved, []) - needed_bytes(saved, dropped)
-        and every piece in result.pieces {
-          any at, each in saved.pieces {
-            each.name == piece.name
-              and is_needed(saved, at, [])
-              and not is_needed(saved, at, dropped)
-          }
-        }
+        and are_freed(result.pieces, saved, dropped)
     }
   }
 
