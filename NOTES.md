@@ -4,14 +4,28 @@
 - **How long is a member protected after someone stops sharing?** The bytes that fall on her are
   charged to her but *excused*: they don't count against her allowance. They stay excused in later
   builds, for as long as she uses that piece and nobody takes them back by sharing it again. The
-  organizer can't cancel that.
-- **What if excused bytes and everyone's allowances no longer fit together?** The size limit wins.
-  The build is refused as too large, and no member is blamed.
+  organizer can't cancel that. But one accepted build that lacks the piece or renames it, even by
+  accident, ends the excuse, and the build before it may then be refused. Keeping excuses for pieces
+  that have gone would prevent that.
+- **Who pays for excused bytes?** Nobody: the leaver gets her bytes back as spare, so the report can
+  show more spare bytes than the program has free. If they don't all fit, the size limit wins. Say
+  Ann and Bo have 300 of 1,000 each and share 600, and Bo swaps his share for 300 of his own. Cy has
+  400 spare, but only 100 fit: more is refused as too large, and no member is blamed. It adds up,
+  too: a reserve of 100 that hands Ann a new piece in each build excuses her 100 more each time.
+  Holding excused bytes back from the leaver's allowance, or the reserve, would keep every allowance
+  good, but then leaving a piece would free nothing for the leaver.
 - **Who pays if a piece grows in the very build where someone leaves it?** Those who stay count the
   growth as if all had stayed, so the leaver's part of it is excused, and only the size limit bounds
   that. If the leaver is the common code, that's all of it: a common piece of 1 byte that becomes
   3,000 bytes of mine alone takes nothing from my allowance. Counting all such growth would close
   that, but would refuse me for growth that I'd have shared if they had stayed.
+- **Is a member protected if she starts using a piece in the very build where someone leaves it?**
+  No: it counts at her full share. So she can be refused for 600 bytes where 300 would have counted
+  if they had stayed. Excusing her would let any piece be handed to a member who has no room for it.
+- **Should anyone be able to join?** They can, and only the limits on shows and builds bound what
+  they store. About 5 MB of uploads from 32 new accounts fills a server that has 512 MB, and other
+  people's writes can then get 507. A stranger can also add anyone to a show, which they can't leave.
+  A server that strangers can reach would need invitations.
 - **What is common overhead?** Whatever the build's `common` pieces reach, such as the header, the
   unpacker and the main loop, even if scenes use it too. So the build machine has to leave out the
   main loop's calls to the scenes, or every scene is overhead and dropping one frees nothing.
@@ -23,12 +37,13 @@
    circular references.
 2. I pay only for pieces that my scenes need, and no more than an even share of each, rounded up.
 3. A quoted saving is exactly what would go: it has no piece that anything else needs.
-4. I'm not refused merely because someone else stopped sharing a routine. I keep the room that I had.
+4. I'm not refused merely because someone else stopped sharing a routine. I keep the room that I had
+   in my allowance.
 5. An accepted build fits the size limit and every allowance. A refused one changes nothing. My excuse
    on a piece grows only when someone leaves it.
 6. Reassigning never makes or loses a byte, and never takes one that I'm using.
 7. Only a show's members see it. Only its organizer changes its members and allowances, and only
-   the organizer or the show's build machine uploads builds.
+   the organizer or the show's build machine uploads builds, and sees the reply.
 8. A show's report, its piece list and its quotes are all about the same build.
 
 ## Other rules that a user would notice
@@ -37,7 +52,6 @@
   and the members. The same build always gives the same charges.
 - A piece is known from build to build by its name. Its excuse ends if it's renamed, or if I stop
   using it for one accepted build.
-- A piece that's new to me counts at my full share, even if someone left it in that same build.
 - If a piece that I was left with grows or shrinks later, my whole share of the difference counts.
   If it shrinks below what's excused, the excuse shrinks with it, and doesn't come back.
 - The common code is a sharer too: if it stops needing a piece that I use, my share is excused.

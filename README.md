@@ -4,7 +4,7 @@ An HTTP service that divides a tiny program's size limit among its coders, music
 
 - What the build's `common` pieces reach is **overhead**, which is paid from the **reserve**: the part of the limit that's in nobody's allowance.
 - Any other reachable piece is **charged** evenly to the members whose scenes reach it.
-- When someone stops sharing a piece, the bytes that fall on the others are charged but **excused**. Only the rest has to fit their allowances. The whole always has to fit the limit.
+- When someone stops sharing a piece, the bytes that fall on the others are charged but **excused**. Only the rest has to fit their allowances. The whole always has to fit the limit. Excused bytes are in nobody's allowance, so the limit can refuse a build even though every member has bytes to spare.
 
 ## Running it
 
@@ -62,7 +62,7 @@ curl -s "$show/saving?scene=tunnel" -H "$bo"
 
 An error is `{error, message}`, with a `field` if one is at fault. A build that doesn't fit gets 409 `over_budget` and its `problems`. Each has `needed`, `allowed` and a `kind`, which is `over_limit`, `over_reserve`, or `over_allowance` with a `member`. A write to a show that repeats an `idempotency-key` header isn't done twice.
 
-A build may have 10,000 pieces, 200 scenes and 200,000 references in 8 MiB, with names of up to 500 bytes. A size or a limit is at most 4 GiB. A show may have 32 members, and an organizer 20 shows.
+A build may have 10,000 pieces, 200 scenes and 200,000 references in 8 MiB, with names of up to 500 bytes. A size or a limit is at most 4 GiB. A show may have 32 members, and an organizer 20 shows. A build in which 32 members share 10,000 pieces keeps about 35 MB of the server's memory, and takes about 160 MB to upload.
 
 ## How sure it is
 
@@ -82,14 +82,16 @@ For every route that saves, including any that's added later (`State.rules`, src
 - No member loses a byte that they're using, and a show's name, limit and organizer never change.
 
 For the replies to members (src/report.stet, src/breakdown.stet, src/privacy.stet):
-- The report's charges and overhead add up exactly to the bytes that the saved build reaches, and each member's charged and excused bytes are the sums of their saved shares. The piece list shows those shares, and the quotes are for that same build.
+- The report's charges and overhead add up exactly to the bytes that the saved build reaches, and each member's charged and excused bytes are the sums of their saved shares. The piece list shows those shares, and its pages skip no piece. The quotes are for that same build, and list every piece that would go, and no other.
 - To someone who isn't a member of a show, the report, the piece list and the quotes of any show, and their refusals, are the same as if that one didn't exist.
+
+The routes that make, list and revoke a show's keys first check that the caller is its organizer (src/machines.stet).
 
 ### Where the proofs stop
 - They cover the calls that return, and not one that panics or runs out of time or memory. They take the store's word that a table holds what was put in it.
 - That the saved rows agree is proved from an empty store onward. Nothing checks it at run time, so data that was written some other way could break it.
 - The proofs about replies end at the records that are turned into JSON. They trust sign-in, and each handler to pass on the real caller and inputs. The one about outsiders says nothing of timing, of writes, or of the lists of shows and keys.
-- The room and the excuses are those that NOTES.md defines. Its open questions say where they may be more generous, or less, than you'd expect.
+- The room and the excuses are those that NOTES.md defines. Its open questions say where they may be more generous, or less, than you'd expect. In particular, only the size limit bounds an excuse: if a piece grows in the very build where someone leaves it, their part of the growth counts against nobody.
 
 ### Checked at run time, on every change
 - Only the organizer changes a show, apart from its own build machine's uploads.
@@ -98,6 +100,7 @@ For the replies to members (src/report.stet, src/breakdown.stet, src/privacy.ste
 ### Only tested
 - That the routes save the build that was sent, and send the answers that were worked out. The server is compared with a plain model over random series of builds, odd bytes included.
 - That a refused build saves nothing, and that nothing acknowledged is lost or done twice through crashes, disk faults and simultaneous requests.
-- That no route at all tells an outsider or a removed member about a show, and who may make and revoke keys.
+- That no route at all tells an outsider or a removed member about a show, and that a key stops working when it's revoked or its show is deleted.
+- That any account can be added to a show and removed from it, whatever its name.
 - That a faulty manifest is refused and a sound one isn't, that the organizer can't be removed, and the limits on members and references.
 - That odd bytes are spread among members.
