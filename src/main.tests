@@ -6,7 +6,7 @@ import server/access_test { Customer }
 import server/request_search
 import server/scenarios { Reply, TestClient, anonymous, as_user, kill, start, wait }
 import server/two_worlds
-import ./build { Manifest }
+import ./build { ListedScene, Manifest }
 import ./model { Model }
 import ./samples { manifest, piece, scene }
 
@@ -225,6 +225,52 @@ test "a member keeps her room in the build where another leaves, and not a byte 
       == `[{"kind":"over_allowance","member":"ann","needed":401,"allowed":400}]`
     expect upload(ann, show, sample_build(100, 20, bo_shares: false)).int_at("members.0.excused")
       == 300
+  })
+}
+
+// Returns the organizer, Ann, and the path of a new show whose members have these allowances.
+fn show_with(limit: Int, allowances: [(Str, Int)]) -> (TestClient, Text) {
+  ann = sign_up("ann")
+  show = create_show(ann, limit)
+  for (name, bytes) in allowances {
+    if name != "ann" {
+      _ = sign_up(name)
+      expect add_member(ann, show, name).status() == 201
+    }
+
+    if bytes > 0 { expect give(ann, show, name, bytes).status() == 200 }
+  }
+
+  (ann, show)
+}
+
+// A build in which each piece has a name, a size and its users, among whom "common" is the common
+// code. Each use is a scene of its own.
+fn used(uses: [(Str, Int, Str)]) -> Manifest {
+  var scenes = List<ListedScene>(), common = ""
+  for (name, _, users) in uses {
+    for user in users.words() {
+      if user == "common" {
+        common.add("{name} ")
+      } else {
+        scenes.push(scene("{user}-{name}", user, name))
+      }
+    }
+  }
+
+  manifest(uses.map(((name, size, _)) => piece(name, size)), scenes, common)
+}
+
+test "a piece that grows as the common code leaves it has to fit its user's allowance"
+    with scenarios {
+  with_server(() => {
+    (ann, show) = show_with(4096, [("ann", 100), ("bo", 1500)])
+    expect upload(ann, show, used([("n", 1, "common ann")])).status() == 201
+    refused = upload(ann, show, used([("n", 3000, "ann")]))
+    expect refused.status() == 409
+    expect refused.json_at("problems")
+      == `[{"kind":"over_allowance","member":"ann","needed":2999,"allowed":100}]`
+    expect upload(ann, show, used([("n", 1, "common ann"), ("tune", 1200, "bo")])).status() == 201
   })
 }
 
