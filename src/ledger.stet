@@ -244,6 +244,14 @@ pub spec fn Line.hides_no_growth_after(self, earlier: Line) -> Bool {
   }
 }
 
+// Whoever left or joined, a piece's growth counts against those who use it now. Each has at least
+// an even share of it to fit in their allowance.
+pub spec fn Line.counts_growth_after(self, earlier: Line) -> Bool {
+  @is_common or every share in @shares {
+    share.bytes - share.excused >= (@size - earlier.size) / @shares.size
+  }
+}
+
 // Whether `lines` have just the excuses that they should, after a build that had the `earlier`
 // ones.
 pub spec fn are_excused_after(lines: [Line], earlier: [Line]) -> Bool {
@@ -260,6 +268,7 @@ pub spec fn are_excused_after(lines: [Line], earlier: [Line]) -> Bool {
 fn Line.following(self, earlier: Line) -> Line {
   claim result.charges_as(self) and result.is_fair_after(earlier)
   claim result.is_excused_after(earlier) and result.hides_no_growth_after(earlier)
+  claim result.counts_growth_after(earlier)
 
   // Nothing is excused to someone who has just begun to use the piece.
   claim every share in result.shares {
@@ -299,7 +308,9 @@ pub fn excuse(lines: [Line], earlier: [Line]) -> List<Line> {
     every line in result {
       every before in earlier {
         if before.name == line.name {
-          line.is_fair_after(before) and line.hides_no_growth_after(before)
+          line.is_fair_after(before)
+            and line.hides_no_growth_after(before)
+            and line.counts_growth_after(before)
         }
       }
     }
