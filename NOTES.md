@@ -14,11 +14,6 @@
   too: a reserve of 100 that hands Ann a new piece in each build excuses her 100 more each time.
   Holding excused bytes back from the leaver's allowance, or the reserve, would keep every allowance
   good, but then leaving a piece would free nothing for the leaver.
-- **Who pays if a piece grows in the very build where someone leaves it?** Those who stay count the
-  growth as if all had stayed, so the leaver's part of it is excused, and only the size limit bounds
-  that. If the leaver is the common code, that's all of it: a common piece of 1 byte that becomes
-  3,000 bytes of mine alone takes nothing from my allowance. Counting all such growth would close
-  that, but would refuse me for growth that I'd have shared if they had stayed.
 - **Is a member protected if she starts using a piece in the very build where someone leaves it?**
   No: it counts at her full share. So she can be refused for 600 bytes where 300 would have counted
   if they had stayed. Excusing her would let any piece be handed to a member who has no room for it.
@@ -52,6 +47,8 @@
   and the members. The same build always gives the same charges.
 - A piece is known from build to build by its name. Its excuse ends if it's renamed, or if I stop
   using it for one accepted build.
+- If a piece grows in the build where its users change, its excuses are worked out at its old size.
+  The growth then counts against those who use it now.
 - If a piece that I was left with grows or shrinks later, my whole share of the difference counts.
   If it shrinks below what's excused, the excuse shrinks with it, and doesn't come back.
 - The common code is a sharer too: if it stops needing a piece that I use, my share is excused.

@@ -43,7 +43,8 @@ proof fn one_line_excuses_no_more(line: Line, earlier: Line) {
 
       // The second call shows that the piece has no fewer users than it had.
       prove rank >= old_rank and line.shares.size >= earlier.shares.size
-      later_turn_pays_less(line.size, earlier.shares.size, old_rank, line.shares.size, rank)
+      size = min(line.size, earlier.size)
+      later_turn_pays_less(size, earlier.shares.size, old_rank, line.shares.size, rank)
     }
   }
 }

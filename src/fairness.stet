@@ -32,7 +32,7 @@ pub proof fn others_never_count_against(member: Str, lines: [Line], earlier: [Li
 }
 
 // How many bytes the member has taken on since `earlier`, less those that they've given up. Who
-// else uses a piece only matters if it's new to the member.
+// else uses a piece only matters if it's new to the member, or has grown.
 pub spec fn own_change(member: Str, lines: [Line], earlier: [Line]) -> Int {
   lines.sum(line => taken_on(member, line, earlier))
     - earlier.sum(before => if still_uses(member, before, lines) {
@@ -42,12 +42,14 @@ pub spec fn own_change(member: Str, lines: [Line], earlier: [Line]) -> Int {
     })
 }
 
-// A piece that shrinks gives back no more than counted against the member.
+// A piece that shrinks gives back no more than counted against the member. One that grows costs
+// them their share of the growth, among those who use it now.
 spec fn taken_on(member: Str, line: Line, earlier: [Line]) -> Int {
   share = line.share_of(member) else return 0
   before = earlier.first_where(each => each.name == line.name) else return share.bytes
   if before.share_of(member) is none { return share.bytes }
-  max(before.own_growth(member, line.size), -counted(member, before))
+  size = min(line.size, before.size)
+  max(before.own_growth(member, size), -counted(member, before)) - line.own_growth(member, size)
 }
 
 spec fn still_uses(member: Str, before: Line, lines: [Line]) -> Bool {

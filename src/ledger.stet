@@ -219,29 +219,18 @@ pub spec fn Line.own_growth(self, member: Str, new_size: Int) -> Int {
   (new_size + @shares.size - 1 - rank) / @shares.size - @shares[rank].bytes
 }
 
-// What counts against each member is exactly what did before, plus their own growth, as far as
-// their share allows. The rest of the share is excused. A member who is new to the piece has no
-// excuse.
-pub spec fn Line.is_excused_after(self, earlier: Line) -> Bool {
-  every share in @shares {
-    match earlier.share_of(share.member) {
-      none => share.excused == 0
-      some(before) => {
-        own = before.bytes - before.excused + earlier.own_growth(share.member, @size)
-        share.bytes - share.excused == min(max(own, 0), share.bytes)
-      }
-    }
-  }
+// What to excuse of a member's share. That's worked out at the smaller of the piece's two sizes.
+// There, what counts is what did before, less the member's part of any shrinking, as far as their
+// share allows. The rest is excused. A member who is new to the piece has no excuse.
+pub spec fn Line.excuse_due(self, share: Share, earlier: Line) -> Int {
+  before = earlier.share_of(share.member) else return 0
+  size = min(@size, earlier.size)
+  own = before.bytes - before.excused + earlier.own_growth(share.member, size)
+  max(share.bytes + @own_growth(share.member, size) - max(own, 0), 0)
 }
 
-// Growth can't hide in an excuse. However large the piece gets, a member's whole charge counts, or
-// else at least an even share among its earlier users does, less what was excused already.
-pub spec fn Line.hides_no_growth_after(self, earlier: Line) -> Bool {
-  earlier.is_common or every share in @shares {
-    share.excused == 0
-      or (earlier.share_of(share.member) is some(before)
-        and share.excused <= before.excused + share.bytes - @size / earlier.shares.size)
-  }
+pub spec fn Line.is_excused_after(self, earlier: Line) -> Bool {
+  every share in @shares { share.excused == @excuse_due(share, earlier) }
 }
 
 // Whoever left or joined, a piece's growth counts against those who use it now. Each has at least
@@ -267,36 +256,41 @@ pub spec fn are_excused_after(lines: [Line], earlier: [Line]) -> Bool {
 // Returns this line with its excuses, given the same piece's line in the last accepted build.
 fn Line.following(self, earlier: Line) -> Line {
   claim result.charges_as(self) and result.is_fair_after(earlier)
-  claim result.is_excused_after(earlier) and result.hides_no_growth_after(earlier)
-  claim result.counts_growth_after(earlier)
+  claim result.is_excused_after(earlier) and result.counts_growth_after(earlier)
 
   // Nothing is excused to someone who has just begun to use the piece.
   claim every share in result.shares {
     if earlier.share_of(share.member) is none { share.excused == 0 }
   }
 
-  shares = @shares.map(share => Share { ..share, excused: earlier.excuse_for(share, @size) })
+  // Excuses are worked out before any growth, so that all of that counts.
+  size = min(@size, earlier.size)
+  shares = List.filled_by(@shares.size, rank => {
+    bytes = portion(size, @is_common, @shares.size, rank)
+    Share { ..@shares[rank], excused: earlier.excuse_for(@shares[rank].member, bytes, size) }
+  })
+
   Line { ..self, shares }
 }
 
-// How much to excuse of `share`, in a later version of this piece whose size is `new_size`. The
-// excuse moves by as much as the change of users has moved the member's charge. So it grows when
-// someone leaves and shrinks when someone joins, and a change of size alone is the member's own.
-fn Line.excuse_for(self, share: Share, new_size: ByteCount) -> ByteCount {
-  claim result <= share.bytes
-  claim match @share_of(share.member) {
+// How much to excuse a member who would pay `bytes` for a later version of this piece, at this
+// `size`. The excuse moves by as much as the change of users has moved the member's charge. So it
+// grows when someone leaves and shrinks when someone joins.
+fn Line.excuse_for(self, member: Str, bytes: ByteCount, size: ByteCount) -> ByteCount {
+  claim result <= bytes
+  claim match @share_of(member) {
     none => result == 0
-    some(before) => new_size > @size or share.bytes - result <= before.counted()
+    some(before) => size > @size or bytes - result <= before.counted()
   }
 
-  claim if @share_of(share.member) is some(before) {
-    own = before.bytes - before.excused + @own_growth(share.member, new_size)
-    share.bytes - result == min(max(own, 0), share.bytes)
+  claim if @share_of(member) is some(before) {
+    own = before.bytes - before.excused + @own_growth(member, size)
+    bytes - result == min(max(own, 0), bytes)
   }
 
-  rank = @shares.find_where(before => before.member == share.member) else return 0
-  with_same_users = portion(new_size, @is_common, @shares.size, rank)
-  (@shares[rank].excused + share.bytes - with_same_users).clamp(0, share.bytes)
+  rank = @shares.find_where(before => before.member == member) else return 0
+  with_same_users = portion(size, @is_common, @shares.size, rank)
+  (@shares[rank].excused + bytes - with_same_users).clamp(0, bytes)
 }
 
 // Returns a new build's lines with their excuses, given those of the last accepted build. A piece
@@ -308,9 +302,7 @@ pub fn excuse(lines: [Line], earlier: [Line]) -> List<Line> {
     every line in result {
       every before in earlier {
         if before.name == line.name {
-          line.is_fair_after(before)
-            and line.hides_no_growth_after(before)
-            and line.counts_growth_after(before)
+          line.is_fair_after(before) and line.counts_growth_after(before)
         }
       }
     }

@@ -60,8 +60,13 @@ test "growing or shrinking an inherited piece counts in full" {
   expect ann_after([(90, "ann bo"), (90, "ann"), (10, "ann")]) == (10, 10)
 }
 
-test "growth in the build where someone leaves counts as if they had stayed" {
-  expect ann_after([(90, "ann bo"), (200, "ann")]) == (200, 100)
+test "growth in the build where the users change counts against those who use the piece now" {
+  expect ann_after([(90, "ann bo"), (200, "ann")]) == (200, 45)
+  expect ann_after([(90, "ann bo cy"), (90, "ann"), (200, "ann cy")]) == (100, 15)
+}
+
+test "a piece that shrinks as someone leaves has its excuses worked out at its new size" {
+  expect ann_after([(90, "ann bo"), (50, "ann")]) == (50, 25)
 }
 
 test "a member who takes a piece over, or comes back to it, isn't excused" {
@@ -80,8 +85,8 @@ test "an odd byte that falls on a member is excused with the rest" {
   }
 }
 
-test "a piece that grows as the common code leaves it is excused in full" {
-  expect ann_after([(1, "ann common"), (3000, "ann")]) == (3000, 3000)
+test "a piece that grows as the common code leaves it is excused only its old size" {
+  expect ann_after([(1, "ann common"), (3000, "ann")]) == (3000, 1)
 }
 
 test "an excuse that a shrinking piece has used up doesn't come back" {

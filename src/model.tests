@@ -49,8 +49,11 @@ pub fn Model.after(self, sent: Manifest) -> Model {
   var next = Model { turns: @turns, last: sent }
   for member in names {
     for piece in sent.pieces {
-      now = next.price(member, piece.name, piece.size) else continue
-      had_all_stayed = @price(member, piece.name, piece.size) else continue
+      // A piece that has grown has its excuses worked out at its old size.
+      before = @last.pieces.first_where(each => each.name == piece.name) else continue
+      size = if piece.size > before.size { before.size } else { piece.size }
+      now = next.price(member, piece.name, size) else continue
+      had_all_stayed = @price(member, piece.name, size) else continue
       own = max(had_all_stayed - @excused_of(member, piece.name), 0)
       if now > own { next.excused[(member, piece.name)] = now - own }
     }
