@@ -2,6 +2,7 @@
 import json { Json }
 import server/store
 import ./build { ByteCount }
+import ./holds { Holder }
 import ./totals { Totals }
 
 pub type SizeLimit = Int where 1 <= it <= 1 << 32
@@ -25,7 +26,6 @@ pub type Budget {
 
 pub Budget is store.Row
 
-pub type Holder = reserve | member(Text)
 pub type BudgetError = not_a_member | already_a_member | is_charged | too_few_spare(Int)
 
 pub fn Budget.new(limit: SizeLimit) -> Budget { Budget { limit, reserve: limit } }

@@ -5,7 +5,8 @@ import server/http { Request, Response, SignedIn }
 import server/private_rows { Private }
 import server/verbs { Verbs }
 import ./access
-import ./budget { BudgetError, Holder, SizeLimit }
+import ./budget { BudgetError, SizeLimit }
+import ./holds { Holder }
 import ./report
 import ./state { database, Show, State }
 

@@ -4,6 +4,19 @@ import ./build { ListedScene, Manifest }
 
 pub const names: List<Text> = ["ann", "bo", "cy"]
 
+// In the order that breaks a tie.
+pub const holders: List<Text> = ["ann", "bo", "cy", "reserve"]
+
+// Releases a piece's holds a byte at a time. `held` has a number for each of `holders`.
+pub fn release(edit held: List<Int>, keep: Int, users: [Text]) {
+  while held.sum() > keep {
+    var next = List.filled_by(holders.size, at => at).filter(at => held[at] > 0)
+    if next.any(at => users.has(holders[at])) { next.retain(at => users.has(holders[at])) }
+    largest = next.map(at => held[at]).max()
+    held[next.filter(at => held[at] == largest)[0]] -= 1
+  }
+}
+
 // Adds whatever the found pieces refer to, until nothing is new.
 fn reached(sent: Manifest, roots: [build.Name]) -> Set<Text> {
   var found = Set<Text>()
