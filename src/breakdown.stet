@@ -25,7 +25,16 @@ pub data Page is http.Query { from: Size = 0, limit: PageSize = 200 }
 
 type Status = common | charged | unreachable
 data ShareReply { member: Text, charged: Int, excused: Int }
-data PieceReply { name: Text, size: Int, status: Status, shares: List<ShareReply> }
+data HoldReply { member: Text?, bytes: Int }  // The reserve's has no member.
+
+data PieceReply {
+  name: Text,
+  size: Int,
+  status: Status,
+  shares: List<ShareReply>,
+  held: List<HoldReply>,
+}
+
 pub data PieceList is Json { build: Int, pieces: List<PieceReply>, next: Int? }
 
 fn list_pieces(caller: SignedIn<Text>, request: Request, show: Str, wanted: Page) -> PieceList {
@@ -67,6 +76,13 @@ spec fn PieceReply.shows(self, line: Line) -> Bool {
         and @shares[rank].charged == share.bytes
         and @shares[rank].excused == share.excused
     }
+    and @held.size == line.holds.list.size
+    and every at, hold in line.holds.list {
+      @held[at].bytes == hold.bytes and match hold.holder {
+        :reserve => @held[at].member is none
+        :member(name) => @held[at].member == name
+      }
+    }
 }
 
 fn piece_reply(line: Line) -> PieceReply {
@@ -86,7 +102,12 @@ fn piece_reply(line: Line) -> PieceReply {
     excused: share.excused,
   })
 
-  PieceReply { name: line.name, size: line.size, status, shares }
+  held = line.holds.list.map(hold => HoldReply {
+    member: if hold.holder is :member(name) { name } else { none },
+    bytes: hold.bytes,
+  })
+
+  PieceReply { name: line.name, size: line.size, status, shares, held }
 }
 
 data SceneReply { name: Text, owner: Text, frees: Int }

@@ -1,10 +1,11 @@
 // Splits each piece evenly among the members who use it, and remembers which bytes fell on a member
-// through no change of theirs. A piece that the common code needs is overhead, and costs its other
-// users nothing.
+// through no change of theirs, and who they're held against. A piece that the common code needs is
+// overhead, and costs its other users nothing.
 import fnv
 import splitmix
 import server/store
 import ./build { Build, ByteCount, Name, Piece }
+import ./holds { Holder, Holds }
 import ./usage { Need, reaches }
 
 // `excused` is the part of `bytes` that fell on the member because others stopped sharing the
@@ -20,6 +21,7 @@ pub type Line {
   pub readonly size: ByteCount,
   pub readonly is_common: Bool,
   pub readonly shares: List<Share>,
+  pub readonly holds: Holds,
 }
   // Nobody has two shares.
   // allow(slow-guard): a saved line has at most one share for each of a show's few members
@@ -37,12 +39,23 @@ pub type Line {
   claim @shares.sum(share => share.bytes)
     == if @is_common or @shares.is_empty() { 0 } else { @size }
 
+  // Somebody pays for every excused byte.
+  claim @holds.list.sum(hold => hold.bytes) == @shares.sum(share => share.excused)
+
 pub Line is store.Row
 
 pub fn Line.is_reachable(self) -> Bool { @is_common or not @shares.is_empty() }
 
 pub fn Line.share_of(self, member: Str) -> Share? {
   @shares.first_where(share => share.member == member)
+}
+
+// The reserve stands for the common code.
+pub fn Line.has_user(self, holder: Holder) -> Bool {
+  match holder {
+    :reserve => @is_common
+    :member(name) => @share_of(name) is not none
+  }
 }
 
 // What the user at `rank` pays for a piece. The first few each take one of the odd bytes.
@@ -188,7 +201,7 @@ fn split(piece: Piece, is_common: Bool, users: [Name]) -> Line {
     shares.push(Share { member, bytes: portion(piece.size, is_common, users.size, rank) })
   }
 
-  Line { name: piece.name, size: piece.size, is_common, shares }
+  Line { name: piece.name, size: piece.size, is_common, shares, holds: Holds() }
 }
 
 // Whether two lines are for the same piece and make the same charges, whatever they excuse.
@@ -253,7 +266,8 @@ pub spec fn are_excused_after(lines: [Line], earlier: [Line]) -> Bool {
   }
 }
 
-// Returns this line with its excuses, given the same piece's line in the last accepted build.
+// Returns this line with its excuses and holds, given the same piece's line in the last accepted
+// build.
 fn Line.following(self, earlier: Line) -> Line {
   claim result.charges_as(self) and result.is_fair_after(earlier)
   claim result.is_excused_after(earlier) and result.counts_growth_after(earlier)
@@ -270,7 +284,21 @@ fn Line.following(self, earlier: Line) -> Line {
     Share { ..@shares[rank], excused: earlier.excuse_for(@shares[rank].member, bytes, size) }
   })
 
-  Line { ..self, shares }
+  var holds = @raised_holds(earlier)
+  holds.release_down_to(shares.sum(share => share.excused), holder => @has_user(holder))
+  Line { ..self, shares, holds }
+}
+
+// The earlier line's holds, each raised by what the piece counted against its holder, if they have
+// left it since.
+fn Line.raised_holds(self, earlier: Line) -> Holds {
+  var holds = earlier.holds
+  for before in earlier.shares {
+    if @share_of(before.member) is none { holds.add(:member(before.member), before.counted()) }
+  }
+
+  if earlier.is_common and not @is_common { holds.add(:reserve, earlier.size) }
+  holds
 }
 
 // How much to excuse a member who would pay `bytes` for a later version of this piece, at this
@@ -293,8 +321,8 @@ fn Line.excuse_for(self, member: Str, bytes: ByteCount, size: ByteCount) -> Byte
   (@shares[rank].excused + bytes - with_same_users).clamp(0, bytes)
 }
 
-// Returns a new build's lines with their excuses, given those of the last accepted build. A piece
-// is known by its name.
+// Returns a new build's lines with their excuses and holds, given those of the last accepted build.
+// A piece is known by its name.
 pub fn excuse(lines: [Line], earlier: [Line]) -> List<Line> {
   claim result.size == lines.size
   claim every at, line in result { line.charges_as(lines[at]) }

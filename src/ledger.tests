@@ -26,8 +26,8 @@ test "odd bytes are spread among the members, whatever order the scenes are in" 
 }
 
 // Takes one piece through a series of builds, each with a size and the names of its users, among
-// whom "common" is the common code. Returns what Ann is charged and excused in the last of them.
-fn ann_after(versions: [(Int, Str)]) -> (Int, Int) {
+// whom "common" is the common code. Returns its line in the last of them.
+fn line_after(versions: [(Int, Str)]) -> Line {
   var lines = List<Line>()
   for (size, users) in versions {
     scenes = users.words().filter(user => user != "common").map(user => scene(user, user, "noise"))
@@ -35,8 +35,22 @@ fn ann_after(versions: [(Int, Str)]) -> (Int, Int) {
     lines = excuse(divide(linked([piece("noise", size)], scenes, common)), lines)
   }
 
-  share = lines[0].share_of("ann") else panic("Ann uses the piece")
+  lines[0]
+}
+
+// What Ann is charged and excused.
+fn ann_after(versions: [(Int, Str)]) -> (Int, Int) {
+  share = line_after(versions).share_of("ann") else panic("Ann uses the piece")
   (share.bytes, share.excused)
+}
+
+fn held_after(versions: [(Int, Str)]) -> Text {
+  line_after(versions).holds.list
+    .map(hold => match hold.holder {
+      :reserve => "reserve {hold.bytes}"
+      :member(name) => "{name} {hold.bytes}"
+    })
+    .join(", ")
 }
 
 test "what falls on a member when others leave is excused, in later builds too" {
@@ -98,4 +112,33 @@ test "renaming a piece ends its excuse" {
     divide(linked([piece("noise", 90)], [scene("a", "ann", "noise"), scene("b", "bo", "noise")]))
   renamed = divide(linked([piece("perlin", 90)], [scene("a", "ann", "perlin")]))
   expect excuse(renamed, shared)[0].shares == [Share { member: "ann", bytes: 90, excused: 0 }]
+}
+
+test "a leaver is held for what the piece counted against them, in later builds too" {
+  expect held_after([(90, "ann bo cy"), (90, "ann bo"), (90, "ann bo")]) == "cy 30"
+  expect held_after([(90, "ann bo cy"), (90, "ann bo"), (90, "ann")]) == "bo 30, cy 30"
+  expect held_after([(90, "ann bo common"), (200, "ann")]) == "reserve 90"
+}
+
+test "only as much is held as is excused" {
+  expect held_after([(90, "ann bo"), (90, "ann cy")]) == ""
+  expect held_after([(90, "ann bo cy"), (90, "ann dee")]) == "bo 7, cy 8"
+  expect held_after([(90, "ann bo"), (50, "ann")]) == "bo 25"
+}
+
+test "a piece has no holds once it's unreachable or common, or all its users are new" {
+  for users in ["", "ann common", "cy"] {
+    expect held_after([(90, "ann bo"), (90, "ann"), (90, users)]) == ""
+  }
+}
+
+test "a released hold doesn't come back" {
+  expect held_after([(90, "ann bo"), (90, "ann"), (10, "ann"), (90, "ann")]) == "bo 10"
+  expect held_after([(90, "ann bo"), (90, "ann"), (90, "ann cy"), (90, "ann")]) == "cy 45"
+}
+
+test "a holder who comes back may keep some of their hold, which rises if they leave again" {
+  expect held_after([(90, "ann bo"), (90, "ann"), (40, "ann"), (40, "ann bo")]) == "bo 20"
+  expect held_after([(90, "ann bo"), (90, "ann"), (40, "ann"), (40, "ann bo"), (40, "ann")])
+    == "bo 40"
 }

@@ -261,6 +261,20 @@ fn used(uses: [(Str, Int, Str)]) -> Manifest {
   manifest(uses.map(((name, size, _)) => piece(name, size)), scenes, common)
 }
 
+fn held_on_first_piece(member: TestClient, show: Str) -> Text {
+  member.get("{show}/pieces").json_at("pieces.0.held")
+}
+
+// Ann, Bo and Cy have 400 each and shared a piece of 600, which Bo and Cy have left.
+fn start_with_two_leavers() -> (TestClient, Text) {
+  (ann, show) = show_with(1200, [("ann", 400), ("bo", 400), ("cy", 400)])
+  expect upload(ann, show, used([("n", 600, "ann bo cy")])).status() == 201
+  expect upload(ann, show, used([("n", 600, "ann")])).status() == 201
+  expect held_on_first_piece(ann, show)
+    == `[{"member":"bo","bytes":200},{"member":"cy","bytes":200}]`
+  (ann, show)
+}
+
 test "a piece that grows as the common code leaves it has to fit its user's allowance"
     with scenarios {
   with_server(() => {
@@ -271,6 +285,23 @@ test "a piece that grows as the common code leaves it has to fit its user's allo
     expect refused.json_at("problems")
       == `[{"kind":"over_allowance","member":"ann","needed":2999,"allowed":100}]`
     expect upload(ann, show, used([("n", 1, "common ann"), ("tune", 1200, "bo")])).status() == 201
+  })
+}
+
+test "holds shrink with their piece, and a tie goes by name" with scenarios {
+  with_server(() => {
+    (ann, show) = start_with_two_leavers()
+    expect upload(ann, show, used([("n", 301, "ann")])).int_at("members.0.excused") == 301
+    expect held_on_first_piece(ann, show)
+      == `[{"member":"bo","bytes":150},{"member":"cy","bytes":151}]`
+  })
+}
+
+test "a holder who comes back is released first" with scenarios {
+  with_server(() => {
+    (ann, show) = start_with_two_leavers()
+    expect upload(ann, show, used([("n", 600, "ann bo")])).status() == 201
+    expect held_on_first_piece(ann, show) == `[{"member":"cy","bytes":100}]`
   })
 }
 
@@ -378,9 +409,9 @@ test "members see who pays for each piece, a page at a time" with scenarios {
     first = bo.get("{show}/pieces?limit=5")
     expect first.text_at("pieces.0.status") == "common" and first.int_at("next") == 5
     expect first.json_at("pieces.1")
-      == `{"name":"synth","size":500,"status":"charged","shares":[{"member":"ann","charged":500,"excused":250}]}`
+      == `{"name":"synth","size":500,"status":"charged","shares":[{"member":"ann","charged":500,"excused":250}],"held":[{"member":"bo","bytes":250}]}`
     expect bo.get("{show}/pieces?from=5").body
-      == `{"build":2,"pieces":[{"name":"sketch","size":9000,"status":"unreachable","shares":[]}]}`
+      == `{"build":2,"pieces":[{"name":"sketch","size":9000,"status":"unreachable","shares":[],"held":[]}]}`
     expect bo.get("{show}/pieces?from=99").int_at("pieces.size") == 0
   })
 }
@@ -482,7 +513,8 @@ fn start_model_show(organizer: TestClient, limit: Int, allowance: Int) -> Text {
 }
 
 data ListedShare { member: Text, charged: Int, excused: Int }
-data ListedLine { name: Text, size: Int, shares: List<ListedShare> }
+data ListedHold { member: Text?, bytes: Int }
+data ListedLine { name: Text, size: Int, shares: List<ListedShare>, held: List<ListedHold> }
 data LineList is Json { pieces: List<ListedLine> }
 
 fn listed_lines(member: TestClient, show: Str) -> List<ListedLine> {
@@ -531,6 +563,13 @@ fn expect_to_match(member: TestClient, show: Str, expected: Model) {
       charged = try expected.price(name, line.name, line.size)
       ListedShare { member: name, charged, excused: expected.excused_of(name, line.name) }
     })
+
+    holds = model.holders.map(holder => ListedHold {
+      member: if holder == "reserve" { none } else { holder },
+      bytes: expected.held_of(holder, line.name),
+    })
+
+    expect line.held == holds.filter(hold => hold.bytes > 0)
   }
 
   quotes = member.get("{show}/scenes")

@@ -39,11 +39,12 @@ pub fn size_with(sent: Manifest, scenes: [ListedScene]) -> Int {
 }
 
 // `turns` has the order in which the members take each piece's odd bytes, which NOTES.md leaves to
-// the server. `excused` is by member and piece.
+// the server. `excused` is by member and piece, and `held` by holder and piece.
 pub data Model {
   turns: Map<Text, List<Text>>,
   last: Manifest,
   excused: Map<(Text, Text), Int> = Map(),
+  held: Map<(Text, Text), Int> = Map(),
 }
 
 // What the member would pay in the last build for a piece of this name and size, or none if they
@@ -72,8 +73,33 @@ pub fn Model.after(self, sent: Manifest) -> Model {
     }
   }
 
+  for piece in sent.pieces {
+    var held = holders.map(holder => {
+      has_left = @uses(holder, piece.name) and not next.uses(holder, piece.name)
+      @held_of(holder, piece.name) + if has_left { @unexcused(holder, piece.name) } else { 0 }
+    })
+
+    excuses = names.sum(member => next.excused_of(member, piece.name))
+    release(edit held, excuses, holders.filter(holder => next.uses(holder, piece.name)))
+    for at, holder in holders { next.held[(holder, piece.name)] = held[at] }
+  }
+
   next
 }
+
+fn Model.uses(self, holder: Str, piece: Str) -> Bool {
+  if holder == "reserve" { return reached(@last, @last.common).has(piece) }
+  @price(holder, piece, 0) is not none
+}
+
+// The charge, less the excuse, of a holder who uses the piece.
+fn Model.unexcused(self, holder: Str, piece: Str) -> Int {
+  size = @last.pieces.filter(each => each.name == piece)[0].size
+  if holder == "reserve" { return size }
+  (@price(holder, piece, size) else panic("they use it")) - @excused_of(holder, piece)
+}
+
+pub fn Model.held_of(self, holder: Str, piece: Str) -> Int { @held.get((holder, piece)) else 0 }
 
 pub fn Model.excused_of(self, member: Str, piece: Str) -> Int {
   @excused.get((member, piece)) else 0
