@@ -45,11 +45,18 @@ fn remove_member(caller: SignedIn<Text>, request: Request, show: Str, name: Str)
     }
 
     // A scene that reaches no piece has no charge, but still needs its owner.
-    if viewer.last_build(state).build.scenes.any(scene => scene.owner == name) {
-      fail refusal(:is_charged)
-    }
+    var last = viewer.last_build(state)
+    if last.build.scenes.any(scene => scene.owner == name) { fail refusal(:is_charged) }
 
     edited.remove_member(name) catch e { fail refusal(e) }
+
+    // A build is large, so it's only saved again if it has changed.
+    leaver = Holder.member(name)
+    if last.lines.any(line => line.holds.against(leaver) > 0) {
+      for edit line in last.lines { line.pass_hold_to_reserve(name) }
+      state.builds.put(show, Private(show, last))
+    }
+
     save(edit state, show, edited, 200)
   })
 }

@@ -50,6 +50,20 @@ pub fn Holds.add(edit self, holder: Holder, bytes: ByteCount) {
   }
 }
 
+pub fn Holds.pass_to_reserve(edit self, member: Str) {
+  claim @total() == (old self).total()
+  claim every holder: Holder {
+    @against(holder) == match holder {
+      :reserve => (old self).against(holder) + (old self).against(:member(member))
+      :member(name) => if name == member { 0 } else { (old self).against(holder) }
+    }
+  }
+
+  at = @list.find_where(hold => hold.holder is :member(name) and name == member) else return
+  passed = @list.remove(at)
+  @add(:reserve, passed.bytes)
+}
+
 // A holder, with the bytes that they have left at some point in a release.
 spec data Candidate { holder: Holder, is_user: Bool, bytes: Int }
 

@@ -360,3 +360,19 @@ fn positions_by_name(lines: [Line]) -> Map<Text, Size> {
   for at, line in lines { positions[line.name] = at }
   positions
 }
+
+// Whether this is the `earlier` line, with the member's hold passed to the reserve.
+pub spec fn Line.is_passed_on_from(self, earlier: Line, member: Str) -> Bool {
+  @charges_as(earlier) and @shares == earlier.shares and every holder: Holder {
+    @holds.against(holder) == match holder {
+      :reserve => earlier.holds.against(holder) + earlier.holds.against(:member(member))
+      :member(name) => if name == member { 0 } else { earlier.holds.against(holder) }
+    }
+  }
+}
+
+pub fn Line.pass_hold_to_reserve(edit self, member: Str) {
+  claim @is_passed_on_from(old self, member)
+
+  @holds.pass_to_reserve(member)
+}

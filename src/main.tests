@@ -305,6 +305,16 @@ test "a holder who comes back is released first" with scenarios {
   })
 }
 
+test "a removed member's hold joins the reserve's, and leaves the others alone" with scenarios {
+  with_server(() => {
+    (ann, show) = start_with_two_leavers()
+    expect ann.delete("{show}/members/bo").int_at("build") == 2
+    expect held_on_first_piece(ann, show) == `[{"member":"cy","bytes":200},{"bytes":200}]`
+    expect ann.delete("{show}/members/cy").status() == 200
+    expect held_on_first_piece(ann, show) == `[{"bytes":400}]`
+  })
+}
+
 test "an upload and a transfer can't both take the same spare bytes" with scenarios {
   with_server(() => {
     (ann, _, show) = start_show()

@@ -96,13 +96,18 @@ pub State is saved_state.Stored {
     kept_bytes_in_use = tx.keeps_rule("no member loses a byte that they're using", only_spare)
     proved require kept_bytes_in_use
 
-    // The rules above then cover builds too.
-    numbered = builds.all_changes(before.builds, (id, _, _) => {
+    // The rules above then cover builds too. A removal passes the member's holds to the reserve.
+    with_show = builds.all_changes(before.builds, (id, _, _) => {
       reader = private_rows.read_as(id)
       before.build_number(reader) != after.build_number(reader)
+        or (versions(before, after, reader) is [earlier, later]
+          and later.accounts.size < earlier.accounts.size)
     })
 
-    tx.guard_rule("a build changes only along with its show's build number", numbered)
+    tx.guard_rule(
+      "a build changes only along with its show's build number, or a removal",
+      with_show,
+    )
 
     no_orphans = shows.all_changes(before.shows, (id, _, _) => shows.has(id) or not builds.has(id))
     tx.guard_rule("a deleted show leaves no build behind", no_orphans)

@@ -45,13 +45,38 @@ fn put_build(edit state: State, id: Str) {
   state.builds.put(id, Private(id, Accepted { build: Build.empty(), lines: [] }))
 }
 
-test "a build changes only along with its show's build number" {
+test "with the same members, a build changes only along with its show's build number" {
   expect not is_allowed("ann", state => put_build(edit state, "0"))
   expect not is_allowed("ann", state => put_build(edit state, "no show"))
   expect is_allowed("ann", state => {
     put_build(edit state, "0")
     state.shows.put("0", Private("0", Show { ..new_show("ann"), build_number: 1 }))
   })
+}
+
+// Returns whether the rules let `user_id` change a build as Ann's show goes from one set of members
+// to another.
+fn may_change_build(user_id: Str, from: Str, to: Str) -> Bool {
+  var before = State {}, tx = saved_state.fake_tx(user_id, Moment.epoch())
+  before.shows.put("0", Private("0", show_with(from)))
+  var after = copy before
+  after.shows.put("0", Private("0", show_with(to)))
+  put_build(edit after, "0")
+  saved_state.run_rules(before, after, edit tx)
+  tx.broken_rule is none
+}
+
+fn show_with(members: Str) -> Show {
+  var show = new_show("ann")
+  for name in members.words() { show.add_member(name, "{name}'s id") }
+  show
+}
+
+test may_change_build {
+  "ann", "ann bo", "ann"    => true
+  "bo", "ann bo", "ann"     => false
+  "ann", "ann", "ann bo"    => false
+  "ann", "ann bo", "ann bo" => false
 }
 
 test "an upload may not change a show's organizer, limit or allowances" {
