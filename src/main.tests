@@ -261,6 +261,18 @@ fn used(uses: [(Str, Int, Str)]) -> Manifest {
   manifest(uses.map(((name, size, _)) => piece(name, size)), scenes, common)
 }
 
+test "a leaver can't spend the bytes that another member is excused" with scenarios {
+  with_server(() => {
+    (ann, show) = show_with(1000, [("ann", 300), ("bo", 300), ("cy", 400)])
+    expect upload(ann, show, used([("n", 600, "ann bo")])).status() == 201
+    refused = upload(ann, show, used([("n", 600, "ann"), ("tune", 300, "bo")]))
+    expect refused.status() == 409 and refused.text_at("error") == "over_budget"
+    expect refused.json_at("problems")
+      == `[{"kind":"over_allowance","member":"bo","needed":600,"allowed":300}]`
+    expect upload(ann, show, used([("n", 600, "ann bo"), ("art", 400, "cy")])).status() == 201
+  })
+}
+
 fn held_on_first_piece(member: TestClient, show: Str) -> Text {
   member.get("{show}/pieces").json_at("pieces.0.held")
 }
