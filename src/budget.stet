@@ -138,6 +138,9 @@ pub fn Budget.submit(edit self, take totals: Totals) -> List<Problem> {
     totals: if result.is_empty() { old totals } else { old @totals },
   })
 
+  // An allowance is a promise: the limit alone never refuses a build.
+  claim result.is_empty() or any problem in result { problem is not :over_limit(_) }
+
   // A member is only blamed if more counts against them than in the last accepted build.
   claim every problem in result {
     if problem is :over_allowance(over) {

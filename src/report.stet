@@ -65,6 +65,10 @@ pub fn of(id: Str, show: Show) -> Report {
     result.members.sum(member => member.charged) + result.reserve.overhead == result.reachable
   }
 
+  // Spare bytes are real.
+  claim result.members.sum(member => member.spare) + result.reserve.spare
+    == result.limit - result.reachable
+
   claim every member in result.members {
     charge = show.budget.totals.charge(member.name)
     member.allowance == show.budget.allowances.get(member.name)
