@@ -17,9 +17,9 @@ pub type Budget {
   claim @reserve + @allowances.values().sum() == @limit
 
   // The accepted build fits.
-  claim @totals.reachable <= @limit and @totals.overhead <= @reserve
+  claim @totals.reachable <= @limit and @totals.overhead + @totals.reserve_held <= @reserve
   claim every member, charge in @totals.charges {
-    charge.counted <= (@allowances.get(member) else 0)
+    charge.counted + charge.held <= (@allowances.get(member) else 0)
   }
 
   claim every method { @keeps_bytes_used_in(old self) }
@@ -37,27 +37,28 @@ pub fn Budget.allowance(self, holder: Holder) -> ByteCount? {
   }
 }
 
-// Excused bytes are in use too, so they're never spare.
-pub fn Budget.used(self, holder: Holder) -> Size {
-  match holder {
-    :reserve => @totals.overhead
-    :member(name) => @totals.charge(name).bytes
-  }
-}
-
 pub fn Budget.spare(self, holder: Holder) -> ByteCount {
   claim result == match holder {
-    :reserve => @reserve - @totals.overhead
-    :member(name) => max((@allowances.get(name) else 0) - @totals.charge(name).bytes, 0)
+    :reserve => @reserve - @totals.overhead - @totals.reserve_held
+    :member(name) => {
+      charge = @totals.charge(name)
+      (@allowances.get(name) else 0) - charge.counted - charge.held
+    }
   }
 
-  max((@allowance(holder) else 0) - @used(holder), 0)
+  (@allowance(holder) else 0) - @totals.used(holder)
 }
 
-// Whether each member still has all the bytes of their earlier allowance that they were using.
+// Whether each member still has all the bytes that they were using. Of one who has been removed,
+// those were only held, and the reserve has them.
 pub fn Budget.keeps_bytes_used_in(self, earlier: Budget) -> Bool {
-  every member, allowance in earlier.allowances {
-    (@allowances.get(member) else 0) >= min(allowance, earlier.totals.charge(member).bytes)
+  every member, _ in earlier.allowances {
+    charge = earlier.totals.charge(member)
+    match @allowances.get(member) {
+      some(allowance) => allowance >= charge.used()
+      none =>
+        charge.bytes == 0 and @totals.reserve_held >= earlier.totals.reserve_held + charge.held
+    }
   }
 }
 
@@ -73,16 +74,17 @@ pub fn Budget.add_member(edit self, name: Str) {
   @allowances[name] = 0
 }
 
-// Their allowance goes back to the reserve.
+// Their allowance goes back to the reserve, and their holds go with it.
 pub fn Budget.remove_member(edit self, name: Str) {
-  claim succeeds == ((old @allowances).has(name) and not @totals.charges.has(name))
+  claim succeeds == ((old @allowances).has(name) and (old @totals).charge(name).bytes == 0)
   claim if succeeds { not @allowances.has(name) } else { identical(self, old self) }
   claim every other: Text {
     other == name or @allowances.get(other) == (old @allowances).get(other)
   }
 
-  if @totals.charges.has(name) { fail BudgetError.is_charged }
+  if @totals.charge(name).bytes > 0 { fail BudgetError.is_charged }
   @reserve += @allowances.swap_remove(name) else fail BudgetError.not_a_member
+  @totals.pass_hold_to_reserve(name)
 }
 
 pub fn Budget.reassign(edit self, from: Holder, to: Holder, bytes: ByteCount) {
@@ -100,9 +102,7 @@ pub fn Budget.reassign(edit self, from: Holder, to: Holder, bytes: ByteCount) {
   }
 
   // No member loses a byte that they're using. Budget's own claim says that of the reserve.
-  claim every member, allowance in @allowances {
-    allowance >= min((old @allowances).get(member) else 0, @totals.charge(member).bytes)
-  }
+  claim every member, allowance in @allowances { allowance >= @totals.charge(member).used() }
 
   from_allowance = @allowance(from) else fail BudgetError.not_a_member
   to_allowance = @allowance(to) else fail BudgetError.not_a_member
@@ -128,9 +128,9 @@ pub Problem is Json { tag = :member("kind") }
 pub fn Budget.submit(edit self, take totals: Totals) -> List<Problem> {
   claim result.is_empty()
     == (old totals.reachable <= @limit
-      and old totals.overhead <= @reserve
+      and (old totals).used(:reserve) <= @reserve
       and every member, charge in old totals.charges {
-        charge.counted <= (@allowances.get(member) else 0)
+        charge.used() <= (@allowances.get(member) else 0)
       })
 
   claim identical(self, Budget {
@@ -144,21 +144,21 @@ pub fn Budget.submit(edit self, take totals: Totals) -> List<Problem> {
   // A member is only blamed if more counts against them than in the last accepted build.
   claim every problem in result {
     if problem is :over_allowance(over) {
-      (old totals).charge(over.member).counted > (old @totals).charge(over.member).counted
+      (old totals).charge(over.member).used() > (old @totals).charge(over.member).used()
     }
   }
 
   // A member is blamed exactly when what counts against them is over their allowance.
   claim every problem in result {
     if problem is :over_allowance(over) {
-      over.needed == (old totals).charge(over.member).counted
+      over.needed == (old totals).charge(over.member).used()
         and over.allowed == (@allowances.get(over.member) else 0)
         and over.needed > over.allowed
     }
   }
 
   claim every member, charge in old totals.charges {
-    charge.counted <= (@allowances.get(member) else 0)
+    charge.used() <= (@allowances.get(member) else 0)
       or any problem in result { problem is :over_allowance(over) and over.member == member }
   }
 
@@ -167,14 +167,14 @@ pub fn Budget.submit(edit self, take totals: Totals) -> List<Problem> {
     problems.push(:over_limit(Overrun { needed: totals.reachable, allowed: @limit }))
   }
 
-  if totals.overhead > @reserve {
-    problems.push(:over_reserve(Overrun { needed: totals.overhead, allowed: @reserve }))
+  if totals.used(:reserve) > @reserve {
+    problems.push(:over_reserve(Overrun { needed: totals.used(:reserve), allowed: @reserve }))
   }
 
   for member, charge in totals.charges {
     allowed = @allowances.get(member) else 0
-    if charge.counted > allowed {
-      problems.push(:over_allowance(MemberOverrun { member, needed: charge.counted, allowed }))
+    if charge.used() > allowed {
+      problems.push(:over_allowance(MemberOverrun { member, needed: charge.used(), allowed }))
     }
   }
 

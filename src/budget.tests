@@ -68,15 +68,17 @@ test "bytes in use aren't spare, and their user can't be removed" {
   expect budget.remove_member("ann") fails :is_charged
 }
 
-test "a member who is left with a routine keeps the room that she had, but the limit still holds" {
+test "a member who is left with a routine keeps the room that she had, and the leaver pays" {
   var budget = shared_budget()
   shared = lines_of(70, 0)
   expect budget.submit(totals.add_up(shared)) == []
 
   expect budget.submit(totals.add_up(ledger.excuse(lines_of(100, 0, false), shared))) == []
-  expect budget.used(:member("ann")) == 700 and budget.spare(:member("ann")) == 0
+  expect budget.totals.charge("ann").bytes == 700 and budget.spare(:member("ann")) == 0
   expect budget.submit(totals.add_up(ledger.excuse(lines_of(101, 0, false), shared)))
     == [:over_allowance(MemberOverrun { member: "ann", needed: 401, allowed: 400 })]
-  expect budget.submit(totals.add_up(ledger.excuse(lines_of(100, 400, false), shared)))
-    == [:over_limit(Overrun { needed: 1100, allowed: 1000 })]
+  expect budget.submit(totals.add_up(ledger.excuse(lines_of(100, 400, false), shared))) == [
+    :over_limit(Overrun { needed: 1100, allowed: 1000 }),
+    :over_allowance(MemberOverrun { member: "bo", needed: 700, allowed: 400 }),
+  ]
 }

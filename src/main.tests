@@ -36,9 +36,10 @@ test "a new show's bytes are all in reserve, and only its organizer sees it" wit
   with_server(() => {
     (ann, bo) = (sign_up("ann"), sign_up("bo"))
     show = create_show(ann, 4096)
-    expect ann.get(show).json_at("reserve") == `{"allowance":4096,"overhead":0,"spare":4096}`
+    expect ann.get(show).json_at("reserve")
+      == `{"allowance":4096,"overhead":0,"held":0,"spare":4096}`
     expect ann.get(show).json_at("members")
-      == `[{"name":"ann","is_organizer":true,"allowance":0,"charged":0,"excused":0,"spare":0}]`
+      == `[{"name":"ann","is_organizer":true,"allowance":0,"charged":0,"excused":0,"held":0,"spare":0}]`
     expect bo.get(show).status() == 404 and bo.get("/shows").int_at("shows.size") == 0
   })
 }
@@ -206,7 +207,7 @@ test "a member isn't refused when another stops sharing, even after a crash" wit
     expect upload(ann, show, sample_build(70, 20)).status() == 201
     alone = upload(ann, show, sample_build(70, 20, bo_shares: false))
     expect alone.json_at("members.0")
-      == `{"name":"ann","is_organizer":true,"allowance":400,"charged":670,"excused":300,"spare":0}`
+      == `{"name":"ann","is_organizer":true,"allowance":400,"charged":670,"excused":300,"held":0,"spare":30}`
 
     kill()
     start([])
@@ -572,9 +573,15 @@ fn expect_to_match(member: TestClient, show: Str, expected: Model) {
   report = member.get(show)
   expect report.int_at("reachable") == total
   expect report.int_at("reserve.overhead") == model.size_with(sent, [])
+  expect report.int_at("reserve.held") == expected.held_against("reserve")
+  expect report.int_at("reserve.spare")
+    == report.int_at("reserve.allowance") - expected.needed("reserve")
   for at, name in model.names {
     expect report.int_at("members.{at}.charged") == expected.charged(name)
     expect report.int_at("members.{at}.excused") == expected.excused_to(name)
+    expect report.int_at("members.{at}.held") == expected.held_against(name)
+    expect report.int_at("members.{at}.spare")
+      == report.int_at("members.{at}.allowance") - expected.needed(name)
   }
 
   lines = listed_lines(member, show)
@@ -625,9 +632,9 @@ test "a series of builds is charged, quoted and refused as the model says" (seed
     for _ in 0..40 {
       sent = edited_at_random(edit rng, current.last)
       next = current.after(sent)
-      blamed = model.names.filter(name => next.charged(name) - next.excused_to(name) > allowance)
+      blamed = model.names.filter(name => next.needed(name) > allowance)
       fits = model.size_with(sent, sent.scenes) <= limit
-        and model.size_with(sent, []) <= reserve
+        and next.needed("reserve") <= reserve
         and blamed.is_empty()
       reply = upload(ann, show, sent)
       if fits {

@@ -112,3 +112,13 @@ pub fn Model.charged(self, member: Str) -> Int {
 pub fn Model.excused_to(self, member: Str) -> Int {
   @last.pieces.sum(piece => @excused_of(member, piece.name))
 }
+
+pub fn Model.held_against(self, holder: Str) -> Int {
+  @last.pieces.sum(piece => @held_of(holder, piece.name))
+}
+
+// What has to fit a member's allowance, or the reserve.
+pub fn Model.needed(self, holder: Str) -> Int {
+  if holder == "reserve" { return size_with(@last, []) + @held_against(holder) }
+  @charged(holder) - @excused_to(holder) + @held_against(holder)
+}

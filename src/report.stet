@@ -17,7 +17,7 @@ pub data Report is Json {
   members: List<Member>,
 }
 
-pub data Reserve { allowance: Int, overhead: Int, spare: Int }
+pub data Reserve { allowance: Int, overhead: Int, held: Int, spare: Int }
 
 pub data Member {
   name: Text,
@@ -25,6 +25,7 @@ pub data Member {
   allowance: Int,
   charged: Int,
   excused: Int,
+  held: Int,
   spare: Int,
 }
 
@@ -36,14 +37,16 @@ pub fn for_caller(state: State, caller: SignedIn<Text>, id: Str) -> Report {
       and result.members.sum(member => member.charged) + result.reserve.overhead == result.reachable
   }
 
-  // A member's numbers are the sums of their shares in the piece list.
+  // A member's numbers are the sums of their shares and holds in the piece list.
   claim if succeeds and is_consistent(state, id) {
     lines = saved_build(state, id).lines
-    every member in result.members {
-      member.charged == lines.sum(line => line.share_of(member.name)?.bytes else 0)
-        and member.charged - member.excused
-          == lines.sum(line => line.share_of(member.name)?.counted() else 0)
-    }
+    result.reserve.held == lines.sum(line => line.holds.against(:reserve))
+      and every member in result.members {
+        member.charged == lines.sum(line => line.share_of(member.name)?.bytes else 0)
+          and member.held == lines.sum(line => line.holds.against(:member(member.name)))
+          and member.charged - member.excused
+            == lines.sum(line => line.share_of(member.name)?.counted() else 0)
+      }
   }
 
   show = access.viewer_for(state, caller, id).show
@@ -74,8 +77,13 @@ pub fn of(id: Str, show: Show) -> Report {
     member.allowance == show.budget.allowances.get(member.name)
       and member.charged == charge.bytes
       and member.charged - member.excused == charge.counted
-      and member.spare == max(member.allowance - member.charged, 0)
+      and member.held == charge.held
+      and member.spare == member.allowance - (member.charged - member.excused + member.held)
   }
+
+  claim result.reserve.held == show.budget.totals.reserve_held
+  claim result.reserve.spare
+    == result.reserve.allowance - result.reserve.overhead - result.reserve.held
 
   budget = show.budget
   members = budget.allowances.map((name, allowance) => {
@@ -86,6 +94,7 @@ pub fn of(id: Str, show: Show) -> Report {
       allowance,
       charged: charge.bytes,
       excused: charge.bytes - charge.counted,
+      held: charge.held,
       spare: budget.spare(:member(name)),
     }
   })
@@ -108,6 +117,7 @@ pub fn of(id: Str, show: Show) -> Report {
     reserve: Reserve {
       allowance: budget.reserve,
       overhead: budget.totals.overhead,
+      held: budget.totals.reserve_held,
       spare: budget.spare(:reserve),
     },
     members,

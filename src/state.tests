@@ -106,31 +106,50 @@ test "even its organizer can't change a show's name or limit" {
   }
 }
 
-// Bo has this allowance, and is charged 60 bytes, of which 30 are excused.
-fn state_where_bo_has(allowance: Int) -> State {
-  var show = new_show("ann"), state = State {}
-  show.add_member("bo", "bo's id")
+// Bo has this allowance, and Cy has 30. They shared a piece of 60 bytes, and now Bo has it alone.
+// It may have changed in size since.
+fn show_where_bo_has(allowance: Int, size: Int) -> Show {
+  var show = show_with("bo cy")
   show.budget.reassign(:reserve, :member("bo"), allowance)
+  show.budget.reassign(:reserve, :member("cy"), 30)
   scenes = [scene("song", "bo", "synth"), scene("scope", "cy", "synth")]
   shared = ledger.divide(linked([piece("synth", 60)], scenes))
-  alone = ledger.excuse(ledger.divide(linked([piece("synth", 60)], scenes[..1])), shared)
+  alone = ledger.excuse(ledger.divide(linked([piece("synth", size)], scenes[..1])), shared)
   expect show.budget.submit(totals.add_up(alone)) == []
-  state.shows.put("0", Private("0", show))
-  state
+  show
 }
 
-fn may_change_allowance(from: Int, to: Int) -> Bool {
-  before = state_where_bo_has(from)
-  var after = copy before, tx = saved_state.fake_tx("ann", Moment.epoch())
-  after.shows.put("0", state_where_bo_has(to).shows.get("0") else panic("it has just been put"))
+fn may_change(from: Show, to: Show) -> Bool {
+  var before = State {}, tx = saved_state.fake_tx("ann", Moment.epoch())
+  before.shows.put("0", Private("0", from))
+  var after = copy before
+  after.shows.put("0", Private("0", to))
   saved_state.run_rules(before, after, edit tx)
   tx.broken_rule is none
 }
 
-// Excused bytes are in use too.
+// Bo was charged 60 bytes, of which 30 were excused. A budget can't have him over his allowance, so
+// the piece shrinks in the same change.
+fn may_change_allowance(from: Int, to: Int) -> Bool {
+  may_change(show_where_bo_has(from, 60), show_where_bo_has(to, 2))
+}
+
+// Excused bytes aren't in use.
 test may_change_allowance {
-  100, 60 => true
-  100, 59 => false
-  40, 41  => true
-  40, 39  => false
+  100, 30 => true
+  100, 29 => false
+  30, 31  => true
+  30, 29  => false
+}
+
+test "held bytes are in use, and only go along with their holds" {
+  held = show_where_bo_has(30, 60)
+  var poorer = show_where_bo_has(30, 2), removed = copy held
+  poorer.budget.reassign(:member("cy"), :reserve, 1)
+  expect not may_change(held, poorer)
+
+  removed.remove_member("cy")
+  expect may_change(held, removed)
+  poorer.remove_member("cy")
+  expect not may_change(held, poorer)
 }

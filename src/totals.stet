@@ -1,30 +1,58 @@
-// Adds a build's lines up into the overhead and each member's charge.
+// Adds a build's lines up into the overhead, each member's charge, and what's held against each.
 import server/store
 import ./build { Build }
+import ./holds { Holder }
 import ./ledger { Line }
 import ./usage { needed_bytes, needed_bytes_before }
 
-// `counted` is the part of `bytes` that isn't excused, and so has to fit the member's allowance.
-pub data Charge { bytes: Size = 0, counted: Size = 0 } where counted <= bytes
+// `counted` is the part of `bytes` that isn't excused. `held` pays for what others are excused.
+pub data Charge { bytes: Size = 0, counted: Size = 0, held: Size = 0 } where counted <= bytes
+
+// What has to fit the member's allowance.
+pub fn Charge.used(self) -> Int { @counted + @held }
 
 pub type Totals {
   pub readonly reachable: Size = 0,
   pub readonly overhead: Size = 0,
+  // It has no default, so that totals without holds can't be read.
+  pub readonly reserve_held: Size,
   pub readonly charges: Map<Text, Charge> = Map(),
 }
   claim @overhead + @charges.values().sum(charge => charge.bytes) == @reachable
 
+  // Every reachable byte comes out of one allowance, or the reserve.
+  claim @overhead + @reserve_held + @charges.values().sum(charge => charge.counted + charge.held)
+    == @reachable
+
 pub Totals is store.Row
 
-pub fn Totals.new() -> Totals { Totals {} }
+pub fn Totals.new() -> Totals { Totals { reserve_held: 0 } }
 
 pub fn Totals.charge(self, member: Str) -> Charge { @charges.get(member) else Charge {} }
+
+pub fn Totals.held(self, holder: Holder) -> Size {
+  match holder {
+    :reserve => @reserve_held
+    :member(name) => @charge(name).held
+  }
+}
+
+// What has to fit the holder's allowance.
+pub fn Totals.used(self, holder: Holder) -> Int {
+  match holder {
+    :reserve => @overhead + @reserve_held
+    :member(name) => @charge(name).used()
+  }
+}
 
 // Whether these are the totals of those lines.
 pub spec fn Totals.are_of(self, lines: [Line]) -> Bool {
   opaque
   @reachable == lines.sum(line => if line.is_reachable() { line.size } else { 0 })
     and @overhead == lines.sum(line => if line.is_common { line.size } else { 0 })
+    and (every holder: Holder {
+      @held(holder) == lines.sum(line => line.holds.against(holder))
+    })
     and every member: Text {
       @charge(member).bytes == lines.sum(line => line.share_of(member)?.bytes else 0)
         and @charge(member).counted == lines.sum(line => line.share_of(member)?.counted() else 0)
@@ -34,7 +62,7 @@ pub spec fn Totals.are_of(self, lines: [Line]) -> Bool {
 pub fn add_up(lines: [Line]) -> Totals {
   claim result.are_of(lines)
 
-  var totals = Totals {}
+  var totals = Totals()
   for line in lines { totals.add(line) }
   totals
 }
@@ -49,6 +77,10 @@ fn Totals.add(edit self, line: Line) {
   claim every member: Text {
     @charge(member).counted
       == (old self).charge(member).counted + (line.share_of(member)?.counted() else 0)
+  }
+
+  claim every holder: Holder {
+    @held(holder) == (old self).held(holder) + line.holds.against(holder)
   }
 
   if line.is_reachable() { @reachable += line.size }
@@ -69,8 +101,25 @@ fn Totals.add(edit self, line: Line) {
     }
 
     edit charge = @charges.get_or_insert(share.member, Charge {})
-    charge = Charge { bytes: charge.bytes + share.bytes, counted: charge.counted + share.counted() }
+    charge = Charge {
+      ..charge,
+      bytes: charge.bytes + share.bytes,
+      counted: charge.counted + share.counted(),
+    }
   }
+
+  for hold in line.holds.list {
+    match hold.holder {
+      :reserve => @reserve_held += hold.bytes
+      :member(name) => @charges.get_or_insert(name, Charge {}).held += hold.bytes
+    }
+  }
+}
+
+pub fn Totals.pass_hold_to_reserve(edit self, member: Str) {
+  require @charge(member).bytes == 0
+
+  if @charges.swap_remove(member) is some(charge) { @reserve_held += charge.held }
 }
 
 // The total that the charges and the overhead add up to is the size of all that's reachable.

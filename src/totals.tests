@@ -16,6 +16,6 @@ test "a cycle is counted once, and an unreachable piece not at all" {
 
   alone = add_up(ledger.excuse(ledger.divide(linked(pieces, scenes[..1], "header")), shared))
   expect alone.reachable == 870
-  expect alone.charge("ann") == Charge {}
+  expect alone.charge("ann") == Charge { held: 250 }
   expect alone.charge("bo") == Charge { bytes: 570, counted: 320 }
 }
