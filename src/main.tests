@@ -274,6 +274,118 @@ test "a leaver can't spend the bytes that another member is excused" with scenar
   })
 }
 
+// A member's allowance, and their charged, excused, held and spare bytes.
+fn standing(report: Reply, member: Int) -> List<Int> {
+  ["allowance", "charged", "excused", "held", "spare"].map(
+    field => report.int_at("members.{member}.{field}")
+  )
+}
+
+fn move_bytes(organizer: TestClient, show: Str, from: Str, to: Str, bytes: Int) -> Reply {
+  body = json.object().put("from", from).put("to", to).put("bytes", bytes).finish()
+  organizer.post("{show}/transfers", body)
+}
+
+test "a leaver's hold can't be moved, outlasts a restart, and keeps others' spare bytes real"
+    with scenarios {
+  with_server(() => {
+    (ann, show) = show_with(1000, [("ann", 300), ("bo", 300), ("cy", 400)])
+    expect upload(ann, show, used([("n", 600, "ann bo")])).status() == 201
+    expect upload(ann, show, used([("n", 600, "ann")])).status() == 201
+    for _ in 0..2 {
+      expect standing(ann.get(show), 0) == [300, 600, 300, 0, 0]
+      expect standing(ann.get(show), 1) == [300, 0, 0, 300, 0]
+      expect held_on_first_piece(ann, show) == `[{"member":"bo","bytes":300}]`
+      expect move_bytes(ann, show, "bo", "cy", 1).text_at("error") == "too_few_spare"
+      kill()
+      start([])
+    }
+
+    expect upload(ann, show, used([("n", 600, "ann"), ("art", 400, "cy")])).status() == 201
+  })
+}
+
+test "the reserve is held for a piece that the common code leaves" with scenarios {
+  with_server(() => {
+    (ann, show) = show_with(1000, [("ann", 0), ("bo", 900)])
+    expect upload(ann, show, used([("p", 100, "common ann")])).status() == 201
+    expect upload(ann, show, used([("p", 100, "ann")])).json_at("reserve")
+      == `{"allowance":100,"overhead":0,"held":100,"spare":0}`
+    expect held_on_first_piece(ann, show) == `[{"bytes":100}]`
+    expect upload(ann, show, used([("p", 100, "ann"), ("q", 100, "common")])).json_at("problems")
+      == `[{"kind":"over_reserve","needed":200,"allowed":100}]`
+  })
+}
+
+test "growth costs the same, whether it comes as someone leaves or afterward" with scenarios {
+  with_server(() => {
+    (ann, show) = show_with(2000, [("ann", 1000), ("bo", 1000)])
+    expect upload(ann, show, used([("n", 100, "ann bo")])).status() == 201
+    if each(false, true) {
+      expect upload(ann, show, used([("n", 100, "ann")])).status() == 201
+    }
+
+    grown = upload(ann, show, used([("n", 1000, "ann")]))
+    expect standing(grown, 0) == [1000, 1000, 50, 0, 50]
+    expect standing(grown, 1) == [1000, 0, 0, 50, 950]
+  })
+}
+
+test "the organizer can move all of an excused member's spare bytes" with scenarios {
+  with_server(() => {
+    (ann, show) = show_with(1300, [("ann", 1000), ("bo", 300)])
+    expect upload(ann, show, used([("n", 600, "ann bo")])).status() == 201
+    expect upload(ann, show, used([("n", 600, "ann")])).int_at("members.0.spare") == 700
+    expect move_bytes(ann, show, "ann", "bo", 701).text_at("error") == "too_few_spare"
+    expect standing(move_bytes(ann, show, "ann", "bo", 700), 1) == [1000, 0, 0, 300, 700]
+    expect upload(ann, show, used([("n", 600, "ann")])).status() == 201
+  })
+}
+
+// The limit is 1,000. Ann has 300 and Bo 500, and Bo has left the piece of 600 that they shared.
+fn start_with_a_leaver() -> (TestClient, Text) {
+  (ann, show) = show_with(1000, [("ann", 300), ("bo", 500)])
+  expect upload(ann, show, used([("n", 600, "ann bo")])).status() == 201
+  expect upload(ann, show, used([("n", 600, "ann")])).status() == 201
+  (ann, show)
+}
+
+test "a removed member's hold stays with the reserve until it's released" with scenarios {
+  with_server(() => {
+    (ann, show) = start_with_a_leaver()
+    expect ann.delete("{show}/members/bo").json_at("reserve")
+      == `{"allowance":700,"overhead":0,"held":300,"spare":400}`
+    expect held_on_first_piece(ann, show) == `[{"bytes":300}]`
+    expect standing(add_member(ann, show, "bo"), 1) == [0, 0, 0, 0, 0]
+    expect upload(ann, show, used([("n", 600, "ann")])).int_at("reserve.held") == 300
+    expect upload(ann, show, used([("n", 600, "")])).json_at("reserve")
+      == `{"allowance":700,"overhead":0,"held":0,"spare":700}`
+  })
+}
+
+test "whatever fails, the report and the piece list agree on who holds a piece" with scenarios {
+  with_server(() => {
+    (ann, show) = start_with_a_leaver()
+    replies = simulate(() => tasks.map_index(2, i => {
+      if i == 0 {
+        ann.delete("{show}/members/bo")
+      } else {
+        upload(ann, show, used([("n", 200, "ann")]))
+      }
+    }))
+
+    report = ann.get(show)
+    (is_removed, has_shrunk) = (report.int_at("members.size") == 1, report.int_at("build") == 3)
+    if replies[0].end is :status(200) { expect is_removed }
+    if replies[1].end is :status(201) { expect has_shrunk }
+
+    bytes = if has_shrunk { 200 } else { 300 }
+    expect report.int_at(if is_removed { "reserve.held" } else { "members.1.held" }) == bytes
+    expect listed_lines(ann, show)[0].held
+      == [ListedHold { member: if is_removed { none } else { "bo" }, bytes }]
+  })
+}
+
 fn held_on_first_piece(member: TestClient, show: Str) -> Text {
   member.get("{show}/pieces").json_at("pieces.0.held")
 }
@@ -313,7 +425,10 @@ test "holds shrink with their piece, and a tie goes by name" with scenarios {
 test "a holder who comes back is released first" with scenarios {
   with_server(() => {
     (ann, show) = start_with_two_leavers()
-    expect upload(ann, show, used([("n", 600, "ann bo")])).status() == 201
+    back = upload(ann, show, used([("n", 600, "ann bo")]))
+    expect standing(back, 0) == [400, 300, 100, 0, 200]
+    expect standing(back, 1) == [400, 300, 0, 0, 100]
+    expect standing(back, 2) == [400, 0, 0, 100, 300]
     expect held_on_first_piece(ann, show) == `[{"member":"cy","bytes":100}]`
   })
 }

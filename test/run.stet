@@ -7,8 +7,9 @@ import web
 
 data Login is Json { name: Text, password: Text }
 data Joined is Json { token: Text }
-data Member { charged: Int, excused: Int }
-data Report is Json { id: Text, reachable: Int, members: List<Member> }
+data Member { charged: Int, excused: Int, held: Int }
+data Reserve { held: Int }
+data Report is Json { id: Text, reachable: Int, reserve: Reserve, members: List<Member> }
 data Saving is Json { frees: Int }
 data SceneList is Json { scenes: List<Saving> }
 data Piece { name: Text, size: Int, refs: List<Text> = [] }
@@ -95,6 +96,24 @@ fn main() {
   fewer = api.post_json<Report>("/shows/{id}/builds", largest_build(member_count - 1))
   verify(fewer.members.sum(member => member.charged) == limit, "the sum of the charges")
   verify(fewer.members.sum(member => member.excused) == limit / member_count, "the excused bytes")
+
+  verify(fewer.members[member_count - 1].held == limit / member_count, "the leaver's hold")
+
+  // All but one leave, so every piece has as many holds as it can. A removal changes each of them.
+  alone = api.post_json<Report>("/shows/{id}/builds", largest_build(1))
+  verify(
+    alone.members[1..].all(member => member.held == limit / member_count),
+    "each leaver's hold",
+  )
+  removal = api.request("/shows/{id}/members/{member_name(1)}", web.Request { method: "DELETE" })
+  verify(
+    json.decode<Report>(removal.body).reserve.held == limit / member_count,
+    "the reserve's hold",
+  )
+  verify(
+    api.get_json<PieceList>("/shows/{id}/pieces?limit=1000").pieces.size == 1000,
+    "a page of holds",
+  )
 
   // On Windows, :term is a kill.
   stopped = exec.stop(server, :term, 10s)
