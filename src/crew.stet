@@ -14,8 +14,12 @@ const max_members = 32
 
 pub fn add_routes(edit router: http.Router<Text>) {
   router.write("POST /shows/:show/members", add_member)
-  router.write("DELETE /shows/:show/members/:name", remove_member)
   router.write("POST /shows/:show/transfers", transfer)
+
+  // This may save a whole build again, so it gets as long as an upload does.
+  router.with(http.Options { cpu: 2s }, group => {
+    group.write("DELETE /shows/:show/members/:name", remove_member)
+  })
 }
 
 data NewMember is Json { name: Text }
