@@ -78,17 +78,19 @@ pub fn Budget.add_member(edit self, name: Str) {
 pub fn Budget.remove_member(edit self, name: Str) {
   claim succeeds == ((old @allowances).has(name) and (old @totals).charge(name).bytes == 0)
   claim if succeeds { not @allowances.has(name) } else { identical(self, old self) }
+  claim if succeeds { @totals.are_passed_on_from(old @totals, name) }
   claim every other: Text {
     other == name or @allowances.get(other) == (old @allowances).get(other)
   }
 
   if @totals.charge(name).bytes > 0 { fail BudgetError.is_charged }
   @reserve += @allowances.swap_remove(name) else fail BudgetError.not_a_member
-  @totals.pass_hold_to_reserve(name)
+  @totals.pass_holds_to_reserve(name)
 }
 
 pub fn Budget.reassign(edit self, from: Holder, to: Holder, bytes: ByteCount) {
   require from != to
+  claim identical(@totals, old @totals)
   claim succeeds
     == ((old self).allowance(from) is not none
       and (old self).allowance(to) is not none
@@ -178,6 +180,33 @@ pub fn Budget.submit(edit self, take totals: Totals) -> List<Problem> {
     }
   }
 
+  prove if totals.used(:reserve) <= @reserve and every member, charge in totals.charges {
+    charge.used() <= (@allowances.get(member) else 0)
+  } {
+    totals.reachable <= @limit
+  } by {
+    members_use_their_own(@allowances, totals)
+  }
+
   if problems.is_empty() { @totals = totals }
   problems
+}
+
+// If each member fits their allowance, then what they leave unused is all that's unused.
+proof fn members_use_their_own(allowances: Map<Text, ByteCount>, sums: Totals) {
+  require every member, charge in sums.charges { charge.used() <= (allowances.get(member) else 0) }
+  claim allowances.keys().sum(
+    name => (allowances.get(name) else 0) - sums.charge(name).counted - sums.charge(name).held
+  ) == allowances.values().sum() - (sums.reachable - sums.overhead - sums.reserve_held)
+  claim sums.reachable - sums.overhead - sums.reserve_held <= allowances.values().sum()
+
+  totals.charges_add_up(sums, allowances.keys(), charge => charge.counted + charge.held)
+  prove allowances.keys().sum(name => allowances.get(name) else 0) == allowances.values().sum()
+}
+
+pub proof fn spare_adds_up(budget: Budget) {
+  claim budget.allowances.keys().sum(name => budget.spare(:member(name))) + budget.spare(:reserve)
+    == budget.limit - budget.totals.reachable
+
+  members_use_their_own(budget.allowances, budget.totals)
 }

@@ -2,8 +2,9 @@
 // quotes its build, so those three have to agree. `State.rules` proves that of every change.
 import server/private_rows
 import ./build { Build }
+import ./holds { Holder }
 import ./intake { agrees }
-import ./ledger { are_excused_after }
+import ./ledger { are_excused_after, are_for, are_passed_on_from }
 import ./state { Accepted, Show, State }
 import ./totals
 import ./usage { needed_bytes }
@@ -35,13 +36,22 @@ pub spec fn all_are_consistent(state: State) -> Bool {
 
 pub proof fn new_state_is_consistent() { claim all_are_consistent(State {}) }
 
-// A show's saved build is either left alone, or replaced by the next one, whose excuses follow from
-// those that were saved.
+// A show's saved build is left alone, or has a removed member's holds passed to the reserve, or is
+// replaced by the next one, whose excuses and holds follow from those that were saved.
 pub spec fn excuses_carry_over(before: State, after: State) -> Bool {
   every id: Text {
     if saved_show(before, id) is some(was) and saved_show(after, id) is some(now) {
       if now.build_number == was.build_number {
         identical(after.builds.row(id), before.builds.row(id))
+          or any name, _ in was.budget.allowances {
+            not now.budget.allowances.has(name)
+              and identical(saved_build(after, id).build, saved_build(before, id).build)
+              and are_passed_on_from(
+                saved_build(after, id).lines,
+                saved_build(before, id).lines,
+                name,
+              )
+          }
       } else {
         now.build_number == was.build_number + 1
           and are_excused_after(saved_build(after, id).lines, saved_build(before, id).lines)
@@ -70,5 +80,53 @@ pub proof fn totals_are_the_builds(show: Show, saved: Accepted) {
     if not show.budget.allowances.has(name) {
       prove every line in saved.lines { line.share_of(name) is none }
     }
+  }
+}
+
+pub proof fn passing_holds_on_agrees(
+  was: Show,
+  before: Accepted,
+  now: Show,
+  after: Accepted,
+  member: Str,
+) {
+  require agrees(was, before), identical(after.build, before.build)
+  require was.budget.totals.charge(member).bytes == 0
+  require now.budget.totals.are_passed_on_from(was.budget.totals, member)
+  require are_passed_on_from(after.lines, before.lines, member)
+  claim agrees(now, after)
+
+  prove every at, line in after.lines { line.is_passed_on_from(before.lines[at], member) }
+  prove are_for(after.lines, after.build)
+  prove after.lines.sum(line => line.holds.against(:reserve))
+    == before.lines.sum(line => line.holds.against(:reserve) + line.holds.against(:member(member)))
+  prove every name: Text {
+    after.lines.sum(line => line.holds.against(:member(name)))
+      == if name == member {
+        0
+      } else {
+        before.lines.sum(line => line.holds.against(:member(name)))
+      }
+  }
+
+  prove was.budget.totals.held(:member(member))
+    == before.lines.sum(line => line.holds.against(:member(member)))
+  prove every holder: Holder {
+    now.budget.totals.held(holder) == after.lines.sum(line => line.holds.against(holder))
+  } by {
+    prove was.budget.totals.held(holder) == before.lines.sum(line => line.holds.against(holder))
+    cases holder
+  }
+
+  prove every name: Text {
+    after.lines.sum(line => line.share_of(name)?.bytes else 0)
+        == before.lines.sum(line => line.share_of(name)?.bytes else 0)
+      and after.lines.sum(line => line.share_of(name)?.counted() else 0)
+        == before.lines.sum(line => line.share_of(name)?.counted() else 0)
+  }
+
+  prove every name: Text {
+    now.budget.totals.charge(name).bytes == was.budget.totals.charge(name).bytes
+      and now.budget.totals.charge(name).counted == was.budget.totals.charge(name).counted
   }
 }

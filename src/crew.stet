@@ -4,9 +4,12 @@ import json { Json }
 import server/http { Request, Response, SignedIn }
 import server/private_rows { Private }
 import server/verbs { Verbs }
-import ./access
+import ./access { Viewer }
 import ./budget { BudgetError, SizeLimit }
+import ./consistency { all_are_consistent, excuses_carry_over, is_consistent, saved_show }
 import ./holds { Holder }
+import ./intake { agrees }
+import ./ledger
 import ./report
 import ./state { database, Show, State }
 
@@ -43,26 +46,42 @@ fn add_member(caller: SignedIn<Text>, request: Request, show: Str, new: NewMembe
 fn remove_member(caller: SignedIn<Text>, request: Request, show: Str, name: Str) -> Response {
   database.write(request, caller, (state, _) => {
     viewer = access.organizer_for(state, caller, show)
-    var edited = copy viewer.show
-    if error.found(edited.accounts.get(name)) == edited.organizer {
+    if error.found(viewer.show.accounts.get(name)) == viewer.show.organizer {
       fail error.conflict("the organizer can't be removed", code: "is_organizer")
     }
 
-    // A scene that reaches no piece has no charge, but still needs its owner.
-    var last = viewer.last_build(state)
-    if last.build.scenes.any(scene => scene.owner == name) { fail refusal(:is_charged) }
-
-    edited.remove_member(name) catch e { fail refusal(e) }
-
-    // A build is large, so it's only saved again if it has changed.
-    leaver = Holder.member(name)
-    if last.lines.any(line => line.holds.against(leaver) > 0) {
-      for edit line in last.lines { line.pass_hold_to_reserve(name) }
-      state.builds.put(show, Private(show, last))
-    }
-
-    save(edit state, show, edited, 200)
+    save_without(edit state, show, viewer, name)
   })
+}
+
+fn save_without(edit state: State, id: Str, viewer: Viewer, name: Str) -> Response {
+  proved require viewer.is_for(state, id)
+  claim if all_are_consistent(old state) {
+    all_are_consistent(state) and excuses_carry_over(old state, state)
+  }
+
+  claim state.shows.differs_only_at(old state.shows, id)
+  claim saved_show(state, id) is some(show)
+    and show.has_terms_of(viewer.show)
+    and show.budget.keeps_bytes_used_in(viewer.show.budget)
+
+  var edited = copy viewer.show, last = viewer.last_build(state)
+
+  // A scene that reaches no piece has no charge, but still needs its owner.
+  if last.build.scenes.any(scene => scene.owner == name) { fail refusal(:is_charged) }
+  edited.remove_member(name) catch e { fail refusal(e) }
+
+  spec before = last
+  has_changed = ledger.pass_holds_to_reserve(edit last.lines, name)
+  prove if agrees(viewer.show, before) { agrees(edited, last) } by {
+    consistency.passing_holds_on_agrees(viewer.show, before, edited, last, name)
+  }
+
+  // A build is large, so it's only saved again if it has changed.
+  if has_changed { state.builds.put(id, Private(id, last)) }
+  state.shows.put(id, Private(id, edited))
+  prove if all_are_consistent(old state) { is_consistent(state, id) }
+  http.json_of(200, report.of(id, edited))
 }
 
 // A side that's left out is the reserve.

@@ -50,14 +50,17 @@ pub fn Holds.add(edit self, holder: Holder, bytes: ByteCount) {
   }
 }
 
-pub fn Holds.pass_to_reserve(edit self, member: Str) {
-  claim @total() == (old self).total()
-  claim every holder: Holder {
+pub spec fn Holds.are_passed_on_from(self, earlier: Holds, member: Str) -> Bool {
+  every holder: Holder {
     @against(holder) == match holder {
-      :reserve => (old self).against(holder) + (old self).against(:member(member))
-      :member(name) => if name == member { 0 } else { (old self).against(holder) }
+      :reserve => earlier.against(holder) + earlier.against(:member(member))
+      :member(name) => if name == member { 0 } else { earlier.against(holder) }
     }
   }
+}
+
+pub fn Holds.pass_to_reserve(edit self, member: Str) {
+  claim @total() == (old self).total() and @are_passed_on_from(old self, member)
 
   at = @list.find_where(hold => hold.holder is :member(name) and name == member) else return
   passed = @list.remove(at)
@@ -73,19 +76,24 @@ spec fn Candidate.is_released_before(self, other: Candidate) -> Bool {
   @holder.is_before(other.holder)
 }
 
-// Whether these are what's left of `earlier`, if bytes are released one at a time in the right
-// order. That's so if each holder's last released byte goes before everyone else's next.
-pub spec fn Holds.are_released_from(self, earlier: Holds, is_user: fn(Holder) -> Bool) -> Bool {
-  every hold in earlier.list {
-    left = @against(hold.holder)
-    last = Candidate { holder: hold.holder, is_user: is_user(hold.holder), bytes: left + 1 }
-    left == hold.bytes or every kept in @list {
-      last.is_released_before(Candidate {
-        holder: kept.holder,
-        is_user: is_user(kept.holder),
-        bytes: kept.bytes,
+// Whether these are what's left of the `earlier` holds, if bytes are released one at a time in the
+// right order. That's so if each holder's last released byte goes before everyone else's next.
+pub spec fn Holds.are_released_from(
+  self,
+  earlier: fn(Holder) -> Int,
+  is_user: fn(Holder) -> Bool,
+) -> Bool {
+  every holder: Holder {
+    left = @against(holder)
+    last = Candidate { holder, is_user: is_user(holder), bytes: left + 1 }
+    left == earlier(holder)
+      or (left < earlier(holder) and every kept in @list {
+        last.is_released_before(Candidate {
+          holder: kept.holder,
+          is_user: is_user(kept.holder),
+          bytes: kept.bytes,
+        })
       })
-    }
   }
 }
 
@@ -93,8 +101,7 @@ pub spec fn Holds.are_released_from(self, earlier: Holds, is_user: fn(Holder) ->
 pub fn Holds.release_down_to(edit self, keep: Size, is_user: fn(Holder) -> Bool) {
   require keep <= @list.sum(hold => hold.bytes)
   claim @total() == keep
-  claim every holder: Holder { @against(holder) <= (old self).against(holder) }
-  claim @are_released_from(old self, is_user)
+  claim @are_released_from(holder => (old self).against(holder), is_user)
 
   if keep == @list.sum(hold => hold.bytes) { return }
   piles = @list.map(hold => Pile {

@@ -1,7 +1,8 @@
 // Decides whether a show takes a new build. The claims here put the proofs about lines, totals and
 // budgets together, for the whole of an upload.
 import ./budget { Problem }
-import ./fairness { own_change }
+import ./fairness { adds_nothing, own_change }
+import ./holds { Holder }
 import ./ledger { Divided, Line, are_excused_after, are_for }
 import ./state { Accepted, Show }
 import ./totals
@@ -15,9 +16,9 @@ pub spec fn agrees(show: Show, saved: Accepted) -> Bool {
 }
 
 // Whether the member's own changes fit the room that they had left.
-spec fn keeps_to_room(member: Str, show: Show, lines: [Line], earlier: [Line]) -> Bool {
+spec fn keeps_to_room(member: Text, show: Show, lines: [Line], earlier: [Line]) -> Bool {
   allowance = show.budget.allowances.get(member) else 0
-  own_change(member, lines, earlier) <= allowance - show.budget.totals.charge(member).counted
+  own_change(member, lines, earlier) <= allowance - show.budget.totals.charge(member).used()
 }
 
 // `last` is the show's last accepted build.
@@ -45,16 +46,22 @@ pub fn submit(edit show: Show, last: Accepted, new: Divided) -> Verdict {
   claim if agrees(old show, last) and result is :refused(problems) {
     every problem in problems {
       if problem is :over_allowance(over) {
-        not keeps_to_room(over.member, old show, new.lines, last.lines)
+        not keeps_to_room(over.member, old show, ledger.excuse(new.lines, last.lines), last.lines)
       }
     }
   }
 
-  // If they all do, only the size limit or the reserve can refuse the build.
+  // If they all do, only the reserve can refuse the build.
+  claim if agrees(old show, last) and ledger.excuse(new.lines, last.lines) returns next {
+    if next.sum(line => line.takes_from(:reserve)) <= show.budget.reserve
+        and every member: Text { keeps_to_room(member, old show, next, last.lines) } {
+      result is :accepted(_)
+    }
+  }
+
+  // A build that only stops using pieces, or shrinks them, is always accepted.
   claim if agrees(old show, last)
-      and needed_bytes(new.build, []) <= show.budget.limit
-      and new.lines.sum(line => if line.is_common { line.size } else { 0 }) <= show.budget.reserve
-      and every member: Text { keeps_to_room(member, old show, new.lines, last.lines) } {
+      and every holder: Holder { adds_nothing(holder, new.lines, last.lines) } {
     result is :accepted(_)
   }
 
@@ -62,14 +69,37 @@ pub fn submit(edit show: Show, last: Accepted, new: Divided) -> Verdict {
   prove are_for(lines, new.build)
   proof totals.lines_are_needed(new.build, lines, lines.size)
   sums = totals.add_up(lines)
+  proof fairness.used_adds_up(:reserve, sums, lines)
   prove every member: Text {
-    if agrees(show, last) and keeps_to_room(member, show, new.lines, last.lines) {
-      sums.charge(member).counted <= (show.budget.allowances.get(member) else 0)
+    if agrees(show, last) and keeps_to_room(member, show, lines, last.lines) {
+      sums.charge(member).used() <= (show.budget.allowances.get(member) else 0)
     }
   } by {
     fairness.only_own_changes_count(member, lines, last.lines)
-    fairness.counted_adds_up(member, sums, lines)
-    fairness.own_change_ignores_excuses(member, lines, new.lines, last.lines)
+    fairness.used_adds_up(:member(member), sums, lines)
+    fairness.used_adds_up(:member(member), show.budget.totals, last.lines)
+  }
+
+  prove every holder: Holder {
+    if agrees(show, last) and adds_nothing(holder, new.lines, last.lines) {
+      sums.used(holder) <= show.budget.totals.used(holder)
+    }
+  } by {
+    fairness.others_never_count_against(holder, new.lines, lines, last.lines)
+    fairness.used_adds_up(holder, sums, lines)
+    fairness.used_adds_up(holder, show.budget.totals, last.lines)
+  }
+
+  prove if agrees(show, last)
+      and every holder: Holder { adds_nothing(holder, new.lines, last.lines) } {
+    sums.used(:reserve) <= show.budget.reserve and every member, charge in sums.charges {
+      charge.used() <= (show.budget.allowances.get(member) else 0)
+    }
+  } by {
+    prove sums.used(:reserve) <= show.budget.totals.used(:reserve)
+    prove every member, charge in sums.charges {
+      sums.used(:member(member)) <= show.budget.totals.used(:member(member))
+    }
   }
 
   problems = show.budget.submit(sums)

@@ -5,6 +5,7 @@ import fnv
 import splitmix
 import server/store
 import ./build { Build, ByteCount, Name, Piece }
+import ./cover
 import ./holds { Holder, Holds }
 import ./usage { Need, reaches }
 
@@ -254,14 +255,48 @@ pub spec fn Line.counts_growth_after(self, earlier: Line) -> Bool {
   }
 }
 
-// Whether `lines` have just the excuses that they should, after a build that had the `earlier`
-// ones.
+// The holder's charge for the piece, less their excuse. The reserve's is the overhead.
+pub spec fn Line.counted_against(self, holder: Holder) -> Int {
+  match holder {
+    :reserve => if @is_common { @size } else { 0 }
+    :member(name) => @share_of(name)?.counted() else 0
+  }
+}
+
+// All that the piece takes from the holder's allowance.
+pub spec fn Line.takes_from(self, holder: Holder) -> Int {
+  @counted_against(holder) + @holds.against(holder)
+}
+
+// A holder's hold before any is released. A leaver's rises by what counted against them.
+pub spec fn Line.raised_hold(self, holder: Holder, earlier: Line) -> Int {
+  earlier.holds.against(holder)
+    + if @has_user(holder) { 0 } else { earlier.counted_against(holder) }
+}
+
+// How much the holds rise by in all.
+pub spec fn Line.given_up_since(self, earlier: Line) -> Int {
+  earlier.shares.sum(before => if @share_of(before.member) is none { before.counted() } else { 0 })
+    + if earlier.is_common and not @is_common { earlier.size } else { 0 }
+}
+
+pub spec fn Line.is_held_after(self, earlier: Line) -> Bool {
+  @holds.are_released_from(holder => @raised_hold(holder, earlier), holder => @has_user(holder))
+}
+
+// Nobody has more held against them than the piece took from their allowance before.
+pub spec fn Line.holds_no_more_than_taken_by(self, earlier: Line) -> Bool {
+  every holder: Holder { @holds.against(holder) <= earlier.takes_from(holder) }
+}
+
+// Whether `lines` have just the excuses and holds that they should, after a build that had the
+// `earlier` ones.
 pub spec fn are_excused_after(lines: [Line], earlier: [Line]) -> Bool {
   opaque
   every line in lines {
     (line.excuses_nothing() or any before in earlier { before.name == line.name })
       and every before in earlier {
-        if before.name == line.name { line.is_excused_after(before) }
+        if before.name == line.name { line.is_excused_after(before) and line.is_held_after(before) }
       }
   }
 }
@@ -271,29 +306,62 @@ pub spec fn are_excused_after(lines: [Line], earlier: [Line]) -> Bool {
 fn Line.following(self, earlier: Line) -> Line {
   claim result.charges_as(self) and result.is_fair_after(earlier)
   claim result.is_excused_after(earlier) and result.counts_growth_after(earlier)
+  claim result.is_held_after(earlier) and result.holds_no_more_than_taken_by(earlier)
 
   // Nothing is excused to someone who has just begun to use the piece.
   claim every share in result.shares {
     if earlier.share_of(share.member) is none { share.excused == 0 }
   }
 
+  shares = @excused_shares(earlier)
+  var holds = @raised_holds(earlier)
+
+  // So there's always enough to hold, for lines that `divide` made.
+  prove if @name == earlier.name and @is_in_turn() and earlier.is_in_turn() {
+    shares.sum(share => share.excused) <= holds.total()
+  } by {
+    cover.leavers_cover_the_excuses(self, earlier)
+  }
+
+  holds.release_down_to(shares.sum(share => share.excused), holder => @has_user(holder))
+  line = Line { ..self, shares, holds }
+  prove every holder: Holder { line.has_user(holder) == @has_user(holder) }
+  line
+}
+
+fn Line.excused_shares(self, earlier: Line) -> List<Share> {
+  claim result.size == @shares.size and every rank, share in result {
+    share.member == @shares[rank].member
+      and share.bytes == @shares[rank].bytes
+      and share.excused == @excuse_due(@shares[rank], earlier)
+  }
+
+  claim @is_common or every share in result {
+    share.bytes - share.excused >= (@size - earlier.size) / @shares.size
+  }
+
   // Excuses are worked out before any growth, so that all of that counts.
   size = min(@size, earlier.size)
-  shares = List.filled_by(@shares.size, rank => {
+  List.filled_by(@shares.size, rank => {
     bytes = portion(size, @is_common, @shares.size, rank)
     Share { ..@shares[rank], excused: earlier.excuse_for(@shares[rank].member, bytes, size) }
   })
-
-  var holds = @raised_holds(earlier)
-  holds.release_down_to(shares.sum(share => share.excused), holder => @has_user(holder))
-  Line { ..self, shares, holds }
 }
 
 // The earlier line's holds, each raised by what the piece counted against its holder, if they have
 // left it since.
 fn Line.raised_holds(self, earlier: Line) -> Holds {
+  claim result.total() == earlier.holds.total() + @given_up_since(earlier)
+  claim every holder: Holder { result.against(holder) == @raised_hold(holder, earlier) }
+
   var holds = earlier.holds
-  for before in earlier.shares {
+  for at, before in earlier.shares {
+    invariant every holder: Holder {
+      is_done = holder is :member(name) and earlier.shares[..at].any(done => done.member == name)
+      holds.against(holder)
+        == if is_done { @raised_hold(holder, earlier) } else { earlier.holds.against(holder) }
+    }
+
     if @share_of(before.member) is none { holds.add(:member(before.member), before.counted()) }
   }
 
@@ -330,7 +398,9 @@ pub fn excuse(lines: [Line], earlier: [Line]) -> List<Line> {
     every line in result {
       every before in earlier {
         if before.name == line.name {
-          line.is_fair_after(before) and line.counts_growth_after(before)
+          line.is_fair_after(before)
+            and line.counts_growth_after(before)
+            and line.holds_no_more_than_taken_by(before)
         }
       }
     }
@@ -361,17 +431,31 @@ fn positions_by_name(lines: [Line]) -> Map<Text, Size> {
   positions
 }
 
-// Whether this is the `earlier` line, with the member's hold passed to the reserve.
-pub spec fn Line.is_passed_on_from(self, earlier: Line, member: Str) -> Bool {
-  @charges_as(earlier) and @shares == earlier.shares and every holder: Holder {
-    @holds.against(holder) == match holder {
-      :reserve => earlier.holds.against(holder) + earlier.holds.against(:member(member))
-      :member(name) => if name == member { 0 } else { earlier.holds.against(holder) }
-    }
-  }
+// Whether these are the `earlier` lines, with the member's holds passed to the reserve.
+pub spec fn are_passed_on_from(lines: [Line], earlier: [Line], member: Str) -> Bool {
+  opaque
+  lines.size == earlier.size
+    and every at, line in lines { line.is_passed_on_from(earlier[at], member) }
 }
 
-pub fn Line.pass_hold_to_reserve(edit self, member: Str) {
+pub spec fn Line.is_passed_on_from(self, earlier: Line, member: Str) -> Bool {
+  @charges_as(earlier)
+    and @shares == earlier.shares
+    and @holds.are_passed_on_from(earlier.holds, member)
+}
+
+// Returns false, and changes nothing, if the member has no holds.
+pub fn pass_holds_to_reserve(edit lines: List<Line>, member: Str) -> Bool {
+  claim are_passed_on_from(lines, old lines, member)
+  claim result or identical(lines, old lines)
+
+  leaver = Holder.member(member)
+  if lines.all(line => line.holds.against(leaver) == 0) { return false }
+  for edit line in lines { line.pass_hold_to_reserve(member) }
+  true
+}
+
+fn Line.pass_hold_to_reserve(edit self, member: Str) {
   claim @is_passed_on_from(old self, member)
 
   @holds.pass_to_reserve(member)

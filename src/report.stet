@@ -2,6 +2,7 @@
 import json { Json }
 import server/http { SignedIn }
 import ./access
+import ./budget { spare_adds_up }
 import ./consistency { charges_only_members, is_consistent, saved_build }
 import ./state { Show, State }
 import ./totals
@@ -40,12 +41,18 @@ pub fn for_caller(state: State, caller: SignedIn<Text>, id: Str) -> Report {
   // A member's numbers are the sums of their shares and holds in the piece list.
   claim if succeeds and is_consistent(state, id) {
     lines = saved_build(state, id).lines
+    every member in result.members {
+      member.charged == lines.sum(line => line.share_of(member.name)?.bytes else 0)
+        and member.charged - member.excused
+          == lines.sum(line => line.share_of(member.name)?.counted() else 0)
+    }
+  }
+
+  claim if succeeds and is_consistent(state, id) {
+    lines = saved_build(state, id).lines
     result.reserve.held == lines.sum(line => line.holds.against(:reserve))
       and every member in result.members {
-        member.charged == lines.sum(line => line.share_of(member.name)?.bytes else 0)
-          and member.held == lines.sum(line => line.holds.against(:member(member.name)))
-          and member.charged - member.excused
-            == lines.sum(line => line.share_of(member.name)?.counted() else 0)
+        member.held == lines.sum(line => line.holds.against(:member(member.name)))
       }
   }
 
@@ -55,6 +62,13 @@ pub fn for_caller(state: State, caller: SignedIn<Text>, id: Str) -> Report {
       and charges_only_members(show)
   } by {
     consistency.totals_are_the_builds(show, saved_build(state, id))
+  }
+
+  prove if is_consistent(state, id) {
+    every name: Text {
+      show.budget.totals.held(:member(name))
+        == saved_build(state, id).lines.sum(line => line.holds.against(:member(name)))
+    }
   }
 
   of(id, show)
@@ -105,7 +119,14 @@ pub fn of(id: Str, show: Show) -> Report {
   } by {
     prove members.sum(member => member.charged)
       == budget.allowances.keys().sum(name => budget.totals.charge(name).bytes)
-    totals.charges_add_up(budget.totals, budget.allowances.keys())
+    totals.charges_add_up(budget.totals, budget.allowances.keys(), charge => charge.bytes)
+  }
+
+  prove members.sum(member => member.spare) + budget.spare(:reserve)
+      == budget.limit - budget.totals.reachable by {
+    prove members.sum(member => member.spare)
+      == budget.allowances.keys().sum(name => budget.spare(:member(name)))
+    spare_adds_up(budget)
   }
 
   Report {

@@ -6,8 +6,10 @@ import server/private_rows { Private }
 import server/verbs { Verbs }
 import ./access
 import ./budget { Budget, SizeLimit }
+import ./build { Build }
+import ./intake { agrees }
 import ./report { Report }
-import ./state { database, Show, ShowName }
+import ./state { database, Accepted, Show, ShowName }
 
 pub fn add_routes(edit router: http.Router<Text>) {
   router.write("POST /shows", create)
@@ -30,6 +32,8 @@ fn create(caller: SignedIn<Text>, request: Request, new: NewShow) -> Response {
     }
 
     show.add_member(organizer.name, organizer.id) catch _ { panic("a new show has no members") }
+
+    prove agrees(show, Accepted { build: Build.empty(), lines: [] })
 
     id = tx.new_id()
     state.shows.insert(id, Private(id, show))

@@ -1,7 +1,7 @@
 // Adds a build's lines up into the overhead, each member's charge, and what's held against each.
 import server/store
 import ./build { Build }
-import ./holds { Holder }
+import ./holds { Holder, Holds }
 import ./ledger { Line }
 import ./usage { needed_bytes, needed_bytes_before }
 
@@ -85,39 +85,110 @@ fn Totals.add(edit self, line: Line) {
 
   if line.is_reachable() { @reachable += line.size }
   if line.is_common { @overhead += line.size }
+  add_shares(edit @charges, line)
+  add_holds(edit @charges, edit @reserve_held, line.holds)
+}
+
+fn add_shares(edit charges: Map<Text, Charge>, line: Line) {
+  claim charges.values().sum(charge => charge.bytes)
+    == (old charges).values().sum(charge => charge.bytes) + line.shares.sum(share => share.bytes)
+  claim charges.values().sum(charge => charge.counted + charge.held)
+    == (old charges).values().sum(charge => charge.counted + charge.held)
+      + line.shares.sum(share => share.bytes - share.excused)
+  claim every member: Text {
+    was = (old charges).get(member) else Charge {}
+    now = charges.get(member) else Charge {}
+    now.bytes == was.bytes + (line.share_of(member)?.bytes else 0)
+      and now.counted == was.counted + (line.share_of(member)?.counted() else 0)
+      and now.held == was.held
+  }
+
   for at, share in line.shares {
-    invariant @charges.values().sum(charge => charge.bytes)
-      == (old @charges).values().sum(charge => charge.bytes)
+    invariant charges.values().sum(charge => charge.bytes)
+      == (old charges).values().sum(charge => charge.bytes)
         + line.shares[..at].sum(done => done.bytes)
+    invariant charges.values().sum(charge => charge.counted + charge.held)
+      == (old charges).values().sum(charge => charge.counted + charge.held)
+        + line.shares[..at].sum(done => done.bytes - done.excused)
     invariant every member: Text {
-      was = (old @charges).get(member) else Charge {}
-      now = @charges.get(member) else Charge {}
+      was = (old charges).get(member) else Charge {}
+      now = charges.get(member) else Charge {}
       if line.shares.find_where(each => each.member == member) is some(rank) and rank < at {
         now.bytes == was.bytes + line.shares[rank].bytes
           and now.counted == was.counted + line.shares[rank].counted()
+          and now.held == was.held
       } else {
         now == was
       }
     }
 
-    edit charge = @charges.get_or_insert(share.member, Charge {})
+    edit charge = charges.get_or_insert(share.member, Charge {})
     charge = Charge {
       ..charge,
       bytes: charge.bytes + share.bytes,
       counted: charge.counted + share.counted(),
     }
   }
+}
 
-  for hold in line.holds.list {
+fn add_holds(edit charges: Map<Text, Charge>, edit reserve_held: Size, holds: Holds) {
+  claim charges.values().sum(charge => charge.bytes)
+    == (old charges).values().sum(charge => charge.bytes)
+  claim reserve_held + charges.values().sum(charge => charge.counted + charge.held)
+    == old reserve_held
+      + (old charges).values().sum(charge => charge.counted + charge.held)
+      + holds.total()
+  claim reserve_held == old reserve_held + holds.against(:reserve)
+  claim every member: Text {
+    was = (old charges).get(member) else Charge {}
+    now = charges.get(member) else Charge {}
+    now.bytes == was.bytes
+      and now.counted == was.counted
+      and now.held == was.held + holds.against(:member(member))
+  }
+
+  for at, hold in holds.list {
+    invariant charges.values().sum(charge => charge.bytes)
+      == (old charges).values().sum(charge => charge.bytes)
+    invariant reserve_held + charges.values().sum(charge => charge.counted + charge.held)
+      == old reserve_held
+        + (old charges).values().sum(charge => charge.counted + charge.held)
+        + holds.list[..at].sum(done => done.bytes)
+    invariant reserve_held == old reserve_held + held_in_first(holds, at, :reserve)
+    invariant every member: Text {
+      was = (old charges).get(member) else Charge {}
+      now = charges.get(member) else Charge {}
+      now.bytes == was.bytes
+        and now.counted == was.counted
+        and now.held == was.held + held_in_first(holds, at, :member(member))
+    }
+
     match hold.holder {
-      :reserve => @reserve_held += hold.bytes
-      :member(name) => @charges.get_or_insert(name, Charge {}).held += hold.bytes
+      :reserve => reserve_held += hold.bytes
+      :member(name) => charges.get_or_insert(name, Charge {}).held += hold.bytes
     }
   }
 }
 
-pub fn Totals.pass_hold_to_reserve(edit self, member: Str) {
+// What's held against the holder, if theirs is among the first `count` holds.
+spec fn held_in_first(holds: Holds, count: Int, holder: Holder) -> Int {
+  at = holds.list.find_where(hold => hold.holder == holder) else return 0
+  if at < count { holds.list[at].bytes } else { 0 }
+}
+
+// Whether these are the `earlier` totals, with the member's holds passed to the reserve.
+pub spec fn Totals.are_passed_on_from(self, earlier: Totals, member: Str) -> Bool {
+  @reachable == earlier.reachable
+    and @overhead == earlier.overhead
+    and @reserve_held == earlier.reserve_held + earlier.charge(member).held
+    and every name: Text {
+      @charges.get(name) == if name == member { none } else { earlier.charges.get(name) }
+    }
+}
+
+pub fn Totals.pass_holds_to_reserve(edit self, member: Str) {
   require @charge(member).bytes == 0
+  claim @are_passed_on_from(old self, member)
 
   if @charges.swap_remove(member) is some(charge) { @reserve_held += charge.held }
 }
@@ -142,29 +213,34 @@ pub proof fn lines_are_needed(build: Build, lines: [Line], end: Int) {
   if end > 0 { lines_are_needed(build, lines, end - 1) }
 }
 
-// Going through any list of names that has everyone who is charged finds every charge once.
-pub proof fn charges_add_up(totals: Totals, names: [Text]) {
-  require names.all_distinct(name => name)
-  require every name: Text { names.has(name) or totals.charge(name).bytes == 0 }
-  claim names.sum(name => totals.charge(name).bytes)
-    == totals.charges.values().sum(charge => charge.bytes)
+// Going through any list of names that has everyone who has some `amount` finds each amount once.
+pub proof fn charges_add_up(totals: Totals, names: [Text], amount: fn(Charge) -> Int) {
+  require names.all_distinct(name => name), amount(Charge {}) == 0
+  require every name: Text { names.has(name) or amount(totals.charge(name)) == 0 }
+  claim names.sum(name => amount(totals.charge(name))) == totals.charges.values().sum(amount)
 
   entries = totals.charges.entry_list()
-  entries_add_up(entries, names)
+  entries_add_up(entries, names, amount)
 }
 
-spec fn bytes_in(entries: [MapEntry<Text, Charge>], name: Text) -> Int {
-  entries.first_where(entry => entry.key == name)?.value.bytes else 0
+spec fn amount_in(entries: [MapEntry<Text, Charge>], name: Text, amount: fn(Charge) -> Int) -> Int {
+  found = entries.first_where(entry => entry.key == name) else return 0
+  amount(found.value)
 }
 
-proof fn entries_add_up(entries: [MapEntry<Text, Charge>], names: [Text]) {
+proof fn entries_add_up(
+  entries: [MapEntry<Text, Charge>],
+  names: [Text],
+  amount: fn(Charge) -> Int,
+) {
   require names.all_distinct(name => name), entries.all_distinct(entry => entry.key)
-  require every entry in entries { names.has(entry.key) or entry.value.bytes == 0 }
+  require every entry in entries { names.has(entry.key) or amount(entry.value) == 0 }
   decreases entries.size
-  claim names.sum(name => bytes_in(entries, name)) == entries.sum(entry => entry.value.bytes)
+  claim names.sum(name => amount_in(entries, name, amount))
+    == entries.sum(entry => amount(entry.value))
 
   if entries.last() is some(last) {
     rest = entries[..entries.size - 1]
-    entries_add_up(rest, names)
+    entries_add_up(rest, names, amount)
   }
 }
