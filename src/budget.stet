@@ -201,7 +201,6 @@ proof fn members_use_their_own(allowances: Map<Text, ByteCount>, sums: Totals) {
   claim sums.reachable - sums.overhead - sums.reserve_held <= allowances.values().sum()
 
   totals.charges_add_up(sums, allowances.keys(), charge => charge.counted + charge.held)
-  prove allowances.keys().sum(name => allowances.get(name) else 0) == allowances.values().sum()
 }
 
 pub proof fn spare_adds_up(budget: Budget) {

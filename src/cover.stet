@@ -13,9 +13,6 @@ pub proof fn leavers_cover_the_excuses(line: Line, earlier: Line) {
     prove every share in line.shares {
       line.excuse_due(share, earlier) <= price(line, share.member, size)
     }
-
-    prove line.shares.sum(share => line.excuse_due(share, earlier))
-      <= line.shares.sum(share => price(line, share.member, size))
   } else if line.shares.any(share => pays_less(line, earlier, share.member, size)) {
     prove every share in line.shares {
       if pays_less(line, earlier, share.member, size) {
@@ -173,8 +170,6 @@ proof fn first_prices_add_up(line: Line, size: Int, count: Int) {
   if count > 0 {
     first_prices_add_up(line, size, count - 1)
     odd_bytes_go_first(size, line.shares.size, count - 1)
-    prove price(line, line.shares[count - 1].member, size)
-      == dealt(size, line.shares.size, count - 1)
   }
 }
 
@@ -188,7 +183,5 @@ proof fn stayers_add_up(shares: [Share], others: [Share], amount: fn(Text) -> In
   if shares.last() is some(last) {
     rest = shares[..shares.size - 1]
     stayers_add_up(rest, others, amount)
-    prove others.sum(other => if other.member == last.member { amount(other.member) } else { 0 })
-      == if is_among(others, last.member) { amount(last.member) } else { 0 }
   }
 }

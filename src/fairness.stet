@@ -124,7 +124,6 @@ pub proof fn used_adds_up(holder: Holder, sums: Totals, lines: [Line]) {
   require sums.are_of(lines)
   claim sums.used(holder) == lines.sum(line => line.takes_from(holder))
 
-  prove sums.held(holder) == lines.sum(line => line.holds.against(holder))
   prove sums.used(holder) - sums.held(holder)
       == lines.sum(line => line.counted_against(holder)) by {
     cases holder

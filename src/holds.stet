@@ -137,7 +137,6 @@ fn lowest_bytes(piles: [Pile], keep: Size) -> List<ByteCount> {
 
   var low: Size = 0, high: Size = 2 * tallest_pile
   while high - low > 1 {
-    invariant low < high
     invariant piles.sum(pile => pile.bytes_under(low)) <= keep
     invariant keep <= piles.sum(pile => pile.bytes_under(high))
 
@@ -149,7 +148,6 @@ fn lowest_bytes(piles: [Pile], keep: Size) -> List<ByteCount> {
   for at, pile in piles {
     invariant left.size == at and excess >= 0
     invariant left.sum() + piles[at..].sum(rest => rest.bytes_under(high)) - excess == keep
-    invariant left.sum() + piles[at..].sum(rest => rest.bytes_under(low)) <= keep
     invariant every done, kept in left {
       piles[done].bytes_under(low) <= kept <= piles[done].bytes_under(high)
         and (kept == piles[done].bytes_under(low)

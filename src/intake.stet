@@ -86,8 +86,6 @@ pub fn submit(edit show: Show, last: Accepted, new: Divided) -> Verdict {
     }
   } by {
     fairness.others_never_count_against(holder, new.lines, lines, last.lines)
-    fairness.used_adds_up(holder, sums, lines)
-    fairness.used_adds_up(holder, show.budget.totals, last.lines)
   }
 
   prove if agrees(show, last)
@@ -96,7 +94,6 @@ pub fn submit(edit show: Show, last: Accepted, new: Divided) -> Verdict {
       charge.used() <= (show.budget.allowances.get(member) else 0)
     }
   } by {
-    prove sums.used(:reserve) <= show.budget.totals.used(:reserve)
     prove every member, charge in sums.charges {
       sums.used(:member(member)) <= show.budget.totals.used(:member(member))
     }
