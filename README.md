@@ -4,13 +4,16 @@ An HTTP service that divides a tiny program's size limit among its coders, music
 
 - What the build's `common` pieces reach is **overhead**, which is paid from the **reserve**: the part of the limit that's in nobody's allowance.
 - Any other reachable piece is **charged** evenly to the members whose scenes reach it.
-- When someone stops sharing a piece, the bytes that fall on the others are charged but **excused**. Only the rest has to fit their allowances. The whole always has to fit the limit. Excused bytes are in nobody's allowance, so the limit can refuse a build even though every member has bytes to spare.
+- When someone stops sharing a piece, the bytes that fall on the others are charged but **excused**. Each excused byte is **held** against someone who left that piece, or against the reserve if the common code did.
+- A member's charge, less what's excused, plus what's held, has to fit their allowance. The overhead plus what's held has to fit the reserve. The rest is **spare**, and can always be used or moved.
 
 ## Running it
 
     stet build && tmp/main
 
-It listens on `HOST` (127.0.0.1) and `PORT` (8080), and keeps its data in the folder `DATA` (data). This session needs curl and python3:
+**Run it only where strangers can't reach it.** Anyone who can reach it may join, under any unused name, and can then store enough to fill its memory.
+
+It listens on `HOST` (127.0.0.1) and `PORT` (8080), and keeps its data in the folder `DATA` (data). It refuses to start on shows that were saved before there were holds. This session needs curl and python3:
 
 ```sh
 api=127.0.0.1:8080
@@ -50,8 +53,8 @@ curl -s "$show/saving?scene=tunnel" -H "$bo"
 | `POST /join`, `POST /login` | anyone | Takes `{name, password}`, and returns a bearer `token`, which `POST /logout` ends |
 | `POST /shows` | signed in | Takes `{name, limit}`. The caller becomes its organizer and first member |
 | `GET /shows?from=&limit=` | signed in | Lists the caller's shows. Pass `next` as `from` for more |
-| `GET /shows/:show` | member | The report: reachable bytes, the reserve, and each member's `allowance`, `charged`, `excused` and `spare` |
-| `GET /shows/:show/pieces?from=&limit=` | member | Who pays what for each piece |
+| `GET /shows/:show` | member | The report: reachable bytes, the reserve's `allowance`, `overhead`, `held` and `spare`, and each member's `allowance`, `charged`, `excused`, `held` and `spare` |
+| `GET /shows/:show/pieces?from=&limit=` | member | Who pays what for each piece: its `shares`, and its `held`, a list of `{member, bytes}` by name. The reserve's entry comes last, and has no `member` |
 | `GET /shows/:show/scenes` | member | What dropping each scene alone `frees` |
 | `GET /shows/:show/saving?scene=a&scene=b` | member | The bytes and pieces that dropping these scenes together frees |
 | `POST /shows/:show/builds` | build machine, organizer | Takes a whole build, as above, and returns the report |
@@ -60,9 +63,9 @@ curl -s "$show/saving?scene=tunnel" -H "$bo"
 | `POST` or `GET /shows/:show/keys`, `DELETE /shows/:show/keys/:key` | organizer | Makes a build machine's `key` from `{label, password}`, lists keys, or revokes one by its id. The password is only needed ten minutes after logging in |
 | `DELETE /shows/:show` | organizer | Deletes the show, its build and its keys |
 
-An error is `{error, message}`, with a `field` if one is at fault. A build that doesn't fit gets 409 `over_budget` and its `problems`. Each has `needed`, `allowed` and a `kind`, which is `over_limit`, `over_reserve`, or `over_allowance` with a `member`. A write to a show that repeats an `idempotency-key` header isn't done twice.
+An error is `{error, message}`, with a `field` if one is at fault. A build that doesn't fit gets 409 `over_budget` and its `problems`. Each has `needed`, `allowed` and a `kind`, which is `over_limit`, `over_reserve`, or `over_allowance` with a `member`. For those two, `needed` includes what's held. A write to a show that repeats an `idempotency-key` header isn't done twice.
 
-A build may have 10,000 pieces, 200 scenes and 200,000 references in 8 MiB, with names of up to 500 bytes. A size or a limit is at most 4 GiB. A show may have 32 members, and an organizer 20 shows. A build in which 32 members share 10,000 pieces keeps about 35 MB of the server's memory, and takes about 160 MB to upload.
+A build may have 10,000 pieces, 200 scenes and 200,000 references in 8 MiB, with names of up to 500 bytes. A size or a limit is at most 4 GiB. A show may have 32 members, and an organizer 20 shows. A build in which 32 members share 10,000 pieces keeps about 35 MB of the server's memory, and takes about 160 MB to upload. Holds can double both.
 
 ## How sure it is
 
@@ -71,18 +74,20 @@ A build may have 10,000 pieces, 200 scenes and 200,000 references in 8 MiB, with
 For any build, with or without cycles:
 - **Charges** (src/ledger.stet). A member is charged only for pieces that their scenes reach and the common code doesn't, and pays an even share of each, rounded up or down.
 - **Quotes** (src/savings.stet). A quote has exactly the pieces that only the dropped scenes need, and its bytes are what the program would shrink by.
-- **Fitting** (src/budget.stet). A build's totals are accepted exactly when they fit the limit, the overhead fits the reserve, and each member's unexcused bytes fit their allowance. A refusal names just the members who are over.
-- **Room** (src/intake.stet). A member whose own changes fit the room that they had left is never named in a refusal, in the build where someone leaves or in any later one. If that's so of every member, only the limit or the reserve can refuse the build. A member's own changes are their full share of each new piece, and their share of each old piece's change in size as if its users had stayed the same, less what counted for the pieces that they drop. A piece that shrinks gives back at most what counted for it.
-- **Excuses** (src/ledger.stet, src/ceiling.stet). What counts against a member for a piece is what did before, plus their share of its change in size among its earlier users, but never under 0 or over their charge. Just the rest is excused. Nothing is excused on a piece that's new to them, and an excuse doesn't grow by a byte unless a member or the common code leaves that piece.
+- **Fitting** (src/budget.stet). A build's totals are accepted exactly when the overhead and its holds fit the reserve, and each member's unexcused and held bytes fit their allowance. They then fit the limit too, so the limit alone never refuses a build. A refusal names just the members who are over.
+- **Room** (src/intake.stet). A member whose own changes fit the room that they had left is never named in a refusal, in the build where someone leaves or in any later one. If that's so of every member, only the reserve can refuse the build. A member's own changes are their full share of each new piece, their share of each old piece's growth among those who use it now, and their share of its shrinking as if its users had stayed the same. A piece that shrinks gives back at most what counted for it, and one that they drop gives back what counted, less what's newly held.
+- **Leaving** (src/intake.stet). A build that only stops using pieces, or shrinks them, is always accepted.
+- **Excuses** (src/ledger.stet, src/ceiling.stet). They're worked out at the smaller of a piece's old and new sizes, so all of its growth counts. At that size, what counts against a member is what did before, less their share of any shrinking among the earlier users, but never under 0 or over their charge. Just the rest is excused. Nothing is excused on a piece that's new to them, and an excuse doesn't grow by a byte unless a member or the common code leaves that piece.
+- **Holds** (src/ledger.stet, src/holds.stet, src/cover.stet). A piece's holds add up to its excuses, and those who leave it always give up enough for that. They rise and are released as NOTES.md says, though that ties go in byte order with the reserve last is only tested. A build never holds more against anyone for a piece than it took from their allowance before.
 - **Transfers** (src/budget.stet). The allowances and the reserve always add up to the limit. A transfer of spare bytes is accepted, and moves just the bytes asked for.
 
 For every route that saves, including any that's added later (`State.rules`, src/consistency.stet):
 - A show's saved totals are the sums of its saved lines, and those are the shares of its saved build. Each scene's owner has an allowance, and a deleted show leaves no build.
-- A saved build changes only as its number goes up by one, and its excuses then follow from those that were saved before.
-- No member loses a byte that they're using, and a show's name, limit and organizer never change.
+- A saved build changes only as its number goes up by one, when its excuses and holds follow from those that were saved before, or as a removed member's holds pass to the reserve.
+- No member loses a byte that they're using, except that a removed member's held bytes go to the reserve, and a show's name, limit and organizer never change.
 
 For the replies to members (src/report.stet, src/breakdown.stet, src/privacy.stet):
-- The report's charges and overhead add up exactly to the bytes that the saved build reaches, and each member's charged and excused bytes are the sums of their saved shares. The piece list shows those shares, and its pages skip no piece. The quotes are for that same build, and list every piece that would go, and no other.
+- The report's charges and overhead add up exactly to the bytes that the saved build reaches, and each member's charged and excused bytes are the sums of their saved shares. Their held bytes, and the reserve's, are the sums of the saved holds. The spare bytes add up to exactly the limit less the reachable bytes. The piece list shows those shares and holds, and its pages skip no piece. The quotes are for that same build, and list every piece that would go, and no other.
 - To someone who isn't a member of a show, the report, the piece list and the quotes of any show, and their refusals, are the same as if that one didn't exist.
 
 The routes that make, list and revoke a show's keys first check that the caller is its organizer (src/machines.stet).
@@ -91,16 +96,16 @@ The routes that make, list and revoke a show's keys first check that the caller 
 - They cover the calls that return, and not one that panics or runs out of time or memory. They take the store's word that a table holds what was put in it.
 - That the saved rows agree is proved from an empty store onward. Nothing checks it at run time, so data that was written some other way could break it.
 - The proofs about replies end at the records that are turned into JSON. They trust sign-in, and each handler to pass on the real caller and inputs. The one about outsiders says nothing of timing, of writes, or of the lists of shows and keys.
-- The room and the excuses are those that NOTES.md defines. Its open questions say where they may be more generous, or less, than you'd expect. In particular, only the size limit bounds an excuse: if a piece grows in the very build where someone leaves it, their part of the growth counts against nobody.
+- The room, the excuses and the holds are those that NOTES.md defines.
 
 ### Checked at run time, on every change
 - Only the organizer changes a show, apart from its own build machine's uploads.
 - Those who have an allowance are those who may see the show, and an organizer has at most 20 shows.
 
 ### Only tested
-- That the routes save the build that was sent, and send the answers that were worked out. The server is compared with a plain model over random series of builds, odd bytes included.
+- That the routes save the build that was sent, and send the answers that were worked out. The server is compared with a plain model over random series of builds, odd bytes and holds included.
 - That a refused build saves nothing, and that nothing acknowledged is lost or done twice through crashes, disk faults and simultaneous requests.
 - That no route at all tells an outsider or a removed member about a show, and that a key stops working when it's revoked or its show is deleted.
-- That any account can be added to a show and removed from it, whatever its name.
+- That any account can be added to a show and removed from it, whatever its name, and that holds don't stop a removal.
 - That a faulty manifest is refused and a sound one isn't, that the organizer can't be removed, and the limits on members and references.
 - That odd bytes are spread among members.

@@ -22,7 +22,7 @@ pub type Line {
   pub readonly size: ByteCount,
   pub readonly is_common: Bool,
   pub readonly shares: List<Share>,
-  pub readonly holds: Holds,
+  pub readonly holds: Holds,  // This has no default, so that a line saved without it can't be read.
 }
   // Nobody has two shares.
   // allow(slow-guard): a saved line has at most one share for each of a show's few members

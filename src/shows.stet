@@ -33,6 +33,7 @@ fn create(caller: SignedIn<Text>, request: Request, new: NewShow) -> Response {
 
     show.add_member(organizer.name, organizer.id) catch _ { panic("a new show has no members") }
 
+    // The proof of `State.rules` needs this.
     prove agrees(show, Accepted { build: Build.empty(), lines: [] })
 
     id = tx.new_id()
