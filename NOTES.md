@@ -12,18 +12,27 @@ None.
 4. I'm not refused merely because someone else stopped sharing a routine. I keep the room that I had
    in my allowance. My share of a piece's growth takes room, and dropping a piece gives back only
    what isn't held.
-5. An accepted build fits the size limit and every allowance. A refused one changes nothing. My excuse
-   on a piece grows only when someone leaves it.
+5. An accepted build fits the size limit and every allowance. One that's refused as over budget
+   changes the pending build and nothing else, and any other refusal changes nothing. My excuse on a
+   piece grows only when someone leaves it.
 6. Reassigning never makes or loses a byte, and never takes one that I'm using. I use what I'm
-   charged, less what's excused, plus what's held against me.
-7. Only a show's members see it. Only its organizer changes its members and allowances, and only
-   the organizer or the show's build machine uploads builds, and sees the reply.
-8. A show's report, its piece list and its quotes are all about the same build.
+   charged, less what's excused, plus what's held against me. While settling, that's in the build
+   being accepted.
+7. Only a show's members see it. Only its organizer changes its members and allowances, or settles.
+   Only the organizer or the show's build machine uploads builds, and sees the reply.
+8. A show's report, its piece list and its quotes are all about the same build. So are the pending
+   build's forecast, piece list and quotes.
 9. Spare bytes are real. The members' and the reserve's add up to exactly the limit less the
    reachable bytes, so the limit alone never refuses a build.
 10. A piece's holds add up to its excuses. A build never holds more against me for a piece than it
     took from my allowance before.
 11. A build that only stops using pieces is always accepted.
+12. A forecast is exact. Uploading that build next, less any dropped scenes, is refused with just
+    those problems, or accepted with just those figures.
+13. A pending build within the limit always has a plan. If nothing has changed since, settling with
+    it works, and it moves no more bytes than were lacking.
+14. Settling is all or nothing. Until then, a pending build changes nobody's allowance, charges,
+    excuses, holds or spare bytes, nor the accepted build's quotes.
 
 ## Other rules that a user would notice
 - A piece is split by members, not by scenes: two of my scenes that use it make one share.
@@ -50,8 +59,18 @@ None.
   last. A released hold doesn't come back, and a piece that's gone or unreachable has none.
 - The overhead and the reserve's holds have to fit the reserve, even if members have bytes to spare.
   The organizer moves those.
-- A build is accepted or refused as a whole. Only the last accepted one is kept, and uploads count in
-  the order in which they're saved.
+- A build is accepted or refused as a whole. Only the last accepted one and the pending one are
+  kept, and uploads count in the order in which they're saved.
+- Each upload that's refused as over budget replaces the pending build, and takes the show's next
+  pending number, from 1. So does a retry, even under the same `idempotency-key`.
+- Any accepted build ends the pending one, and so does removing a member who owns one of its scenes.
+  A pending build never stops a removal, and is never accepted by itself, even once it would fit.
+- A plan gives whoever is short exactly what they lack, by name, in byte order, with the reserve last.
+  Each giver's spare bytes are emptied before the next's: first the reserve, then members from most
+  spare to least, ties by name.
+- A plan for a forecast with dropped scenes is only advice. Settling takes the whole pending build.
+- Settling checks access, the body's form, that there's a pending build, its number, each transfer in
+  turn, and then that the build fits. A transfer with the same `from` and `to` fails in its turn.
 - A build is refused if any reference dangles, even from an unreachable piece, if two pieces or two
   scenes have one name, or if a scene's owner isn't a member.
 - A scene may have no roots, and several scenes may have the same ones.
