@@ -1,7 +1,7 @@
 // Divides a size limit into an allowance for each member, and a reserve that pays for the overhead.
-import json { Json }
 import server/store
 import ./build { ByteCount }
+import ./draft { Draft, Problem }
 import ./holds { Holder }
 import ./totals { Totals }
 
@@ -30,22 +30,14 @@ pub type BudgetError = not_a_member | already_a_member | is_charged | too_few_sp
 
 pub fn Budget.new(limit: SizeLimit) -> Budget { Budget { limit, reserve: limit } }
 
-pub fn Budget.allowance(self, holder: Holder) -> ByteCount? {
+pub spec fn Budget.allowance(self, holder: Holder) -> ByteCount? {
   match holder {
     :reserve => @reserve
     :member(name) => @allowances.get(name)
   }
 }
 
-pub fn Budget.spare(self, holder: Holder) -> ByteCount {
-  claim result == match holder {
-    :reserve => @reserve - @totals.overhead - @totals.reserve_held
-    :member(name) => {
-      charge = @totals.charge(name)
-      (@allowances.get(name) else 0) - charge.counted - charge.held
-    }
-  }
-
+pub spec fn Budget.spare(self, holder: Holder) -> Int {
   (@allowance(holder) else 0) - @totals.used(holder)
 }
 
@@ -106,25 +98,11 @@ pub fn Budget.reassign(edit self, from: Holder, to: Holder, bytes: ByteCount) {
   // No member loses a byte that they're using. Budget's own claim says that of the reserve.
   claim every member, allowance in @allowances { allowance >= @totals.charge(member).used() }
 
-  from_allowance = @allowance(from) else fail BudgetError.not_a_member
-  to_allowance = @allowance(to) else fail BudgetError.not_a_member
-  if bytes > @spare(from) { fail BudgetError.too_few_spare(@spare(from)) }
-
-  match from {
-    :reserve => @reserve = from_allowance - bytes
-    :member(name) => @allowances[name] = from_allowance - bytes
-  }
-
-  match to {
-    :reserve => @reserve = to_allowance + bytes
-    :member(name) => @allowances[name] = to_allowance + bytes
-  }
+  var draft = Draft(self, copy @totals)
+  draft.reassign(from, to, bytes)
+  @reserve = draft.reserve
+  @allowances = draft.allowances
 }
-
-pub data Overrun { needed: Int, allowed: Int }
-pub data MemberOverrun { member: Text, needed: Int, allowed: Int }
-pub type Problem = over_limit(Overrun) | over_reserve(Overrun) | over_allowance(MemberOverrun)
-pub Problem is Json { tag = :member("kind") }
 
 // Takes a new build's totals if they fit. Otherwise it returns every reason why they don't.
 pub fn Budget.submit(edit self, take totals: Totals) -> List<Problem> {
@@ -164,48 +142,7 @@ pub fn Budget.submit(edit self, take totals: Totals) -> List<Problem> {
       or any problem in result { problem is :over_allowance(over) and over.member == member }
   }
 
-  var problems = List<Problem>()
-  if totals.reachable > @limit {
-    problems.push(:over_limit(Overrun { needed: totals.reachable, allowed: @limit }))
-  }
-
-  if totals.used(:reserve) > @reserve {
-    problems.push(:over_reserve(Overrun { needed: totals.used(:reserve), allowed: @reserve }))
-  }
-
-  for member, charge in totals.charges {
-    allowed = @allowances.get(member) else 0
-    if charge.used() > allowed {
-      problems.push(:over_allowance(MemberOverrun { member, needed: charge.used(), allowed }))
-    }
-  }
-
-  prove if totals.used(:reserve) <= @reserve and every member, charge in totals.charges {
-    charge.used() <= (@allowances.get(member) else 0)
-  } {
-    totals.reachable <= @limit
-  } by {
-    members_use_their_own(@allowances, totals)
-  }
-
+  problems = Draft(self, totals).problems()
   if problems.is_empty() { @totals = totals }
   problems
-}
-
-// If each member fits their allowance, then what they leave unused is all that's unused.
-proof fn members_use_their_own(allowances: Map<Text, ByteCount>, sums: Totals) {
-  require every member, charge in sums.charges { charge.used() <= (allowances.get(member) else 0) }
-  claim allowances.keys().sum(
-    name => (allowances.get(name) else 0) - sums.charge(name).counted - sums.charge(name).held
-  ) == allowances.values().sum() - (sums.reachable - sums.overhead - sums.reserve_held)
-  claim sums.reachable - sums.overhead - sums.reserve_held <= allowances.values().sum()
-
-  totals.charges_add_up(sums, allowances.keys(), charge => charge.counted + charge.held)
-}
-
-pub proof fn spare_adds_up(budget: Budget) {
-  claim budget.allowances.keys().sum(name => budget.spare(:member(name))) + budget.spare(:reserve)
-    == budget.limit - budget.totals.reachable
-
-  members_use_their_own(budget.allowances, budget.totals)
 }

@@ -1,3 +1,4 @@
+import ./draft { Draft, MemberOverrun, Overrun }
 import ./ledger { Line }
 import ./samples { linked, piece, scene }
 
@@ -74,11 +75,24 @@ test "a member who is left with a routine keeps the room that she had, and the l
   expect budget.submit(totals.add_up(shared)) == []
 
   expect budget.submit(totals.add_up(ledger.excuse(lines_of(100, 0, false), shared))) == []
-  expect budget.totals.charge("ann").bytes == 700 and budget.spare(:member("ann")) == 0
+  expect budget.totals.charge("ann").bytes == 700
+  expect Draft(budget, budget.totals).spare(:member("ann")) == 0
   expect budget.submit(totals.add_up(ledger.excuse(lines_of(101, 0, false), shared)))
     == [:over_allowance(MemberOverrun { member: "ann", needed: 401, allowed: 400 })]
   expect budget.submit(totals.add_up(ledger.excuse(lines_of(100, 400, false), shared))) == [
     :over_limit(Overrun { needed: 1100, allowed: 1000 }),
     :over_allowance(MemberOverrun { member: "bo", needed: 700, allowed: 400 }),
   ]
+}
+
+test "a draft's spare bytes are those of its own build, and may be negative" {
+  var budget = shared_budget()
+  expect budget.submit(totals.add_up(lines_of(100, 100))) == []
+
+  var next = Draft(budget, totals.add_up(lines_of(40, 150)))
+  expect next.spare(:member("ann")) == 60 and next.spare(:member("bo")) == -50
+  expect next.reassign(:member("ann"), :member("bo"), 61) fails :too_few_spare(60)
+  expect next.reassign(:member("bo"), :reserve, 1) fails :too_few_spare(-50)
+  next.reassign(:member("ann"), :member("bo"), 50)
+  expect next.problems() == []
 }

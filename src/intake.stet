@@ -1,6 +1,6 @@
 // Decides whether a show takes a new build. The claims here put the proofs about lines, totals and
 // budgets together, for the whole of an upload.
-import ./budget { Problem }
+import ./draft { Problem }
 import ./fairness { adds_nothing, own_change }
 import ./holds { Holder }
 import ./ledger { Divided, Line, are_excused_after, are_for }

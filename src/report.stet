@@ -2,8 +2,8 @@
 import json { Json }
 import server/http { SignedIn }
 import ./access
-import ./budget { spare_adds_up }
 import ./consistency { charges_only_members, is_consistent, saved_build }
+import ./draft { Draft, spare_adds_up }
 import ./state { Show, State }
 import ./totals
 import ./usage { needed_bytes }
@@ -99,9 +99,43 @@ pub fn of(id: Str, show: Show) -> Report {
   claim result.reserve.spare
     == result.reserve.allowance - result.reserve.overhead - result.reserve.held
 
-  budget = show.budget
-  members = budget.allowances.map((name, allowance) => {
-    charge = budget.totals.charge(name)
+  draft = Draft(show.budget, show.budget.totals)
+  Report {
+    id,
+    name: show.name,
+    limit: draft.limit,
+    build: show.build_number,
+    reachable: draft.totals.reachable,
+    reserve: reserve_in(draft),
+    members: members_in(draft, show),
+  }
+}
+
+pub fn reserve_in(draft: Draft) -> Reserve {
+  Reserve {
+    allowance: draft.reserve,
+    overhead: draft.totals.overhead,
+    held: draft.totals.reserve_held,
+    spare: draft.spare(:reserve),
+  }
+}
+
+pub fn members_in(draft: Draft, show: Show) -> List<Member> {
+  claim result.size == draft.allowances.size
+  claim result.sum(member => member.allowance) + draft.reserve == draft.limit
+  claim if every name: Text {
+    draft.allowances.has(name) or draft.totals.charge(name).bytes == 0
+  } {
+    result.sum(member => member.charged) + draft.totals.overhead == draft.totals.reachable
+  }
+
+  claim if draft.needs_only_members() {
+    result.sum(member => member.spare) + draft.spare(:reserve)
+      == draft.limit - draft.totals.reachable
+  }
+
+  members = draft.allowances.map((name, allowance) => {
+    charge = draft.totals.charge(name)
     Member {
       name,
       is_organizer: show.accounts.get(name) == show.organizer,
@@ -109,38 +143,29 @@ pub fn of(id: Str, show: Show) -> Report {
       charged: charge.bytes,
       excused: charge.bytes - charge.counted,
       held: charge.held,
-      spare: budget.spare(:member(name)),
+      spare: draft.spare(:member(name)),
     }
   })
 
-  prove if charges_only_members(show) {
+  prove if every name: Text {
+    draft.allowances.has(name) or draft.totals.charge(name).bytes == 0
+  } {
     members.sum(member => member.charged)
-      == budget.totals.charges.values().sum(charge => charge.bytes)
+      == draft.totals.charges.values().sum(charge => charge.bytes)
   } by {
     prove members.sum(member => member.charged)
-      == budget.allowances.keys().sum(name => budget.totals.charge(name).bytes)
-    totals.charges_add_up(budget.totals, budget.allowances.keys(), charge => charge.bytes)
+      == draft.allowances.keys().sum(name => draft.totals.charge(name).bytes)
+    totals.charges_add_up(draft.totals, draft.allowances.keys(), charge => charge.bytes)
   }
 
-  prove members.sum(member => member.spare) + budget.spare(:reserve)
-      == budget.limit - budget.totals.reachable by {
+  prove if draft.needs_only_members() {
+    members.sum(member => member.spare) + draft.spare(:reserve)
+      == draft.limit - draft.totals.reachable
+  } by {
     prove members.sum(member => member.spare)
-      == budget.allowances.keys().sum(name => budget.spare(:member(name)))
-    spare_adds_up(budget)
+      == draft.allowances.keys().sum(name => draft.spare(:member(name)))
+    spare_adds_up(draft)
   }
 
-  Report {
-    id,
-    name: show.name,
-    limit: budget.limit,
-    build: show.build_number,
-    reachable: budget.totals.reachable,
-    reserve: Reserve {
-      allowance: budget.reserve,
-      overhead: budget.totals.overhead,
-      held: budget.totals.reserve_held,
-      spare: budget.spare(:reserve),
-    },
-    members,
-  }
+  members
 }

@@ -5,9 +5,9 @@ import server/http { Request, Response, SignedIn }
 import server/private_rows { Private }
 import server/verbs { Verbs }
 import ./access { Viewer }
-import ./budget { Problem }
 import ./build { LinkError, Manifest, Name }
 import ./consistency { all_are_consistent, excuses_carry_over, is_consistent, saved_show }
+import ./draft { Problem }
 import ./intake
 import ./ledger { Divided }
 import ./report

@@ -1,0 +1,151 @@
+// A budget on paper: allowances beside the totals of a build that may not fit them. It holds the
+// rules for moving bytes and for refusing a build, which a saved Budget follows too.
+import json { Json }
+import ./budget { Budget, BudgetError, SizeLimit }
+import ./build { ByteCount }
+import ./holds { Holder }
+import ./totals { Totals }
+
+pub type Draft {
+  pub readonly limit: SizeLimit,
+  pub readonly reserve: ByteCount,
+  pub readonly allowances: Map<Text, ByteCount>,
+  pub readonly totals: Totals,
+}
+  // No byte is made or lost.
+  claim @reserve + @allowances.values().sum() == @limit
+
+pub fn Draft.new(budget: Budget, take totals: Totals) -> Draft {
+  Draft { limit: budget.limit, reserve: budget.reserve, allowances: budget.allowances, totals }
+}
+
+pub fn Draft.allowance(self, holder: Holder) -> ByteCount? {
+  match holder {
+    :reserve => @reserve
+    :member(name) => @allowances.get(name)
+  }
+}
+
+// This is negative for whoever is short.
+pub fn Draft.spare(self, holder: Holder) -> Int {
+  claim result == match holder {
+    :reserve => @reserve - @totals.overhead - @totals.reserve_held
+    :member(name) => {
+      charge = @totals.charge(name)
+      (@allowances.get(name) else 0) - charge.counted - charge.held
+    }
+  }
+
+  (@allowance(holder) else 0) - @totals.used(holder)
+}
+
+pub fn Draft.reassign(edit self, from: Holder, to: Holder, bytes: ByteCount) {
+  require from != to
+  claim identical(@totals, old @totals) and @limit == old @limit
+  claim succeeds
+    == ((old self).allowance(from) is not none
+      and (old self).allowance(to) is not none
+      and bytes <= (old self).spare(from))
+  claim if fails { identical(self, old self) }
+  claim if succeeds {
+    every holder: Holder {
+      moved = if holder == from { -bytes } else if holder == to { bytes } else { 0 }
+      (@allowance(holder) else 0) == ((old self).allowance(holder) else 0) + moved
+    }
+  }
+
+  claim every name: Text { @allowances.has(name) == (old @allowances).has(name) }
+
+  from_allowance = @allowance(from) else fail BudgetError.not_a_member
+  to_allowance = @allowance(to) else fail BudgetError.not_a_member
+  if bytes > @spare(from) { fail BudgetError.too_few_spare(@spare(from)) }
+
+  match from {
+    :reserve => @reserve = from_allowance - bytes
+    :member(name) => @allowances[name] = from_allowance - bytes
+  }
+
+  match to {
+    :reserve => @reserve = to_allowance + bytes
+    :member(name) => @allowances[name] = to_allowance + bytes
+  }
+}
+
+pub data Overrun { needed: Int, allowed: Int }
+pub data MemberOverrun { member: Text, needed: Int, allowed: Int }
+pub type Problem = over_limit(Overrun) | over_reserve(Overrun) | over_allowance(MemberOverrun)
+pub Problem is Json { tag = :member("kind") }
+
+pub spec fn Draft.fits(self) -> Bool {
+  @totals.reachable <= @limit
+    and @totals.used(:reserve) <= @reserve
+    and every member, charge in @totals.charges {
+      charge.used() <= (@allowances.get(member) else 0)
+    }
+}
+
+// Returns every reason why the build doesn't fit.
+pub fn Draft.problems(self) -> List<Problem> {
+  claim result.is_empty() == @fits()
+
+  // An allowance is a promise: the limit alone never refuses a build.
+  claim result.is_empty() or any problem in result { problem is not :over_limit(_) }
+
+  // A member is blamed exactly when what counts against them is over their allowance.
+  claim every problem in result {
+    if problem is :over_allowance(over) {
+      over.needed == @totals.charge(over.member).used()
+        and over.allowed == (@allowances.get(over.member) else 0)
+        and over.needed > over.allowed
+    }
+  }
+
+  claim every member, charge in @totals.charges {
+    charge.used() <= (@allowances.get(member) else 0)
+      or any problem in result { problem is :over_allowance(over) and over.member == member }
+  }
+
+  var problems = List<Problem>()
+  if @totals.reachable > @limit {
+    problems.push(:over_limit(Overrun { needed: @totals.reachable, allowed: @limit }))
+  }
+
+  if @totals.used(:reserve) > @reserve {
+    problems.push(:over_reserve(Overrun { needed: @totals.used(:reserve), allowed: @reserve }))
+  }
+
+  for member, charge in @totals.charges {
+    allowed = @allowances.get(member) else 0
+    if charge.used() > allowed {
+      problems.push(:over_allowance(MemberOverrun { member, needed: charge.used(), allowed }))
+    }
+  }
+
+  prove if @totals.used(:reserve) <= @reserve and every member, charge in @totals.charges {
+    charge.used() <= (@allowances.get(member) else 0)
+  } {
+    @totals.reachable <= @limit
+  } by {
+    spare_adds_up(self)
+  }
+
+  problems
+}
+
+// Whether nothing counts or is held against someone who has no allowance.
+pub spec fn Draft.needs_only_members(self) -> Bool {
+  every name: Text { @allowances.has(name) or @totals.charge(name).used() == 0 }
+}
+
+// What the members and the reserve leave unused is all that's unused.
+pub proof fn spare_adds_up(draft: Draft) {
+  require draft.needs_only_members()
+  claim draft.allowances.keys().sum(name => draft.spare(:member(name))) + draft.spare(:reserve)
+    == draft.limit - draft.totals.reachable
+
+  totals.charges_add_up(
+    draft.totals,
+    draft.allowances.keys(),
+    charge => charge.counted + charge.held,
+  )
+}
