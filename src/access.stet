@@ -5,7 +5,7 @@ import server/http { SignedIn }
 import server/members { Members }
 import server/private_rows { Reader }
 import ./build { Build }
-import ./consistency { saved_build, saved_show }
+import ./consistency { saved_build, saved_pending, saved_show }
 import ./state { Accepted, Show, State }
 
 // A caller who has been let in to one show, and that show as it was then.
@@ -72,4 +72,11 @@ pub fn Viewer.last_build(self, state: State) -> Accepted {
 
   stored = state.builds.get(@reader.owner) else return Accepted { build: Build.empty(), lines: [] }
   stored.read(@reader) else panic("a show owns its build")
+}
+
+pub fn Viewer.pending_build(self, state: State) -> Build? {
+  claim identical(result, saved_pending(state, @reader.owner))
+
+  stored = try state.pending.get(@reader.owner)
+  some(stored.read(@reader) else panic("a show owns its pending build"))
 }

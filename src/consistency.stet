@@ -19,15 +19,27 @@ pub spec fn saved_build(state: State, id: Text) -> Accepted {
     else Accepted { build: Build.empty(), lines: [] }
 }
 
+pub spec fn saved_pending(state: State, id: Text) -> Build? {
+  (try state.pending.row(id)).read(private_rows.read_as(id))
+}
+
 // A show's rows belong to it, its totals and lines are those of its build, and each scene is a
-// member's. A show that isn't there has no build.
+// member's, in the pending build too. A show that isn't there has neither build.
 pub spec fn is_consistent(state: State, id: Text) -> Bool {
-  show =
-    saved_show(state, id) else return state.shows.row(id) is none and state.builds.row(id) is none
+  show = saved_show(state, id)
+    else return state.shows.row(id) is none
+      and state.builds.row(id) is none
+      and state.pending.row(id) is none
   last = saved_build(state, id)
   state.builds.row(id)?.owner == (if show.build_number > 0 { some(id) } else { none })
     and agrees(show, last)
-    and every scene in last.build.scenes { show.budget.allowances.has(scene.owner) }
+    and has_every_owner(show, last.build)
+    and state.pending.row(id)?.owner == (if show.has_pending { some(id) } else { none })
+    and if saved_pending(state, id) is some(pending) { has_every_owner(show, pending) }
+}
+
+pub spec fn has_every_owner(show: Show, build: Build) -> Bool {
+  every scene in build.scenes { show.budget.allowances.has(scene.owner) }
 }
 
 pub spec fn all_are_consistent(state: State) -> Bool {
@@ -69,7 +81,7 @@ pub spec fn charges_only_members(show: Show) -> Bool {
 
 pub proof fn totals_are_the_builds(show: Show, saved: Accepted) {
   require agrees(show, saved)
-  require every scene in saved.build.scenes { show.budget.allowances.has(scene.owner) }
+  require has_every_owner(show, saved.build)
   claim show.budget.totals.reachable == needed_bytes(saved.build, [])
   claim charges_only_members(show)
 

@@ -77,6 +77,12 @@ fn save_without(edit state: State, id: Str, viewer: Viewer, name: Str) -> Respon
     consistency.passing_holds_on_agrees(viewer.show, before, edited, last, name)
   }
 
+  if viewer.pending_build(state) is some(pending)
+      and pending.scenes.any(scene => scene.owner == name) {
+    edited.has_pending = false
+    state.pending.remove(id)
+  }
+
   // A build is large, so it's only saved again if it has changed.
   if has_changed { state.builds.put(id, Private(id, last)) }
   state.shows.put(id, Private(id, edited))

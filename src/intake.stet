@@ -1,6 +1,6 @@
 // Decides whether a show takes a new build. The claims here put the proofs about lines, totals and
 // budgets together, for the whole of an upload.
-import ./draft { Problem }
+import ./draft { Draft, Problem }
 import ./fairness { adds_nothing, own_change }
 import ./holds { Holder }
 import ./ledger { Divided, Line, are_excused_after, are_for }
@@ -21,13 +21,23 @@ spec fn keeps_to_room(member: Text, show: Show, lines: [Line], earlier: [Line]) 
   own_change(member, lines, earlier) <= allowance - show.budget.totals.charge(member).used()
 }
 
-// `last` is the show's last accepted build.
+// What uploading `new` would come to. `last` is the show's last accepted build.
+pub fn draft_for(show: Show, last: Accepted, new: Divided) -> Draft {
+  Draft(show.budget, totals.add_up(ledger.excuse(new.lines, last.lines)))
+}
+
 pub fn submit(edit show: Show, last: Accepted, new: Divided) -> Verdict {
-  // A refused build changes nothing, and an accepted one only the totals and the build number.
+  // A refused build changes nothing here. An accepted one only changes the totals and the build
+  // number, and ends the pending build.
   claim match result {
     :refused(_) => identical(show, old show)
     :accepted(_) => show.build_number == old show.build_number + 1
-      and identical(show, Show { ..old show, budget: show.budget, build_number: show.build_number })
+      and identical(show, Show {
+        ..old show,
+        budget: show.budget,
+        build_number: show.build_number,
+        has_pending: false,
+      })
       and show.budget.limit == old show.budget.limit
       and identical(show.budget.allowances, old show.budget.allowances)
   }
@@ -102,5 +112,6 @@ pub fn submit(edit show: Show, last: Accepted, new: Divided) -> Verdict {
   problems = show.budget.submit(sums)
   if not problems.is_empty() { return :refused(problems) }
   show.build_number += 1
+  show.has_pending = false
   :accepted(Accepted { build: new.build, lines })
 }

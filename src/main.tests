@@ -168,7 +168,7 @@ fn upload(client: TestClient, show: Str, sent: Manifest) -> Reply {
   client.post("{show}/builds", json.encode(sent))
 }
 
-test "a build that fits is charged, and one that doesn't changes nothing" with scenarios {
+test "a build that fits is charged, and one that doesn't is only pending" with scenarios {
   with_server(() => {
     (ann, bo, show) = start_show()
     accepted = upload(ann, show, sample_build(70, 20))
@@ -183,7 +183,7 @@ test "a build that fits is charged, and one that doesn't changes nothing" with s
       == `[{"kind":"over_allowance","member":"bo","needed":401,"allowed":400}]`
     expect upload(bo, show, sample_build(0, 0)).status() == 403
     expect ann.delete("{show}/members/bo").text_at("error") == "owns_scenes"
-    expect bo.get(show).body == accepted.body
+    expect bo.get(show).body == accepted.body.replace(`"build":1,`, `"build":1,"pending":1,`)
   })
 }
 
@@ -493,7 +493,8 @@ test "of two uploads at once, the later is excused only by what the earlier one 
         == `[{"kind":"over_allowance","member":"ann","needed":670,"allowed":400}]`
     }
 
-    expect ann.get(show).body == replies[1].body
+    expect ann.get(show).body.replace(`"pending":1,`, "") == replies[1].body
+    expect pending_of(ann, show) == if replies[0].status() == 409 { some(1) } else { none }
     expect ann.get("{show}/pieces").int_at("pieces.size") == 1
   })
 }
@@ -611,6 +612,97 @@ test "deleting a show ends its keys, and makes room for another show" with scena
     expect bo.get(show).status() == 404
     expect upload(machine, show, sample_build(70, 20)).status() == 401
     expect ann.post("/shows", `{"name":"One more","limit":256}`).status() == 201
+  })
+}
+
+data Numbered is Json { pending: Int? }
+
+// The pending build's number, as the report gives it.
+fn pending_of(member: TestClient, show: Str) -> Int? {
+  json.decode<Numbered>(member.get(show).body).pending
+}
+
+fn anns_piece(size: Int) -> Manifest { used([("art", size, "ann")]) }
+
+test "each refusal takes the next pending number, and an accepted build ends the pending one"
+    with scenarios {
+  with_server(() => {
+    (ann, show) = show_with(1000, [("ann", 100)])
+    (machine, _) = add_machine(ann, show)
+    expect upload(machine, show, anns_piece(300)).body
+      == `{"error":"over_budget","message":"the build doesn't fit","pending":1,"problems":[{"kind":"over_allowance","member":"ann","needed":300,"allowed":100}]}`
+    expect upload(ann, show, anns_piece(300)).int_at("pending") == 2
+    expect upload(ann, show, manifest([piece("a", 1, "b")], [])).status() == 400
+    expect upload(ann, show, used([("art", 300, "cy")])).text_at("error") == "not_a_member"
+    expect pending_of(ann, show) == 2
+
+    expect not upload(machine, show, anns_piece(100)).body.contains("pending")
+    expect pending_of(ann, show) is none
+    kill()
+    start([])
+    expect upload(ann, show, anns_piece(101)).int_at("pending") == 3
+    expect ann.delete(show).status() == 204 and scenarios.stored_rows("pending").is_empty()
+  })
+}
+
+test "a keyed upload runs again after a refusal, and never once it's accepted" with scenarios {
+  with_server(() => {
+    (ann, show) = show_with(1000, [("ann", 100)])
+    keyed = ann.with_header("idempotency-key", "nightly")
+    for number in 1..=2 {
+      expect upload(keyed, show, anns_piece(300)).int_at("pending") == number
+    }
+
+    expect give(ann, show, "ann", 200).int_at("pending") == 2
+    accepted = upload(keyed, show, anns_piece(300))
+    expect accepted.int_at("build") == 1
+
+    // Her build no longer fits, but its repeat isn't judged again.
+    expect upload(ann, show, anns_piece(10)).status() == 201
+    expect ann.post("{show}/transfers", `{"from":"ann","bytes":200}`).status() == 200
+    expect upload(keyed, show, anns_piece(300)).body == accepted.body
+    expect upload(keyed, show, anns_piece(301)).text_at("error") == "key_reused"
+    expect pending_of(ann, show) is none
+  })
+}
+
+test "a pending build ends with a removal only if the member owns one of its scenes"
+    with scenarios {
+  with_server(() => {
+    (ann, show) = show_with(1000, [("ann", 100), ("bo", 100), ("cy", 0), ("di", 0)])
+    expect upload(ann, show, used([("tune", 100, "bo")])).status() == 201
+    scenes = [scene("song", "bo", "tune"), scene("blank", "cy", "")]
+    expect upload(ann, show, manifest([piece("tune", 101)], scenes)).int_at("pending") == 1
+    expect ann.delete("{show}/members/bo").text_at("error") == "owns_scenes"
+    expect ann.delete("{show}/members/di").int_at("pending") == 1
+    expect ann.delete("{show}/members/cy").status() == 200 and pending_of(ann, show) is none
+  })
+}
+
+test "an upload that races a transfer is either accepted or pending" with scenarios {
+  with_server(() => {
+    (ann, show) = show_with(1000, [("ann", 100)])
+    replies = simulate(only: [], () => tasks.map_index(2, i => {
+      if i == 0 { upload(ann, show, anns_piece(300)) } else { give(ann, show, "ann", 200) }
+    }))
+
+    if replies[0].status() == 201 {
+      expect ann.get(show).body == replies[0].body and pending_of(ann, show) is none
+    } else {
+      // It was pending before the transfer was made.
+      expect replies[0].int_at("pending") == 1 and replies[1].int_at("pending") == 1
+    }
+  })
+}
+
+test "whatever fails, refusals at once take different numbers, which are kept" with scenarios {
+  with_server(() => {
+    (ann, show) = show_with(1000, [("ann", 100)])
+    replies = simulate(() => tasks.map_index(2, i => upload(ann, show, anns_piece(300 + i))))
+    numbers =
+      replies.filter(reply => reply.end is :status(409)).map(reply => reply.int_at("pending"))
+    expect numbers is [] | [1] | [2] | [1, 2] | [2, 1]
+    expect numbers.all(number => pending_of(ann, show) is some(last) and number <= last)
   })
 }
 
@@ -760,7 +852,7 @@ test "a series of builds is charged, quoted and refused as the model says" (seed
         expect model.names.filter(name => reply.contains("\"member\":\"{name}\"")) == blamed
       }
 
-      // After a refusal, this shows that nothing has changed.
+      // After a refusal, this shows that the accepted build's figures haven't changed.
       expect_to_match(ann, show, current)
     }
   })

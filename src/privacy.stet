@@ -49,6 +49,7 @@ pub fn hidden_show_changes_no_reply(
   before = outcome_of(state, caller, asked, get)
   state.shows.remove(hidden)
   state.builds.remove(hidden)
+  state.pending.remove(hidden)
   after = outcome_of(state, caller, asked, get)
   proof_only(identical(before, after))
 }

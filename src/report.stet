@@ -13,6 +13,7 @@ pub data Report is Json {
   name: Text,
   limit: Int,
   build: Int,
+  pending: Int?,
   reachable: Int,
   reserve: Reserve,
   members: List<Member>,
@@ -105,6 +106,7 @@ pub fn of(id: Str, show: Show) -> Report {
     name: show.name,
     limit: draft.limit,
     build: show.build_number,
+    pending: show.pending(),
     reachable: draft.totals.reachable,
     reserve: reserve_in(draft),
     members: members_in(draft, show),

@@ -67,6 +67,7 @@ fn delete(caller: SignedIn<Text>, request: Request, show: Str) -> Response {
     _ = access.organizer_for(state, caller, show)
     state.shows.remove(show)
     state.builds.remove(show)
+    state.pending.remove(show)
     api_keys.revoke_team_keys(edit tx, show)
     http.empty(204)
   })

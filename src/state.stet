@@ -17,11 +17,18 @@ pub data Show {
   organizer: Text,            // an account's id
   accounts: Map<Text, Text>,  // the id of each member's account, by the member's name
   budget: Budget,
-  build_number: Size = 0,  // how many builds have been accepted
+  build_number: Size = 0,     // how many builds have been accepted
+  refusals: Size = 0,         // how many have been refused as over budget
+  has_pending: Bool = false,  // whether the last of those is still pending
 }
 
 // A show's last accepted build, with a line for each piece. It's large, so it has a row of its own.
 pub data Accepted { build: Build, lines: List<Line> }
+
+// The pending build's number, if there is one.
+pub fn Show.pending(self) -> Size? {
+  if @has_pending { @refusals } else { none }
+}
 
 pub fn Show.add_member(edit self, name: Str, account: Str) {
   @budget.add_member(name)
@@ -46,6 +53,8 @@ pub ShowIndexes is store.Indexes<Text, Private<Show>> {
 pub type State {
   pub shows: store.Table<Text, Private<Show>, store.InMemory, ShowIndexes> = store.Table(),
   pub builds: store.Table<Text, Private<Accepted>> = store.Table(),
+  // A pending build has no lines, since they depend on what happens to the show meanwhile.
+  pub pending: store.Table<Text, Private<Build>> = store.Table(),
 }
 
 pub State is store.Tables
@@ -56,7 +65,7 @@ pub State is saved_state.Stored {
   keeps_members = true
 
   fn rules(before: State, after: State, edit tx: Tx) {
-    State { shows, builds } = after  // A new table won't compile until it's listed here.
+    State { shows, builds, pending } = after  // A new table won't compile until it's listed here.
 
     by_right = shows.all_changes(before.shows, (id, _, _) => {
       changed = versions(before, after, private_rows.read_as(id))
@@ -109,7 +118,17 @@ pub State is saved_state.Stored {
       with_show,
     )
 
-    no_orphans = shows.all_changes(before.shows, (id, _, _) => shows.has(id) or not builds.has(id))
+    is_numbered = pending.all_changes(before.pending, (id, _, _) => {
+      reader = private_rows.read_as(id)
+      before.pending_number(reader) != after.pending_number(reader)
+    })
+
+    tx.guard_rule("a pending build changes only along with its number", is_numbered)
+
+    no_orphans = shows.all_changes(before.shows, (id, _, _) => {
+      shows.has(id) or not (builds.has(id) or pending.has(id))
+    })
+
     tx.guard_rule("a deleted show leaves no build behind", no_orphans)
 
     tx.guard_rule(
@@ -137,13 +156,23 @@ fn State.build_number(self, reader: Reader) -> Size? {
   @shows.get(reader.owner)?.read(reader)?.build_number
 }
 
+fn State.pending_number(self, reader: Reader) -> Size? {
+  @shows.get(reader.owner)?.read(reader)?.pending()
+}
+
 fn is_build_machine(tx: Tx, show_id: Str) -> Bool {
   api_keys.list(tx.members, :team(show_id)).any(key => tx.user_id == "key:{key.id}")
 }
 
 // Whether two versions of a show differ only in what an upload changes.
 fn Show.is_set_up_as(self, other: Show) -> Bool {
-  self == Show { ..other, budget: @budget, build_number: @build_number }
+  self == Show {
+    ..other,
+    budget: @budget,
+    build_number: @build_number,
+    refusals: @refusals,
+    has_pending: @has_pending,
+  }
     and @budget.limit == other.budget.limit
     and @budget.allowances == other.budget.allowances
 }

@@ -98,6 +98,31 @@ test "a deleted show leaves no build behind" {
   })
 }
 
+fn put_pending(edit state: State, id: Str) { state.pending.put(id, Private(id, Build.empty())) }
+
+test "a pending build changes only along with its number, and by the show's own people" {
+  refused = Show { ..new_show("ann"), refusals: 1, has_pending: true }
+  expect refused.is_set_up_as(new_show("ann"))
+  expect not is_allowed("ann", state => put_pending(edit state, "0"))
+  expect not is_allowed("ann", state => put_pending(edit state, "no show"))
+  for user in ["ann", "bo"] {
+    expect (user == "ann") == is_allowed(user, state => {
+      put_pending(edit state, "0")
+      state.shows.put("0", Private("0", refused))
+    })
+  }
+}
+
+test "a deleted show leaves no pending build behind" {
+  var before = State {}, tx = saved_state.fake_tx("ann", Moment.epoch())
+  before.shows.put("0", Private("0", Show { ..new_show("ann"), refusals: 1, has_pending: true }))
+  put_pending(edit before, "0")
+  var after = copy before
+  after.shows.remove("0")
+  saved_state.run_rules(before, after, edit tx)
+  expect tx.broken_rule is not none
+}
+
 test "even its organizer can't change a show's name or limit" {
   renamed = Show { ..new_show("ann"), name: "Quasar" }
   enlarged = Show { ..new_show("ann"), budget: Budget(8192) }

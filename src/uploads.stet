@@ -1,4 +1,4 @@
-// The route that checks a new build, and saves it if it fits.
+// The route that checks a new build, and saves it as accepted if it fits, or else as pending.
 import error
 import json { Json }
 import server/http { Request, Response, SignedIn }
@@ -6,11 +6,13 @@ import server/private_rows { Private }
 import server/verbs { Verbs }
 import ./access { Viewer }
 import ./build { LinkError, Manifest, Name }
-import ./consistency { all_are_consistent, excuses_carry_over, is_consistent, saved_show }
+import ./consistency {
+  all_are_consistent, excuses_carry_over, is_consistent, saved_pending, saved_show,
+}
 import ./draft { Problem }
 import ./intake
 import ./ledger { Divided }
-import ./report
+import ./report { Report }
 import ./state { database, Show, State }
 
 pub fn add_routes(edit router: http.Router<Text>) {
@@ -20,7 +22,7 @@ pub fn add_routes(edit router: http.Router<Text>) {
   )
 }
 
-data Refusal is Json { error: Text, message: Text, problems: List<Problem> }
+data Refusal is Json { error: Text, message: Text, pending: Int, problems: List<Problem> }
 
 fn upload(
   caller: SignedIn<Text>,
@@ -38,13 +40,31 @@ fn upload(
     Frozen.of(Divided(linked))
   })
 
-  database.write(request, caller, (state, tx) => {
-    viewer = access.uploader_for(state, tx.members, caller, show)
-    save_if_it_fits(edit state, show, viewer, divided)
-  })
+  // A write that refuses its request saves nothing, so a pending build takes a second change. The
+  // write goes first, since it answers a repeat of an accepted upload. Each decides afresh, and
+  // this only goes round again if another request made the build fit between the two.
+  loop {
+    response = database.write(request, caller, (state, tx) => {
+      viewer = access.uploader_for(state, tx.members, caller, show)
+      if save_if_it_fits(edit state, show, viewer, divided) is some(saved) {
+        return http.json_of(201, saved)
+      }
+
+      tx.rollback()  // This lets the request write again.
+      http.empty(409)
+    })
+
+    if response.status != 409 { return response }
+    refused = database.change(caller, (state, tx) => {
+      viewer = access.uploader_for(state, tx.members, caller, show)
+      keep_if_over_budget(edit state, show, viewer, divided)
+    })
+
+    if refused is some(reply) { return http.json(409, json.encode(reply)) }
+  }
 }
 
-fn save_if_it_fits(edit state: State, id: Str, viewer: Viewer, new: Divided) -> Response {
+fn save_if_it_fits(edit state: State, id: Str, viewer: Viewer, new: Divided) -> Report? {
   proved require viewer.is_for(state, id)
   claim if all_are_consistent(old state) {
     all_are_consistent(state) and excuses_carry_over(old state, state)
@@ -59,18 +79,50 @@ fn save_if_it_fits(edit state: State, id: Str, viewer: Viewer, new: Divided) -> 
 
   // One may have been removed since they were first checked.
   check_owners(new.build.scenes.map(scene => scene.owner), show)
-  match take intake.submit(edit show, viewer.last_build(state), new) {
-    :refused(problems) => http.json(409, json.encode(Refusal {
-      error: "over_budget",
-      message: "the build doesn't fit",
-      problems,
-    }))
-    :accepted(accepted) => {
-      state.builds.put(id, Private(id, accepted))
-      state.shows.put(id, Private(id, show))
-      prove if all_are_consistent(old state) { is_consistent(state, id) }
-      http.json_of(201, report.of(id, show))
-    }
+  :accepted(accepted) =
+    take intake.submit(edit show, viewer.last_build(state), new) else return none
+  state.builds.put(id, Private(id, accepted))
+  state.pending.remove(id)
+  state.shows.put(id, Private(id, show))
+  prove if all_are_consistent(old state) { is_consistent(state, id) }
+  report.of(id, show)
+}
+
+// Makes the build the show's pending one, unless it fits.
+fn keep_if_over_budget(edit state: State, id: Str, viewer: Viewer, new: Divided) -> Refusal? {
+  proved require viewer.is_for(state, id)
+  claim if all_are_consistent(old state) {
+    all_are_consistent(state) and excuses_carry_over(old state, state)
+  }
+
+  // It changes the pending build, and nothing else.
+  claim identical(state.builds, old state.builds)
+    and state.shows.differs_only_at(old state.shows, id)
+  claim saved_show(state, id) is some(show) and identical(show, Show {
+    ..viewer.show,
+    refusals: show.refusals,
+    has_pending: show.has_pending,
+  })
+
+  claim if succeeds and result is some(reply) {
+    reply.pending == viewer.show.refusals + 1
+      and saved_show(state, id)?.pending() == reply.pending
+      and identical(saved_pending(state, id), some(new.build))
+  }
+
+  check_owners(new.build.scenes.map(scene => scene.owner), viewer.show)
+  problems = intake.draft_for(viewer.show, viewer.last_build(state), new).problems()
+  if problems.is_empty() { return none }
+
+  show = Show { ..viewer.show, refusals: viewer.show.refusals + 1, has_pending: true }
+  state.pending.put(id, Private(id, new.build))
+  state.shows.put(id, Private(id, show))
+  prove if all_are_consistent(old state) { is_consistent(state, id) }
+  Refusal {
+    error: "over_budget",
+    message: "the build doesn't fit",
+    pending: show.refusals,
+    problems,
   }
 }
 
