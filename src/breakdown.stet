@@ -190,8 +190,7 @@ pub fn saving_for(state: State, caller: SignedIn<Text>, show: Str, names: [Text]
   viewer = access.viewer_for(state, caller, show)
   error.check(not names.is_empty(), "name at least one scene")
   build = viewer.last_build(state).build
-  positions =
-    positions_of(build, names) else fail error.not_found("the build has no scene by that name")
+  positions = positions_of(build, names) else fail no_such_scene()
   saving = savings.quote(build, usage.needs_of(build), positions)
   pieces =
     saving.pieces.map(at => FreedPiece { name: build.pieces[at].name, size: build.pieces[at].size })
@@ -218,4 +217,10 @@ fn positions_of(build: Build, names: [Text]) -> List<Size>? {
   }
 
   positions
+}
+
+pub fn no_such_scene() -> error.Error { error.not_found("the build has no scene by that name") }
+
+pub fn no_pending_build() -> error.Error {
+  error.new(404, "the show has no pending build", code: "no_pending_build")
 }

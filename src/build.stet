@@ -40,6 +40,30 @@ pub Build is store.Row
 
 pub fn Build.empty() -> Build { Build {} }
 
+// Returns the build without the scenes that have these names, or none if one of them isn't there.
+pub fn Build.without(self, names: [Text]) -> Build? {
+  claim (result is not none) == every name in names {
+    any scene in @scenes { scene.name == name }
+  }
+
+  claim if result is some(kept) {
+    kept.pieces == @pieces
+      and kept.common == @common
+      and kept.scenes == @scenes.filter(scene => not names.has(scene.name))
+  }
+
+  if not names.all(name => @scenes.any(scene => scene.name == name)) { return none }
+  Build { ..self, scenes: @scenes.filter(scene => not names.has(scene.name)) }
+}
+
+pub fn Build.has_distinct_pieces(self) -> Bool {
+  claim if result { @pieces.all_distinct(piece => piece.name) }
+
+  positions = positions_by_name(@pieces.map(piece => piece.name), "pieces") catch _ { return false }
+  prove every at, piece in @pieces { positions.get(piece.name) == at }
+  true
+}
+
 // The text is the path of the field at fault, such as "pieces[3].refs[0]".
 pub type LinkError = repeated_name(Text) | unknown_piece(Text) | too_many_references
 

@@ -139,6 +139,14 @@ pub fn Divided.new(take build: Build) -> Divided {
   Divided { build, lines }
 }
 
+// A build's type doesn't say that it was linked, so one from the store is checked again.
+pub fn Divided.of_saved(take build: Build) -> Divided {
+  claim result.build == old build
+
+  if not build.has_distinct_pieces() { panic("only a linked build is saved") }
+  Divided(build)
+}
+
 fn line_for(build: Build, at: Size, need: Need) -> Line {
   proved require at < build.pieces.size, need.is_for(build, at)
   claim result.is_for(build, at) and result.excuses_nothing() and result.is_in_turn()

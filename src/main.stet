@@ -16,6 +16,7 @@ import ./accounts
 import ./breakdown
 import ./ceiling
 import ./crew
+import ./forecast
 import ./machines
 import ./privacy
 import ./shows
@@ -42,6 +43,7 @@ fn add_routes(edit router: http.Router<Text>) {
   machines.add_routes(edit router)
   uploads.add_routes(edit router)
   breakdown.add_routes(edit router)
+  forecast.add_routes(edit router)
   router.health("/healthz", () => true)
 }
 

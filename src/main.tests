@@ -706,6 +706,65 @@ test "whatever fails, refusals at once take different numbers, which are kept" w
   })
 }
 
+// Ann and Bo have 400 each of 1,000, and their first build is refused. This returns the refusal
+// too.
+fn start_over_the_limit() -> (TestClient, Text, Reply) {
+  (ann, bo, show) = start_show()
+  pieces = [piece("main", 100), piece("ray", 400, "n"), piece("synth", 350, "n"), piece("n", 300)]
+  scenes = [scene("tunnel", "ann", "ray"), scene("song", "bo", "synth")]
+  (bo, show, upload(ann, show, manifest(pieces, scenes, "main")))
+}
+
+test "any member sees a refused build's forecast, with or without scenes, even after a restart"
+    with scenarios {
+  with_server(() => {
+    (bo, show, refused) = start_over_the_limit()
+    expect refused.int_at("pending") == 1 and refused.int_at("problems.size") == 3
+    for _ in 0..2 {
+      expect ["build", "reachable", "pending"].map(field => bo.get(show).int_at(field)) == [0, 0, 1]
+      whole = bo.get("{show}/pending")
+      expect ["pending", "limit", "reachable"].map(field => whole.int_at(field)) == [1, 1000, 1150]
+      expect whole.json_at("problems") == refused.json_at("problems")
+      expect standing(whole, 0) == [400, 550, 0, 0, -150]
+      expect standing(whole, 1) == [400, 500, 0, 0, -100]
+      expect whole.json_at("reserve") == `{"allowance":200,"overhead":100,"held":0,"spare":100}`
+
+      less = bo.get("{show}/pending?drop=tunnel")
+      expect less.int_at("reachable") == 750 and standing(less, 1) == [400, 650, 0, 0, -250]
+      kill()
+      start([])
+    }
+  })
+}
+
+test "repeated and unknown scenes are dropped as in a quote" with scenarios {
+  with_server(() => {
+    (bo, show, _) = start_over_the_limit()
+    expect bo.get("{show}/pending?drop=song&drop=song").body
+      == bo.get("{show}/pending?drop=song").body
+    expect bo.get("{show}/pending?drop=song&drop=tunnel").int_at("reachable") == 100
+    unknown = bo.get("{show}/pending?drop=song&drop=credits")
+    expect unknown.status() == 404 and unknown.body == bo.get("{show}/saving?scene=credits").body
+  })
+}
+
+test "a forecast follows a removal, and ends with that of a scene's owner" with scenarios {
+  with_server(() => {
+    (ann, show) = show_with(1000, [("ann", 300), ("bo", 300), ("cy", 100)])
+    expect upload(ann, show, used([("n", 600, "ann bo")])).status() == 201
+    expect upload(ann, show, used([("n", 600, "ann")])).status() == 201
+    expect upload(ann, show, used([("n", 600, "ann"), ("art", 500, "cy")])).status() == 409
+    expect ann.delete("{show}/members/bo").status() == 200
+    expect ann.get("{show}/pending").json_at("reserve")
+      == `{"allowance":600,"overhead":0,"held":300,"spare":300}`
+
+    expect ann.delete("{show}/members/cy").status() == 200
+    expect add_member(ann, show, "cy").status() == 201 and pending_of(ann, show) is none
+    ended = ann.get("{show}/pending")
+    expect ended.status() == 404 and ended.text_at("error") == "no_pending_build"
+  })
+}
+
 // Up to `most` of the six pieces that `edited_at_random` uses.
 fn random_names(edit rng: random.Rng, most: Size) -> Text {
   List.filled_by(rng.below(most + 1), _ => "p{rng.below(6)}").join(" ")
@@ -870,6 +929,13 @@ fn set_up_group(name: Str) -> Customer {
   scenes = [scene("{name}-intro", "{name}-artist", "{name}-art {sine}")]
   _ = upload(organizer, show, manifest(pieces, scenes, "{sine} {noise}"))
   _ = member.get("{show}/saving?scene={name}-intro")
+  larger = manifest(
+    pieces + [piece("{name}-logo", 350)],
+    scenes + [scene("{name}-outro", "{name}-artist", "{name}-logo")],
+    "{sine} {noise}",
+  )
+  _ = upload(organizer, show, larger)
+  _ = member.get("{show}/pending?drop={name}-outro")
   (machine, _) = add_machine(organizer, show, "{name}-farm")
   Customer {
     people: [organizer, member, machine],
@@ -902,6 +968,7 @@ test "an outsider can't tell that a show exists, or what's in it" with scenarios
       for name in ["ann", "bo"] { _ = give(ann, show, name, 400) }
       _ = add_machine(ann, show, "rack")
       expect upload(ann, show, sample_build(70, 20)).status() == 201
+      expect upload(ann, show, sample_build(70, 101)).status() == 409
       bo.get(show)
     })
 
@@ -915,10 +982,13 @@ test "a removed member learns nothing of later builds" with scenarios {
     (ann, bo, show) = start_show()
     expect ann.delete("{show}/members/bo").status() == 200
     _ = worlds.secretly(owner: ann, outsiders: [bo], () => {
-      upload(ann, show, manifest([piece("art", 70)], [scene("tunnel", "ann", "art")]))
+      scenes = [scene("tunnel", "ann", "art")]
+      accepted = upload(ann, show, manifest([piece("art", 70)], scenes))
+      expect upload(ann, show, manifest([piece("art", 700)], scenes)).status() == 409
+      accepted
     })
 
-    worlds.also_get(["{show}/saving?scene=tunnel"])
+    worlds.also_get(["{show}/saving?scene=tunnel", "{show}/pending?drop=tunnel"])
   })
 }
 

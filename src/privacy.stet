@@ -4,17 +4,19 @@ import server/http { SignedIn }
 import server/private_rows { Private }
 import ./access
 import ./breakdown { Page, PieceList, SavingReply, SceneList }
+import ./forecast { Forecast }
 import ./report { Report }
 import ./state { Accepted, Show, State }
 
 // Each GET that reads one show's rows. Add a case for each new one.
-pub type Get = report | pieces(Page) | scenes | saving(List<Text>)
+pub type Get = report | pieces(Page) | scenes | saving(List<Text>) | forecast(List<Text>)
 
 type Outcome =
   | report(Report)
   | pieces(PieceList)
   | scenes(SceneList)
   | saving(SavingReply)
+  | forecast(Forecast)
   | refused(error.Error)
 
 fn outcome_of(state: State, caller: SignedIn<Text>, show: Str, get: Get) -> Outcome {
@@ -27,6 +29,7 @@ fn reply_to(state: State, caller: SignedIn<Text>, show: Str, get: Get) -> Outcom
     :pieces(page) => :pieces(breakdown.pieces_for(state, caller, show, page))
     :scenes => :scenes(breakdown.scenes_for(state, caller, show))
     :saving(names) => :saving(breakdown.saving_for(state, caller, show, names))
+    :forecast(dropped) => :forecast(forecast.for_caller(state, caller, show, dropped))
   }
 }
 
