@@ -1,15 +1,15 @@
-// The routes that look inside the last accepted build: who pays for each piece, and what dropping
-// scenes would free. Each reply has the number of the build that it's about.
+// The routes that look inside the last accepted build, or the pending one: who pays for each piece,
+// and what dropping scenes would free. Each reply has the number of the build that it's about.
 import error
 import json { Json }
 import server/http { Request, SignedIn }
 import server/verbs { Verbs }
-import ./access
+import ./access { Viewer }
 import ./build { Build, Piece }
-import ./consistency { saved_build }
-import ./ledger { Line }
+import ./consistency { saved_build, saved_pending }
+import ./ledger { Divided, Line }
 import ./savings
-import ./state { database, State }
+import ./state { database, Show, State }
 import ./usage { is_needed, needed_bytes }
 
 pub fn add_routes(edit router: http.Router<Text>) {
@@ -17,7 +17,43 @@ pub fn add_routes(edit router: http.Router<Text>) {
   router.with(http.Options { cpu: 2s }, group => {
     group.read("GET /shows/:show/scenes", list_scenes)
     group.read("GET /shows/:show/saving", quote_saving)
+    group.read("GET /shows/:show/pending/pieces", list_pending_pieces)
+    group.read("GET /shows/:show/pending/scenes", list_pending_scenes)
+    group.read("GET /shows/:show/pending/saving", quote_pending_saving)
   })
+}
+
+// Which of a show's builds a request is about.
+pub type Subject = accepted | pending
+
+// A reply's `build` and `pending`, of which it has one.
+fn Subject.numbers(self, show: Show) -> (Int?, Int?) {
+  match self {
+    :accepted => (show.build_number, none)
+    :pending => (none, show.pending())
+  }
+}
+
+spec fn Subject.saved(self, state: State, show: Text) -> Build? {
+  match self {
+    :accepted => saved_build(state, show).build
+    :pending => saved_pending(state, show)
+  }
+}
+
+fn Subject.build(self, state: State, viewer: Viewer) -> Build {
+  match self {
+    :accepted => viewer.last_build(state).build
+    :pending => viewer.pending_build(state) else fail no_pending_build()
+  }
+}
+
+fn Subject.lines(self, state: State, viewer: Viewer) -> List<Line> {
+  match self {
+    :accepted => viewer.last_build(state).lines
+    :pending =>
+      ledger.excuse(Divided.of_saved(@build(state, viewer)).lines, viewer.last_build(state).lines)
+  }
 }
 
 type PageSize = Int where 1 <= it <= 1000
@@ -35,34 +71,61 @@ data PieceReply {
   held: List<HoldReply>,
 }
 
-pub data PieceList is Json { build: Int, pieces: List<PieceReply>, next: Int? }
+pub data PieceList is Json { build: Int?, pending: Int?, pieces: List<PieceReply>, next: Int? }
 
 fn list_pieces(caller: SignedIn<Text>, request: Request, show: Str, wanted: Page) -> PieceList {
-  database.read(request, state => pieces_for(state, caller, show, wanted))
+  database.read(request, state => pieces_for(state, caller, show, :accepted, wanted))
 }
 
-pub fn pieces_for(state: State, caller: SignedIn<Text>, show: Str, wanted: Page) -> PieceList {
-  claim if succeeds {
-    lines = saved_build(state, show).lines
-    result.pieces.size == min(max(lines.size - wanted.from, 0), wanted.limit)
-      and every at, piece in result.pieces { piece.shows(lines[wanted.from + at]) }
+fn list_pending_pieces(
+  caller: SignedIn<Text>,
+  request: Request,
+  show: Str,
+  wanted: Page,
+) -> PieceList {
+  database.read(request, state => pieces_for(state, caller, show, :pending, wanted))
+}
+
+pub fn pieces_for(
+  state: State,
+  caller: SignedIn<Text>,
+  show: Str,
+  subject: Subject,
+  wanted: Page,
+) -> PieceList {
+  claim if succeeds and subject is :accepted {
+    result.is_page_of(saved_build(state, show).lines, wanted)
   }
 
-  // Following `next` skips no piece, and shows none twice.
-  claim if succeeds {
-    shown = wanted.from + result.pieces.size
-    result.next == if shown < saved_build(state, show).lines.size { some(shown) } else { none }
+  // The pending build's lines are those that uploading it would save.
+  claim if succeeds and subject is :pending {
+    saved_pending(state, show) is some(build)
+      and if Divided.of_saved(build) returns new {
+        if ledger.excuse(new.lines, saved_build(state, show).lines) returns lines {
+          result.is_page_of(lines, wanted)
+        }
+      }
   }
 
   viewer = access.viewer_for(state, caller, show)
-  lines = viewer.last_build(state).lines
+  lines = subject.lines(state, viewer)
+  (build, pending) = subject.numbers(viewer.show)
   start = min(wanted.from, lines.size)
   end = min(start + wanted.limit, lines.size)
   PieceList {
-    build: viewer.show.build_number,
+    build,
+    pending,
     pieces: lines[start..end].map(line => piece_reply(line)),
     next: if end < lines.size { end } else { none },
   }
+}
+
+// Following `next` skips no piece, and shows none twice.
+spec fn PieceList.is_page_of(self, lines: [Line], wanted: Page) -> Bool {
+  shown = wanted.from + @pieces.size
+  @pieces.size == min(max(lines.size - wanted.from, 0), wanted.limit)
+    and (every at, piece in @pieces { piece.shows(lines[wanted.from + at]) })
+    and if shown < lines.size { @next is some(next) and next == shown } else { @next is none }
 }
 
 spec fn PieceReply.shows(self, line: Line) -> Bool {
@@ -111,19 +174,24 @@ fn piece_reply(line: Line) -> PieceReply {
 }
 
 data SceneReply { name: Text, owner: Text, frees: Int }
-pub data SceneList is Json { build: Int, scenes: List<SceneReply> }
+pub data SceneList is Json { build: Int?, pending: Int?, scenes: List<SceneReply> }
 
 fn list_scenes(caller: SignedIn<Text>, request: Request, show: Str) -> SceneList {
-  database.read(request, state => scenes_for(state, caller, show))
+  database.read(request, state => scenes_for(state, caller, show, :accepted))
 }
 
-pub fn scenes_for(state: State, caller: SignedIn<Text>, show: Str) -> SceneList {
+fn list_pending_scenes(caller: SignedIn<Text>, request: Request, show: Str) -> SceneList {
+  database.read(request, state => scenes_for(state, caller, show, :pending))
+}
+
+pub fn scenes_for(state: State, caller: SignedIn<Text>, show: Str, subject: Subject) -> SceneList {
   claim if succeeds {
-    are_quotes_for(result.scenes, saved_build(state, show).build)
+    subject.saved(state, show) is some(saved) and are_quotes_for(result.scenes, saved)
   }
 
   viewer = access.viewer_for(state, caller, show)
-  SceneList { build: viewer.show.build_number, scenes: quote_each(viewer.last_build(state).build) }
+  (build, pending) = subject.numbers(viewer.show)
+  SceneList { build, pending, scenes: quote_each(subject.build(state, viewer)) }
 }
 
 spec fn are_quotes_for(scenes: [SceneReply], build: Build) -> Bool {
@@ -149,7 +217,7 @@ fn quote_each(build: Build) -> List<SceneReply> {
 
 data Dropped is http.Query { scene: List<Text> }
 data FreedPiece { name: Text, size: Int }
-pub data SavingReply is Json { build: Int, frees: Int, pieces: List<FreedPiece> }
+pub data SavingReply is Json { build: Int?, pending: Int?, frees: Int, pieces: List<FreedPiece> }
 
 fn quote_saving(
   caller: SignedIn<Text>,
@@ -157,7 +225,16 @@ fn quote_saving(
   show: Str,
   dropped: Dropped,
 ) -> SavingReply {
-  database.read(request, state => saving_for(state, caller, show, dropped.scene))
+  database.read(request, state => saving_for(state, caller, show, :accepted, dropped.scene))
+}
+
+fn quote_pending_saving(
+  caller: SignedIn<Text>,
+  request: Request,
+  show: Str,
+  dropped: Dropped,
+) -> SavingReply {
+  database.read(request, state => saving_for(state, caller, show, :pending, dropped.scene))
 }
 
 // Whether `listed` has every piece that would go with the `dropped` scenes, and no other.
@@ -178,24 +255,31 @@ spec fn FreedPiece.is_for(self, piece: Piece) -> Bool {
   @name == piece.name and @size == piece.size
 }
 
-pub fn saving_for(state: State, caller: SignedIn<Text>, show: Str, names: [Text]) -> SavingReply {
+pub fn saving_for(
+  state: State,
+  caller: SignedIn<Text>,
+  show: Str,
+  subject: Subject,
+  names: [Text],
+) -> SavingReply {
   claim if succeeds {
-    saved = saved_build(state, show).build
-    if positions_of(saved, names) returns some(dropped) {
-      result.frees == needed_bytes(saved, []) - needed_bytes(saved, dropped)
-        and are_freed(result.pieces, saved, dropped)
-    }
+    subject.saved(state, show) is some(saved)
+      and if positions_of(saved, names) returns some(dropped) {
+        result.frees == needed_bytes(saved, []) - needed_bytes(saved, dropped)
+          and are_freed(result.pieces, saved, dropped)
+      }
   }
 
   viewer = access.viewer_for(state, caller, show)
+  build = subject.build(state, viewer)
   error.check(not names.is_empty(), "name at least one scene")
-  build = viewer.last_build(state).build
   positions = positions_of(build, names) else fail no_such_scene()
   saving = savings.quote(build, usage.needs_of(build), positions)
   pieces =
     saving.pieces.map(at => FreedPiece { name: build.pieces[at].name, size: build.pieces[at].size })
 
-  SavingReply { build: viewer.show.build_number, frees: saving.bytes, pieces }
+  (number, pending) = subject.numbers(viewer.show)
+  SavingReply { build: number, pending, frees: saving.bytes, pieces }
 }
 
 // Returns where the scenes with these names are, or none if one of them isn't there.

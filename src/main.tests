@@ -748,6 +748,43 @@ test "repeated and unknown scenes are dropped as in a quote" with scenarios {
   })
 }
 
+test "members see the pending build's pieces and quotes, apart from the accepted build's"
+    with scenarios {
+  with_server(() => {
+    (bo, show, _) = start_over_the_limit()
+    for _ in 0..2 {
+      expect bo.get("{show}/pending/saving?scene=tunnel").body
+        == `{"pending":1,"frees":400,"pieces":[{"name":"ray","size":400}]}`
+      expect bo.get("{show}/pending/scenes").body
+        == `{"pending":1,"scenes":[{"name":"tunnel","owner":"ann","frees":400},{"name":"song","owner":"bo","frees":350}]}`
+      expect bo.get("{show}/pending/pieces?from=1&limit=1").body
+        == `{"pending":1,"pieces":[{"name":"ray","size":400,"status":"charged","shares":[{"member":"ann","charged":400,"excused":0}],"held":[]}],"next":2}`
+      kill()
+      start([])
+    }
+
+    expect bo.get("{show}/pending/saving?scene=credits").status() == 404
+    expect bo.get("{show}/pending/saving").status() == 400
+    expect bo.get("{show}/scenes").body == `{"build":0,"scenes":[]}`
+    expect bo.get("{show}/pieces").body == `{"build":0,"pieces":[]}`
+  })
+}
+
+const pending_reads: List<Text> = [
+  "", "?drop=song", "/pieces", "/scenes", "/saving", "/saving?scene=song",
+]
+
+test "each read of a pending build says when there's none" with scenarios {
+  with_server(() => {
+    (ann, bo, show) = start_show()
+    expect upload(ann, show, sample_build(70, 20)).status() == 201
+    for path in pending_reads {
+      reply = bo.get("{show}/pending{path}")
+      expect reply.status() == 404 and reply.text_at("error") == "no_pending_build"
+    }
+  })
+}
+
 test "a forecast follows a removal, and ends with that of a scene's owner" with scenarios {
   with_server(() => {
     (ann, show) = show_with(1000, [("ann", 300), ("bo", 300), ("cy", 100)])
@@ -936,6 +973,7 @@ fn set_up_group(name: Str) -> Customer {
   )
   _ = upload(organizer, show, larger)
   _ = member.get("{show}/pending?drop={name}-outro")
+  _ = member.get("{show}/pending/saving?scene={name}-outro")
   (machine, _) = add_machine(organizer, show, "{name}-farm")
   Customer {
     people: [organizer, member, machine],

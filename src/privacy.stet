@@ -3,13 +3,18 @@ import error
 import server/http { SignedIn }
 import server/private_rows { Private }
 import ./access
-import ./breakdown { Page, PieceList, SavingReply, SceneList }
+import ./breakdown { Page, PieceList, SavingReply, SceneList, Subject }
 import ./forecast { Forecast }
 import ./report { Report }
 import ./state { Accepted, Show, State }
 
 // Each GET that reads one show's rows. Add a case for each new one.
-pub type Get = report | pieces(Page) | scenes | saving(List<Text>) | forecast(List<Text>)
+pub type Get =
+  | report
+  | pieces(Subject, Page)
+  | scenes(Subject)
+  | saving(Subject, List<Text>)
+  | forecast(List<Text>)
 
 type Outcome =
   | report(Report)
@@ -26,9 +31,9 @@ fn outcome_of(state: State, caller: SignedIn<Text>, show: Str, get: Get) -> Outc
 fn reply_to(state: State, caller: SignedIn<Text>, show: Str, get: Get) -> Outcome {
   match get {
     :report => :report(report.for_caller(state, caller, show))
-    :pieces(page) => :pieces(breakdown.pieces_for(state, caller, show, page))
-    :scenes => :scenes(breakdown.scenes_for(state, caller, show))
-    :saving(names) => :saving(breakdown.saving_for(state, caller, show, names))
+    :pieces(subject, page) => :pieces(breakdown.pieces_for(state, caller, show, subject, page))
+    :scenes(subject) => :scenes(breakdown.scenes_for(state, caller, show, subject))
+    :saving(subject, names) => :saving(breakdown.saving_for(state, caller, show, subject, names))
     :forecast(dropped) => :forecast(forecast.for_caller(state, caller, show, dropped))
   }
 }
