@@ -165,10 +165,8 @@ fn piece_reply(line: Line) -> PieceReply {
     excused: share.excused,
   })
 
-  held = line.holds.list.map(hold => HoldReply {
-    member: if hold.holder is :member(name) { name } else { none },
-    bytes: hold.bytes,
-  })
+  held =
+    line.holds.list.map(hold => HoldReply { member: hold.holder.member_name(), bytes: hold.bytes })
 
   PieceReply { name: line.name, size: line.size, status, shares, held }
 }

@@ -5,8 +5,9 @@ import server/http { Request, Response, SignedIn }
 import server/private_rows { Private }
 import server/verbs { Verbs }
 import ./access { Viewer }
-import ./budget { BudgetError, SizeLimit }
+import ./budget { BudgetError }
 import ./consistency { all_are_consistent, excuses_carry_over, is_consistent, saved_show }
+import ./draft { Transfer }
 import ./holds { Holder }
 import ./intake { agrees }
 import ./ledger
@@ -90,15 +91,10 @@ fn save_without(edit state: State, id: Str, viewer: Viewer, name: Str) -> Respon
   http.json_of(200, report.of(id, edited))
 }
 
-// A side that's left out is the reserve.
-data Transfer is Json { from: Text?, to: Text?, bytes: SizeLimit }
-
-fn holder(name: Text?) -> Holder { :member(name else return :reserve) }
-
 fn transfer(caller: SignedIn<Text>, request: Request, show: Str, wanted: Transfer) -> Response {
   database.write(request, caller, (state, _) => {
     var edited = access.organizer_for(state, caller, show).show
-    (from, to) = (holder(wanted.from), holder(wanted.to))
+    (from, to) = (Holder.named(wanted.from), Holder.named(wanted.to))
     error.check(from != to, "from and to must differ")
     edited.budget.reassign(from, to, wanted.bytes) catch e { fail refusal(e) }
     save(edit state, show, edited, 200)

@@ -71,6 +71,9 @@ pub fn Draft.reassign(edit self, from: Holder, to: Holder, bytes: ByteCount) {
   }
 }
 
+// A side that's left out is the reserve.
+pub data Transfer is Json { from: Text?, to: Text?, bytes: SizeLimit }
+
 pub data Overrun { needed: Int, allowed: Int }
 pub data MemberOverrun { member: Text, needed: Int, allowed: Int }
 pub type Problem = over_limit(Overrun) | over_reserve(Overrun) | over_allowance(MemberOverrun)

@@ -4,9 +4,10 @@ import server/http { Request, SignedIn }
 import server/verbs { Verbs }
 import ./access
 import ./breakdown
-import ./draft { Draft, Problem }
+import ./draft { Draft, Problem, Transfer }
 import ./intake
 import ./ledger { Divided }
+import ./plan
 import ./report { Member, Reserve }
 import ./state { database, Show, State }
 
@@ -21,6 +22,7 @@ pub data Forecast is Json {
   problems: List<Problem>,
   reserve: Reserve,
   members: List<Member>,
+  plan: List<Transfer>?,
 }
 
 data Dropped is http.Query { drop: List<Text> }
@@ -45,5 +47,6 @@ fn of(show: Show, draft: Draft) -> Forecast {
     problems: draft.problems(),
     reserve: report.reserve_in(draft),
     members: report.members_in(draft, show),
+    plan: plan.for_draft(draft),
   }
 }

@@ -6,6 +6,13 @@ import ./build { ByteCount }
 // The reserve is the holder for the common code, and for members who have been removed.
 pub type Holder = reserve | member(Text)
 
+// In a request or a reply, a holder that's left out is the reserve.
+pub fn Holder.named(name: Text?) -> Holder { :member(name else return :reserve) }
+
+pub fn Holder.member_name(self) -> Text? {
+  if self is :member(name) { name } else { none }
+}
+
 // By name, in byte order, with the reserve last.
 pub fn Holder.is_before(self, other: Holder) -> Bool {
   :member(name) = self else return false

@@ -728,8 +728,11 @@ test "any member sees a refused build's forecast, with or without scenes, even a
       expect standing(whole, 0) == [400, 550, 0, 0, -150]
       expect standing(whole, 1) == [400, 500, 0, 0, -100]
       expect whole.json_at("reserve") == `{"allowance":200,"overhead":100,"held":0,"spare":100}`
+      expect not whole.body.contains("plan")
 
       less = bo.get("{show}/pending?drop=tunnel")
+      expect less.json_at("plan")
+        == `[{"to":"bo","bytes":100},{"from":"ann","to":"bo","bytes":150}]`
       expect less.int_at("reachable") == 750 and standing(less, 1) == [400, 650, 0, 0, -250]
       kill()
       start([])
