@@ -26,9 +26,26 @@ pub type Budget {
 
 pub Budget is store.Row
 
-pub type BudgetError = not_a_member | already_a_member | is_charged | too_few_spare(Int)
+pub type BudgetError =
+  | not_a_member
+  | already_a_member
+  | is_charged
+  | same_sides
+  | too_few_spare(Int)
 
 pub fn Budget.new(limit: SizeLimit) -> Budget { Budget { limit, reserve: limit } }
+
+// Settling replaces a show's budget with a draft that fits.
+pub fn Budget.of(draft: Draft) -> Budget {
+  proved require draft.fits()
+
+  Budget {
+    limit: draft.limit,
+    reserve: draft.reserve,
+    allowances: draft.allowances,
+    totals: draft.totals,
+  }
+}
 
 pub spec fn Budget.allowance(self, holder: Holder) -> ByteCount? {
   match holder {

@@ -8,7 +8,6 @@ import ./access { Viewer }
 import ./budget { BudgetError }
 import ./consistency { all_are_consistent, excuses_carry_over, is_consistent, saved_show }
 import ./draft { Transfer }
-import ./holds { Holder }
 import ./intake { agrees }
 import ./ledger
 import ./report
@@ -94,8 +93,7 @@ fn save_without(edit state: State, id: Str, viewer: Viewer, name: Str) -> Respon
 fn transfer(caller: SignedIn<Text>, request: Request, show: Str, wanted: Transfer) -> Response {
   database.write(request, caller, (state, _) => {
     var edited = access.organizer_for(state, caller, show).show
-    (from, to) = (Holder.named(wanted.from), Holder.named(wanted.to))
-    error.check(from != to, "from and to must differ")
+    (from, to) = wanted.sides() catch e { fail refusal(e) }
     edited.budget.reassign(from, to, wanted.bytes) catch e { fail refusal(e) }
     save(edit state, show, edited, 200)
   })
@@ -106,11 +104,12 @@ fn save(edit state: State, id: Str, show: Show, status: http.Success) -> Respons
   http.json_of(status, report.of(id, show))
 }
 
-fn refusal(reason: BudgetError) -> error.Error {
+pub fn refusal(reason: BudgetError) -> error.Error {
   match reason {
     :not_a_member => error.conflict("the show has no member by that name", code: "not_a_member")
     :already_a_member => error.conflict("they're already a member", code: "already_a_member")
     :is_charged => error.conflict("the last build has scenes of theirs", code: "owns_scenes")
+    :same_sides => error.bad_request("from and to must differ")
     :too_few_spare(spare) => error.conflict("only {spare} bytes are spare", code: "too_few_spare")
   }
 }

@@ -74,6 +74,18 @@ pub fn Draft.reassign(edit self, from: Holder, to: Holder, bytes: ByteCount) {
 // A side that's left out is the reserve.
 pub data Transfer is Json { from: Text?, to: Text?, bytes: SizeLimit }
 
+pub fn Transfer.sides(self) -> (Holder, Holder) {
+  if @from == @to { fail BudgetError.same_sides }
+  (Holder.named(@from), Holder.named(@to))
+}
+
+pub fn Draft.make(edit self, transfers: [Transfer]) {
+  for transfer in transfers {
+    (from, to) = transfer.sides()
+    @reassign(from, to, transfer.bytes)
+  }
+}
+
 pub data Overrun { needed: Int, allowed: Int }
 pub data MemberOverrun { member: Text, needed: Int, allowed: Int }
 pub type Problem = over_limit(Overrun) | over_reserve(Overrun) | over_allowance(MemberOverrun)

@@ -1,6 +1,7 @@
 // Decides whether a show takes a new build. The claims here put the proofs about lines, totals and
 // budgets together, for the whole of an upload.
-import ./draft { Draft, Problem }
+import ./budget { Budget }
+import ./draft { Draft, Problem, Transfer }
 import ./fairness { adds_nothing, own_change }
 import ./holds { Holder }
 import ./ledger { Divided, Line, are_excused_after, are_for }
@@ -111,6 +112,19 @@ pub fn submit(edit show: Show, last: Accepted, new: Divided) -> Verdict {
 
   problems = show.budget.submit(sums)
   if not problems.is_empty() { return :refused(problems) }
+  show.build_number += 1
+  show.has_pending = false
+  :accepted(Accepted { build: new.build, lines })
+}
+
+// Like `submit`, but it first makes the transfers, out of what would be spare in the new build.
+pub fn settle(edit show: Show, last: Accepted, new: Divided, transfers: [Transfer]) -> Verdict {
+  lines = ledger.excuse(new.lines, last.lines)
+  var draft = Draft(show.budget, totals.add_up(lines))
+  draft.make(transfers)
+  problems = draft.problems()
+  if not problems.is_empty() { return :refused(problems) }
+  show.budget = Budget.of(draft)
   show.build_number += 1
   show.has_pending = false
   :accepted(Accepted { build: new.build, lines })

@@ -19,6 +19,7 @@ import ./crew
 import ./forecast
 import ./machines
 import ./privacy
+import ./settling
 import ./shows
 import ./uploads
 import ./state { database }
@@ -44,6 +45,7 @@ fn add_routes(edit router: http.Router<Text>) {
   uploads.add_routes(edit router)
   breakdown.add_routes(edit router)
   forecast.add_routes(edit router)
+  settling.add_routes(edit router)
   router.health("/healthz", () => true)
 }
 

@@ -805,6 +805,164 @@ test "a forecast follows a removal, and ends with that of a scene's owner" with 
   })
 }
 
+// `transfers` is a list in JSON.
+fn settle(organizer: TestClient, show: Str, pending: Int, transfers: Str) -> Reply {
+  organizer.post("{show}/pending/accept", "\{\"pending\":{pending},\"transfers\":{transfers}}")
+}
+
+fn each_member(report: Reply, field: Str) -> List<Int> {
+  List.filled_by(report.int_at("members.size"), at => report.int_at("members.{at}.{field}"))
+}
+
+// Ann and Bo have 500 each, and use it all. In the pending build she uses 300, and he 700.
+fn start_with_a_swap() -> (TestClient, Text) {
+  (ann, show) = show_with(1000, [("ann", 500), ("bo", 500)])
+  expect upload(ann, show, used([("art", 500, "ann"), ("tune", 500, "bo")])).status() == 201
+  expect upload(ann, show, used([("art", 300, "ann"), ("tune", 700, "bo")])).int_at("pending") == 1
+  (ann, show)
+}
+
+const swap_plan = `[{"from":"ann","to":"bo","bytes":200}]`
+
+test "settling moves bytes that only the pending build leaves spare, or does nothing"
+    with scenarios {
+  with_server(() => {
+    (ann, show) = start_with_a_swap()
+    unsettled = ann.get(show)
+    expect move_bytes(ann, show, "ann", "bo", 200).text_at("error") == "too_few_spare"
+    expect ann.get("{show}/pending").json_at("plan") == swap_plan
+    expect settle(ann, show, 1, swap_plan.replace("200", "201")).text_at("error") == "too_few_spare"
+    short = settle(ann, show, 1, swap_plan.replace("200", "199"))
+    expect short.status() == 409 and short.text_at("error") == "over_budget"
+    expect short.json_at("problems")
+      == `[{"kind":"over_allowance","member":"bo","needed":700,"allowed":699}]`
+    expect ann.get(show).body == unsettled.body
+      and each_member(unsettled, "allowance") == [500, 500]
+
+    settled = settle(ann, show, 1, swap_plan)
+    expect settled.status() == 201 and settled.int_at("build") == 2
+    expect each_member(settled, "allowance") == [300, 700]
+    expect ann.get(show).body == settled.body and pending_of(ann, show) is none
+    again = settle(ann, show, 1, swap_plan)
+    expect again.status() == 404 and again.text_at("error") == "no_pending_build"
+  })
+}
+
+test "a plan with several givers and takers settles the build" with scenarios {
+  with_server(() => {
+    (ann, show) =
+      show_with(1000, [("ann", 100), ("bo", 100), ("cy", 100), ("di", 300), ("ed", 350)])
+    own = [
+      ("a", 80, "ann"),
+      ("b", 250, "bo"),
+      ("c", 200, "cy"),
+      ("d", 100, "di"),
+      ("e", 150, "ed"),
+      ("main", 80, "common"),
+    ]
+    expect upload(ann, show, used(own)).status() == 409
+    plan = ann.get("{show}/pending").json_at("plan")
+    expect plan
+      == `[{"from":"di","to":"bo","bytes":150},{"from":"di","to":"cy","bytes":50},{"from":"ed","to":"cy","bytes":50},{"from":"ed","bytes":30}]`
+    settled = settle(ann, show, 1, plan)
+    expect each_member(settled, "spare") == [20, 0, 0, 0, 120]
+      and settled.int_at("reserve.spare") == 0
+  })
+}
+
+test "a forecast and a settlement have the excuses and holds of an upload" with scenarios {
+  with_server(() => {
+    (ann, show) = show_with(1000, [("ann", 300), ("bo", 300), ("cy", 400)])
+    pieces = [piece("n", 600), piece("art", 200)]
+    (tunnel, song, logo) =
+      (scene("tunnel", "ann", "n"), scene("song", "bo", "n"), scene("logo", "bo", "art"))
+    expect upload(ann, show, manifest(pieces[..1], [tunnel, song])).status() == 201
+    expect upload(ann, show, manifest(pieces, [tunnel, song, logo])).status() == 409
+    no_logo = ann.get("{show}/pending?drop=logo")
+    expect no_logo.json_at("problems") == "[]" and no_logo.json_at("plan") == "[]"
+    no_song = ann.get("{show}/pending?drop=song")
+    expect standing(no_song, 0) == [300, 600, 300, 0, 0]
+    expect standing(no_song, 1) == [300, 200, 0, 300, -200]
+
+    expect upload(ann, show, manifest(pieces, [tunnel, logo])).int_at("pending") == 2
+    expect held_on_first_piece(ann, "{show}/pending") == `[{"member":"bo","bytes":300}]`
+    expect held_on_first_piece(ann, show) == "[]"
+    transfers = `[{"from":"cy","to":"bo","bytes":200}]`
+    stale = settle(ann, show, 1, transfers)
+    expect stale.status() == 409 and stale.text_at("error") == "stale_pending"
+    expect standing(settle(ann, show, 2, transfers), 1) == [500, 200, 0, 300, 0]
+    expect held_on_first_piece(ann, show) == `[{"member":"bo","bytes":300}]`
+  })
+}
+
+test "a pending build that comes to fit waits to be settled, until another is accepted"
+    with scenarios {
+  with_server(() => {
+    (ann, show) = show_with(1000, [("ann", 100)])
+    expect upload(ann, show, anns_piece(300)).status() == 409
+    expect give(ann, show, "ann", 200).status() == 200
+    fitting = ann.get("{show}/pending")
+    expect fitting.json_at("problems") == "[]" and fitting.json_at("plan") == "[]"
+    expect ann.get(show).int_at("build") == 0
+    settled = ann.post("{show}/pending/accept", `{"pending":1}`)
+    expect settled.status() == 201 and settled.int_at("build") == 1
+
+    expect upload(ann, show, anns_piece(400)).int_at("pending") == 2
+    second = ann.get("{show}/pending")
+    expect upload(ann, show, manifest([piece("a", 1, "b")], [])).status() == 400
+    expect ann.get("{show}/pending").body == second.body and second.int_at("reachable") == 400
+    expect upload(ann, show, anns_piece(250)).status() == 201
+    expect ann.get("{show}/pending").text_at("error") == "no_pending_build"
+  })
+}
+
+// A list of the transfers in `round`, that many times over.
+fn repeated(round: Str, times: Size) -> Text { "[{List.filled(times, round).join(",")}]" }
+
+test "a settlement is checked in order, and each transfer after those before it" with scenarios {
+  with_server(() => {
+    (ann, show) = start_with_a_swap()
+    (same, stranger) = (`{"from":"bo","to":"bo","bytes":1}`, `{"to":"cy","bytes":1}`)
+    (out, on) = (`{"from":"ann","bytes":4}`, `{"to":"bo","bytes":4}`)
+    expect settle(ann, show, 2, `[{"to":"bo","bytes":0}]`).text_at("field") == "transfers[0].bytes"
+    expect settle(ann, show, 2, repeated(out, 101)).text_at("field") == "transfers"
+    expect ann.post("{show}/pending/accept", "\{}").text_at("field") == "pending"
+    expect settle(ann, show, 2, "[{same}]").text_at("error") == "stale_pending"
+    expect settle(ann, show, 1, "[{stranger},{same}]").text_at("error") == "not_a_member"
+    expect settle(ann, show, 1, "[{same},{stranger}]").body
+      == ann.post("{show}/transfers", same).body
+    expect settle(ann, show, 1, "[{on},{out}]").text_at("error") == "too_few_spare"
+    expect settle(ann, show, 1, `[{"from":"bo","bytes":1}]`).text_at("error") == "too_few_spare"
+    expect each_member(settle(ann, show, 1, repeated("{out},{on}", 50)), "allowance") == [300, 700]
+
+    expect settle(ann, show, 1, `[{"to":"bo","bytes":0}]`).status() == 400
+    expect settle(ann, show, 2, "[{same}]").text_at("error") == "no_pending_build"
+  })
+}
+
+test "only the organizer settles, and only members see a pending build" with scenarios {
+  with_server(() => {
+    (ann, bo, show) = start_show()
+    (cy, (machine, _)) = (sign_up("cy"), add_machine(ann, show))
+    if each(false, true) {
+      expect upload(machine, show, sample_build(70, 101)).status() == 409
+    }
+
+    for path in pending_reads {
+      expect machine.get("{show}/pending{path}").status() == 401
+      hidden = cy.get("{show}/pending{path}")
+      expect hidden.status() == 404 and hidden.body == cy.get("/shows/none/pending{path}").body
+    }
+
+    for transfers in ["[]", "7"] {
+      expect settle(bo, show, 1, transfers).status() == 403
+      expect settle(machine, show, 1, transfers).status() == 401
+      hidden = settle(cy, show, 1, transfers)
+      expect hidden.status() == 404 and hidden.body == settle(cy, "/shows/none", 1, transfers).body
+    }
+  })
+}
+
 // Up to `most` of the six pieces that `edited_at_random` uses.
 fn random_names(edit rng: random.Rng, most: Size) -> Text {
   List.filled_by(rng.below(most + 1), _ => "p{rng.below(6)}").join(" ")
@@ -964,20 +1122,28 @@ fn set_up_group(name: Str) -> Customer {
   _ = give(organizer, show, "{name}-artist", 400)
   back = json.object().put("from", "{name}-artist").put("bytes", 10).finish()
   _ = organizer.post("{show}/transfers", back)
+  (machine, _) = add_machine(organizer, show, "{name}-farm")
   (sine, noise) = ("{name}-sine", "{name}-noise")
   pieces = [piece(sine, 10), piece(noise, 10), piece("{name}-art", 100, "{sine} {noise}")]
   scenes = [scene("{name}-intro", "{name}-artist", "{name}-art {sine}")]
   _ = upload(organizer, show, manifest(pieces, scenes, "{sine} {noise}"))
   _ = member.get("{show}/saving?scene={name}-intro")
-  larger = manifest(
-    pieces + [piece("{name}-logo", 350)],
-    scenes + [scene("{name}-outro", "{name}-artist", "{name}-logo")],
-    "{sine} {noise}",
+
+  // One refused build is settled, and another is left pending.
+  more = scenes[..] + [scene("{name}-outro", "{name}-artist", "{name}-logo")]
+  _ = upload(
+    organizer,
+    show,
+    manifest(pieces[..] + [piece("{name}-logo", 300)], more, "{sine} {noise}"),
   )
-  _ = upload(organizer, show, larger)
+  expect settle(organizer, show, 1, member.get("{show}/pending").json_at("plan")).status() == 201
+  _ = upload(
+    organizer,
+    show,
+    manifest(pieces[..] + [piece("{name}-logo", 350)], more, "{sine} {noise}"),
+  )
   _ = member.get("{show}/pending?drop={name}-outro")
   _ = member.get("{show}/pending/saving?scene={name}-outro")
-  (machine, _) = add_machine(organizer, show, "{name}-farm")
   Customer {
     people: [organizer, member, machine],
     leavers: [(leaver, organizer.new_request("DELETE", "{show}/members/{name}-leaver", ""))],

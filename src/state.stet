@@ -96,10 +96,13 @@ pub State is saved_state.Stored {
     kept_terms = tx.keeps_rule("a show's name, limit and organizer never change", same_terms)
     proved require kept_terms
 
+    // While settling, the bytes in use are the new build's, and any Budget leaves room for those.
     only_spare = shows.all_changes(before.shows, (id, old_row, new_row) => {
       earlier = old_row?.read(private_rows.read_as(id)) else return true
       later = new_row?.read(private_rows.read_as(id)) else return true
       later.budget.keeps_bytes_used_in(earlier.budget)
+        or (later.build_number > earlier.build_number
+          and accepts_pending(before, after, private_rows.read_as(id)))
     })
 
     kept_bytes_in_use = tx.keeps_rule("no member loses a byte that they're using", only_spare)
@@ -158,6 +161,13 @@ fn State.build_number(self, reader: Reader) -> Size? {
 
 fn State.pending_number(self, reader: Reader) -> Size? {
   @shows.get(reader.owner)?.read(reader)?.pending()
+}
+
+// Whether the show's accepted build is now the one that was pending.
+fn accepts_pending(before: State, after: State, reader: Reader) -> Bool {
+  pending = before.pending.get(reader.owner)?.read(reader) else return false
+  accepted = after.builds.get(reader.owner)?.read(reader) else return false
+  accepted.build == pending
 }
 
 fn is_build_machine(tx: Tx, show_id: Str) -> Bool {

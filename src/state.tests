@@ -167,6 +167,30 @@ test may_change_allowance {
   30, 29  => false
 }
 
+// Bo uses 30 bytes, and is left with 29 as an empty build is accepted.
+fn may_settle(pending: Build?, build_number: Int) -> Bool {
+  var before = State {}, tx = saved_state.fake_tx("ann", Moment.epoch())
+  before.shows.put("0", Private("0", Show {
+    ..show_where_bo_has(30, 60),
+    has_pending: pending is not none,
+  }))
+
+  if pending is some(refused) { before.pending.put("0", Private("0", refused)) }
+  put_build(edit before, "0")
+  var after = copy before
+  after.shows.put("0", Private("0", Show { ..show_where_bo_has(29, 2), build_number }))
+  after.pending.remove("0")
+  saved_state.run_rules(before, after, edit tx)
+  tx.broken_rule is none
+}
+
+test "only accepting the pending build may take bytes that the last one used" {
+  expect may_settle(Build.empty(), 1)
+  expect not may_settle(Build.empty(), 0)
+  expect not may_settle(none, 1)
+  expect not may_settle(linked([piece("other", 1)], []), 1)
+}
+
 test "held bytes are in use, and only go along with their holds" {
   held = show_where_bo_has(30, 60)
   var poorer = show_where_bo_has(30, 2), removed = copy held

@@ -22,7 +22,11 @@ pub fn add_routes(edit router: http.Router<Text>) {
   )
 }
 
-data Refusal is Json { error: Text, message: Text, pending: Int, problems: List<Problem> }
+pub data Refusal is Json { error: Text, message: Text, pending: Int, problems: List<Problem> }
+
+pub fn over_budget(pending: Int, take problems: List<Problem>) -> Refusal {
+  Refusal { error: "over_budget", message: "the build doesn't fit", pending, problems }
+}
 
 fn upload(
   caller: SignedIn<Text>,
@@ -118,12 +122,7 @@ fn keep_if_over_budget(edit state: State, id: Str, viewer: Viewer, new: Divided)
   state.pending.put(id, Private(id, new.build))
   state.shows.put(id, Private(id, show))
   prove if all_are_consistent(old state) { is_consistent(state, id) }
-  Refusal {
-    error: "over_budget",
-    message: "the build doesn't fit",
-    pending: show.refusals,
-    problems,
-  }
+  over_budget(show.refusals, problems)
 }
 
 fn check_owners(owners: [Name], show: Show) {

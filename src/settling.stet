@@ -1,0 +1,91 @@
+// The organizer's route that makes transfers and accepts the pending build, as one step.
+import error
+import json { Json }
+import server/http { Request, Response, SignedIn }
+import server/private_rows { Private }
+import server/verbs { Verbs }
+import ./access { Viewer }
+import ./breakdown
+import ./build { Build }
+import ./consistency {
+  all_are_consistent, excuses_carry_over, is_consistent, saved_build, saved_pending, saved_show,
+}
+import ./crew
+import ./draft { Transfer }
+import ./intake
+import ./ledger { Divided }
+import ./report
+import ./state { database, State }
+import ./uploads
+
+pub fn add_routes(edit router: http.Router<Text>) {
+  router.with(http.Options { cpu: 2s }, group => {
+    group.write("POST /shows/:show/pending/accept", accept)
+  })
+}
+
+type Transfers = List<Transfer> where it.size <= 100, "may have at most 100 transfers"
+data Settlement is Json { pending: Int, transfers: Transfers = [] }
+
+fn accept(
+  caller: SignedIn<Text>,
+  request: Request,
+  show: Str,
+  body: http.Later<Settlement>,
+) -> Response {
+  _ = access.organizer_for(database.state(), caller, show)
+  wanted = body.read()
+
+  // The search is slow, so it runs before the change. It mustn't refuse for want of a pending
+  // build, since a repeat of a settlement that worked has to reach the write.
+  early = database.read(request, state => {
+    pending = access.organizer_for(state, caller, show).pending_build(state)
+    Frozen.of(Divided.of_saved(pending else Build.empty()))
+  })
+
+  database.write(request, caller, (state, _) => {
+    viewer = access.organizer_for(state, caller, show)
+    pending = viewer.pending_build(state) else fail breakdown.no_pending_build()
+    if wanted.pending != viewer.show.refusals {
+      fail error.conflict(
+        "the pending build is number {viewer.show.refusals}",
+        code: "stale_pending",
+      )
+    }
+
+    // It may have been uploaded since the search.
+    new = if early.build == pending { early } else { Frozen.of(Divided.of_saved(pending)) }
+    save_if_it_fits(edit state, show, viewer, new, wanted.transfers)
+  })
+}
+
+fn save_if_it_fits(
+  edit state: State,
+  id: Str,
+  viewer: Viewer,
+  new: Divided,
+  transfers: [Transfer],
+) -> Response {
+  proved require viewer.is_for(state, id), saved_pending(state, id) == new.build
+  claim if all_are_consistent(old state) {
+    all_are_consistent(state) and excuses_carry_over(old state, state)
+  }
+
+  claim state.shows.differs_only_at(old state.shows, id)
+
+  var show = copy viewer.show
+  verdict = intake.settle(edit show, viewer.last_build(state), new, transfers) catch e {
+    fail crew.refusal(e)
+  }
+
+  match take verdict {
+    :refused(problems) => http.json(409, json.encode(uploads.over_budget(show.refusals, problems)))
+    :accepted(accepted) => {
+      state.builds.put(id, Private(id, accepted))
+      state.pending.remove(id)
+      state.shows.put(id, Private(id, show))
+      prove if all_are_consistent(old state) { is_consistent(state, id) }
+      http.json_of(201, report.of(id, show))
+    }
+  }
+}
