@@ -7,7 +7,7 @@ import server/request_search
 import server/scenarios { Reply, TestClient, anonymous, as_user, kill, start, wait }
 import server/two_worlds
 import ./build { ListedScene, Manifest }
-import ./model { Model }
+import ./model { Model, Move }
 import ./samples { manifest, piece, scene }
 
 fn with_server(scenario: fn()) { scenarios.run(main, scenario) }
@@ -963,6 +963,83 @@ test "only the organizer settles, and only members see a pending build" with sce
   })
 }
 
+test "whatever fails, a settlement is all or nothing, and a retry doesn't repeat it"
+    with scenarios {
+  with_server(() => {
+    (ann, show) = start_with_a_swap()
+    keyed = ann.with_header("idempotency-key", "settle")
+    reply = simulate(() => settle(keyed, show, 1, swap_plan))
+    is_settled = ann.get(show).int_at("build") == 2
+    if reply.end is :status(201) { expect is_settled }
+    expect each_member(ann.get(show), "allowance")
+      == if is_settled { [300, 700] } else { [500, 500] }
+    expect ann.get("{show}/pieces").int_at("pieces.0.size") == if is_settled { 300 } else { 500 }
+    expect ann.get("{show}/pending").status() == if is_settled { 404 } else { 200 }
+
+    retried = settle(keyed, show, 1, swap_plan)
+    expect retried.status() == 201 and retried.body == ann.get(show).body
+    expect retried.int_at("build") == 2 and each_member(retried, "allowance") == [300, 700]
+  })
+}
+
+test "of two settlements at once, only one moves bytes" with scenarios {
+  with_server(() => {
+    (ann, show) = start_with_a_swap()
+    statuses =
+      simulate(only: [], () => tasks.map_index(2, _ => settle(ann, show, 1, swap_plan).status()))
+    expect statuses.sorted() == [201, 404] and each_member(ann.get(show), "allowance") == [300, 700]
+  })
+}
+
+test "a settlement that races an upload accepts only the build that it names" with scenarios {
+  with_server(() => {
+    (ann, show) = show_with(1000, [("ann", 100)])
+    expect upload(ann, show, anns_piece(301)).int_at("pending") == 1
+    number = each(1, 2)
+    replies = simulate(only: [], () => tasks.map_index(2, i => {
+      if i == 0 {
+        upload(ann, show, anns_piece(302))
+      } else {
+        settle(
+          ann,
+          show,
+          number,
+          "[{json.object().put("to", "ann").put("bytes", 200 + number).finish()}]",
+        )
+      }
+    }))
+
+    expect replies[0].int_at("pending") == 2
+    if replies[1].status() == 201 {
+      expect standing(ann.get(show), 0) == [300 + number, 300 + number, 0, 0, 0]
+      expect pending_of(ann, show) == if number == 1 { some(2) } else { none }
+    } else {
+      expect replies[1].text_at("error") == "stale_pending"
+      expect standing(ann.get(show), 0) == [100, 0, 0, 0, 100] and pending_of(ann, show) == 2
+    }
+  })
+}
+
+test "a removed member's scene is never settled or left pending" with scenarios {
+  with_server(() => {
+    (ann, show) = show_with(1000, [("ann", 0), ("bo", 0)])
+    bos = used([("tune", 100, "bo")])
+    expect upload(ann, show, bos).status() == 409
+    statuses = simulate(only: [], () => tasks.map_index(3, i => {
+      reply = match i {
+        0 => settle(ann, show, 1, `[{"to":"bo","bytes":100}]`)
+        1 => ann.delete("{show}/members/bo")
+        else => upload(ann, show, bos)
+      }
+
+      reply.status()
+    }))
+
+    expect statuses is [201, 409, 201] | [404 | 409, 200, 409]
+    expect ann.get("{show}/pending").text_at("error") == "no_pending_build"
+  })
+}
+
 // Up to `most` of the six pieces that `edited_at_random` uses.
 fn random_names(edit rng: random.Rng, most: Size) -> Text {
   List.filled_by(rng.below(most + 1), _ => "p{rng.below(6)}").join(" ")
@@ -1110,6 +1187,78 @@ test "a series of builds is charged, quoted and refused as the model says" (seed
       }
 
       // After a refusal, this shows that the accepted build's figures haven't changed.
+      expect_to_match(ann, show, current)
+    }
+  })
+}
+
+data Planned is Json { plan: List<Move>? }
+
+fn plan_in(forecast: Reply) -> List<Move>? { json.decode<Planned>(forecast.body).plan }
+
+fn allowances_in(report: Reply) -> Map<Text, Int> {
+  var allowances: Map<Text, Int> = Map.of_pairs([("reserve", report.int_at("reserve.allowance"))])
+  for at, name in model.names { allowances[name] = report.int_at("members.{at}.allowance") }
+  allowances
+}
+
+// Compares a forecast with the reply to the upload that it foretold.
+fn expect_to_come_true(forecast: Reply, reply: Reply) {
+  if forecast.int_at("problems.size") > 0 {
+    expect reply.status() == 409 and reply.json_at("problems") == forecast.json_at("problems")
+  } else {
+    for field in ["limit", "reachable", "reserve", "members"] {
+      expect reply.json_at(field) == forecast.json_at(field)
+    }
+  }
+}
+
+test "a series of refused builds is forecast, planned and settled as the model says" (seed: u64)
+    with scenarios {
+  with_server(() => {
+    ann = sign_up("ann")
+    for name in ["bo", "cy"] { _ = sign_up(name) }
+    show = start_model_show(ann, 140, 35)
+
+    var rng = random.new(seed), allowances = allowances_in(ann.get(show)), refusals = 0
+    var sent = manifest(
+      List.filled_by(6, at => piece("p{at}", 30)),
+      List.filled_by(4, at => scene("s{at}", "ann", "")),
+    )
+    var current = Model { turns: find_turns(ann), last: sent }
+    expect upload(ann, show, sent).status() == 201
+    for _ in 0..25 {
+      sent = edited_at_random(edit rng, sent)
+      next = current.after(sent)
+      reply = upload(ann, show, sent)
+      if next.plan(allowances) == [] {
+        expect reply.status() == 201
+        current = next
+        continue
+      }
+
+      refusals += 1
+      forecast = ann.get("{show}/pending")
+      expect reply.int_at("pending") == refusals and plan_in(forecast) == next.plan(allowances)
+      expect_to_come_true(forecast, reply)
+      expect_to_match(ann, "{show}/pending", next)
+      if plan_in(forecast) is some(moves) and rng.below(3) > 0 {
+        expect settle(ann, show, refusals, forecast.json_at("plan")).status() == 201
+        for move in moves {
+          allowances[move.from else "reserve"] -= move.bytes
+          allowances[move.to else "reserve"] += move.bytes
+        }
+
+        current = next
+      } else {
+        less = current.after(Manifest { ..sent, scenes: sent.scenes[2..] })
+        without = ann.get("{show}/pending?drop={sent.scenes[0].name}&drop={sent.scenes[1].name}")
+        expect plan_in(without) == less.plan(allowances)
+        expect_to_come_true(without, upload(ann, show, less.last))
+        if plan_in(without) == [] { current = less } else { refusals += 1 }
+      }
+
+      expect allowances_in(ann.get(show)) == allowances
       expect_to_match(ann, show, current)
     }
   })

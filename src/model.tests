@@ -122,3 +122,32 @@ pub fn Model.needed(self, holder: Str) -> Int {
   if holder == "reserve" { return size_with(@last, []) + @held_against(holder) }
   @charged(holder) - @excused_to(holder) + @held_against(holder)
 }
+
+pub data Move { from: Text?, to: Text?, bytes: Int }
+
+fn named(holder: Str) -> Text? {
+  if holder == "reserve" { none } else { holder }
+}
+
+// The plan that makes the last build fit these allowances, by holder. Bytes move one at a time.
+pub fn Model.plan(self, allowances: Map<Text, Int>) -> List<Move>? {
+  if size_with(@last, @last.scenes) > allowances.values().sum() { return none }
+  spare = Map.of(holders, holder => (copy holder, allowances[holder] - @needed(holder)))
+  var on_offer = List<Text>(), moves = List<Move>()
+  for giver in ["reserve"] + names.sorted_by(name => -spare[name]) {
+    for _ in 0..spare[giver] { on_offer.push(giver) }
+  }
+
+  for taker in holders {
+    for _ in spare[taker]..0 {
+      (from, to) = (named(on_offer.remove(0)), named(taker))
+      if not (moves.last() is some(last) and last.from == from and last.to == to) {
+        moves.push(Move { from, to, bytes: 0 })
+      }
+
+      moves[moves.size - 1].bytes += 1
+    }
+  }
+
+  moves
+}
