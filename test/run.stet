@@ -4,9 +4,9 @@ import json { Json }
 import settings
 import unix
 import web
+import ./helpers { Joined, start, verify }
 
 data Login is Json { name: Text, password: Text }
-data Joined is Json { token: Text }
 data Member { charged: Int, excused: Int, held: Int }
 data Reserve { held: Int }
 data Report is Json { id: Text, reachable: Int, reserve: Reserve, members: List<Member> }
@@ -40,19 +40,6 @@ fn largest_build(owners: Int) -> Text {
   })
 
   json.encode(Manifest { pieces, scenes })
-}
-
-fn verify(holds: Bool, what: Str) {
-  if not holds { panic("wrong: {what}") }
-}
-
-// Starts the server, and waits until it says that it's ready.
-fn start() -> exec.Child {
-  program = settings.program("PROGRAM") else panic("PROGRAM isn't set")
-  options = exec.Start { output: :pipe, error: :inherit, overrides: exec.any_environment() }
-  :started(server) = exec.start(program, options) else panic("the server didn't start")
-  if Exec.stream(server, :output)?.next() is none { panic("the server didn't start") }
-  server
 }
 
 fn join(api: web.Client, name: Str) -> Text {
