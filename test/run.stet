@@ -4,12 +4,15 @@ import json { Json }
 import settings
 import unix
 import web
-import ./helpers { Joined, start, verify }
+import ./helpers { Joined, refused_upload, start, verify }
 
 data Login is Json { name: Text, password: Text }
 data Member { charged: Int, excused: Int, held: Int }
 data Reserve { held: Int }
 data Report is Json { id: Text, reachable: Int, reserve: Reserve, members: List<Member> }
+data Transfer { from: Text?, to: Text?, bytes: Int }
+data Forecast is Json { reachable: Int, plan: List<Transfer>? }
+data Settlement is Json { pending: Int, transfers: List<Transfer> }
 data Saving is Json { frees: Int }
 data SceneList is Json { scenes: List<Saving> }
 data Piece { name: Text, size: Int, refs: List<Text> = [] }
@@ -29,10 +32,10 @@ fn member_name(at: Int) -> Text { "member{at.zero_pad(58)}" }
 fn piece_name(at: Int) -> Text { "piece{(at % piece_count).zero_pad(30)}" }
 
 // Every piece is on one cycle, so each scene needs them all. There are 200,000 references.
-fn largest_build(owners: Int) -> Text {
+fn largest_build(owners: Int, size: Int = piece_size) -> Text {
   pieces = List.filled_by(piece_count, at => {
     refs = List.filled_by(if at < scene_count { 19 } else { 20 }, n => piece_name(at + 1 + n * 487))
-    Piece { name: piece_name(at), size: piece_size, refs }
+    Piece { name: piece_name(at), size, refs }
   })
 
   scenes = List.filled_by(scene_count, at => {
@@ -44,6 +47,27 @@ fn largest_build(owners: Int) -> Text {
 
 fn join(api: web.Client, name: Str) -> Text {
   api.post_json<Joined>("/join", json.encode(Login { name, password: "a long password" })).token
+}
+
+fn look_at_pending(api: web.Client, id: Str, reachable: Int) {
+  verify(api.get_json<Forecast>("/shows/{id}/pending").reachable == reachable, "the forecast")
+  verify(
+    api.get_json<PieceList>("/shows/{id}/pending/pieces?limit=1000").pieces.size == 1000,
+    "a pending page",
+  )
+  verify(
+    api.get_json<SceneList>("/shows/{id}/pending/scenes").scenes.size == scene_count,
+    "the pending scenes",
+  )
+  var drops: Url = "/shows/{id}/pending?drop=s0"
+  var saving: Url = "/shows/{id}/pending/saving?scene=s0"
+  for at in 1..scene_count {
+    drops = "{drops}&drop=s{at}"
+    saving = "{saving}&scene=s{at}"
+  }
+
+  verify(api.get_json<Forecast>(drops).reachable == 0, "the forecast with no scenes")
+  verify(api.get_json<Saving>(saving).frees == reachable, "the pending saving")
 }
 
 fn main() {
@@ -92,6 +116,12 @@ fn main() {
     alone.members[1..].all(member => member.held == limit / member_count),
     "each leaver's hold",
   )
+
+  // Everyone comes back in a build that's over the limit. The removal below ends it.
+  over = refused_upload(api, id, largest_build(member_count, piece_size + 1))
+  verify(over.pending == 1, "the pending number")
+  look_at_pending(api, id, limit + piece_count)
+
   removal = api.request("/shows/{id}/members/{member_name(1)}", web.Request { method: "DELETE" })
   verify(
     json.decode<Report>(removal.body).reserve.held == limit / member_count,
@@ -101,6 +131,18 @@ fn main() {
     api.get_json<PieceList>("/shows/{id}/pieces?limit=1000").pieces.size == 1000,
     "a page of holds",
   )
+
+  // With new names, no piece is excused, so the plan takes bytes from everyone else.
+  renamed = largest_build(1).replace("piece0", "piece1")
+  verify(refused_upload(api, id, renamed).pending == 2, "the next pending number")
+  transfers = api.get_json<Forecast>("/shows/{id}/pending").plan else panic("there's no plan")
+  verify(transfers.size == member_count - 1, "the plan's size")
+  settled = api.post_json<Report>("/shows/{id}/pending/accept", json.encode(Settlement {
+    pending: 2,
+    transfers,
+  }))
+
+  verify(settled.members[0].charged == limit, "the settled charge")
 
   // On Windows, :term is a kill.
   stopped = exec.stop(server, :term, 10s)
