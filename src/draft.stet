@@ -79,8 +79,44 @@ pub fn Transfer.sides(self) -> (Holder, Holder) {
   (Holder.named(@from), Holder.named(@to))
 }
 
+pub spec fn received(holder: Holder, transfers: [Transfer]) -> Int {
+  transfers.sum(transfer => if Holder.named(transfer.to) == holder { transfer.bytes } else { 0 })
+}
+
+pub spec fn given(holder: Holder, transfers: [Transfer]) -> Int {
+  transfers.sum(transfer => if Holder.named(transfer.from) == holder { transfer.bytes } else { 0 })
+}
+
+pub spec fn Draft.spare_after(self, holder: Holder, transfers: [Transfer]) -> Int {
+  @spare(holder) + received(holder, transfers) - given(holder, transfers)
+}
+
+// Whether each transfer is between two of the show's holders, and moves only what's spare after
+// those before it.
+pub spec fn Draft.allows(self, transfers: [Transfer]) -> Bool {
+  every at, transfer in transfers {
+    transfer.from != transfer.to
+      and @allowance(Holder.named(transfer.from)) is not none
+      and @allowance(Holder.named(transfer.to)) is not none
+      and transfer.bytes <= @spare_after(Holder.named(transfer.from), transfers[..at])
+  }
+}
+
+// Whether this is the `earlier` draft with just these bytes moved.
+pub spec fn Draft.follows(self, earlier: Draft, transfers: [Transfer]) -> Bool {
+  identical(@totals, earlier.totals)
+    and @limit == earlier.limit
+    and (every name: Text { @allowances.has(name) == earlier.allowances.has(name) })
+    and every holder: Holder { @spare(holder) == earlier.spare_after(holder, transfers) }
+}
+
 pub fn Draft.make(edit self, transfers: [Transfer]) {
-  for transfer in transfers {
+  claim succeeds == (old self).allows(transfers)
+  claim if succeeds { @follows(old self, transfers) }
+
+  for at, transfer in transfers {
+    invariant (old self).allows(transfers[..at]) and @follows(old self, transfers[..at])
+
     (from, to) = transfer.sides()
     @reassign(from, to, transfer.bytes)
   }
@@ -163,4 +199,14 @@ pub proof fn spare_adds_up(draft: Draft) {
     draft.allowances.keys(),
     charge => charge.counted + charge.held,
   )
+}
+
+pub proof fn fits_unless_someone_is_short(draft: Draft) {
+  claim draft.fits() == every holder: Holder { draft.spare(holder) >= 0 }
+
+  if every holder: Holder { draft.spare(holder) >= 0 } {
+    prove draft.spare(:reserve) >= 0
+    prove every name: Text { draft.spare(:member(name)) >= 0 }
+    spare_adds_up(draft)
+  }
 }

@@ -4,6 +4,7 @@ import server/http { Request, SignedIn }
 import server/verbs { Verbs }
 import ./access
 import ./breakdown
+import ./consistency { saved_build, saved_pending, saved_show }
 import ./draft { Draft, Problem, Transfer }
 import ./intake
 import ./ledger { Divided }
@@ -33,13 +34,37 @@ fn get(caller: SignedIn<Text>, request: Request, show: Str, dropped: Dropped) ->
 
 // `dropped` are the names of the scenes to leave out.
 pub fn for_caller(state: State, caller: SignedIn<Text>, id: Str, dropped: [Text]) -> Forecast {
+  // It's of the saved pending build, less those scenes, and the show as it's saved now.
+  claim if succeeds {
+    saved_show(state, id) is some(show)
+      and saved_pending(state, id) is some(pending)
+      and if pending.without(dropped) returns some(kept) and Divided.of_saved(kept) returns new {
+        if intake.draft_for(show, saved_build(state, id), new) returns draft {
+          result.shows(draft, show)
+        }
+      }
+  }
+
   viewer = access.viewer_for(state, caller, id)
   pending = viewer.pending_build(state) else fail breakdown.no_pending_build()
   kept = pending.without(dropped) else fail breakdown.no_such_scene()
   of(viewer.show, intake.draft_for(viewer.show, viewer.last_build(state), Divided.of_saved(kept)))
 }
 
+// Whether this has the draft's problems and plan, and the figures that a report would give it.
+spec fn Forecast.shows(self, draft: Draft, show: Show) -> Bool {
+  @pending == show.refusals
+    and @limit == draft.limit
+    and @reachable == draft.totals.reachable
+    and (if draft.problems() returns problems { @problems == problems })
+    and (if plan.for_draft(draft) returns planned { @plan == planned })
+    and (if report.reserve_in(draft) returns reserve { @reserve == reserve })
+    and (if report.members_in(draft, show) returns members { @members == members })
+}
+
 fn of(show: Show, draft: Draft) -> Forecast {
+  claim result.shows(draft, show)
+
   Forecast {
     pending: show.refusals,
     limit: draft.limit,

@@ -1,10 +1,12 @@
 // Decides whether a show takes a new build. The claims here put the proofs about lines, totals and
 // budgets together, for the whole of an upload.
 import ./budget { Budget }
-import ./draft { Draft, Problem, Transfer }
+import ./consistency { has_every_owner }
+import ./draft { Draft, Problem, Transfer, fits_unless_someone_is_short }
 import ./fairness { adds_nothing, own_change }
 import ./holds { Holder }
 import ./ledger { Divided, Line, are_excused_after, are_for }
+import ./plan
 import ./state { Accepted, Show }
 import ./totals
 import ./usage { needed_bytes }
@@ -24,7 +26,28 @@ spec fn keeps_to_room(member: Text, show: Show, lines: [Line], earlier: [Line]) 
 
 // What uploading `new` would come to. `last` is the show's last accepted build.
 pub fn draft_for(show: Show, last: Accepted, new: Divided) -> Draft {
-  Draft(show.budget, totals.add_up(ledger.excuse(new.lines, last.lines)))
+  claim result.limit == show.budget.limit
+    and result.reserve == show.budget.reserve
+    and identical(result.allowances, show.budget.allowances)
+  claim if ledger.excuse(new.lines, last.lines) returns next { result.totals.are_of(next) }
+  claim if agrees(show, last) and has_every_owner(show, new.build) { result.needs_only_members() }
+
+  lines = ledger.excuse(new.lines, last.lines)
+  sums = totals.add_up(lines)
+  prove every name: Text {
+    if agrees(show, last)
+        and has_every_owner(show, new.build)
+        and not show.budget.allowances.has(name) {
+      sums.charge(name).used() == 0
+    }
+  } by {
+    prove every line in new.lines { not line.has_user(:member(name)) }
+    fairness.others_never_count_against(:member(name), new.lines, lines, last.lines)
+    fairness.used_adds_up(:member(name), sums, lines)
+    fairness.used_adds_up(:member(name), show.budget.totals, last.lines)
+  }
+
+  Draft(show.budget, sums)
 }
 
 pub fn submit(edit show: Show, last: Accepted, new: Divided) -> Verdict {
@@ -51,6 +74,15 @@ pub fn submit(edit show: Show, last: Accepted, new: Divided) -> Verdict {
 
   claim if agrees(old show, last) and result is :accepted(next) {
     are_excused_after(next.lines, last.lines)
+  }
+
+  // A forecast is exact.
+  claim if draft_for(old show, last, new) returns forecast {
+    match result {
+      :refused(problems) => problems == forecast.problems() and not problems.is_empty()
+      :accepted(_) => forecast.problems().is_empty()
+        and identical(Draft(show.budget, show.budget.totals), forecast)
+    }
   }
 
   // A member who keeps to their room is never blamed, whatever the others do.
@@ -119,9 +151,52 @@ pub fn submit(edit show: Show, last: Accepted, new: Divided) -> Verdict {
 
 // Like `submit`, but it first makes the transfers, out of what would be spare in the new build.
 pub fn settle(edit show: Show, last: Accepted, new: Divided, transfers: [Transfer]) -> Verdict {
+  // It's all or nothing.
+  claim if fails or result is :refused(_) { identical(show, old show) }
+  claim if succeeds and result is :accepted(next) {
+    identical(show, Show {
+      ..old show,
+      budget: show.budget,
+      build_number: old show.build_number + 1,
+      has_pending: false,
+    })
+      and show.budget.limit == old show.budget.limit
+      and (every name: Text {
+        show.budget.allowances.has(name) == (old show).budget.allowances.has(name)
+      })
+      and next.build == new.build
+      and agrees(show, next)
+      and if agrees(old show, last) { are_excused_after(next.lines, last.lines) }
+  }
+
+  // It works exactly when the transfers can be made and leave nobody short, and it gives the
+  // forecast's figures with just those bytes moved.
+  claim if draft_for(old show, last, new) returns forecast {
+    succeeds == forecast.allows(transfers)
+      and if succeeds {
+        (result is :accepted(_))
+          == every holder: Holder { forecast.spare_after(holder, transfers) >= 0 }
+      }
+  }
+
+  claim if succeeds and result is :accepted(_) and draft_for(old show, last, new) returns forecast {
+    Draft(show.budget, show.budget.totals).follows(forecast, transfers)
+  }
+
+  // So the forecast's plan works.
+  claim if agrees(old show, last)
+      and has_every_owner(old show, new.build)
+      and draft_for(old show, last, new) returns forecast {
+    if plan.for_draft(forecast) returns some(planned) and planned == transfers {
+      succeeds and result is :accepted(_)
+    }
+  }
+
   lines = ledger.excuse(new.lines, last.lines)
+  prove are_for(lines, new.build)
   var draft = Draft(show.budget, totals.add_up(lines))
   draft.make(transfers)
+  proof fits_unless_someone_is_short(draft)
   problems = draft.problems()
   if not problems.is_empty() { return :refused(problems) }
   show.budget = Budget.of(draft)

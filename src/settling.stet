@@ -71,7 +71,17 @@ fn save_if_it_fits(
     all_are_consistent(state) and excuses_carry_over(old state, state)
   }
 
+  // It's all or nothing.
   claim state.shows.differs_only_at(old state.shows, id)
+  claim (identical(state.shows, old state.shows)
+      and identical(state.builds, old state.builds)
+      and identical(state.pending, old state.pending))
+    or (saved_show(state, id) is some(show)
+      and show.has_terms_of(viewer.show)
+      and show.build_number == viewer.show.build_number + 1
+      and state.builds.row(id)?.owner == id
+      and saved_build(state, id).build == new.build
+      and state.pending.row(id) is none)
 
   var show = copy viewer.show
   verdict = intake.settle(edit show, viewer.last_build(state), new, transfers) catch e {
