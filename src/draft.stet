@@ -205,7 +205,6 @@ pub proof fn fits_unless_someone_is_short(draft: Draft) {
   claim draft.fits() == every holder: Holder { draft.spare(holder) >= 0 }
 
   if every holder: Holder { draft.spare(holder) >= 0 } {
-    prove draft.spare(:reserve) >= 0
     prove every name: Text { draft.spare(:member(name)) >= 0 }
     spare_adds_up(draft)
   }

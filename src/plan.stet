@@ -70,14 +70,8 @@ proof fn someone_can_give(draft: Draft, givers: [Holder], taker: Holder) {
       and draft.spare(taker) < 0
       and every giver in givers { draft.spare(giver) <= 0 } {
     spare_adds_up(draft)
-    prove givers.has(:reserve)
     prove every name in draft.allowances.keys() {
       givers.has(:member(name)) and draft.spare(:member(name)) <= 0
-    }
-
-    if taker is :member(short) {
-      prove draft.allowances.keys().has(short)
-      prove draft.allowances.keys().sum(name => draft.spare(:member(name))) < 0
     }
   }
 }
