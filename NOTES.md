@@ -71,6 +71,7 @@ None.
 - A plan for a forecast with dropped scenes is only advice. Settling takes the whole pending build.
 - Settling checks access, the body's form, that there's a pending build, its number, each transfer in
   turn, and then that the build fits. A transfer with the same `from` and `to` fails in its turn.
+- A settlement that leaves someone short gets `over_budget` with the same `pending` number as before.
 - A build is refused if any reference dangles, even from an unreachable piece, if two pieces or two
   scenes have one name, or if a scene's owner isn't a member.
 - A scene may have no roots, and several scenes may have the same ones.

@@ -1,11 +1,12 @@
 # Demo Byte Budget
 
-An HTTP service that divides a tiny program's size limit among its coders, musician and artists. A build machine uploads each piece's size and references, and the scenes that members own. The service finds what's reachable, splits shared pieces among their users, and refuses a build that doesn't fit.
+An HTTP service that divides a tiny program's size limit among its coders, musician and artists. A build machine uploads each piece's size and references, and the scenes that members own. The service finds what's reachable, splits shared pieces among their users, and refuses a build that doesn't fit, but keeps it for the organizer to settle.
 
 - What the build's `common` pieces reach is **overhead**, which is paid from the **reserve**: the part of the limit that's in nobody's allowance.
 - Any other reachable piece is **charged** evenly to the members whose scenes reach it.
 - When someone stops sharing a piece, the bytes that fall on the others are charged but **excused**. Each excused byte is **held** against someone who left that piece, or against the reserve if the common code did.
 - A member's charge, less what's excused, plus what's held, has to fit their allowance. The overhead plus what's held has to fit the reserve. The rest is **spare**, and can always be used or moved.
+- A build that's over budget becomes the show's **pending** build. Its **forecast** is what uploading it right now would come to, with a **plan** of transfers that would make it fit. The organizer **settles** by making transfers and accepting it, as one step.
 
 ## Running it
 
@@ -53,19 +54,24 @@ curl -s "$show/saving?scene=tunnel" -H "$bo"
 | `POST /join`, `POST /login` | anyone | Takes `{name, password}`, and returns a bearer `token`, which `POST /logout` ends |
 | `POST /shows` | signed in | Takes `{name, limit}`. The caller becomes its organizer and first member |
 | `GET /shows?from=&limit=` | signed in | Lists the caller's shows. Pass `next` as `from` for more |
-| `GET /shows/:show` | member | The report: reachable bytes, the reserve's `allowance`, `overhead`, `held` and `spare`, and each member's `allowance`, `charged`, `excused`, `held` and `spare` |
+| `GET /shows/:show` | member | The report: the `build` number, any `pending` number, reachable bytes, the reserve's `allowance`, `overhead`, `held` and `spare`, and each member's `allowance`, `charged`, `excused`, `held` and `spare` |
 | `GET /shows/:show/pieces?from=&limit=` | member | Who pays what for each piece: its `shares`, and its `held`, a list of `{member, bytes}` by name. The reserve's entry comes last, and has no `member` |
 | `GET /shows/:show/scenes` | member | What dropping each scene alone `frees` |
 | `GET /shows/:show/saving?scene=a&scene=b` | member | The bytes and pieces that dropping these scenes together frees |
+| `GET /shows/:show/pending?drop=a&drop=b` | member | The forecast, without any dropped scenes: `pending`, `limit`, `reachable`, `problems`, and `reserve` and `members` as in the report, with a negative `spare` for whoever is short. Unless it's over the limit it has a `plan`, a list of transfers |
+| `GET /shows/:show/pending/pieces`, `/pending/scenes`, `/pending/saving` | member | As for the accepted build, with `pending` in place of `build` |
 | `POST /shows/:show/builds` | build machine, organizer | Takes a whole build, as above, and returns the report |
 | `POST /shows/:show/transfers` | organizer | Takes `{from, to, bytes}`, and moves spare bytes. A side that's left out is the reserve |
+| `POST /shows/:show/pending/accept` | organizer | Takes `{pending, transfers}`, makes up to 100 transfers of what's spare in the forecast, accepts the build, and returns the report |
 | `POST /shows/:show/members`, `DELETE /shows/:show/members/:name` | organizer | Adds the account `{name}`, or removes a member |
 | `POST` or `GET /shows/:show/keys`, `DELETE /shows/:show/keys/:key` | organizer | Makes a build machine's `key` from `{label, password}`, lists keys, or revokes one by its id. The password is only needed ten minutes after logging in |
-| `DELETE /shows/:show` | organizer | Deletes the show, its build and its keys |
+| `DELETE /shows/:show` | organizer | Deletes the show, its builds and its keys |
 
-An error is `{error, message}`, with a `field` if one is at fault. A build that doesn't fit gets 409 `over_budget` and its `problems`. Each has `needed`, `allowed` and a `kind`, which is `over_limit`, `over_reserve`, or `over_allowance` with a `member`. For those two, `needed` includes what's held. A write to a show that repeats an `idempotency-key` header isn't done twice.
+An error is `{error, message}`, with a `field` if one is at fault. A build that doesn't fit gets 409 `over_budget`, its `pending` number and its `problems`. Each problem has `needed`, `allowed` and a `kind`, which is `over_limit`, `over_reserve`, or `over_allowance` with a `member`. For those two, `needed` includes what's held. Without a pending build, the routes under `/pending` give 404 `no_pending_build`. Settling by any other number than its own gets 409 `stale_pending`.
 
-A build may have 10,000 pieces, 200 scenes and 200,000 references in 8 MiB, with names of up to 500 bytes. A size or a limit is at most 4 GiB. A show may have 32 members, and an organizer 20 shows. A build in which 32 members share 10,000 pieces keeps about 35 MB of the server's memory, and takes about 160 MB to upload. Holds can double both.
+A write to a show that repeats an `idempotency-key` header isn't done twice, but a refused one runs again. So each retry of an over-budget upload takes a new pending number. That refusal has an `x-partly-done` header, since it saved the pending build.
+
+A build may have 10,000 pieces, 200 scenes and 200,000 references in 8 MiB, with names of up to 500 bytes. A size or a limit is at most 4 GiB. A show may have 32 members, and an organizer 20 shows. A build in which 32 members share 10,000 pieces keeps about 35 MB of the server's memory, and takes about 160 MB to upload. Holds can double both. A pending build is kept without its shares, so each forecast, pending piece list or settlement works them out again, as an upload does.
 
 ## How sure it is
 
@@ -74,21 +80,26 @@ A build may have 10,000 pieces, 200 scenes and 200,000 references in 8 MiB, with
 For any build, with or without cycles:
 - **Charges** (src/ledger.stet). A member is charged only for pieces that their scenes reach and the common code doesn't, and pays an even share of each, rounded up or down.
 - **Quotes** (src/savings.stet). A quote has exactly the pieces that only the dropped scenes need, and its bytes are what the program would shrink by.
-- **Fitting** (src/budget.stet). A build's totals are accepted exactly when the overhead and its holds fit the reserve, and each member's unexcused and held bytes fit their allowance. They then fit the limit too, so the limit alone never refuses a build. A refusal names just the members who are over.
+- **Fitting** (src/budget.stet, src/draft.stet). A build's totals are accepted exactly when the overhead and its holds fit the reserve, and each member's unexcused and held bytes fit their allowance. They then fit the limit too, so the limit alone never refuses a build. A refusal names just the members who are over.
 - **Room** (src/intake.stet). A member whose own changes fit the room that they had left is never named in a refusal, in the build where someone leaves or in any later one. If that's so of every member, only the reserve can refuse the build. A member's own changes are their full share of each new piece, their share of each old piece's growth among those who use it now, and their share of its shrinking as if its users had stayed the same. A piece that shrinks gives back at most what counted for it, and one that they drop gives back what counted, less what's newly held.
 - **Leaving** (src/intake.stet). A build that only stops using pieces, or shrinks them, is always accepted.
 - **Excuses** (src/ledger.stet, src/ceiling.stet). They're worked out at the smaller of a piece's old and new sizes, so all of its growth counts. At that size, what counts against a member is what did before, less their share of any shrinking among the earlier users, but never under 0 or over their charge. Just the rest is excused. Nothing is excused on a piece that's new to them, and an excuse doesn't grow by a byte unless a member or the common code leaves that piece.
 - **Holds** (src/ledger.stet, src/holds.stet, src/cover.stet). A piece's holds add up to its excuses, and those who leave it always give up enough for that. They rise and are released as NOTES.md says, though that ties go in byte order with the reserve last is only tested. A build never holds more against anyone for a piece than it took from their allowance before.
 - **Transfers** (src/budget.stet). The allowances and the reserve always add up to the limit. A transfer of spare bytes is accepted, and moves just the bytes asked for.
+- **Forecasts** (src/intake.stet). A build is refused with just its forecast's problems, or accepted with just its forecast's allowances and totals.
+- **Plans** (src/plan.stet, src/intake.stet). A forecast has a plan exactly when it's within the limit. Its transfers can be made, leave nobody short, and give nobody a byte more than they lack. Settling the same build with them works. Their order, and that there are no more than a settlement may have, are only tested.
+- **Settling** (src/intake.stet, src/settling.stet). It works exactly when each transfer moves only what's spare in the forecast after those before it, and nobody is left short. The show then has the forecast's totals, with just those bytes moved, and the pending build is the accepted one. Otherwise nothing changes.
+- **Keeping a refused build** (src/uploads.stet) gives it the next pending number, and changes nothing else about the show or its accepted build.
 
 For every route that saves, including any that's added later (`State.rules`, src/consistency.stet):
-- A show's saved totals are the sums of its saved lines, and those are the shares of its saved build. Each scene's owner has an allowance, and a deleted show leaves no build.
+- A show's saved totals are the sums of its saved lines, and those are the shares of its saved build. Each scene's owner has an allowance, in the pending build too. A pending build is saved exactly when the show says that it has one, and a deleted show leaves neither build.
 - A saved build changes only as its number goes up by one, when its excuses and holds follow from those that were saved before, or as a removed member's holds pass to the reserve.
-- No member loses a byte that they're using, except that a removed member's held bytes go to the reserve, and a show's name, limit and organizer never change.
+- No member loses a byte that they're using, except that a removed member's held bytes go to the reserve, and that when the pending build is accepted, the bytes in use are that build's. A show's name, limit and organizer never change.
 
-For the replies to members (src/report.stet, src/breakdown.stet, src/privacy.stet):
+For the replies to members (src/report.stet, src/breakdown.stet, src/forecast.stet, src/privacy.stet):
 - The report's charges and overhead add up exactly to the bytes that the saved build reaches, and each member's charged and excused bytes are the sums of their saved shares. Their held bytes, and the reserve's, are the sums of the saved holds. The spare bytes add up to exactly the limit less the reachable bytes. The piece list shows those shares and holds, and its pages skip no piece. The quotes are for that same build, and list every piece that would go, and no other.
-- To someone who isn't a member of a show, the report, the piece list and the quotes of any show, and their refusals, are the same as if that one didn't exist.
+- The forecast is of the saved pending build, less the dropped scenes, with the show's present allowances, excuses and holds. The pending piece list has the lines that uploading that build would save, and the pending quotes are for that build.
+- To someone who isn't a member of a show, the report, the forecast, the piece lists and the quotes of any show, and their refusals, are the same as if that one didn't exist.
 
 The routes that make, list and revoke a show's keys first check that the caller is its organizer (src/machines.stet).
 
@@ -100,11 +111,14 @@ The routes that make, list and revoke a show's keys first check that the caller 
 
 ### Checked at run time, on every change
 - Only the organizer changes a show, apart from its own build machine's uploads.
+- A pending build changes only along with its number.
 - Those who have an allowance are those who may see the show, and an organizer has at most 20 shows.
 
 ### Only tested
-- That the routes save the build that was sent, and send the answers that were worked out. The server is compared with a plain model over random series of builds, odd bytes and holds included.
-- That a refused build saves nothing, and that nothing acknowledged is lost or done twice through crashes, disk faults and simultaneous requests.
+- That the routes save the build that was sent, and send the answers that were worked out. The server is compared with a plain model over random series of builds, odd bytes, holds, forecasts, plans and settlements included.
+- That an upload which is refused for any other reason saves nothing, that a removal ends a pending build only if the member owns one of its scenes and is never stopped by it, and the order of a settlement's checks.
+- That data saved before there were pending builds still opens (test/old_data.stet).
+- That nothing acknowledged is lost or done twice through crashes, disk faults and simultaneous requests.
 - That no route at all tells an outsider or a removed member about a show, and that a key stops working when it's revoked or its show is deleted.
 - That any account can be added to a show and removed from it, whatever its name, and that holds don't stop a removal.
 - That a faulty manifest is refused and a sound one isn't, that the organizer can't be removed, and the limits on members and references.
