@@ -136,6 +136,16 @@ pub fn members_in(draft: Draft, show: Show) -> List<Member> {
       == draft.limit - draft.totals.reachable
   }
 
+  // These hold for a forecast too, in which someone may be short.
+  claim every member in result {
+    charge = draft.totals.charge(member.name)
+    member.allowance == draft.allowances.get(member.name)
+      and member.charged == charge.bytes
+      and member.charged - member.excused == charge.counted
+      and member.held == charge.held
+      and member.spare == member.allowance - (member.charged - member.excused + member.held)
+  }
+
   members = draft.allowances.map((name, allowance) => {
     charge = draft.totals.charge(name)
     Member {
