@@ -1,7 +1,10 @@
 # Notes
 
 ## Open questions about the spec
-None.
+- Should a new limit be able to take bytes that are in use? The ticket for changing the limit only
+  refuses a cut that's larger than the reserve's allowance. But a smaller cut can take bytes that the
+  reserve uses, and scaling down can take anyone's, which breaks rules 5, 6, 9 and 11. So those get
+  409 `too_few_spare` too. To go that low, first move spare bytes or upload a smaller build.
 
 ## Rules that must always hold
 1. Members' charges and the common overhead add up exactly to the reachable bytes, even with
@@ -15,11 +18,11 @@ None.
 5. An accepted build fits the size limit and every allowance. One that's refused as over budget
    changes the pending build and nothing else, and any other refusal changes nothing. My excuse on a
    piece grows only when someone leaves it.
-6. Reassigning never makes or loses a byte, and never takes one that I'm using. I use what I'm
-   charged, less what's excused, plus what's held against me. While settling, that's in the build
-   being accepted.
-7. Only a show's members see it. Only its organizer changes its members and allowances, or settles.
-   Only the organizer or the show's build machine uploads builds, and sees the reply.
+6. Reassigning never makes or loses a byte. It never takes one that I'm using, and nor does changing
+   the limit. I use what I'm charged, less what's excused, plus what's held against me. While
+   settling, that's in the build being accepted.
+7. Only a show's members see it. Only its organizer changes its members, allowances and limit, or
+   settles. Only the organizer or the show's build machine uploads builds, and sees the reply.
 8. A show's report, its piece list and its quotes are all about the same build. So are the pending
    build's forecast, piece list and quotes.
 9. Spare bytes are real. The members' and the reserve's add up to exactly the limit less the
@@ -33,6 +36,9 @@ None.
     it works, and it moves no more bytes than were lacking.
 14. Settling is all or nothing. Until then, a pending build changes nobody's allowance, charges,
     excuses, holds or spare bytes, nor the accepted build's quotes.
+15. After a change of limit, the allowances and the reserve add up to exactly the new one. No other
+    request changes a show's limit.
+16. Changing the limit changes nobody's charges, excuses or holds, and no quote.
 
 ## Other rules that a user would notice
 - A piece is split by members, not by scenes: two of my scenes that use it make one share.
@@ -83,4 +89,10 @@ None.
 - The organizer can't be removed, and nor can a member who owns a scene in the last build. Holds don't
   stop a removal. They go to the reserve along with the allowance, and stay there if the member is
   added again.
-- A show's name, limit and organizer never change. Accounts can't be renamed or deleted.
+- A new limit is refused as a whole if it would leave a member or the reserve with less than they use
+  in the accepted build, holds included. What the pending build would use doesn't count.
+- Scaling rounds each member down, so scaling back may not restore their allowances.
+- Changing the limit isn't a build. The `build` number stays, and so does a pending build, with its
+  number. Its forecast and plan follow the new figures.
+- Changing the limit checks access, then the body's form, and then the bytes in use.
+- A show's name and organizer never change. Accounts can't be renamed or deleted.
