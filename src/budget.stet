@@ -121,6 +121,14 @@ pub fn Budget.reassign(edit self, from: Holder, to: Holder, bytes: ByteCount) {
   @allowances = draft.allowances
 }
 
+// The reserve gains or loses the difference.
+pub fn Budget.change_limit(edit self, limit: SizeLimit) {
+  spare = @reserve - @totals.used(:reserve)
+  if @limit - limit > spare { fail BudgetError.too_few_spare(spare) }
+  @reserve += limit - @limit
+  @limit = limit
+}
+
 // Takes a new build's totals if they fit. Otherwise it returns every reason why they don't.
 pub fn Budget.submit(edit self, take totals: Totals) -> List<Problem> {
   claim result.is_empty()

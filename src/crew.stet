@@ -1,11 +1,11 @@
-// The organizer's routes for a show's members and their allowances. Each returns the new report.
+// The organizer's routes for a show's members, allowances and limit. Each returns the new report.
 import error
 import json { Json }
 import server/http { Request, Response, SignedIn }
 import server/private_rows { Private }
 import server/verbs { Verbs }
 import ./access { Viewer }
-import ./budget { BudgetError }
+import ./budget { BudgetError, SizeLimit }
 import ./consistency { all_are_consistent, excuses_carry_over, is_consistent, saved_show }
 import ./draft { Transfer }
 import ./intake { agrees }
@@ -18,6 +18,7 @@ const max_members = 32
 pub fn add_routes(edit router: http.Router<Text>) {
   router.write("POST /shows/:show/members", add_member)
   router.write("POST /shows/:show/transfers", transfer)
+  router.write("POST /shows/:show/limit", change_limit)
 
   // This may save a whole build again, so it gets as long as an upload does.
   router.with(http.Options { cpu: 2s }, group => {
@@ -95,6 +96,22 @@ fn transfer(caller: SignedIn<Text>, request: Request, show: Str, wanted: Transfe
     var edited = access.organizer_for(state, caller, show).show
     (from, to) = wanted.sides() catch e { fail refusal(e) }
     edited.budget.reassign(from, to, wanted.bytes) catch e { fail refusal(e) }
+    save(edit state, show, edited, 200)
+  })
+}
+
+data NewLimit is Json { limit: SizeLimit }
+
+fn change_limit(
+  caller: SignedIn<Text>,
+  request: Request,
+  show: Str,
+  body: http.Later<NewLimit>,
+) -> Response {
+  database.write(request, caller, (state, _) => {
+    var edited = access.organizer_for(state, caller, show).show
+    wanted = body.read()
+    edited.budget.change_limit(wanted.limit) catch e { fail refusal(e) }
     save(edit state, show, edited, 200)
   })
 }

@@ -1040,6 +1040,118 @@ test "a removed member's scene is never settled or left pending" with scenarios 
   })
 }
 
+fn change_limit(organizer: TestClient, show: Str, limit: Int) -> Reply {
+  organizer.post("{show}/limit", json.object().put("limit", limit).finish())
+}
+
+// Ann and Bo have 400 each of 1,000. She uses 300, he uses 350, and the overhead is 100.
+fn start_with_own_pieces() -> (TestClient, Text) {
+  (ann, _, show) = start_show()
+  expect upload(ann, show, own_pieces(350)).status() == 201
+  (ann, show)
+}
+
+fn own_pieces(tune: Int) -> Manifest {
+  used([("main", 100, "common"), ("art", 300, "ann"), ("tune", tune, "bo")])
+}
+
+test "the reserve gains or loses a change of limit, which outlasts a restart" with scenarios {
+  with_server(() => {
+    (ann, show) = start_with_own_pieces()
+    members = ann.get(show).json_at("members")
+    raised = change_limit(ann, show, 1500)
+    expect raised.status() == 200 and raised.int_at("limit") == 1500 and raised.int_at("build") == 1
+    expect raised.json_at("reserve") == `{"allowance":700,"overhead":100,"held":0,"spare":600}`
+    expect raised.json_at("members") == members
+
+    cut = change_limit(ann, show, 950)
+    expect cut.json_at("reserve") == `{"allowance":150,"overhead":100,"held":0,"spare":50}`
+    expect cut.int_at("limit") == 950 and cut.json_at("members") == members
+    kill()
+    start([])
+    expect ann.get(show).body == cut.body
+  })
+}
+
+test "a cut can't take the bytes that pay for the overhead" with scenarios {
+  with_server(() => {
+    (ann, show) = start_with_own_pieces()
+    before = ann.get(show)
+    for limit in [1, 799, 800, 899] {
+      refused = change_limit(ann, show, limit)
+      expect refused.status() == 409 and refused.text_at("error") == "too_few_spare"
+      expect refused.text_at("message") == "only 100 bytes are spare"
+    }
+
+    expect ann.get(show).body == before.body
+    expect change_limit(ann, show, 900).int_at("reserve.spare") == 0
+    expect upload(ann, show, own_pieces(350)).status() == 201
+  })
+}
+
+test "a cut can't take the bytes that are held against the reserve" with scenarios {
+  with_server(() => {
+    (ann, show) = start_with_a_leaver()
+    expect ann.delete("{show}/members/bo").int_at("reserve.held") == 300
+    expect change_limit(ann, show, 599).text_at("error") == "too_few_spare"
+    expect change_limit(ann, show, 600).json_at("reserve")
+      == `{"allowance":300,"overhead":0,"held":300,"spare":0}`
+  })
+}
+
+test "a pending build's forecast and plan follow the limit" with scenarios {
+  with_server(() => {
+    (ann, show) = show_with(1000, [("ann", 500), ("bo", 500)])
+    expect upload(ann, show, used([("art", 400, "ann"), ("tune", 700, "bo")])).status() == 409
+    expect plan_in(ann.get("{show}/pending")) is none
+
+    raised = change_limit(ann, show, 1200)
+    expect raised.int_at("build") == 0 and raised.int_at("pending") == 1
+    forecast = ann.get("{show}/pending")
+    expect forecast.int_at("limit") == 1200
+    expect forecast.json_at("problems")
+      == `[{"kind":"over_allowance","member":"bo","needed":700,"allowed":500}]`
+    expect forecast.json_at("plan") == `[{"to":"bo","bytes":200}]`
+
+    // The pending build doesn't stop a cut, though that spoils its plan.
+    expect change_limit(ann, show, 1099).int_at("pending") == 1
+    expect plan_in(ann.get("{show}/pending")) is none
+    expect settle(ann, show, 1, forecast.json_at("plan")).text_at("error") == "too_few_spare"
+    expect change_limit(ann, show, 1200).status() == 200
+    expect settle(ann, show, 1, forecast.json_at("plan")).status() == 201
+  })
+}
+
+test "a new limit has the range of a new show's, and may be the present one" with scenarios {
+  with_server(() => {
+    (ann, show) = start_with_own_pieces()
+    before = ann.get(show)
+    for body in [`{"limit":0}`, `{"limit":4294967297}`, `{}`] {
+      refused = ann.post("{show}/limit", body)
+      expect refused.status() == 400 and refused.text_at("field") == "limit"
+    }
+
+    expect change_limit(ann, show, 1000).body == before.body
+    expect change_limit(ann, show, 1 << 32).int_at("limit") == 1 << 32
+    expect change_limit(ann, create_show(ann, 1000), 1).int_at("limit") == 1
+  })
+}
+
+test "only the organizer changes the limit" with scenarios {
+  with_server(() => {
+    (ann, bo, show) = start_show()
+    (cy, (machine, _)) = (sign_up("cy"), add_machine(ann, show))
+    for limit in [2000, 0] {
+      expect change_limit(bo, show, limit).status() == 403
+      expect change_limit(machine, show, limit).status() == 401
+      hidden = change_limit(cy, show, limit)
+      expect hidden.status() == 404 and hidden.body == change_limit(cy, "/shows/none", limit).body
+    }
+
+    expect ann.get(show).int_at("limit") == 1000
+  })
+}
+
 // Up to `most` of the six pieces that `edited_at_random` uses.
 fn random_names(edit rng: random.Rng, most: Size) -> Text {
   List.filled_by(rng.below(most + 1), _ => "p{rng.below(6)}").join(" ")
@@ -1291,6 +1403,7 @@ fn set_up_group(name: Str) -> Customer {
     show,
     manifest(pieces[..] + [piece("{name}-logo", 350)], more, "{sine} {noise}"),
   )
+  expect change_limit(organizer, show, 1100).status() == 200
   _ = member.get("{show}/pending?drop={name}-outro")
   _ = member.get("{show}/pending/saving?scene={name}-outro")
   Customer {

@@ -90,11 +90,23 @@ pub State is saved_state.Stored {
     same_terms = shows.all_changes(before.shows, (id, old_row, new_row) => {
       earlier = old_row?.read(private_rows.read_as(id)) else return true
       later = new_row?.read(private_rows.read_as(id)) else return true
-      later.has_terms_of(earlier)
+      later.name == earlier.name and later.organizer == earlier.organizer
     })
 
-    kept_terms = tx.keeps_rule("a show's name, limit and organizer never change", same_terms)
+    kept_terms = tx.keeps_rule("a show's name and organizer never change", same_terms)
     proved require kept_terms
+
+    // The rules below then keep its builds as they are too, and so its holds and quotes.
+    only_allowances = shows.all_changes(before.shows, (id, old_row, new_row) => {
+      earlier = old_row?.read(private_rows.read_as(id)) else return true
+      later = new_row?.read(private_rows.read_as(id)) else return true
+      later.budget.limit == earlier.budget.limit
+        or (later == Show { ..earlier, budget: later.budget }
+          and later.budget.totals == earlier.budget.totals)
+    })
+
+    kept_the_rest = tx.keeps_rule("a new limit changes only allowances", only_allowances)
+    proved require kept_the_rest
 
     // While settling, the bytes in use are the new build's, and any Budget leaves room for those.
     only_spare = shows.all_changes(before.shows, (id, old_row, new_row) => {

@@ -123,12 +123,15 @@ test "a deleted show leaves no pending build behind" {
   expect tx.broken_rule is not none
 }
 
-test "even its organizer can't change a show's name or limit" {
+test "even its organizer can't change a show's name" {
   renamed = Show { ..new_show("ann"), name: "Quasar" }
+  expect not is_allowed("ann", state => state.shows.put("0", Private("0", renamed)))
+}
+
+test "only its organizer changes a show's limit" {
   enlarged = Show { ..new_show("ann"), budget: Budget(8192) }
-  for show in [renamed, enlarged] {
-    expect not is_allowed("ann", state => state.shows.put("0", Private("0", show)))
-  }
+  expect is_allowed("ann", state => state.shows.put("0", Private("0", enlarged)))
+  expect not is_allowed("bo", state => state.shows.put("0", Private("0", enlarged)))
 }
 
 // Bo has this allowance, and Cy has 30. They shared a piece of 60 bytes, and now Bo has it alone.
@@ -201,4 +204,17 @@ test "held bytes are in use, and only go along with their holds" {
   expect may_change(held, removed)
   poorer.remove_member("cy")
   expect not may_change(held, poorer)
+}
+
+test "a new limit comes with no new totals, members, build or pending build" {
+  held = show_where_bo_has(30, 60)
+  var enlarged = copy held, shrunk = show_where_bo_has(30, 2)
+  expect may_change(held, shrunk)
+  enlarged.budget.change_limit(8192)
+  shrunk.budget.change_limit(8192)
+  expect may_change(held, enlarged) and not may_change(held, shrunk)
+  expect not may_change(held, Show { ..enlarged, build_number: 1 })
+  expect not may_change(held, Show { ..enlarged, refusals: 1, has_pending: true })
+  enlarged.add_member("di", "di's id")
+  expect not may_change(held, enlarged)
 }
