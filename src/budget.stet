@@ -32,6 +32,7 @@ pub type BudgetError =
   | is_charged
   | same_sides
   | too_few_spare(Int)
+  | scaled_too_low
 
 pub fn Budget.new(limit: SizeLimit) -> Budget { Budget { limit, reserve: limit } }
 
@@ -127,6 +128,20 @@ pub fn Budget.change_limit(edit self, limit: SizeLimit) {
   if @limit - limit > spare { fail BudgetError.too_few_spare(spare) }
   @reserve += limit - @limit
   @limit = limit
+}
+
+// Each member keeps their fraction of the limit, rounded down, and the reserve gets the rest.
+pub fn Budget.scale_to(edit self, limit: SizeLimit) {
+  var allowances = copy @allowances
+  for name, allowance in @allowances {
+    scaled = limit.mul_div(allowance, @limit, :floor) else panic("an allowance fits the limit")
+    if scaled < @totals.charge(name).used() { fail BudgetError.scaled_too_low }
+    allowances[name] = scaled
+  }
+
+  reserve = limit - allowances.values().sum()
+  if reserve < @totals.used(:reserve) { fail BudgetError.scaled_too_low }
+  self = Budget { limit, reserve, allowances, totals: @totals }
 }
 
 // Takes a new build's totals if they fit. Otherwise it returns every reason why they don't.

@@ -100,7 +100,7 @@ fn transfer(caller: SignedIn<Text>, request: Request, show: Str, wanted: Transfe
   })
 }
 
-data NewLimit is Json { limit: SizeLimit }
+data NewLimit is Json { limit: SizeLimit, scale: Bool = false }
 
 fn change_limit(
   caller: SignedIn<Text>,
@@ -111,7 +111,12 @@ fn change_limit(
   database.write(request, caller, (state, _) => {
     var edited = access.organizer_for(state, caller, show).show
     wanted = body.read()
-    edited.budget.change_limit(wanted.limit) catch e { fail refusal(e) }
+    if wanted.scale {
+      edited.budget.scale_to(wanted.limit) catch e { fail refusal(e) }
+    } else {
+      edited.budget.change_limit(wanted.limit) catch e { fail refusal(e) }
+    }
+
     save(edit state, show, edited, 200)
   })
 }
@@ -128,5 +133,7 @@ pub fn refusal(reason: BudgetError) -> error.Error {
     :is_charged => error.conflict("the last build has scenes of theirs", code: "owns_scenes")
     :same_sides => error.bad_request("from and to must differ")
     :too_few_spare(spare) => error.conflict("only {spare} bytes are spare", code: "too_few_spare")
+    :scaled_too_low =>
+      error.conflict("scaling would take bytes that are in use", code: "too_few_spare")
   }
 }

@@ -1152,6 +1152,103 @@ test "only the organizer changes the limit" with scenarios {
   })
 }
 
+fn scale_to(organizer: TestClient, show: Str, limit: Int) -> Reply {
+  organizer.post("{show}/limit", json.object().put("limit", limit).put("scale", true).finish())
+}
+
+// Each member's allowance, and then the reserve's.
+fn division(report: Reply) -> List<Int> {
+  each_member(report, "allowance") + [report.int_at("reserve.allowance")]
+}
+
+test "scaling keeps everyone's fraction, and later uploads are judged by it" with scenarios {
+  with_server(() => {
+    (ann, show) = start_with_own_pieces()
+    before = ann.get(show)
+    same = scale_to(ann, show, 1000)
+    expect same.status() == 200 and same.body == before.body
+    expect ann.post("{show}/limit", `{"limit":2000,"scale":1}`).text_at("field") == "scale"
+
+    expect division(scale_to(ann, show, 2000)) == [800, 800, 400]
+    lowered = scale_to(ann, show, 900)
+    expect division(lowered) == [360, 360, 180]
+    expect each_member(lowered, "spare") == [60, 10] and lowered.int_at("reserve.spare") == 80
+    expect upload(ann, show, own_pieces(361)).json_at("problems")
+      == `[{"kind":"over_allowance","member":"bo","needed":361,"allowed":360}]`
+    expect division(ann.post("{show}/limit", `{"limit":901,"scale":false}`)) == [360, 360, 181]
+  })
+}
+
+test "scaling rounds members down, and the reserve gets the rest" with scenarios {
+  with_server(() => {
+    (ann, show) = show_with(1000, [("ann", 333), ("bo", 333), ("cy", 334)])
+    expect division(scale_to(ann, show, 4096)) == [1363, 1363, 1368, 2]
+    expect change_limit(ann, show, 4093).text_at("error") == "too_few_spare"
+    expect ann.get(show).int_at("limit") == 4096
+    expect division(change_limit(ann, show, 4094)) == [1363, 1363, 1368, 0]
+    expect division(scale_to(ann, show, 1)) == [0, 0, 0, 1]
+  })
+}
+
+test "scaling is exact at the largest limit" with scenarios {
+  with_server(() => {
+    (ann, show) = show_with(4_294_967_296, [("ann", 4_294_967_295)])
+    expect division(scale_to(ann, show, 4_294_967_295)) == [4_294_967_294, 1]
+  })
+}
+
+test "scaling leaves charges, excuses, holds and quotes alone" with scenarios {
+  with_server(() => {
+    (ann, show) = show_with(1000, [("ann", 300), ("bo", 300)])
+    expect upload(ann, show, used([("n", 600, "ann bo")])).status() == 201
+    expect upload(ann, show, used([("n", 600, "ann")])).status() == 201
+    reads = ["pieces", "scenes", "saving?scene=ann-n"]
+    before = reads.map(path => ann.get("{show}/{path}").body)
+
+    doubled = scale_to(ann, show, 2000)
+    expect standing(doubled, 0) == [600, 600, 300, 0, 300]
+    expect standing(doubled, 1) == [600, 0, 0, 300, 300]
+    expect doubled.int_at("reserve.allowance") == 800
+    expect reads.map(path => ann.get("{show}/{path}").body) == before
+
+    // Ann's excused bytes aren't in use, so there's a way back.
+    expect each_member(scale_to(ann, show, 1000), "spare") == [0, 0]
+  })
+}
+
+test "scaling can't take a member's bytes in use, though the build is within the limit"
+    with scenarios {
+  with_server(() => {
+    (ann, show) = start_with_own_pieces()
+    before = ann.get(show)
+    refused = scale_to(ann, show, 874)
+    expect refused.status() == 409 and refused.text_at("error") == "too_few_spare"
+    expect ann.get(show).body == before.body
+    expect each_member(scale_to(ann, show, 875), "spare") == [50, 0]
+    expect upload(ann, show, own_pieces(350)).status() == 201
+  })
+}
+
+test "scaling can't take the bytes that are held against a member" with scenarios {
+  with_server(() => {
+    (ann, show) = start_with_a_leaver()
+    expect move_bytes(ann, show, "bo", "ann", 100).status() == 200
+    expect division(give(ann, show, "ann", 200)) == [600, 400, 0]
+    expect scale_to(ann, show, 749).text_at("error") == "too_few_spare"
+    expect standing(scale_to(ann, show, 750), 1) == [300, 0, 0, 300, 0]
+  })
+}
+
+test "scaling can't take the reserve's bytes in use, but the odd bytes count toward them"
+    with scenarios {
+  with_server(() => {
+    (ann, _, show) = start_show()
+    expect upload(ann, show, used([("main", 100, "common")])).status() == 201
+    expect scale_to(ann, show, 495).text_at("error") == "too_few_spare"
+    expect division(scale_to(ann, show, 494)) == [197, 197, 100]
+  })
+}
+
 // Up to `most` of the six pieces that `edited_at_random` uses.
 fn random_names(edit rng: random.Rng, most: Size) -> Text {
   List.filled_by(rng.below(most + 1), _ => "p{rng.below(6)}").join(" ")
@@ -1404,6 +1501,7 @@ fn set_up_group(name: Str) -> Customer {
     manifest(pieces[..] + [piece("{name}-logo", 350)], more, "{sine} {noise}"),
   )
   expect change_limit(organizer, show, 1100).status() == 200
+  expect scale_to(organizer, show, 1150).status() == 200
   _ = member.get("{show}/pending?drop={name}-outro")
   _ = member.get("{show}/pending/saving?scene={name}-outro")
   Customer {
