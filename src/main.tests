@@ -1249,6 +1249,62 @@ test "scaling can't take the reserve's bytes in use, but the odd bytes count tow
   })
 }
 
+test "a cut can't take the same spare bytes as an upload or a transfer" with scenarios {
+  with_server(() => {
+    (ann, show) = start_with_own_pieces()
+    rival = each("upload", "transfer")
+    statuses = simulate(only: [], () => tasks.map_index(2, i => {
+      reply = match (i, rival) {
+        (0, "upload") => scale_to(ann, show, 875)
+        (0, _) => change_limit(ann, show, 900)
+        (_, "upload") => upload(ann, show, own_pieces(351))
+        else => give(ann, show, "bo", 1)
+      }
+
+      reply.status()
+    }))
+
+    expect statuses is [200, 409] | [409, 200 | 201]
+    expect (ann.get(show).int_at("limit") == 1000) == (statuses[0] == 409)
+  })
+}
+
+test "a settlement that races a cut is judged by the limit that it finds" with scenarios {
+  with_server(() => {
+    (ann, show) = show_with(1000, [("ann", 100)])
+    expect upload(ann, show, anns_piece(900)).status() == 409
+    statuses = simulate(only: [], () => tasks.map_index(2, i => {
+      reply = if i == 0 {
+        change_limit(ann, show, 899)
+      } else {
+        settle(ann, show, 1, `[{"to":"ann","bytes":800}]`)
+      }
+
+      reply.status()
+    }))
+
+    expect (statuses, division(ann.get(show))) is ([200, 409], [100, 799])
+      | ([409, 201], [900, 100])
+  })
+}
+
+test "whatever fails, a new limit is saved whole, and a late retry doesn't bring it back"
+    with scenarios {
+  with_server(() => {
+    (ann, show) = start_with_own_pieces()
+    keyed = ann.with_header("idempotency-key", "8k")
+    reply = simulate(() => scale_to(keyed, show, 2000))
+    is_scaled = ann.get(show).int_at("limit") == 2000
+    if reply.end is :status(200) { expect is_scaled }
+    expect division(ann.get(show)) == if is_scaled { [800, 800, 400] } else { [400, 400, 200] }
+
+    retried = scale_to(keyed, show, 2000)
+    expect division(change_limit(ann, show, 2100)) == [800, 800, 500]
+    expect scale_to(keyed, show, 2000).body == retried.body
+    expect ann.get(show).int_at("limit") == 2100
+  })
+}
+
 // Up to `most` of the six pieces that `edited_at_random` uses.
 fn random_names(edit rng: random.Rng, most: Size) -> Text {
   List.filled_by(rng.below(most + 1), _ => "p{rng.below(6)}").join(" ")
@@ -1469,6 +1525,47 @@ test "a series of refused builds is forecast, planned and settled as the model s
 
       expect allowances_in(ann.get(show)) == allowances
       expect_to_match(ann, show, current)
+    }
+  })
+}
+
+test "among a series of builds, the limit changes as the model says" (seed: u64) with scenarios {
+  with_server(() => {
+    ann = sign_up("ann")
+    for name in ["bo", "cy"] { _ = sign_up(name) }
+    show = start_model_show(ann, 200, 48)
+
+    var rng = random.new(seed), allowances = allowances_in(ann.get(show))
+    var current = Model {
+      turns: find_turns(ann),
+      last: manifest(
+        List.filled_by(6, at => piece("p{at}", 30)),
+        List.filled_by(4, at => scene("s{at}", "ann", "")),
+      ),
+    }
+
+    expect upload(ann, show, current.last).status() == 201
+    for _ in 0..20 {
+      next = current.after(edited_at_random(edit rng, current.last))
+      fits = next.plan(allowances) == []
+      expect upload(ann, show, next.last).status() == if fits { 201 } else { 409 }
+      if fits { current = next }
+
+      (limit, scale) = (100 + rng.below(200), rng.below(2) == 0)
+      reply = if scale { scale_to(ann, show, limit) } else { change_limit(ann, show, limit) }
+      if current.under_limit(allowances, limit, scale) is some(changed) {
+        expect reply.int_at("limit") == limit and reply.body == ann.get(show).body
+        allowances = changed
+      } else {
+        expect reply.status() == 409 and reply.text_at("error") == "too_few_spare"
+      }
+
+      expect allowances_in(ann.get(show)) == allowances
+      expect_to_match(ann, show, current)
+      if not fits {
+        expect plan_in(ann.get("{show}/pending")) == next.plan(allowances)
+        expect_to_match(ann, "{show}/pending", next)
+      }
     }
   })
 }

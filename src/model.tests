@@ -151,3 +151,23 @@ pub fn Model.plan(self, allowances: Map<Text, Int>) -> List<Move>? {
 
   moves
 }
+
+// The allowances, by holder, under a new limit. It's none if someone would lose a byte in use.
+pub fn Model.under_limit(
+  self,
+  allowances: Map<Text, Int>,
+  limit: Int,
+  scale: Bool,
+) -> Map<Text, Int>? {
+  old_limit = allowances.values().sum()
+  var next = copy allowances
+  if scale {
+    for name in names { next[name] = allowances[name] * limit / old_limit }
+    next["reserve"] = limit - names.sum(name => next[name])
+  } else {
+    next["reserve"] += limit - old_limit
+  }
+
+  if holders.any(holder => next[holder] < @needed(holder)) { return none }
+  next
+}
