@@ -1,6 +1,7 @@
 // Starts the built server on data that was saved before there were pending builds.
 import exec
 import io
+import json { Json }
 import settings
 import web
 import ./helpers { Joined, refusal, refused_upload, start, verify }
@@ -17,6 +18,8 @@ const old_pieces = `{"build":2,"pieces":[{"name":"n","size":600,"status":"charge
 
 const grown =
   `{"pieces":[{"name":"n","size":700}],"scenes":[{"name":"tunnel","owner":"ann","roots":["n"]}]}`
+
+data Report is Json { limit: Int }
 
 fn main() {
   io.make_folders("data")
@@ -35,5 +38,9 @@ fn main() {
     "no pending build",
   )
   verify(refused_upload(api, show, grown).pending == 1, "the first pending number")
+
+  raised = api.post_json<Report>("/shows/{show}/limit", `{"limit":2000,"scale":true}`)
+  verify(raised.limit == 2000, "the new limit")
+  verify(api.get("/shows/{show}/pieces").body == old_pieces.bytes, "the holds under a new limit")
   _ = exec.stop(server, :kill, 0s)
 }

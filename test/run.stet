@@ -7,7 +7,7 @@ import web
 import ./helpers { Joined, refused_upload, start, verify }
 
 data Login is Json { name: Text, password: Text }
-data Member { charged: Int, excused: Int, held: Int }
+data Member { allowance: Int, charged: Int, excused: Int, held: Int }
 data Reserve { held: Int }
 data Report is Json { id: Text, reachable: Int, reserve: Reserve, members: List<Member> }
 data Transfer { from: Text?, to: Text?, bytes: Int }
@@ -47,6 +47,15 @@ fn largest_build(owners: Int, size: Int = piece_size) -> Text {
 
 fn join(api: web.Client, name: Str) -> Text {
   api.post_json<Joined>("/join", json.encode(Login { name, password: "a long password" })).token
+}
+
+fn scale_to(api: web.Client, id: Str, new_limit: Int) {
+  body = json.object().put("limit", new_limit).put("scale", true).finish()
+  scaled = api.post_json<Report>("/shows/{id}/limit", body)
+  verify(
+    scaled.members.all(member => member.allowance == new_limit / member_count),
+    "the scaled allowances",
+  )
 }
 
 fn look_at_pending(api: web.Client, id: Str, reachable: Int) {
@@ -121,6 +130,11 @@ fn main() {
   over = refused_upload(api, id, largest_build(member_count, piece_size + 1))
   verify(over.pending == 1, "the pending number")
   look_at_pending(api, id, limit + piece_count)
+
+  // It would fit the largest limit.
+  scale_to(api, id, 1 << 32)
+  verify(api.get_json<Forecast>("/shows/{id}/pending").plan == [], "the plan under a new limit")
+  scale_to(api, id, limit)
 
   removal = api.request("/shows/{id}/members/{member_name(1)}", web.Request { method: "DELETE" })
   verify(
