@@ -1,7 +1,7 @@
 // Divides a size limit into an allowance for each member, and a reserve that pays for the overhead.
 import server/store
 import ./build { ByteCount }
-import ./draft { Draft, Problem }
+import ./draft { Draft, Problem, fits_unless_someone_is_short, spare_adds_up }
 import ./holds { Holder }
 import ./totals { Totals }
 
@@ -23,6 +23,7 @@ pub type Budget {
   }
 
   claim every method { @keeps_bytes_used_in(old self) }
+  claim every method except [change_limit, scale_to] { @limit == old @limit }
 
 pub Budget is store.Row
 
@@ -36,7 +37,7 @@ pub type BudgetError =
 
 pub fn Budget.new(limit: SizeLimit) -> Budget { Budget { limit, reserve: limit } }
 
-// Settling replaces a show's budget with a draft that fits.
+// Settling or scaling replaces a show's budget with a draft that fits.
 pub fn Budget.of(draft: Draft) -> Budget {
   proved require draft.fits()
 
@@ -124,24 +125,46 @@ pub fn Budget.reassign(edit self, from: Holder, to: Holder, bytes: ByteCount) {
 
 // The reserve gains or loses the difference.
 pub fn Budget.change_limit(edit self, limit: SizeLimit) {
+  claim succeeds == (old @limit - limit <= (old self).spare(:reserve))
+  claim if fails { identical(self, old self) }
+  claim if succeeds {
+    @limit == limit and @reserve == old @reserve + limit - old @limit
+  }
+
+  claim identical(@allowances, old @allowances) and identical(@totals, old @totals)
+
+  proof spare_adds_up(Draft(self, @totals))
   spare = @reserve - @totals.used(:reserve)
   if @limit - limit > spare { fail BudgetError.too_few_spare(spare) }
   @reserve += limit - @limit
   @limit = limit
 }
 
-// Each member keeps their fraction of the limit, rounded down, and the reserve gets the rest.
+// Scales every allowance, unless that would take a byte that's in use.
 pub fn Budget.scale_to(edit self, limit: SizeLimit) {
-  var allowances = copy @allowances
-  for name, allowance in @allowances {
-    scaled = limit.mul_div(allowance, @limit, :floor) else panic("an allowance fits the limit")
-    if scaled < @totals.charge(name).used() { fail BudgetError.scaled_too_low }
-    allowances[name] = scaled
+  spec was = Draft(old self, old @totals)
+  claim succeeds == every holder: Holder { was.scaled(holder, limit) >= was.totals.used(holder) }
+  claim if fails { identical(self, old self) }
+  claim if succeeds {
+    @limit == limit
+      and every holder: Holder { (@allowance(holder) else 0) == was.scaled(holder, limit) }
   }
 
-  reserve = limit - allowances.values().sum()
-  if reserve < @totals.used(:reserve) { fail BudgetError.scaled_too_low }
-  self = Budget { limit, reserve, allowances, totals: @totals }
+  claim identical(@totals, old @totals)
+  claim every name: Text { @allowances.has(name) == (old @allowances).has(name) }
+
+  // The present limit changes nothing, and a higher one takes no byte from anyone.
+  claim if limit == old @limit { succeeds and self == old self }
+  claim if limit >= old @limit {
+    succeeds and every holder: Holder { @spare(holder) >= (old self).spare(holder) }
+  }
+
+  var draft = Draft(self, copy @totals)
+  proof fits_unless_someone_is_short(draft)
+  draft.scale_to(limit)
+  proof fits_unless_someone_is_short(draft)
+  if not draft.problems().is_empty() { fail BudgetError.scaled_too_low }
+  self = Budget.of(draft)
 }
 
 // Takes a new build's totals if they fit. Otherwise it returns every reason why they don't.

@@ -15,6 +15,8 @@ pub type Draft {
   // No byte is made or lost.
   claim @reserve + @allowances.values().sum() == @limit
 
+  claim every method except [scale_to] { @limit == old @limit }
+
 pub fn Draft.new(budget: Budget, take totals: Totals) -> Draft {
   Draft { limit: budget.limit, reserve: budget.reserve, allowances: budget.allowances, totals }
 }
@@ -69,6 +71,62 @@ pub fn Draft.reassign(edit self, from: Holder, to: Holder, bytes: ByteCount) {
     :reserve => @reserve = to_allowance + bytes
     :member(name) => @allowances[name] = to_allowance + bytes
   }
+}
+
+// The holder's allowance, once it's scaled to a new limit.
+pub spec fn Draft.scaled(self, holder: Holder, limit: Int) -> Int {
+  match holder {
+    :reserve => limit - @allowances.values().sum(allowance => allowance * limit / @limit)
+    :member(name) => (@allowances.get(name) else 0) * limit / @limit
+  }
+}
+
+// Each member keeps their fraction of the limit, rounded down, and the reserve gets the rest.
+pub fn Draft.scale_to(edit self, limit: SizeLimit) {
+  claim never panics
+  claim @limit == limit and identical(@totals, old @totals)
+  claim every holder: Holder {
+    (@allowance(holder) else 0) == (old self).scaled(holder, limit)
+  }
+
+  claim every name: Text { @allowances.has(name) == (old @allowances).has(name) }
+  claim if limit == old @limit { self == old self }
+  claim if limit >= old @limit {
+    every holder: Holder { @spare(holder) >= (old self).spare(holder) }
+  }
+
+  for at in 0..@allowances.size {
+    invariant @allowances.size == (old @allowances).size
+    invariant every i in 0..@allowances.size {
+      before = (old @allowances).value_at(i)
+      @allowances.key_at(i) == (old @allowances).key_at(i)
+        and @allowances.value_at(i) == if i < at { before * limit / @limit } else { before }
+    }
+
+    edit allowance = @allowances.value_at(at)
+    allowance = limit.mul_div(allowance, @limit, :floor) else never
+  }
+
+  prove @allowances.values().sum() == (old @allowances).values().sum(each => each * limit / @limit)
+  proof sum_of_scaled((old @allowances).values(), limit, @limit)
+  prove (limit - @allowances.values().sum()) * @limit >= @reserve * limit
+  prove if limit >= @limit { limit - @allowances.values().sum() >= @reserve }
+  prove if limit >= @limit {
+    every name: Text {
+      (@allowances.get(name) else 0) >= ((old @allowances).get(name) else 0)
+    }
+  }
+
+  @reserve = limit - @allowances.values().sum()
+  @limit = limit
+}
+
+// Rounding each part down never gives more than scaling their sum would.
+proof fn sum_of_scaled(parts: [ByteCount], to: Int, from: Int) {
+  require to >= 1, from >= 1
+  claim parts.sum(part => part * to / from) * from <= parts.sum() * to
+
+  if parts.size > 0 { sum_of_scaled(parts[..parts.size - 1], to, from) }
 }
 
 // A side that's left out is the reserve.

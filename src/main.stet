@@ -14,9 +14,12 @@ import server/saved_state
 import ./access
 import ./accounts
 import ./breakdown
+import ./budget
 import ./ceiling
 import ./crew
+import ./draft
 import ./forecast
+import ./intake
 import ./machines
 import ./privacy
 import ./settling
@@ -30,6 +33,13 @@ claim never uses private_rows.read_as except [
   access.uploader_for,
   state.State.rules,
 ]
+
+// Only one route changes a show's limit. Every other method of a budget or a draft keeps it, and
+// so does settling.
+claim never uses budget.Budget.change_limit except [crew.change_limit]
+claim never uses draft.Draft.scale_to except [crew.change_limit]
+claim never uses budget.Budget.new except [shows.create]
+claim never uses budget.Budget.of except [crew.change_limit, intake.settle]
 
 // The library holds a show's keys, and these are the routes that are proved to ask who may see
 // them.
