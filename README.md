@@ -7,6 +7,7 @@ An HTTP service that divides a tiny program's size limit among its coders, music
 - When someone stops sharing a piece, the bytes that fall on the others are charged but **excused**. Each excused byte is **held** against someone who left that piece, or against the reserve if the common code did.
 - A member's charge, less what's excused, plus what's held, has to fit their allowance. The overhead plus what's held has to fit the reserve. The rest is **spare**, and can always be used or moved.
 - A build that's over budget becomes the show's **pending** build. Its **forecast** is what uploading it right now would come to, with a **plan** of transfers that would make it fit. The organizer **settles** by making transfers and accepting it, as one step.
+- The organizer may change the **limit**. The reserve gains or loses the difference, or with `scale`, each member keeps their fraction, rounded down, and the reserve gets the rest. Either is refused if it would take a byte that's in use.
 
 ## Running it
 
@@ -62,6 +63,7 @@ curl -s "$show/saving?scene=tunnel" -H "$bo"
 | `GET /shows/:show/pending/pieces`, `/pending/scenes`, `/pending/saving` | member | As for the accepted build, with `pending` in place of `build` |
 | `POST /shows/:show/builds` | build machine, organizer | Takes a whole build, as above, and returns the report |
 | `POST /shows/:show/transfers` | organizer | Takes `{from, to, bytes}`, and moves spare bytes. A side that's left out is the reserve |
+| `POST /shows/:show/limit` | organizer | Takes `{limit, scale}`, and returns the report. `scale` is false if it's left out. If a member or the reserve would have less than they use, it gets 409 `too_few_spare` |
 | `POST /shows/:show/pending/accept` | organizer | Takes `{pending, transfers}`, makes up to 100 transfers of what's spare in the forecast, accepts the build, and returns the report |
 | `POST /shows/:show/members`, `DELETE /shows/:show/members/:name` | organizer | Adds the account `{name}`, or removes a member |
 | `POST` or `GET /shows/:show/keys`, `DELETE /shows/:show/keys/:key` | organizer | Makes a build machine's `key` from `{label, password}`, lists keys, or revokes one by its id. The password is only needed ten minutes after logging in |
@@ -86,6 +88,7 @@ For any build, with or without cycles:
 - **Excuses** (src/ledger.stet, src/ceiling.stet). They're worked out at the smaller of a piece's old and new sizes, so all of its growth counts. At that size, what counts against a member is what did before, less their share of any shrinking among the earlier users, but never under 0 or over their charge. Just the rest is excused. Nothing is excused on a piece that's new to them, and an excuse doesn't grow by a byte unless a member or the common code leaves that piece.
 - **Holds** (src/ledger.stet, src/holds.stet, src/cover.stet). A piece's holds add up to its excuses, and those who leave it always give up enough for that. They rise and are released as NOTES.md says, though that ties go in byte order with the reserve last is only tested. A build never holds more against anyone for a piece than it took from their allowance before.
 - **Transfers** (src/budget.stet). The allowances and the reserve always add up to the limit. A transfer of spare bytes is accepted, and moves just the bytes asked for.
+- **A new limit** (src/budget.stet, src/draft.stet). The allowances and the reserve then add up to exactly the new limit. Without `scale`, only the reserve's allowance changes. With it, each member's is multiplied by the new limit, divided by the old one and rounded down. Either is refused exactly when a member or the reserve would have less than they use, and then nothing changes. The present limit changes nothing, and a higher one is never refused and takes no byte from anyone.
 - **Forecasts** (src/intake.stet). A build is refused with just its forecast's problems, or accepted with just its forecast's allowances and totals.
 - **Plans** (src/plan.stet, src/intake.stet). A forecast has a plan exactly when it's within the limit. Its transfers can be made, leave nobody short, and give nobody a byte more than they lack. Settling the same build with them works. Their order, and that there are no more than a settlement may have, are only tested.
 - **Settling** (src/intake.stet, src/settling.stet). It works exactly when each transfer moves only what's spare in the forecast after those before it, and nobody is left short. The show then has the forecast's totals, with just those bytes moved, and the pending build is the accepted one. Otherwise nothing changes.
@@ -94,7 +97,8 @@ For any build, with or without cycles:
 For every route that saves, including any that's added later (`State.rules`, src/consistency.stet):
 - A show's saved totals are the sums of its saved lines, and those are the shares of its saved build. Each scene's owner has an allowance, in the pending build too. A pending build is saved exactly when the show says that it has one, and a deleted show leaves neither build.
 - A saved build changes only as its number goes up by one, when its excuses and holds follow from those that were saved before, or as a removed member's holds pass to the reserve.
-- No member loses a byte that they're using, except that a removed member's held bytes go to the reserve, and that when the pending build is accepted, the bytes in use are that build's. A show's name, limit and organizer never change.
+- No member loses a byte that they're using, except that a removed member's held bytes go to the reserve, and that when the pending build is accepted, the bytes in use are that build's. A show's name and organizer never change.
+- When a show's limit changes, so may its allowances and its reserve's, but not its totals of charges, excuses and holds, its members, or its build and pending numbers.
 
 For the replies to members (src/report.stet, src/breakdown.stet, src/forecast.stet, src/privacy.stet):
 - The report's charges and overhead add up exactly to the bytes that the saved build reaches, and each member's charged and excused bytes are the sums of their saved shares. Their held bytes, and the reserve's, are the sums of the saved holds. The spare bytes add up to exactly the limit less the reachable bytes. The piece list shows those shares and holds, and its pages skip no piece. The quotes are for that same build, and list every piece that would go, and no other.
@@ -103,19 +107,22 @@ For the replies to members (src/report.stet, src/breakdown.stet, src/forecast.st
 
 The routes that make, list and revoke a show's keys first check that the caller is its organizer (src/machines.stet).
 
+Only `POST /shows/:show/limit` can call the code that changes a budget's limit, and only `POST /shows` makes a new budget (src/main.stet). Every other change to a budget keeps its limit, as do uploads, removals and settlements as a whole.
+
 ### Where the proofs stop
 - They cover the calls that return, and not one that panics or runs out of time or memory. They take the store's word that a table holds what was put in it.
 - That the saved rows agree is proved from an empty store onward. Nothing checks it at run time, so data that was written some other way could break it.
 - The proofs about replies end at the records that are turned into JSON. They trust sign-in, and each handler to pass on the real caller and inputs. The one about outsiders says nothing of timing, of writes, or of the lists of shows and keys.
+- The store's rules can't tell routes apart, so they wouldn't stop a new route of the organizer's from changing a limit by copying another show's budget.
 - The room, the excuses and the holds are those that NOTES.md defines.
 
 ### Checked at run time, on every change
-- Only the organizer changes a show, apart from its own build machine's uploads.
-- A pending build changes only along with its number.
+- Only the organizer changes a show, apart from its own build machine's uploads, which can't change its limit or allowances.
+- A pending build changes only along with its number, and an accepted one along with its number or a removal. So a new limit leaves both builds and their quotes alone.
 - Those who have an allowance are those who may see the show, and an organizer has at most 20 shows.
 
 ### Only tested
-- That the routes save the build that was sent, and send the answers that were worked out. The server is compared with a plain model over random series of builds, odd bytes, holds, forecasts, plans and settlements included.
+- That the routes save the build or the limit that was sent, scale only when asked to, and send the answers that were worked out. The server is compared with a plain model over random series of builds, odd bytes, holds, forecasts, plans, settlements and changes of limit included.
 - That an upload which is refused for any other reason saves nothing, that a removal ends a pending build only if the member owns one of its scenes and is never stopped by it, and the order of a settlement's checks.
 - That data saved before there were pending builds still opens (test/old_data.stet).
 - That nothing acknowledged is lost or done twice through crashes, disk faults and simultaneous requests.
