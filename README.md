@@ -79,31 +79,35 @@ A build may have 10,000 pieces, 200 scenes and 200,000 references in 8 MiB, with
 
 ### Proved
 
-For any build, with or without cycles:
+These hold for any build, with or without cycles. They're proved of the code that works out each answer, and not of the routes that call it (see "Only tested").
 - **Charges** (src/ledger.stet). A member is charged only for pieces that their scenes reach and the common code doesn't, and pays an even share of each, rounded up or down.
 - **Quotes** (src/savings.stet). A quote has exactly the pieces that only the dropped scenes need, and its bytes are what the program would shrink by.
 - **Fitting** (src/budget.stet, src/draft.stet). A build's totals are accepted exactly when the overhead and its holds fit the reserve, and each member's unexcused and held bytes fit their allowance. They then fit the limit too, so the limit alone never refuses a build. A refusal names just the members who are over.
-- **Room** (src/intake.stet). A member whose own changes fit the room that they had left is never named in a refusal, in the build where someone leaves or in any later one. If that's so of every member, only the reserve can refuse the build. A member's own changes are their full share of each new piece, their share of each old piece's growth among those who use it now, and their share of its shrinking as if its users had stayed the same. A piece that shrinks gives back at most what counted for it, and one that they drop gives back what counted, less what's newly held.
+- **Room** (src/intake.stet). A member whose own changes fit their spare bytes is never named in a refusal, in the build where someone leaves or in any later one. If that's so of every member, only the reserve can refuse the build. A member's own changes are these:
+  - Starting to use a piece costs their full share of it, and a piece that grows costs their share of the growth. Both are split among those who use it now, so they can cost more if someone leaves it in that same build.
+  - A piece that shrinks gives back their share of the difference, as if its users had stayed the same, but no more than their unexcused charge for it.
+  - Dropping a piece gives back their unexcused charge for it, less what's newly held against them.
 - **Leaving** (src/intake.stet). A build that only stops using pieces, or shrinks them, is always accepted.
-- **Excuses** (src/ledger.stet, src/ceiling.stet). They're worked out at the smaller of a piece's old and new sizes, so all of its growth counts. At that size, what counts against a member is what did before, less their share of any shrinking among the earlier users, but never under 0 or over their charge. Just the rest is excused. Nothing is excused on a piece that's new to them, and an excuse doesn't grow by a byte unless a member or the common code leaves that piece.
+- **Excuses** (src/ledger.stet, src/ceiling.stet). While a member keeps using a piece, their unexcused charge for it rises only by their share of its growth. It falls by their share of any shrinking, or to their new share if newcomers make that smaller. Just the rest of their charge is excused. Nothing is excused on a piece that's new to them, and an excuse doesn't grow by a byte unless a member or the common code leaves that piece.
 - **Holds** (src/ledger.stet, src/holds.stet, src/cover.stet). A piece's holds add up to its excuses, and those who leave it always give up enough for that. They rise and are released as NOTES.md says, though that ties go in byte order with the reserve last is only tested. A build never holds more against anyone for a piece than it took from their allowance before.
 - **Transfers** (src/budget.stet). The allowances and the reserve always add up to the limit. A transfer of spare bytes is accepted, and moves just the bytes asked for.
 - **A new limit** (src/budget.stet, src/draft.stet). The allowances and the reserve then add up to exactly the new limit. Without `scale`, only the reserve's allowance changes. With it, each member's is multiplied by the new limit, divided by the old one and rounded down. Either is refused exactly when a member or the reserve would have less than they use, and then nothing changes. The present limit changes nothing, and a higher one is never refused and takes no byte from anyone.
 - **Forecasts** (src/intake.stet). A build is refused with just its forecast's problems, or accepted with just its forecast's allowances and totals.
-- **Plans** (src/plan.stet, src/intake.stet). A forecast has a plan exactly when it's within the limit. Its transfers can be made, leave nobody short, and give nobody a byte more than they lack. Settling the same build with them works. Their order, and that there are no more than a settlement may have, are only tested.
-- **Settling** (src/intake.stet, src/settling.stet). It works exactly when each transfer moves only what's spare in the forecast after those before it, and nobody is left short. The show then has the forecast's totals, with just those bytes moved, and the pending build is the accepted one. Otherwise nothing changes.
+- **Plans** (src/plan.stet, src/intake.stet). A forecast has a plan exactly when it's within the limit. Its transfers leave nobody short, and give nobody a byte more than they lack. Settling the same build with them works, if nothing has changed since. That they move only spare bytes is checked on every call, so a mistake there would fail the forecast. Their order, and that there are no more than a settlement may have, are only tested.
+- **Settling** (src/intake.stet, src/settling.stet). It works exactly when each transfer moves only what's spare in the forecast after those before it, and nobody is left short. The show then has the forecast's totals, with just those bytes moved, and the pending build is the accepted one. Otherwise nothing changes. That it's refused if another build has replaced the one that the organizer named is only tested.
 - **Keeping a refused build** (src/uploads.stet) gives it the next pending number, and changes nothing else about the show or its accepted build.
 
 For every route that saves, including any that's added later (`State.rules`, src/consistency.stet):
-- A show's saved totals are the sums of its saved lines, and those are the shares of its saved build. Each scene's owner has an allowance, in the pending build too. A pending build is saved exactly when the show says that it has one, and a deleted show leaves neither build.
-- A saved build changes only as its number goes up by one, when its excuses and holds follow from those that were saved before, or as a removed member's holds pass to the reserve.
-- No member loses a byte that they're using, except that a removed member's held bytes go to the reserve, and that when the pending build is accepted, the bytes in use are that build's. A show's name and organizer never change.
-- When a show's limit changes, so may its allowances and its reserve's, but not its totals of charges, excuses and holds, its members, or its build and pending numbers.
+- A show's saved totals are the sums of its pieces' saved shares, and those are the right shares for its accepted build. Each scene's owner has an allowance, in the pending build too. A pending build is saved exactly when the show says that it has one, and a deleted show leaves neither build.
+- The accepted build changes in just two ways. A new one takes the next number, and its excuses and holds follow from the last one's. Or a member is removed, and their holds pass to the reserve.
+- No member loses a byte that they're using. When the pending build is accepted, that means the bytes that they use in that build. A removed member's held bytes go to the reserve.
+- A show's name and organizer never change.
+- A change of limit may change the members' allowances and the reserve's. It leaves alone the totals of charges, excuses and holds, the members, and the build and pending numbers.
 
 For the replies to members (src/report.stet, src/breakdown.stet, src/forecast.stet, src/privacy.stet):
 - The report's charges and overhead add up exactly to the bytes that the saved build reaches, and each member's charged and excused bytes are the sums of their saved shares. Their held bytes, and the reserve's, are the sums of the saved holds. The spare bytes add up to exactly the limit less the reachable bytes. The piece list shows those shares and holds, and its pages skip no piece. The quotes are for that same build, and list every piece that would go, and no other.
-- The forecast is of the saved pending build, less the dropped scenes, with the show's present allowances, excuses and holds. The pending piece list has the lines that uploading that build would save, and the pending quotes are for that build.
-- To someone who isn't a member of a show, the report, the forecast, the piece lists and the quotes of any show, and their refusals, are the same as if that one didn't exist.
+- The forecast is of the saved pending build, less the dropped scenes, with the show's present allowances, excuses and holds. The pending piece list has the shares and holds that uploading that build would save, and the pending quotes are for that build.
+- Someone who isn't a member of a show gets the same reports, forecasts, piece lists, quotes and refusals as if that show didn't exist.
 
 The routes that make, list and revoke a show's keys first check that the caller is its organizer (src/machines.stet).
 
@@ -122,7 +126,8 @@ Only `POST /shows/:show/limit` can call the code that changes a budget's limit, 
 - Those who have an allowance are those who may see the show, and an organizer has at most 20 shows.
 
 ### Only tested
-- That the routes save the build or the limit that was sent, scale only when asked to, and send the answers that were worked out. The server is compared with a plain model over random series of builds, odd bytes, holds, forecasts, plans, settlements and changes of limit included.
+- That the routes act on the build, transfers or limit that was sent, scale only when asked to, and save and send the answers that were worked out. The server is compared with a plain model over random series of builds, odd bytes, holds, forecasts, plans, settlements and changes of limit included.
+- The `build` and `pending` numbers in reports, piece lists and quotes, the figures in `over_limit` and `over_reserve` problems, and the reserve's negative `spare` in a forecast.
 - That an upload which is refused for any other reason saves nothing, that a removal ends a pending build only if the member owns one of its scenes and is never stopped by it, and the order of a settlement's checks.
 - That data saved before there were pending builds still opens (test/old_data.stet).
 - That nothing acknowledged is lost or done twice through crashes, disk faults and simultaneous requests.
