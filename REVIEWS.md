@@ -24,3 +24,27 @@ README.md or NOTES.md allows each of these but the last. I saw them all, and eac
 7. **Anyone who can reach the server can crowd it.** With 512 MB of memory, twelve uploads of 430 KB from new accounts made the next get 503. A stranger can also add anyone to a show, which they can't leave (403).
 8. **Data from before holds can't be opened.** One show saved by 1ee5323, even with no build, stops the server from starting, and nothing converts it.
 9. **A quote's scene names have to fit in about 32 KB.** One for 200 scenes works if their names have 150 bytes, and gets 414 if they have 160.
+
+## 2027-01-07, a second look, at 7a40bbe
+
+**I found no bug.** I looked where the review above didn't, and its nine questions are still open.
+
+### What I tried, on the built server
+- Excuses, holds and plans, against a separate program that releases holds a byte at a time. It followed 14,400 accepted builds, 1,900 refusals, 171 removals and 32 restarts, with many ties, and names whose byte order isn't alphabetical. Every share, hold and plan matched, in order. It took just the order of odd bytes from the server.
+- Data saved before the limit could change (824cc52), with holds, a pending build, a key and a keyed upload. It opened with the same replies, and could be scaled and settled.
+- An upload whose key is revoked, whose session ends, whose show is deleted or whose client hangs up while its body is still arriving. None was accepted or left pending.
+- A file that can't grow (507, and nothing changes), the data folder replaced while in use (503), and each data file removed, emptied or with a bit flipped (it starts with the same answers, or refuses to start).
+- Builds of 8 MiB with 395-byte piece names, as 32 members and the common code come and go. No request took over 0.5 seconds. 120 in a row didn't keep growing the memory or the disk, and 16 kills and stops in the middle of uploads lost nothing acknowledged. 32 at once took 8 seconds and 2.4 GB, and another show's writes waited at most 0.6 seconds.
+- Full memory. With 512 MB, the fourth show's largest build got 507. The server still restarted, and deleting a show made room.
+- Repeated, misspelled and null fields, broken UTF-8, gzip, 2 million references, 10,000 pieces of 4 GiB, odd cursors, and README.md's session as it's written.
+
+### For the owner to decide
+I saw each of these, and each could hurt a user. An owner could fairly want them, so I don't call them bugs. The numbers go on from the list above, and the limit is 1,000 unless it says otherwise.
+
+10. **Someone else's leaving can get me refused for a piece that I've left too.** This is the closest that I came to what SPEC.md rules out, though it follows NOTES.md's rules for holds. Ann, bo and cy have 200 each and share `n`, of 600, and di has 300. In one build di joins `n`, and ann swaps it for 200 bytes of her own. That's accepted. But if cy also leaves `n` in that build, it's refused, and the only problem is ann's, with needed 250.
+11. **Another member's overrun can bring about 5,** since changes on either side of a refused build count as one. Ann has 300, bo 600 and cy 100. Ann joins bo's piece of 600, and he leaves it in the next build. Both are accepted. But if cy is one byte over in the first of those, and mends that in the second, then the second is refused for ann, with needed 600.
+12. **A late retry can put an old build back, even under its `idempotency-key`.** A keyed upload is refused, the organizer settles it, and a newer build is accepted. The retry is then accepted as a new build, in place of the newer one. README.md says that a refused write runs again, but this build was accepted twice. It also ends any excuses that the newer build had, as in 2.
+13. **README.md says that a keyed write isn't done twice, and leaves out two limits.** A keyed transfer of 200 was ignored when repeated after 23 hours, but moved another 200 after 25 (in a scenario test, with a simulated clock). And a keyed upload that's repeated with a new build machine's key makes a second build.
+14. **A repeat of an accepted upload can be told that it was refused.** If one of its scenes' owners has since been removed, it gets 409 `not_a_member`, and nothing says that it was accepted the first time. It changes nothing.
+15. **A query's unknown fields are ignored without a word,** though a body's get 400. Quotes take `scene` and forecasts take `drop`, so they're easy to mix up. `/pending?scene=a` and `/pending/pieces?drop=a` get 200, with the figures for the whole build.
+16. **Odd bytes can refuse an exact even split.** The limit is 4,096. Ann and bo have 1,100 each, and share 200 pieces of 11 bytes, `r0` to `r199`. She is refused, with needed 1,106.
