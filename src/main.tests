@@ -1305,6 +1305,87 @@ test "whatever fails, a new limit is saved whole, and a late retry doesn't bring
   })
 }
 
+fn under_key(client: TestClient, key: Str) -> TestClient {
+  client.with_header("idempotency-key", key)
+}
+
+// Settles with this many bytes from the reserve for Ann.
+fn settle_for_ann(ann: TestClient, show: Str, pending: Int, bytes: Int) -> Reply {
+  settle(ann, show, pending, "[{json.object().put("to", "ann").put("bytes", bytes).finish()}]")
+}
+
+// Ann has 100 of 1,000. This returns her, her build machine and the show's path.
+fn start_with_a_machine() -> (TestClient, TestClient, Text) {
+  (ann, show) = show_with(1000, [("ann", 100)])
+  (machine, _) = add_machine(ann, show)
+  (ann, machine, show)
+}
+
+test "a late repeat of a settled upload gets the settlement's report, and changes nothing"
+    with scenarios {
+  with_server(() => {
+    (ann, machine, show) = start_with_a_machine()
+    k1 = under_key(machine, "k1")
+    expect upload(k1, show, anns_piece(300)).int_at("pending") == 1
+    settled = settle_for_ann(ann, show, 1, 200)
+    expect settled.int_at("build") == 1 and settled.int_at("reachable") == 300
+    expect upload(under_key(machine, "k2"), show, anns_piece(250)).int_at("build") == 2
+
+    for since in ["a newer build", "a restart", "a transfer"] {
+      if since == "a restart" {
+        kill()
+        start([])
+      } else if since == "a transfer" {
+        expect ann.post("{show}/transfers", `{"from":"ann","bytes":50}`).status() == 200
+      }
+
+      repeat = upload(k1, show, anns_piece(300))
+      expect repeat.status() == 201 and repeat.body == settled.body
+      expect repeat.header("x-already-done") == "1"
+      expect ann.get(show).int_at("build") == 2 and ann.get(show).int_at("reachable") == 250
+      expect pending_of(ann, show) is none
+    }
+
+    other = upload(k1, show, anns_piece(90))
+    expect other.status() == 409 and other.text_at("error") == "key_reused"
+    expect other.header("x-key-conflict") == "key_reused"
+  })
+}
+
+test "a pending build keeps its upload's key through a retry and a restart" with scenarios {
+  with_server(() => {
+    (ann, machine, show) = start_with_a_machine()
+    k1 = under_key(machine, "k1")
+    for number in 1..=2 {
+      expect upload(k1, show, anns_piece(300)).int_at("pending") == number
+    }
+
+    kill()
+    start([])
+    expect settle_for_ann(ann, show, 2, 200).status() == 201
+    third = upload(k1, show, anns_piece(300))
+    expect third.status() == 201 and third.int_at("build") == 1
+    expect ann.get(show).int_at("build") == 1
+  })
+}
+
+test "a refused upload runs again if another's pending build was settled" with scenarios {
+  with_server(() => {
+    (ann, machine, show) = start_with_a_machine()
+    k1 = under_key(machine, "k1")
+    expect upload(k1, show, anns_piece(300)).int_at("pending") == 1
+    expect upload(under_key(machine, "k2"), show, anns_piece(280)).int_at("pending") == 2
+    expect settle_for_ann(ann, show, 2, 180).status() == 201
+
+    again = upload(k1, show, anns_piece(300))
+    expect again.int_at("pending") == 3
+    expect again.json_at("problems")
+      == `[{"kind":"over_allowance","member":"ann","needed":300,"allowed":280}]`
+    expect give(ann, show, "ann", 20).status() == 200
+    expect upload(k1, show, anns_piece(300)).int_at("build") == 2
+  })
+}
+
 // Up to `most` of the six pieces that `edited_at_random` uses.
 fn random_names(edit rng: random.Rng, most: Size) -> Text {
   List.filled_by(rng.below(most + 1), _ => "p{rng.below(6)}").join(" ")
