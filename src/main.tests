@@ -4,10 +4,10 @@ import random
 import tasks
 import server/access_test { Customer }
 import server/request_search
-import server/scenarios { Reply, TestClient, anonymous, as_user, kill, start, wait }
+import server/scenarios { Call, Reply, TestClient, anonymous, as_user, kill, start, wait }
 import server/two_worlds
 import ./build { ListedScene, Manifest }
-import ./model { Model, Move }
+import ./model { Keys, Model, Move, Sent }
 import ./samples { manifest, piece, scene }
 
 fn with_server(scenario: fn()) { scenarios.run(main, scenario) }
@@ -1383,6 +1383,145 @@ test "a refused upload runs again if another's pending build was settled" with s
       == `[{"kind":"over_allowance","member":"ann","needed":300,"allowed":280}]`
     expect give(ann, show, "ann", 20).status() == 200
     expect upload(k1, show, anns_piece(300)).int_at("build") == 2
+  })
+}
+
+// Sends the request, and expects it to leave the show as it was.
+fn send_for_nothing(call: Call, member: TestClient, show: Str) -> Reply {
+  before = member.get(show).body
+  reply = call.send()
+  expect member.get(show).body == before
+  reply
+}
+
+test "in any series of writes, a key stands for its sender's first request for a day" (seed: u64)
+    with scenarios {
+  with_server(() => {
+    (ann, machine, show) = start_with_a_machine()
+    senders = [ann, machine, add_machine(ann, show, "rack").0]
+    var rng = random.new(seed), keys = Keys {}, pending: Sent? = none
+    for _ in 0..60 {
+      report = ann.get(show)
+      (allowance, spare) = (report.int_at("members.0.allowance"), report.int_at("members.0.spare"))
+      size = 100 + 100 * rng.below(3)
+      (sender, route, body) = match rng.below(12) {
+        0..=5 => (rng.below(3), "builds", json.encode(anns_piece(size)))
+        6..=8 if pending_of(ann, show) is some(number) => {
+          plan = ann.get("{show}/pending").json_at("plan")
+          (0, "pending/accept", "\{\"pending\":{number},\"transfers\":{plan}}")
+        }
+        6..=9 if spare > 0 =>
+          (0, "transfers", json.object().put("from", "ann").put("bytes", spare).finish())
+        10 => {
+          wait(13h, jumps: 1)
+          keys.hour += 13
+          continue
+        }
+        else => (rng.below(3), "builds", json.encode(anns_piece(size)))
+      }
+
+      sent = Sent { sender, key: rng.below(5), request: "{route} {body}" }
+      client = if sent.key == 0 {
+        senders[sender]
+      } else {
+        under_key(senders[sender], "k{sent.key}")
+      }
+
+      call = client.new_request("POST", "{show}/{route}", body)
+      if keys.first_reply(sent) is some(first) {
+        repeat = send_for_nothing(call, ann, show)
+        expect repeat.body == first
+          and repeat.status() == if route == "transfers" { 200 } else { 201 }
+      } else if keys.is_used(sent) {
+        expect send_for_nothing(call, ann, show).text_at("error") == "key_reused"
+      } else if route == "builds" and size > allowance {
+        expect call.send().text_at("error") == "over_budget"
+        pending = sent
+      } else {
+        reply = call.send()
+        expect reply.body == ann.get(show).body
+        expect reply.int_at("build")
+          == report.int_at("build") + if route == "transfers" { 0 } else { 1 }
+        keys.add(sent, reply.body)
+        if route == "pending/accept" { keys.add(pending else panic("one was refused"), reply.body) }
+      }
+    }
+  })
+}
+
+test "no other write can have a settled upload's key" with scenarios {
+  with_server(() => {
+    (ann, show) = show_with(1000, [("ann", 100), ("bo", 0)])
+    (_, (_, machine_key)) = (sign_up("cy"), add_machine(ann, show))
+    (k1, other_show) = (under_key(ann, "k1"), create_show(ann, 1000))
+    expect upload(k1, show, anns_piece(300)).status() == 409
+    expect settle_for_ann(ann, show, 1, 200).status() == 201
+    expect upload(ann, show, anns_piece(400)).status() == 409
+
+    saved = scenarios.stored_rows("shows")
+    replies = [
+      k1.post("/shows", `{"name":"Quasar","limit":256}`),
+      upload(k1, other_show, manifest([], [])),
+      upload(k1, show, anns_piece(500)),
+      settle_for_ann(k1, show, 2, 100),
+      add_member(k1, show, "cy"),
+      k1.delete("{show}/members/bo"),
+      give(k1, show, "bo", 1),
+      change_limit(k1, show, 2000),
+      k1.post("{show}/keys", `{"label":"rack"}`),
+      k1.delete(machine_key),
+      k1.delete(show),
+    ]
+
+    for reply in replies {
+      expect reply.status() == 409 and reply.text_at("error") == "key_reused"
+    }
+
+    expect scenarios.stored_rows("shows") == saved
+      and ann.get("{show}/keys").int_at("keys.size") == 1
+  })
+}
+
+test "whatever fails, a repeat that arrives with the settlement isn't accepted as well"
+    with scenarios {
+  with_server(() => {
+    (ann, machine, show) = start_with_a_machine()
+    k1 = under_key(machine, "k1")
+    expect upload(k1, show, anns_piece(300)).int_at("pending") == 1
+    replies = simulate(() => tasks.map_index(2, i => {
+      if i == 0 { upload(k1, show, anns_piece(300)) } else { settle_for_ann(ann, show, 1, 200) }
+    }))
+
+    // The repeat may have come first, and taken the next pending number.
+    if pending_of(ann, show) is some(number) {
+      expect replies.all(reply => reply.end is not :status(201))
+      expect settle_for_ann(ann, show, number, 200).status() == 201
+    }
+
+    settled = ann.get(show)
+    expect settled.int_at("build") == 1 and upload(k1, show, anns_piece(300)).body == settled.body
+    expect replies.all(reply => reply.end is not :status(201) or reply.body == settled.body)
+    expect ann.get(show).body == settled.body
+  })
+}
+
+test "an upload isn't left pending once its twin has been accepted" with scenarios {
+  with_server(() => {
+    (ann, machine, show) = start_with_a_machine()
+    k1 = under_key(machine, "k1")
+
+    // The build fits only between the two transfers.
+    replies = simulate(only: [], () => tasks.map_index(2, i => {
+      if i == 0 { return upload(k1, show, anns_piece(300)) }
+      expect give(ann, show, "ann", 200).status() == 200
+      twin = upload(k1, show, anns_piece(300))
+      expect upload(machine, show, anns_piece(100)).int_at("build") == 2
+      expect ann.post("{show}/transfers", `{"from":"ann","bytes":200}`).status() == 200
+      twin
+    }))
+
+    expect replies[1].int_at("build") == 1 and pending_of(ann, show) is none
+    expect replies[0].body == replies[1].body or replies[0].int_at("pending") == 1
   })
 }
 

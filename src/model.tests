@@ -171,3 +171,25 @@ pub fn Model.under_limit(
   if holders.any(holder => next[holder] < @needed(holder)) { return none }
   next
 }
+
+// A write, whose `key` is 0 if it has none.
+pub data Sent { sender: Int, key: Int, request: Text }
+
+pub data Done { sent: Sent, reply: Text, hour: Int }
+
+// Every write that has been done, and the time now.
+pub data Keys { done: List<Done> = [], hour: Int = 0 }
+
+pub fn Keys.add(edit self, sent: Sent, reply: Str) {
+  if sent.key != 0 { @done.push(Done { sent, reply, hour: @hour }) }
+}
+
+fn Keys.recent(self) -> List<Done> { @done.filter(done => @hour - done.hour < 24) }
+
+pub fn Keys.first_reply(self, sent: Sent) -> Text? {
+  copy (try @recent().first_where(done => done.sent == sent)).reply
+}
+
+pub fn Keys.is_used(self, sent: Sent) -> Bool {
+  @recent().any(done => done.sent.sender == sent.sender and done.sent.key == sent.key)
+}
