@@ -39,6 +39,9 @@
 15. After a change of limit, the allowances and the reserve add up to exactly the new one. No other
     request changes a show's limit.
 16. Changing the limit changes nobody's charges, excuses or holds, and no quote.
+17. An upload that its sender repeats under the same key, within a day of its being accepted or
+    settled, is never accepted twice, and the repeat changes nothing. That's so across restarts, and
+    when a repeat and the settlement arrive together.
 
 ## Other rules that a user would notice
 - A piece is split by members, not by scenes: two of my scenes that use it make one share.
@@ -68,7 +71,10 @@
 - A build is accepted or refused as a whole. Only the last accepted one and the pending one are
   kept, and uploads count in the order in which they're saved.
 - Each upload that's refused as over budget replaces the pending build, and takes the show's next
-  pending number, from 1. So does a retry, even under the same `idempotency-key`.
+  pending number, from 1. So does a retry, even under the same `idempotency-key`, until it's settled.
+- Settling counts only the last refused upload as accepted, even if an earlier one had the same build.
+  Its key is then used for a day, on all of its sender's writes to shows, even if the show is deleted.
+  A build that was pending before keys were kept with it counts as sent without one.
 - Any accepted build ends the pending one, and so does removing a member who owns one of its scenes.
   A pending build never stops a removal, and is never accepted by itself, even once it would fit.
 - A plan gives whoever is short exactly what they lack, by name, in byte order, with the reserve last.

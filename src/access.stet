@@ -6,6 +6,7 @@ import server/members { Members }
 import server/private_rows { Reader }
 import ./build { Build }
 import ./consistency { saved_build, saved_pending, saved_show }
+import ./receipts { Receipt }
 import ./state { Accepted, Show, State }
 
 // A caller who has been let in to one show, and that show as it was then.
@@ -79,4 +80,8 @@ pub fn Viewer.pending_build(self, state: State) -> Build? {
 
   stored = try state.pending.get(@reader.owner)
   some(stored.read(@reader) else panic("a show owns its pending build"))
+}
+
+pub fn Viewer.report_in(self, receipt: Receipt) -> Text {
+  receipt.report.read(@reader) else panic("an upload's target names its show")
 }

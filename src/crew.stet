@@ -10,8 +10,9 @@ import ./consistency { all_are_consistent, excuses_carry_over, is_consistent, sa
 import ./draft { Transfer }
 import ./intake { agrees }
 import ./ledger
+import ./receipts
 import ./report
-import ./state { database, Show, State }
+import ./state { Show, State }
 
 const max_members = 32
 
@@ -29,7 +30,7 @@ pub fn add_routes(edit router: http.Router<Text>) {
 data NewMember is Json { name: Text }
 
 fn add_member(caller: SignedIn<Text>, request: Request, show: Str, new: NewMember) -> Response {
-  database.write(request, caller, (state, tx) => {
+  receipts.write(request, caller, (state, tx) => {
     var edited = access.organizer_for(state, caller, show).show
 
     // `by_name` would take a name with an @ for an unconfirmed address. Here it's only a handle.
@@ -45,7 +46,7 @@ fn add_member(caller: SignedIn<Text>, request: Request, show: Str, new: NewMembe
 }
 
 fn remove_member(caller: SignedIn<Text>, request: Request, show: Str, name: Str) -> Response {
-  database.write(request, caller, (state, _) => {
+  receipts.write(request, caller, (state, _) => {
     viewer = access.organizer_for(state, caller, show)
     if error.found(viewer.show.accounts.get(name)) == viewer.show.organizer {
       fail error.conflict("the organizer can't be removed", code: "is_organizer")
@@ -92,7 +93,7 @@ fn save_without(edit state: State, id: Str, viewer: Viewer, name: Str) -> Respon
 }
 
 fn transfer(caller: SignedIn<Text>, request: Request, show: Str, wanted: Transfer) -> Response {
-  database.write(request, caller, (state, _) => {
+  receipts.write(request, caller, (state, _) => {
     var edited = access.organizer_for(state, caller, show).show
     (from, to) = wanted.sides() catch e { fail refusal(e) }
     edited.budget.reassign(from, to, wanted.bytes) catch e { fail refusal(e) }
@@ -108,7 +109,7 @@ fn change_limit(
   show: Str,
   body: http.Later<NewLimit>,
 ) -> Response {
-  database.write(request, caller, (state, _) => {
+  receipts.write(request, caller, (state, _) => {
     var edited = access.organizer_for(state, caller, show).show
     wanted = body.read()
     if wanted.scale {

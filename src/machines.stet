@@ -6,6 +6,7 @@ import server/http { Request, Response, SignedIn }
 import server/members
 import server/verbs { Verbs }
 import ./access
+import ./receipts
 import ./state { database }
 
 pub fn add_routes(edit router: http.Router<Text>) {
@@ -34,6 +35,7 @@ fn create(caller: SignedIn<Text>, request: Request, show: Str, new: NewKey) -> R
 
   // The library may refuse before it runs the change's own check.
   _ = access.organizer_for(database.state(), caller, show)
+  sent_key = receipts.key_of(request, caller)
   api_keys.create(
     request,
     caller,
@@ -41,7 +43,8 @@ fn create(caller: SignedIn<Text>, request: Request, show: Str, new: NewKey) -> R
     new.label,
     database,
     password_grace: 10m,
-    (state, _, key) => {
+    (state, tx, key) => {
+      receipts.check_unused(state, sent_key, tx.now)
       _ = access.organizer_for(state, caller, show)
       http.json_of(201, reply(key))
     },
@@ -59,7 +62,7 @@ fn list(caller: SignedIn<Text>, show: Str) -> KeyList {
 fn revoke(caller: SignedIn<Text>, request: Request, show: Str, key: Str) -> Response {
   claim before api_keys.revoke(_, owner, _) { owner == :team(show) and is_let_in(caller, show) }
 
-  database.write(request, caller, (state, tx) => {
+  receipts.write(request, caller, (state, tx) => {
     _ = access.organizer_for(state, caller, show)
     api_keys.revoke(edit tx, :team(show), key)
     http.empty(204)

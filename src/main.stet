@@ -22,6 +22,7 @@ import ./forecast
 import ./intake
 import ./machines
 import ./privacy
+import ./receipts
 import ./settling
 import ./shows
 import ./uploads
@@ -47,6 +48,13 @@ claim never uses api_keys.create except [machines.create]
 claim never uses api_keys.list except [machines.list, state.State.rules]
 claim never uses api_keys.revoke except [machines.create, machines.revoke]
 
+// So no write can have the key of an upload that was settled.
+claim never uses saved_state.Database.write except [
+  receipts.write,
+  accounts.add_routes,
+  machines.create,
+]
+
 fn add_routes(edit router: http.Router<Text>) {
   accounts.add_routes(edit router)
   shows.add_routes(edit router)
@@ -56,6 +64,7 @@ fn add_routes(edit router: http.Router<Text>) {
   breakdown.add_routes(edit router)
   forecast.add_routes(edit router)
   settling.add_routes(edit router)
+  receipts.add_routes(edit router)
   router.health("/healthz", () => true)
 }
 

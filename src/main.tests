@@ -1386,6 +1386,34 @@ test "a refused upload runs again if another's pending build was settled" with s
   })
 }
 
+test "a settled upload's day starts at the settlement, and its receipt is then removed"
+    with scenarios {
+  with_server(() => {
+    (ann, machine, show) = start_with_a_machine()
+    k1 = under_key(machine, "k1")
+    expect upload(k1, show, anns_piece(300)).int_at("pending") == 1
+    wait(30h)
+    expect settle_for_ann(ann, show, 1, 200).status() == 201
+    wait(24h - 1m)
+    expect upload(k1, show, anns_piece(300)).int_at("build") == 1
+    wait(2m)
+    expect scenarios.stored_rows("receipts").is_empty()
+    expect upload(k1, show, anns_piece(300)).int_at("build") == 2
+  })
+}
+
+test "an organizer who settles her upload under its own key can repeat either" with scenarios {
+  with_server(() => {
+    (ann, show) = show_with(1000, [("ann", 100)])
+    k1 = under_key(ann, "k1")
+    expect upload(k1, show, anns_piece(300)).int_at("pending") == 1
+    settled = settle_for_ann(k1, show, 1, 200)
+    expect upload(k1, show, anns_piece(300)).body == settled.body
+    expect settle_for_ann(k1, show, 1, 200).body == settled.body
+    expect ann.get(show).body == settled.body
+  })
+}
+
 // Sends the request, and expects it to leave the show as it was.
 fn send_for_nothing(call: Call, member: TestClient, show: Str) -> Reply {
   before = member.get(show).body

@@ -14,6 +14,7 @@ import ./crew
 import ./draft { Transfer }
 import ./intake
 import ./ledger { Divided }
+import ./receipts
 import ./report
 import ./state { database, State }
 import ./uploads
@@ -43,7 +44,7 @@ fn accept(
     Frozen.of(Divided.of_saved(pending else Build.empty()))
   })
 
-  database.write(request, caller, (state, _) => {
+  receipts.write(request, caller, (state, tx) => {
     viewer = access.organizer_for(state, caller, show)
     pending = viewer.pending_build(state) else fail breakdown.no_pending_build()
     if wanted.pending != viewer.show.refusals {
@@ -55,7 +56,7 @@ fn accept(
 
     // It may have been uploaded since the search.
     new = if early.build == pending { early } else { Frozen.of(Divided.of_saved(pending)) }
-    save_if_it_fits(edit state, show, viewer, new, wanted.transfers)
+    save_if_it_fits(edit state, show, viewer, new, wanted.transfers, tx.now)
   })
 }
 
@@ -65,6 +66,7 @@ fn save_if_it_fits(
   viewer: Viewer,
   new: Divided,
   transfers: [Transfer],
+  now: Moment,
 ) -> Response {
   proved require viewer.is_for(state, id), saved_pending(state, id) == new.build
   claim if all_are_consistent(old state) {
@@ -75,7 +77,8 @@ fn save_if_it_fits(
   claim state.shows.differs_only_at(old state.shows, id)
   claim (identical(state.shows, old state.shows)
       and identical(state.builds, old state.builds)
-      and identical(state.pending, old state.pending))
+      and identical(state.pending, old state.pending)
+      and identical(state.receipts, old state.receipts))
     or (saved_show(state, id) is some(show)
       and show.has_terms_of(viewer.show)
       and show.build_number == viewer.show.build_number + 1
@@ -95,7 +98,9 @@ fn save_if_it_fits(
       state.pending.remove(id)
       state.shows.put(id, Private(id, show))
       prove if all_are_consistent(old state) { is_consistent(state, id) }
-      http.json_of(201, report.of(id, show))
+      reply = json.encode(report.of(id, show))
+      receipts.issue(edit state, show.last_refused, id, reply, now)
+      http.json(201, reply)
     }
   }
 }

@@ -8,6 +8,7 @@ import ./access
 import ./budget { Budget, SizeLimit }
 import ./build { Build }
 import ./intake { agrees }
+import ./receipts
 import ./report { Report }
 import ./state { database, Accepted, Show, ShowName }
 
@@ -22,7 +23,7 @@ data NewShow is Json { name: ShowName, limit: SizeLimit }
 
 // Whoever creates a show is its organizer, and its first member.
 fn create(caller: SignedIn<Text>, request: Request, new: NewShow) -> Response {
-  database.write(request, caller, (state, tx) => {
+  receipts.write(request, caller, (state, tx) => {
     organizer = tx.members.get(tx.user_id) else panic("accounts are never deleted")
     var show = Show {
       name: new.name,
@@ -63,7 +64,7 @@ fn get(caller: SignedIn<Text>, show: Str) -> Report {
 }
 
 fn delete(caller: SignedIn<Text>, request: Request, show: Str) -> Response {
-  database.write(request, caller, (state, tx) => {
+  receipts.write(request, caller, (state, tx) => {
     _ = access.organizer_for(state, caller, show)
     state.shows.remove(show)
     state.builds.remove(show)

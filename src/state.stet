@@ -7,6 +7,7 @@ import ./budget { Budget }
 import ./build { Build }
 import ./consistency { all_are_consistent, excuses_carry_over }
 import ./ledger { Line }
+import ./receipts { KeyedUpload, Receipt, ReceiptIndexes }
 
 const max_shows_per_organizer = 20
 
@@ -17,9 +18,10 @@ pub data Show {
   organizer: Text,            // an account's id
   accounts: Map<Text, Text>,  // the id of each member's account, by the member's name
   budget: Budget,
-  build_number: Size = 0,     // how many builds have been accepted
-  refusals: Size = 0,         // how many have been refused as over budget
-  has_pending: Bool = false,  // whether the last of those is still pending
+  build_number: Size = 0,             // how many builds have been accepted
+  refusals: Size = 0,                 // how many have been refused as over budget
+  has_pending: Bool = false,          // whether the last of those is still pending
+  last_refused: KeyedUpload? = none,  // the last of those, if it had a key
 }
 
 // A show's last accepted build, with a line for each piece. It's large, so it has a row of its own.
@@ -55,6 +57,8 @@ pub type State {
   pub builds: store.Table<Text, Private<Accepted>> = store.Table(),
   // A pending build has no lines, since they depend on what happens to the show meanwhile.
   pub pending: store.Table<Text, Private<Build>> = store.Table(),
+  // A receipt lasts for its day even if its show is deleted, as any write's key does.
+  pub receipts: store.Table<KeyedUpload, Receipt, store.InMemory, ReceiptIndexes> = store.Table(),
 }
 
 pub State is store.Tables
@@ -65,7 +69,8 @@ pub State is saved_state.Stored {
   keeps_members = true
 
   fn rules(before: State, after: State, edit tx: Tx) {
-    State { shows, builds, pending } = after  // A new table won't compile until it's listed here.
+    // A new table won't compile until it's listed here.
+    State { shows, builds, pending, receipts } = after
 
     by_right = shows.all_changes(before.shows, (id, _, _) => {
       changed = versions(before, after, private_rows.read_as(id))
@@ -140,6 +145,10 @@ pub State is saved_state.Stored {
 
     tx.guard_rule("a pending build changes only along with its number", is_numbered)
 
+    // Accepting an upload again would replace its receipt.
+    only_expired = receipts.all_old_rows(before.receipts, receipt => receipt.until <= tx.now)
+    tx.guard_rule("an upload's receipt stays as it is for its day", only_expired)
+
     no_orphans = shows.all_changes(before.shows, (id, _, _) => {
       shows.has(id) or not (builds.has(id) or pending.has(id))
     })
@@ -194,6 +203,7 @@ fn Show.is_set_up_as(self, other: Show) -> Bool {
     build_number: @build_number,
     refusals: @refusals,
     has_pending: @has_pending,
+    last_refused: @last_refused,
   }
     and @budget.limit == other.budget.limit
     and @budget.allowances == other.budget.allowances

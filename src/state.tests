@@ -218,3 +218,20 @@ test "a new limit comes with no new totals, members, build or pending build" {
   enlarged.add_member("di", "di's id")
   expect not may_change(held, enlarged)
 }
+
+// Returns whether the rules let a receipt be removed or replaced, this long after it was issued.
+fn may_end_receipt(age: Duration, is_replaced: Bool) -> Bool {
+  upload: KeyedUpload = (receipts.Key { sender: "ann", text: [0; 32] }, [0; 32])
+  var before = State {}, tx = saved_state.fake_tx("ann", Moment.epoch() + age)
+  receipts.issue(edit before, upload, "0", "first", Moment.epoch())
+  var after = copy before
+  after.receipts.remove(upload)
+  if is_replaced { receipts.issue(edit after, upload, "0", "second", tx.now) }
+  saved_state.run_rules(before, after, edit tx)
+  tx.broken_rule is none
+}
+
+test "a receipt can't be removed or replaced within a day" {
+  is_replaced = each(false, true)
+  expect not may_end_receipt(24h - 1ms, is_replaced) and may_end_receipt(24h, is_replaced)
+}

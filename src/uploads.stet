@@ -12,6 +12,7 @@ import ./consistency {
 import ./draft { Problem }
 import ./intake
 import ./ledger { Divided }
+import ./receipts { KeyedUpload }
 import ./report { Report }
 import ./state { database, Show, State }
 
@@ -32,7 +33,31 @@ fn upload(
   caller: SignedIn<Text>,
   request: Request,
   show: Str,
+  sent: http.Body,
   body: http.Later<Manifest>,
+) -> Response {
+  keyed = receipts.upload_of(request, caller, sent.bytes)
+
+  // A key that has a receipt is refused whatever was sent, so a repeat is told apart here. This
+  // looks in a change, since the receipt may be too new for `database.state()`.
+  judge(caller, request, show, body, keyed) catch e {
+    if e.status != 409 { fail e }
+    repeated = keyed else fail e
+    first = database.change(caller, (state, tx) => {
+      viewer = access.uploader_for(state, tx.members, caller, show)
+      viewer.report_in(receipts.find(state, repeated, tx.now) else fail e)
+    })
+
+    http.json(201, first).as_repeat()
+  }
+}
+
+fn judge(
+  caller: SignedIn<Text>,
+  request: Request,
+  show: Str,
+  body: http.Later<Manifest>,
+  keyed: KeyedUpload?,
 ) -> Response {
   // The search is slow, so it runs before the change. Checking the caller and the owners first
   // limits who can start one, and how many shares it makes.
@@ -48,10 +73,12 @@ fn upload(
   // write goes first, since it answers a repeat of an accepted upload. Each decides afresh, and
   // this only goes round again if another request made the build fit between the two.
   loop {
-    response = database.write(request, caller, (state, tx) => {
+    response = receipts.write(request, caller, (state, tx) => {
       viewer = access.uploader_for(state, tx.members, caller, show)
       if save_if_it_fits(edit state, show, viewer, divided) is some(saved) {
-        return http.json_of(201, saved)
+        reply = json.encode(saved)
+        receipts.issue(edit state, keyed, show, reply, tx.now)
+        return http.json(201, reply)
       }
 
       tx.rollback()  // This lets the request write again.
@@ -61,7 +88,8 @@ fn upload(
     if response.status != 409 { return response }
     refused = database.change(caller, (state, tx) => {
       viewer = access.uploader_for(state, tx.members, caller, show)
-      keep_if_over_budget(edit state, show, viewer, divided)
+      receipts.check_unused(state, keyed?.0, tx.now)
+      keep_if_over_budget(edit state, show, viewer, divided, keyed)
     })
 
     if refused is some(reply) { return http.json(409, json.encode(reply)) }
@@ -93,7 +121,13 @@ fn save_if_it_fits(edit state: State, id: Str, viewer: Viewer, new: Divided) -> 
 }
 
 // Makes the build the show's pending one, unless it fits.
-fn keep_if_over_budget(edit state: State, id: Str, viewer: Viewer, new: Divided) -> Refusal? {
+fn keep_if_over_budget(
+  edit state: State,
+  id: Str,
+  viewer: Viewer,
+  new: Divided,
+  keyed: KeyedUpload?,
+) -> Refusal? {
   proved require viewer.is_for(state, id)
   claim if all_are_consistent(old state) {
     all_are_consistent(state) and excuses_carry_over(old state, state)
@@ -106,19 +140,28 @@ fn keep_if_over_budget(edit state: State, id: Str, viewer: Viewer, new: Divided)
     ..viewer.show,
     refusals: show.refusals,
     has_pending: show.has_pending,
+    last_refused: show.last_refused,
   })
 
   claim if succeeds and result is some(reply) {
     reply.pending == viewer.show.refusals + 1
       and saved_show(state, id)?.pending() == reply.pending
       and identical(saved_pending(state, id), some(new.build))
+      and saved_show(state, id) is some(show)
+      and show.last_refused == keyed
   }
 
   check_owners(new.build.scenes.map(scene => scene.owner), viewer.show)
   problems = intake.draft_for(viewer.show, viewer.last_build(state), new).problems()
   if problems.is_empty() { return none }
 
-  show = Show { ..viewer.show, refusals: viewer.show.refusals + 1, has_pending: true }
+  show = Show {
+    ..viewer.show,
+    refusals: viewer.show.refusals + 1,
+    has_pending: true,
+    last_refused: keyed,
+  }
+
   state.pending.put(id, Private(id, new.build))
   state.shows.put(id, Private(id, show))
   prove if all_are_consistent(old state) { is_consistent(state, id) }
