@@ -1,0 +1,2 @@
+
+2561712265 5750 9 2 4051
