@@ -1553,6 +1553,34 @@ test "an upload isn't left pending once its twin has been accepted" with scenari
   })
 }
 
+// Returns the name that the reply refuses as unknown.
+fn unknown_name(reply: Reply) -> Text {
+  expect reply.status() == 400 and reply.text_at("error") == "unknown_name"
+  reply.text_at("field")
+}
+
+test "a read refuses a mistaken name in its query" with scenarios {
+  with_server(() => {
+    (ann, machine, show) = start_with_a_machine()
+    tunnel = manifest([piece("art", 300)], [scene("tunnel", "ann", "art")])
+    expect upload(machine, show, tunnel).status() == 409
+    expect ann.get("{show}/pending?drop=tunnel").int_at("reachable") == 0
+    expect unknown_name(ann.get("{show}/pending?scene=tunnel")) == "scene"
+    expect unknown_name(ann.get("{show}/pending/pieces?drop=tunnel")) == "drop"
+    expect unknown_name(ann.get("{show}/pending/saving?scene=tunnel&scenes=logo")) == "scenes"
+    expect unknown_name(ann.get("{show}/pieces?limt=1")) == "limt"
+  })
+}
+
+test "a write with a mistaken name in its query changes nothing" with scenarios {
+  with_server(() => {
+    (ann, machine, show) = start_with_a_machine()
+    expect unknown_name(ann.post("{show}/limit?scale=true", `{"limit":2000}`)) == "scale"
+    expect unknown_name(machine.post("{show}/builds?dry=1", json.encode(anns_piece(30)))) == "dry"
+    expect ann.get(show).int_at("limit") == 1000 and ann.get(show).int_at("build") == 0
+  })
+}
+
 // Up to `most` of the six pieces that `edited_at_random` uses.
 fn random_names(edit rng: random.Rng, most: Size) -> Text {
   List.filled_by(rng.below(most + 1), _ => "p{rng.below(6)}").join(" ")
