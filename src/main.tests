@@ -1581,6 +1581,41 @@ test "a write with a mistaken name in its query changes nothing" with scenarios 
   })
 }
 
+const query_names: List<Text> = [
+  "from", "limit", "scene", "drop", "scale", "show", "Limit", "drop[]", "scene ",
+]
+
+// A route that reads a name refuses a value that isn't UTF-8. So whichever names a route takes, it
+// has to blame the one that's sent.
+test "no route about shows ignores a name in its query, or tells an outsider more for one"
+    with scenarios {
+  with_server(() => {
+    (ann, show) = start_with_a_swap()
+    (outsider, (machine, machine_key)) = (sign_up("cy"), add_machine(ann, show))
+    saved = ann.get(show).body
+    for (method, pattern) in scenarios.served_routes() {
+      if not pattern.starts_with("/shows") { continue }
+      path = pattern
+        .replace("/shows/:show/keys/:key", machine_key)
+        .replace("/shows/:show", show)
+        .replace(":name", "bo")
+      for name in query_names {
+        target = "{path}?{name.percent_encode()}=%ff"
+        refused = ann.call(method, target, "")
+        expect refused.status() == 400 and refused.text_at("field") == name
+        expect outsider.call(method, target, "").body
+          == outsider.call(method, target.replace(show, "/shows/none"), "").body
+      }
+
+      expect anonymous().call(method, "{path}?x", "").status() == 401
+      expect machine.call(method, "{path}?x", "").status()
+        == if path.ends_with("/builds") { 400 } else { 401 }
+    }
+
+    expect ann.get(show).body == saved and ann.get("{show}/keys").int_at("keys.size") == 1
+  })
+}
+
 // Up to `most` of the six pieces that `edited_at_random` uses.
 fn random_names(edit rng: random.Rng, most: Size) -> Text {
   List.filled_by(rng.below(most + 1), _ => "p{rng.below(6)}").join(" ")
