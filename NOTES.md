@@ -42,6 +42,7 @@
 17. An upload that its sender repeats under the same key, within a day of its being accepted or
     settled, is never accepted twice, and the repeat changes nothing. That's so across restarts, and
     when a repeat and the settlement arrive together.
+18. No request about shows is answered or carried out with a name in its query ignored.
 
 ## Other rules that a user would notice
 - A piece is split by members, not by scenes: two of my scenes that use it make one share.
@@ -101,4 +102,6 @@
 - Changing the limit isn't a build. The `build` number stays, and so does a pending build, with its
   number. Its forecast and plan follow the new figures.
 - Changing the limit checks access, then the body's form, and then the bytes in use.
+- A query's names are checked just after sign-in, before access to the show, the body and the key. So
+  an outsider gets `unknown_name` too, whether or not the show exists. The first unknown one is named.
 - A show's name and organizer never change. Accounts can't be renamed or deleted.

@@ -22,6 +22,7 @@ import ./forecast
 import ./intake
 import ./machines
 import ./privacy
+import ./queries
 import ./receipts
 import ./settling
 import ./shows
@@ -90,6 +91,7 @@ fn main() {
         http.coded_errors,
         add_routes,
         store: database.upkeep(),
+        order: queries.NamesFirst {},
       )
     })
   }

@@ -1569,6 +1569,8 @@ test "a read refuses a mistaken name in its query" with scenarios {
     expect unknown_name(ann.get("{show}/pending/pieces?drop=tunnel")) == "drop"
     expect unknown_name(ann.get("{show}/pending/saving?scene=tunnel&scenes=logo")) == "scenes"
     expect unknown_name(ann.get("{show}/pieces?limt=1")) == "limt"
+    expect ann.call("HEAD", "{show}/pieces?limt=1", "").status() == 400
+    expect ann.call("HEAD", "{show}/pieces?%6cimit=1&", "").status() == 200
   })
 }
 
