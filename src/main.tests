@@ -1553,6 +1553,42 @@ test "an upload isn't left pending once its twin has been accepted" with scenari
   })
 }
 
+test "a repeat gets its first reply after an owner of its scenes is removed" with scenarios {
+  with_server(() => {
+    (ann, show) = show_with(1000, [("ann", 300), ("bo", 300)])
+    (machine, _) = add_machine(ann, show)
+    (k1, both) = (under_key(machine, "k1"), used([("n", 600, "ann bo")]))
+    first = upload(k1, show, both)
+    expect upload(machine, show, used([("n", 600, "ann")])).status() == 201
+    expect ann.delete("{show}/members/bo").status() == 200
+
+    repeat = upload(k1, show, both)
+    expect repeat.status() == 201 and repeat.body == first.body and first.int_at("build") == 1
+    refused = upload(under_key(machine, "k2"), show, both)
+    expect refused.status() == 409 and refused.text_at("error") == "not_a_member"
+    expect ann.get(show).int_at("build") == 2
+  })
+}
+
+// This was saved before there were receipts. The machine's upload of Bo's song was accepted under
+// k1, the next build had no scenes, and Bo was removed.
+const old_files = embed "../test/old_keys/"
+
+test "an upload from before receipts gets its first reply after an owner is removed"
+    with scenarios {
+  paths = old_files.map(((name, _)) => "data/{name}")
+  files = List.filled_by(paths.size, at => (paths[at][..], old_files[at].1))
+  scenarios.run(main, autostart: false, files: files, () => {
+    scenarios.move_clock(Moment.from_seconds(1_799_358_000) - Clock.now())  // just after the save
+    start([])
+    machine =
+      as_user("farm").with_header("authorization", "Bearer [REDACTED]")
+    song = `{"pieces":[],"scenes":[{"name":"song","owner":"bo","roots":[]}]}`
+    repeat = under_key(machine, "k1").post("/shows/066481a1ffca70e8a7fdfa1a97be02dd/builds", song)
+    expect repeat.status() == 201 and repeat.int_at("build") == 1
+  })
+}
+
 // Returns the name that the reply refuses as unknown.
 fn unknown_name(reply: Reply) -> Text {
   expect reply.status() == 400 and reply.text_at("error") == "unknown_name"

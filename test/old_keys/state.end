@@ -1,0 +1,2 @@
+
+3629226347 8271 14 2 4054

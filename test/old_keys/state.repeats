@@ -1,0 +1,1 @@
+è<÷⁄˛’yaây‚xÜ0¯◊’Øº·:»ó:‰nXÊIºâ0
