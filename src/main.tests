@@ -1570,6 +1570,58 @@ test "a repeat gets its first reply after an owner of its scenes is removed" wit
   })
 }
 
+type Event = lose_bo | lose_allowance | cut_limit | refuse_build | restart
+
+test "whatever has happened to a show, an upload's key comes before any refusal of its build" (
+  is_settled: Bool,
+  events: List<Event>,
+) with scenarios {
+  with_server(() => {
+    (ann, show) = show_with(1000, [("ann", if is_settled { 100 } else { 300 }), ("bo", 300)])
+    (machine, machine_key) = add_machine(ann, show)
+    (k1, both) = (under_key(machine, "k1"), used([("n", 600, "ann bo")]))
+    var first = upload(k1, show, both)
+    if is_settled { first = settle_for_ann(ann, show, 1, 200) }
+    expect upload(machine, show, manifest([], [])).int_at("build") == 2
+
+    for event in events.first_items(6) {
+      match event {
+        :lose_bo => _ = ann.delete("{show}/members/bo")
+        :lose_allowance => _ = ann.post("{show}/transfers", `{"from":"ann","bytes":1}`)
+        :cut_limit => _ = scale_to(ann, show, 500)
+        :refuse_build => _ = upload(machine, show, anns_piece(2000))
+        :restart => {
+          kill()
+          start([])
+        }
+      }
+
+      before = ann.get(show).body
+      repeat = upload(k1, show, both)
+      expect repeat.status() == 201 and repeat.body == first.body
+      expect upload(k1, show, used([("n", 601, "ann bo")])).text_at("error") == "key_reused"
+      expect ann.get(show).body == before
+    }
+
+    expect ann.delete(machine_key).status() == 204 and upload(k1, show, both).status() == 401
+  })
+}
+
+test "a repeat is refused once its show is deleted" with scenarios {
+  with_server(() => {
+    (ann, machine, show) = start_with_a_machine()
+    (by_ann, by_machine) = (under_key(ann, "k1"), under_key(machine, "k1"))
+    for at, sender in [by_ann, by_machine] {
+      expect upload(sender, show, anns_piece(101 + at)).status() == 409
+      expect settle_for_ann(ann, show, at + 1, 1).status() == 201
+    }
+
+    expect ann.delete(show).status() == 204
+    expect upload(by_ann, show, anns_piece(101)).status() == 404
+    expect upload(by_machine, show, anns_piece(102)).status() == 401
+  })
+}
+
 // This was saved before there were receipts. The machine's upload of Bo's song was accepted under
 // k1, the next build had no scenes, and Bo was removed.
 const old_files = embed "../test/old_keys/"
