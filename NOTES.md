@@ -76,6 +76,9 @@
 - Settling counts only the last refused upload as accepted, even if an earlier one had the same build.
   Its key is then used for a day, on all of its sender's writes to shows, even if the show is deleted.
   A build that was pending before keys were kept with it counts as sent without one.
+- A repeat of an accepted or settled upload gets its first reply, whatever has happened to the members,
+  allowances, limit or builds. Access comes first, so a revoked key gets 401, and a deleted show 404,
+  or 401 for its build machine. A malformed build gets 400 even under a used key.
 - Any accepted build ends the pending one, and so does removing a member who owns one of its scenes.
   A pending build never stops a removal, and is never accepted by itself, even once it would fit.
 - A plan gives whoever is short exactly what they lack, by name, in byte order, with the reserve last.

@@ -63,7 +63,13 @@ fn judge(
   // limits who can start one, and how many shares it makes.
   checked = access.uploader_for(database.state(), database.members(), caller, show).show
   manifest = body.read()
-  check_owners(manifest.scenes.map(scene => scene.owner), checked)
+  check_owners(manifest.scenes.map(scene => scene.owner), checked) catch e {
+    if keyed is none { fail e }
+
+    // An owner may have been removed since this key was used, and only a write looks at the key.
+    return receipts.write(request, caller, (_, _) => fail e)
+  }
+
   divided = request.compute(() => {
     linked = build.link(manifest) catch e { fail refusal(e) }
     Frozen.of(Divided(linked))
