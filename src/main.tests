@@ -1249,6 +1249,47 @@ test "scaling can't take the reserve's bytes in use, but the odd bytes count tow
   })
 }
 
+test "a refused scaling says who would be short" with scenarios {
+  with_server(() => {
+    (ann, show) = start_with_own_pieces()
+    refused = scale_to(ann, show, 874)
+    expect refused.status() == 409
+    expect refused.body
+      == `{"error":"too_few_spare","message":"scaling would take bytes that are in use","problems":[{"kind":"over_allowance","member":"bo","needed":350,"allowed":349}]}`
+    expect scale_to(ann, show, 700).json_at("problems")
+      == `[{"kind":"over_limit","needed":750,"allowed":700},{"kind":"over_allowance","member":"ann","needed":300,"allowed":280},{"kind":"over_allowance","member":"bo","needed":350,"allowed":280}]`
+    expect change_limit(ann, show, 899).body
+      == `{"error":"too_few_spare","message":"only 100 bytes are spare"}`
+    expect scale_to(ann, show, 875).status() == 200
+  })
+}
+
+test "a refused scaling counts holds, and the reserve" with scenarios {
+  with_server(() => {
+    (ann, show) = show_with(1000, [("ann", 300), ("bo", 300)])
+    expect upload(ann, show, used([("n", 600, "ann bo")])).status() == 201
+    expect upload(ann, show, used([("n", 600, "ann"), ("main", 400, "common")])).status() == 201
+    expect scale_to(ann, show, 990).json_at("problems")
+      == `[{"kind":"over_limit","needed":1000,"allowed":990},{"kind":"over_reserve","needed":400,"allowed":396},{"kind":"over_allowance","member":"ann","needed":300,"allowed":297},{"kind":"over_allowance","member":"bo","needed":300,"allowed":297}]`
+  })
+}
+
+test "a refused scaling lists members as a refused build does, even after a removal"
+    with scenarios {
+  with_server(() => {
+    (ann, show) = show_with(1000, [("ann", 100), ("bo", 100), ("cy", 100), ("di", 100)])
+    own = [("d", 100, "di"), ("c", 100, "cy")]
+    expect upload(ann, show, used([("n", 200, "ann bo")] + own)).status() == 201
+    expect upload(ann, show, used([("n", 200, "ann")] + own)).status() == 201
+    expect ann.delete("{show}/members/bo").status() == 200
+
+    grown = upload(ann, show, used([("n", 201, "ann"), ("d", 101, "di"), ("c", 101, "cy")]))
+    for refused in [grown, scale_to(ann, show, 999)] {
+      expect List.filled_by(3, at => refused.text_at("problems.{at}.member")) == ["ann", "di", "cy"]
+    }
+  })
+}
+
 test "a cut can't take the same spare bytes as an upload or a transfer" with scenarios {
   with_server(() => {
     (ann, show) = start_with_own_pieces()
