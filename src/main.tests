@@ -7,7 +7,7 @@ import server/request_search
 import server/scenarios { Call, Reply, TestClient, anonymous, as_user, kill, start, wait }
 import server/two_worlds
 import ./build { ListedScene, Manifest }
-import ./model { Keys, Model, Move, Sent }
+import ./model { Keys, Model, Move, Sent, Shortfall }
 import ./samples { manifest, piece, scene }
 
 fn with_server(scenario: fn()) { scenarios.run(main, scenario) }
@@ -1971,6 +1971,13 @@ test "a series of refused builds is forecast, planned and settled as the model s
   })
 }
 
+data Refused is Json { problems: List<Shortfall> = [] }
+
+// The members are put in order of name, since the model has no other.
+fn shortfalls_in(refusal: Reply) -> List<Shortfall> {
+  json.decode<Refused>(refusal.body).problems.sorted_by(problem => problem.member else "")
+}
+
 test "among a series of builds, the limit changes as the model says" (seed: u64) with scenarios {
   with_server(() => {
     ann = sign_up("ann")
@@ -1995,11 +2002,14 @@ test "among a series of builds, the limit changes as the model says" (seed: u64)
 
       (limit, scale) = (100 + rng.below(200), rng.below(2) == 0)
       reply = if scale { scale_to(ann, show, limit) } else { change_limit(ann, show, limit) }
-      if current.under_limit(allowances, limit, scale) is some(changed) {
+      changed = model.under_limit(allowances, limit, scale)
+      short = current.shortfalls(changed)
+      if short.is_empty() {
         expect reply.int_at("limit") == limit and reply.body == ann.get(show).body
         allowances = changed
       } else {
         expect reply.status() == 409 and reply.text_at("error") == "too_few_spare"
+        expect shortfalls_in(reply) == if scale { short } else { [] }
       }
 
       expect allowances_in(ann.get(show)) == allowances

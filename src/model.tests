@@ -152,13 +152,8 @@ pub fn Model.plan(self, allowances: Map<Text, Int>) -> List<Move>? {
   moves
 }
 
-// The allowances, by holder, under a new limit. It's none if someone would lose a byte in use.
-pub fn Model.under_limit(
-  self,
-  allowances: Map<Text, Int>,
-  limit: Int,
-  scale: Bool,
-) -> Map<Text, Int>? {
+// The allowances, by holder, under a new limit.
+pub fn under_limit(allowances: Map<Text, Int>, limit: Int, scale: Bool) -> Map<Text, Int> {
   old_limit = allowances.values().sum()
   var next = copy allowances
   if scale {
@@ -168,8 +163,28 @@ pub fn Model.under_limit(
     next["reserve"] += limit - old_limit
   }
 
-  if holders.any(holder => next[holder] < @needed(holder)) { return none }
   next
+}
+
+pub data Shortfall { kind: Text, member: Text?, needed: Int, allowed: Int }
+
+// Why the last build doesn't fit these allowances, with the members by name.
+pub fn Model.shortfalls(self, allowances: Map<Text, Int>) -> List<Shortfall> {
+  (size, limit) = (size_with(@last, @last.scenes), allowances.values().sum())
+  var all: List<Shortfall> = [
+    Shortfall { kind: "over_limit", member: none, needed: size, allowed: limit },
+  ]
+  for holder in ["reserve"] + names {
+    kind = if holder == "reserve" { "over_reserve" } else { "over_allowance" }
+    all.push(Shortfall {
+      kind,
+      member: named(holder),
+      needed: @needed(holder),
+      allowed: allowances[holder],
+    })
+  }
+
+  all.filter(each => each.needed > each.allowed)
 }
 
 // A write, whose `key` is 0 if it has none.
