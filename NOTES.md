@@ -1,10 +1,7 @@
 # Notes
 
 ## Open questions about the spec
-- Should a new limit be able to take bytes that are in use? The ticket for changing the limit only
-  refuses a cut that's larger than the reserve's allowance. But a smaller cut can take bytes that the
-  reserve uses, and scaling down can take anyone's, which breaks rules 5, 6, 9 and 11. So those get
-  409 `too_few_spare` too. To go that low, first move spare bytes or upload a smaller build.
+None.
 
 ## Rules that must always hold
 1. Members' charges and the common overhead add up exactly to the reachable bytes, even with
@@ -43,6 +40,7 @@
     settled, is never accepted twice, and the repeat changes nothing. That's so across restarts, and
     when a repeat and the settlement arrive together.
 18. No request about shows is answered or carried out with a name in its query ignored.
+19. A refused scaling names exactly those who would be short, and changes nothing.
 
 ## Other rules that a user would notice
 - A piece is split by members, not by scenes: two of my scenes that use it make one share.
@@ -100,7 +98,8 @@
   stop a removal. They go to the reserve along with the allowance, and stay there if the member is
   added again.
 - A new limit is refused as a whole if it would leave a member or the reserve with less than they use
-  in the accepted build, holds included. What the pending build would use doesn't count.
+  in the accepted build, holds included. What the pending build would use doesn't count. To go that
+  low, first move spare bytes or upload a smaller build.
 - Scaling rounds each member down, so scaling back may not restore their allowances.
 - Changing the limit isn't a build. The `build` number stays, and so does a pending build, with its
   number. Its forecast and plan follow the new figures.

@@ -33,7 +33,6 @@ pub type BudgetError =
   | is_charged
   | same_sides
   | too_few_spare(Int)
-  | scaled_too_low
 
 pub fn Budget.new(limit: SizeLimit) -> Budget { Budget { limit, reserve: limit } }
 
@@ -140,12 +139,14 @@ pub fn Budget.change_limit(edit self, limit: SizeLimit) {
   @limit = limit
 }
 
-// Scales every allowance, unless that would take a byte that's in use.
-pub fn Budget.scale_to(edit self, limit: SizeLimit) {
+// Scales every allowance, unless that would take a byte that's in use. It then returns every reason
+// why the accepted build wouldn't fit.
+pub fn Budget.scale_to(edit self, limit: SizeLimit) -> List<Problem> {
   spec was = Draft(old self, old @totals)
-  claim succeeds == every holder: Holder { was.scaled(holder, limit) >= was.totals.used(holder) }
-  claim if fails { identical(self, old self) }
-  claim if succeeds {
+  claim result.is_empty()
+    == every holder: Holder { was.scaled(holder, limit) >= was.totals.used(holder) }
+  claim if not result.is_empty() { identical(self, old self) }
+  claim if result.is_empty() {
     @limit == limit
       and every holder: Holder { (@allowance(holder) else 0) == was.scaled(holder, limit) }
   }
@@ -154,17 +155,18 @@ pub fn Budget.scale_to(edit self, limit: SizeLimit) {
   claim every name: Text { @allowances.has(name) == (old @allowances).has(name) }
 
   // The present limit changes nothing, and a higher one takes no byte from anyone.
-  claim if limit == old @limit { succeeds and self == old self }
+  claim if limit == old @limit { result.is_empty() and self == old self }
   claim if limit >= old @limit {
-    succeeds and every holder: Holder { @spare(holder) >= (old self).spare(holder) }
+    result.is_empty() and every holder: Holder { @spare(holder) >= (old self).spare(holder) }
   }
 
   var draft = Draft(self, copy @totals)
   proof fits_unless_someone_is_short(draft)
   draft.scale_to(limit)
   proof fits_unless_someone_is_short(draft)
-  if not draft.problems().is_empty() { fail BudgetError.scaled_too_low }
-  self = Budget.of(draft)
+  problems = draft.problems()
+  if problems.is_empty() { self = Budget.of(draft) }
+  problems
 }
 
 // Takes a new build's totals if they fit. Otherwise it returns every reason why they don't.

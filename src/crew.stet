@@ -7,7 +7,7 @@ import server/verbs { Verbs }
 import ./access { Viewer }
 import ./budget { BudgetError, SizeLimit }
 import ./consistency { all_are_consistent, excuses_carry_over, is_consistent, saved_show }
-import ./draft { Transfer }
+import ./draft { Problem, Transfer }
 import ./intake { agrees }
 import ./ledger
 import ./receipts
@@ -102,6 +102,7 @@ fn transfer(caller: SignedIn<Text>, request: Request, show: Str, wanted: Transfe
 }
 
 data NewLimit is Json { limit: SizeLimit, scale: Bool = false }
+data ScalingRefusal is Json { error: Text, message: Text, problems: List<Problem> }
 
 fn change_limit(
   caller: SignedIn<Text>,
@@ -113,7 +114,15 @@ fn change_limit(
     var edited = access.organizer_for(state, caller, show).show
     wanted = body.read()
     if wanted.scale {
-      edited.budget.scale_to(wanted.limit) catch e { fail refusal(e) }
+      problems = edited.budget.scale_to(wanted.limit)
+      if not problems.is_empty() {
+        message = "scaling would take bytes that are in use"
+        return http.json(409, json.encode(ScalingRefusal {
+          error: "too_few_spare",
+          message,
+          problems,
+        }))
+      }
     } else {
       edited.budget.change_limit(wanted.limit) catch e { fail refusal(e) }
     }
@@ -134,7 +143,5 @@ pub fn refusal(reason: BudgetError) -> error.Error {
     :is_charged => error.conflict("the last build has scenes of theirs", code: "owns_scenes")
     :same_sides => error.bad_request("from and to must differ")
     :too_few_spare(spare) => error.conflict("only {spare} bytes are spare", code: "too_few_spare")
-    :scaled_too_low =>
-      error.conflict("scaling would take bytes that are in use", code: "too_few_spare")
   }
 }

@@ -190,7 +190,9 @@ pub fn Totals.pass_holds_to_reserve(edit self, member: Str) {
   require @charge(member).bytes == 0
   claim @are_passed_on_from(old self, member)
 
-  if @charges.swap_remove(member) is some(charge) { @reserve_held += charge.held }
+  // The others keep their order, which is that of a refusal's problems.
+  @reserve_held += @charge(member).held
+  @charges.retain((name, _) => name != member)
 }
 
 // The total that the charges and the overhead add up to is the size of all that's reachable.
