@@ -154,6 +154,25 @@ pub fn Budget.scale_to(edit self, limit: SizeLimit) -> List<Problem> {
   claim identical(@totals, old @totals)
   claim every name: Text { @allowances.has(name) == (old @allowances).has(name) }
 
+  // A refusal names exactly those who would be short, with what they use and would be left.
+  claim every problem in result {
+    match problem {
+      :over_limit(over) =>
+        over.needed == was.totals.reachable and over.allowed == limit and over.needed > limit
+      :over_reserve(over) => was.would_be_short(:reserve, limit, over.needed, over.allowed)
+      :over_allowance(over) =>
+        was.would_be_short(:member(over.member), limit, over.needed, over.allowed)
+    }
+  }
+
+  claim was.totals.reachable <= limit or result.first() is some(:over_limit(_))
+  claim was.totals.used(:reserve) <= was.scaled(:reserve, limit)
+    or any problem in result { problem is :over_reserve(_) }
+  claim every member, charge in was.totals.charges {
+    charge.used() <= was.scaled(:member(member), limit)
+      or any problem in result { problem is :over_allowance(over) and over.member == member }
+  }
+
   // The present limit changes nothing, and a higher one takes no byte from anyone.
   claim if limit == old @limit { result.is_empty() and self == old self }
   claim if limit >= old @limit {

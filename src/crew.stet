@@ -111,24 +111,40 @@ fn change_limit(
   body: http.Later<NewLimit>,
 ) -> Response {
   receipts.write(request, caller, (state, _) => {
-    var edited = access.organizer_for(state, caller, show).show
-    wanted = body.read()
-    if wanted.scale {
-      problems = edited.budget.scale_to(wanted.limit)
-      if not problems.is_empty() {
-        message = "scaling would take bytes that are in use"
-        return http.json(409, json.encode(ScalingRefusal {
-          error: "too_few_spare",
-          message,
-          problems,
-        }))
-      }
-    } else {
-      edited.budget.change_limit(wanted.limit) catch e { fail refusal(e) }
-    }
-
-    save(edit state, show, edited, 200)
+    viewer = access.organizer_for(state, caller, show)
+    save_with_limit(edit state, show, viewer, body.read())
   })
+}
+
+fn save_with_limit(edit state: State, id: Str, viewer: Viewer, wanted: NewLimit) -> Response {
+  proved require viewer.is_for(state, id)
+  claim identical(state, State { ..old state, shows: state.shows })
+    and state.shows.differs_only_at(old state.shows, id)
+  claim if fails or result.status != 200 { identical(state.shows, old state.shows) }
+  claim saved_show(state, id) is some(show)
+    and identical(show, Show { ..viewer.show, budget: show.budget })
+    and identical(show.budget.totals, viewer.show.budget.totals)
+    and show.budget.keeps_bytes_used_in(viewer.show.budget)
+  claim if all_are_consistent(old state) {
+    all_are_consistent(state) and excuses_carry_over(old state, state)
+  }
+
+  var edited = copy viewer.show
+  if wanted.scale {
+    problems = edited.budget.scale_to(wanted.limit)
+    if not problems.is_empty() {
+      message = "scaling would take bytes that are in use"
+      return http.json(409, json.encode(ScalingRefusal {
+        error: "too_few_spare",
+        message,
+        problems,
+      }))
+    }
+  } else {
+    edited.budget.change_limit(wanted.limit) catch e { fail refusal(e) }
+  }
+
+  save(edit state, id, edited, 200)
 }
 
 fn save(edit state: State, id: Str, show: Show, status: http.Success) -> Response {

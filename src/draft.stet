@@ -81,6 +81,16 @@ pub spec fn Draft.scaled(self, holder: Holder, limit: Int) -> Int {
   }
 }
 
+pub spec fn Draft.would_be_short(
+  self,
+  holder: Holder,
+  limit: Int,
+  needed: Int,
+  allowed: Int,
+) -> Bool {
+  needed == @totals.used(holder) and allowed == @scaled(holder, limit) and needed > allowed
+}
+
 // Each member keeps their fraction of the limit, rounded down, and the reserve gets the rest.
 pub fn Draft.scale_to(edit self, limit: SizeLimit) {
   claim never panics
@@ -213,6 +223,21 @@ pub fn Draft.problems(self) -> List<Problem> {
     charge.used() <= (@allowances.get(member) else 0)
       or any problem in result { problem is :over_allowance(over) and over.member == member }
   }
+
+  // So are the limit and the reserve, and the limit comes first.
+  claim every problem in result {
+    match problem {
+      :over_limit(over) =>
+        over.needed == @totals.reachable and over.allowed == @limit and over.needed > over.allowed
+      :over_reserve(over) => over.needed == @totals.used(:reserve)
+        and over.allowed == @reserve
+        and over.needed > over.allowed
+      :over_allowance(_) => true
+    }
+  }
+
+  claim @totals.reachable <= @limit or result.first() is some(:over_limit(_))
+  claim @totals.used(:reserve) <= @reserve or any problem in result { problem is :over_reserve(_) }
 
   var problems = List<Problem>()
   if @totals.reachable > @limit {

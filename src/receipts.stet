@@ -65,8 +65,14 @@ pub fn find(state: State, upload: KeyedUpload, now: Moment) -> Receipt? {
 }
 
 pub fn check_unused(state: State, key: Key?, now: Moment) {
+  claim if succeeds {
+    every upload: KeyedUpload {
+      if key == upload.0 and state.receipts.row(upload) is some(receipt) { receipt.until <= now }
+    }
+  }
+
   sent = key else return
-  if state.receipts.all().under(sent).values().any(receipt => now < receipt.until) {
+  if state.receipts.all().under(sent).keys().any(upload => find(state, upload, now) is not none) {
     fail error.new_with_cause(
       409,
       "this key was already used for a different request",

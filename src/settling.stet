@@ -86,6 +86,11 @@ fn save_if_it_fits(
       and saved_build(state, id).build == new.build
       and state.pending.row(id) is none)
 
+  // The upload that it settles counts as accepted for a day.
+  claim if succeeds and result.status == 201 and viewer.show.last_refused is some(upload) {
+    state.receipts.row(upload)?.until == now + 24h
+  }
+
   var show = copy viewer.show
   verdict = intake.settle(edit show, viewer.last_build(state), new, transfers) catch e {
     fail crew.refusal(e)

@@ -7,10 +7,11 @@ import server/verbs { Verbs }
 import ./access
 import ./budget { Budget, SizeLimit }
 import ./build { Build }
+import ./consistency { all_are_consistent, excuses_carry_over, is_consistent }
 import ./intake { agrees }
 import ./receipts
 import ./report { Report }
-import ./state { database, Accepted, Show, ShowName }
+import ./state { database, Accepted, Show, ShowName, State }
 
 pub fn add_routes(edit router: http.Router<Text>) {
   router.write("POST /shows", create)
@@ -25,22 +26,24 @@ data NewShow is Json { name: ShowName, limit: SizeLimit }
 fn create(caller: SignedIn<Text>, request: Request, new: NewShow) -> Response {
   receipts.write(request, caller, (state, tx) => {
     organizer = tx.members.get(tx.user_id) else panic("accounts are never deleted")
-    var show = Show {
-      name: new.name,
-      organizer: organizer.id,
-      accounts: Map(),
-      budget: Budget(new.limit),
-    }
-
-    show.add_member(organizer.name, organizer.id) catch _ { panic("a new show has no members") }
-
-    // The proof of `State.rules` needs this.
-    prove agrees(show, Accepted { build: Build.empty(), lines: [] })
-
-    id = tx.new_id()
-    state.shows.insert(id, Private(id, show))
-    Created(report.of(id, show)).respond()
+    Created(save_new(edit state, tx.new_id(), new, organizer.name, organizer.id)).respond()
   })
+}
+
+fn save_new(edit state: State, id: Str, new: NewShow, organizer: Str, account: Str) -> Report {
+  claim if all_are_consistent(old state) {
+    all_are_consistent(state) and excuses_carry_over(old state, state)
+  }
+
+  claim (old state).shows.row(id) is none and state.shows.differs_only_at(old state.shows, id)
+
+  var show = Show { name: new.name, organizer: account, accounts: Map(), budget: Budget(new.limit) }
+  show.add_member(organizer, account) catch _ { panic("a new show has no members") }
+  prove agrees(show, Accepted { build: Build.empty(), lines: [] })
+
+  state.shows.insert(id, Private(id, show))
+  prove if all_are_consistent(old state) { is_consistent(state, id) }
+  report.of(id, show)
 }
 
 type PageSize = Int where 1 <= it <= 200

@@ -141,6 +141,7 @@ fn keep_if_over_budget(
 
   // It changes the pending build, and nothing else.
   claim identical(state.builds, old state.builds)
+    and identical(state.receipts, old state.receipts)
     and state.shows.differs_only_at(old state.shows, id)
   claim saved_show(state, id) is some(show) and identical(show, Show {
     ..viewer.show,
