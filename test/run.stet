@@ -4,15 +4,25 @@ import json { Json }
 import settings
 import unix
 import web
-import ./helpers { Joined, refused_upload, start, verify }
+import ./helpers { Joined, refusal, refused_upload, start, verify }
 
 data Login is Json { name: Text, password: Text }
 data Member { allowance: Int, charged: Int, excused: Int, held: Int }
 data Reserve { held: Int }
-data Report is Json { id: Text, reachable: Int, reserve: Reserve, members: List<Member> }
+
+data Report is Json {
+  id: Text,
+  build: Int,
+  reachable: Int,
+  reserve: Reserve,
+  members: List<Member>,
+}
+
 data Transfer { from: Text?, to: Text?, bytes: Int }
 data Forecast is Json { reachable: Int, plan: List<Transfer>? }
 data Settlement is Json { pending: Int, transfers: List<Transfer> }
+data Problem { needed: Int }
+data Problems is Json { problems: List<Problem> }
 data Saving is Json { frees: Int }
 data SceneList is Json { scenes: List<Saving> }
 data Piece { name: Text, size: Int, refs: List<Text> = [] }
@@ -101,6 +111,12 @@ fn main() {
   shared = api.post_json<Report>("/shows/{id}/builds", largest_build(member_count))
   verify(shared.reachable == limit, "the reachable bytes")
   verify(shared.members.all(member => member.charged == limit / member_count), "the even split")
+  cut = web.Request { method: "POST", body: :json(`{"limit":1,"scale":true}`) }
+  :response(too_low) = api.send("/shows/{id}/limit", cut) else panic("there was no reply")
+  verify(
+    json.decode<Problems>(too_low.body).problems.size == 1 + member_count,
+    "who would be short",
+  )
   verify(api.get_json<PieceList>("/shows/{id}/pieces?limit=1000").pieces.size == 1000, "a page")
   verify(
     api.get_json<SceneList>("/shows/{id}/scenes").scenes.all(scene => scene.frees == 0),
@@ -148,7 +164,8 @@ fn main() {
 
   // With new names, no piece is excused, so the plan takes bytes from everyone else.
   renamed = largest_build(1).replace("piece0", "piece1")
-  verify(refused_upload(api, id, renamed).pending == 2, "the next pending number")
+  keyed = web.Request { method: "POST", headers: [("idempotency-key", "k1")], body: :json(renamed) }
+  verify(refusal(api.send("/shows/{id}/builds", keyed)).pending == 2, "the next pending number")
   transfers = api.get_json<Forecast>("/shows/{id}/pending").plan else panic("there's no plan")
   verify(transfers.size == member_count - 1, "the plan's size")
   settled = api.post_json<Report>("/shows/{id}/pending/accept", json.encode(Settlement {
@@ -157,6 +174,9 @@ fn main() {
   }))
 
   verify(settled.members[0].charged == limit, "the settled charge")
+  repeat = api.request("/shows/{id}/builds", keyed)
+  verify(json.decode<Report>(repeat.body) == settled, "the repeat of the settled upload")
+  verify(refusal(api.send("/shows/{id}/builds?dry=1", keyed)).error == "unknown_name", "the query")
 
   // On Windows, :term is a kill.
   stopped = exec.stop(server, :term, 10s)
