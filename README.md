@@ -63,15 +63,21 @@ curl -s "$show/saving?scene=tunnel" -H "$bo"
 | `GET /shows/:show/pending/pieces`, `/pending/scenes`, `/pending/saving` | member | As for the accepted build, with `pending` in place of `build` |
 | `POST /shows/:show/builds` | build machine, organizer | Takes a whole build, as above, and returns the report |
 | `POST /shows/:show/transfers` | organizer | Takes `{from, to, bytes}`, and moves spare bytes. A side that's left out is the reserve |
-| `POST /shows/:show/limit` | organizer | Takes `{limit, scale}`, and returns the report. `scale` is false if it's left out. If a member or the reserve would have less than they use, it gets 409 `too_few_spare` |
+| `POST /shows/:show/limit` | organizer | Takes `{limit, scale}`, and returns the report. `scale` is false if it's left out. If a member or the reserve would have less than they use, it gets 409 `too_few_spare`, which for a scaling has `problems` |
 | `POST /shows/:show/pending/accept` | organizer | Takes `{pending, transfers}`, makes up to 100 transfers of what's spare in the forecast, accepts the build, and returns the report |
 | `POST /shows/:show/members`, `DELETE /shows/:show/members/:name` | organizer | Adds the account `{name}`, or removes a member |
 | `POST` or `GET /shows/:show/keys`, `DELETE /shows/:show/keys/:key` | organizer | Makes a build machine's `key` from `{label, password}`, lists keys, or revokes one by its id. The password is only needed ten minutes after logging in |
 | `DELETE /shows/:show` | organizer | Deletes the show, its builds and its keys |
 
-An error is `{error, message}`, with a `field` if one is at fault. A build that doesn't fit gets 409 `over_budget`, its `pending` number and its `problems`. Each problem has `needed`, `allowed` and a `kind`, which is `over_limit`, `over_reserve`, or `over_allowance` with a `member`. For those two, `needed` includes what's held. Without a pending build, the routes under `/pending` give 404 `no_pending_build`. Settling by any other number than its own gets 409 `stale_pending`.
+An error is `{error, message}`, with a `field` if one is at fault. A build that doesn't fit gets 409 `over_budget`, its `pending` number and its `problems`. Each problem has `needed`, `allowed` and a `kind`, which is `over_limit`, `over_reserve`, or `over_allowance` with a `member`. For those two, `needed` includes what's held. A refused scaling has the same `problems`, where `needed` is what's used in the accepted build, and `allowed` is what the scaling would leave. Without a pending build, the routes under `/pending` give 404 `no_pending_build`. Settling by any other number than its own gets 409 `stale_pending`.
 
-A write to a show that repeats an `idempotency-key` header isn't done twice, but a refused one runs again. So each retry of an over-budget upload takes a new pending number. That refusal has an `x-partly-done` header, since it saved the pending build.
+On `/shows` and every route under it, a name in the query that the route doesn't take gets 400 `unknown_name`, with that name as the `field`, as one in a body does.
+
+A write to a show that repeats an `idempotency-key` header isn't done twice, and another request under that key gets 409 `key_reused`. That has two limits:
+- **It lasts for a day.** A later repeat runs again.
+- **It's for the same sender,** which is one account, or one build machine's key. An upload that's repeated with a new machine's key makes a second build.
+
+A refused write runs again, so each retry of an over-budget upload takes a new pending number. That refusal has an `x-partly-done` header, since it saved the pending build. Once the organizer settles that pending build, its upload counts as accepted: for a day after the settlement, a repeat changes nothing, and gets 201 with the settlement's report.
 
 A build may have 10,000 pieces, 200 scenes and 200,000 references in 8 MiB, with names of up to 500 bytes. A size or a limit is at most 4 GiB. A show may have 32 members, and an organizer 20 shows. A build in which 32 members share 10,000 pieces keeps about 35 MB of the server's memory, and takes about 160 MB to upload. Holds can double both. A pending build is kept without its shares, so each forecast, pending piece list or settlement works them out again, as an upload does.
 
@@ -82,7 +88,7 @@ A build may have 10,000 pieces, 200 scenes and 200,000 references in 8 MiB, with
 These hold for any build, with or without cycles. They're proved of the code that works out each answer, and not of the routes that call it (see "Only tested").
 - **Charges** (src/ledger.stet). A member is charged only for pieces that their scenes reach and the common code doesn't, and pays an even share of each, rounded up or down.
 - **Quotes** (src/savings.stet). A quote has exactly the pieces that only the dropped scenes need, and its bytes are what the program would shrink by.
-- **Fitting** (src/budget.stet, src/draft.stet). A build's totals are accepted exactly when the overhead and its holds fit the reserve, and each member's unexcused and held bytes fit their allowance. They then fit the limit too, so the limit alone never refuses a build. A refusal names just the members who are over.
+- **Fitting** (src/budget.stet, src/draft.stet). A build's totals are accepted exactly when the overhead and its holds fit the reserve, and each member's unexcused and held bytes fit their allowance. They then fit the limit too, so the limit alone never refuses a build. A refusal names just the members who are over, and the reserve or the limit if the build is over those, each with what's needed and allowed.
 - **Room** (src/intake.stet). A member whose own changes fit their spare bytes is never named in a refusal, in the build where someone leaves or in any later one. If that's so of every member, only the reserve can refuse the build. A member's own changes are these:
   - Starting to use a piece costs their full share of it, and a piece that grows costs their share of the growth. Both are split among those who use it now, so they can cost more if someone leaves it in that same build.
   - A piece that shrinks gives back their share of the difference, as if its users had stayed the same, but no more than their unexcused charge for it.
@@ -91,11 +97,12 @@ These hold for any build, with or without cycles. They're proved of the code tha
 - **Excuses** (src/ledger.stet, src/ceiling.stet). While a member keeps using a piece, their unexcused charge for it rises only by their share of its growth. It falls by their share of any shrinking, or to their new share if newcomers make that smaller. Just the rest of their charge is excused. Nothing is excused on a piece that's new to them, and an excuse doesn't grow by a byte unless a member or the common code leaves that piece.
 - **Holds** (src/ledger.stet, src/holds.stet, src/cover.stet). A piece's holds add up to its excuses, and those who leave it always give up enough for that. They rise and are released as NOTES.md says, though that ties go in byte order with the reserve last is only tested. A build never holds more against anyone for a piece than it took from their allowance before.
 - **Transfers** (src/budget.stet). The allowances and the reserve always add up to the limit. A transfer of spare bytes is accepted, and moves just the bytes asked for.
-- **A new limit** (src/budget.stet, src/draft.stet). The allowances and the reserve then add up to exactly the new limit. Without `scale`, only the reserve's allowance changes. With it, each member's is multiplied by the new limit, divided by the old one and rounded down. Either is refused exactly when a member or the reserve would have less than they use, and then nothing changes. The present limit changes nothing, and a higher one is never refused and takes no byte from anyone.
+- **A new limit** (src/budget.stet, src/draft.stet). The allowances and the reserve then add up to exactly the new limit. Without `scale`, only the reserve's allowance changes. With it, each member's is multiplied by the new limit, divided by the old one and rounded down. Either is refused exactly when a member or the reserve would have less than they use, and then nothing changes. A refused scaling names exactly those who would be short, with what they use and what they'd be left, and begins with the limit if the accepted build is larger than it. The present limit changes nothing, and a higher one is never refused and takes no byte from anyone.
 - **Forecasts** (src/intake.stet). A build is refused with just its forecast's problems, or accepted with just its forecast's allowances and totals.
 - **Plans** (src/plan.stet, src/intake.stet). A forecast has a plan exactly when it's within the limit. Its transfers leave nobody short, and give nobody a byte more than they lack. Settling the same build with them works, if nothing has changed since. That they move only spare bytes is checked on every call, so a mistake there would fail the forecast. Their order, and that there are no more than a settlement may have, are only tested.
 - **Settling** (src/intake.stet, src/settling.stet). It works exactly when each transfer moves only what's spare in the forecast after those before it, and nobody is left short. The show then has the forecast's totals, with just those bytes moved, and the pending build is the accepted one. Otherwise nothing changes. That it's refused if another build has replaced the one that the organizer named is only tested.
-- **Keeping a refused build** (src/uploads.stet) gives it the next pending number, and changes nothing else about the show or its accepted build.
+- **Keeping a refused build** (src/uploads.stet) gives it the next pending number, and remembers the key that it's given. It changes nothing else about the show or its accepted build.
+- **Settled keys** (src/settling.stet, src/receipts.stet). Settling a build that was kept with a key saves a receipt for a day, and the check on a key never passes while it has one. That the routes make that check, and what a repeat is told, are only tested.
 
 For every route that saves, including any that's added later (`State.rules`, src/consistency.stet):
 - A show's saved totals are the sums of its pieces' saved shares, and those are the right shares for its accepted build. Each scene's owner has an allowance, in the pending build too. A pending build is saved exactly when the show says that it has one, and a deleted show leaves neither build.
@@ -123,13 +130,16 @@ Only `POST /shows/:show/limit` can call the code that changes a budget's limit, 
 ### Checked at run time, on every change
 - Only the organizer changes a show, apart from its own build machine's uploads, which can't change its limit or allowances.
 - A pending build changes only along with its number, and an accepted one along with its number or a removal. So a new limit leaves both builds and their quotes alone.
+- An accepted or settled upload's receipt isn't replaced or removed within its day.
 - Those who have an allowance are those who may see the show, and an organizer has at most 20 shows.
 
 ### Only tested
 - That the routes act on the build, transfers or limit that was sent, scale only when asked to, and save and send the answers that were worked out. The server is compared with a plain model over random series of builds, odd bytes, holds, forecasts, plans, settlements and changes of limit included.
-- The `build` and `pending` numbers in reports, piece lists and quotes, the figures in `over_limit` and `over_reserve` problems, and the reserve's negative `spare` in a forecast.
+- The `build` and `pending` numbers in reports, piece lists and quotes, the order of problems after `over_limit`, and the reserve's negative `spare` in a forecast.
 - That an upload which is refused for any other reason saves nothing, that a removal ends a pending build only if the member owns one of its scenes and is never stopped by it, and the order of a settlement's checks.
-- That data saved before there were pending builds still opens (test/old_data.stet).
+- That data saved before there were pending builds, or before they kept their keys, still opens (test/old_data.stet, test/old_pending.stet).
+- That a repeat of an accepted or settled upload gets its first reply and changes nothing, through restarts, races with the settlement and later changes to the show, and that no other write can have its key. Random series of keyed writes are compared with a model.
+- That no route under `/shows` ignores a name in its query. The test covers any route that's added later.
 - That nothing acknowledged is lost or done twice through crashes, disk faults and simultaneous requests.
 - That no route at all tells an outsider or a removed member about a show, and that a key stops working when it's revoked or its show is deleted.
 - That any account can be added to a show and removed from it, whatever its name, and that holds don't stop a removal.

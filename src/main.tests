@@ -1427,6 +1427,19 @@ test "a refused upload runs again if another's pending build was settled" with s
   })
 }
 
+test "a repeat runs again from another build machine's key, or after a day" with scenarios {
+  with_server(() => {
+    (ann, machine, show) = start_with_a_machine()
+    (farm, rack) = (under_key(machine, "k1"), under_key(add_machine(ann, show, "rack").0, "k1"))
+    expect upload(farm, show, anns_piece(50)).int_at("build") == 1
+    expect upload(rack, show, anns_piece(50)).int_at("build") == 2
+    wait(24h - 1m)
+    expect upload(farm, show, anns_piece(50)).int_at("build") == 1
+    wait(2m)
+    expect upload(farm, show, anns_piece(50)).int_at("build") == 3
+  })
+}
+
 test "a settled upload's day starts at the settlement, and its receipt is then removed"
     with scenarios {
   with_server(() => {
