@@ -31,18 +31,33 @@ data NewMember is Json { name: Text }
 
 fn add_member(caller: SignedIn<Text>, request: Request, show: Str, new: NewMember) -> Response {
   receipts.write(request, caller, (state, tx) => {
-    var edited = access.organizer_for(state, caller, show).show
+    viewer = access.organizer_for(state, caller, show)
 
     // `by_name` would take a name with an @ for an unconfirmed address. Here it's only a handle.
     account = tx.members.any_by_name(new.name)
       else fail error.conflict("nobody has joined by that name", code: "no_such_account")
-    edited.add_member(account.name, account.id) catch e { fail refusal(e) }
-    if edited.accounts.size > max_members {
-      fail error.conflict("a show may have at most {max_members} members", code: "too_many_members")
-    }
-
-    save(edit state, show, edited, 201)
+    save_with(edit state, show, viewer, account.name, account.id)
   })
+}
+
+fn save_with(edit state: State, id: Str, viewer: Viewer, name: Str, account: Str) -> Response {
+  proved require viewer.is_for(state, id)
+  claim if all_are_consistent(old state) {
+    all_are_consistent(state) and excuses_carry_over(old state, state)
+  }
+
+  claim state.shows.differs_only_at(old state.shows, id)
+  claim saved_show(state, id) is some(show)
+    and show.has_terms_of(viewer.show)
+    and show.budget.keeps_bytes_used_in(viewer.show.budget)
+
+  var edited = copy viewer.show
+  edited.add_member(name, account) catch e { fail refusal(e) }
+  if edited.accounts.size > max_members {
+    fail error.conflict("a show may have at most {max_members} members", code: "too_many_members")
+  }
+
+  save(edit state, id, edited, 201)
 }
 
 fn remove_member(caller: SignedIn<Text>, request: Request, show: Str, name: Str) -> Response {
