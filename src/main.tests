@@ -16,6 +16,11 @@ fn sign_up(name: Str) -> TestClient {
   as_user(name).with_login(anonymous().post("/join", "name={name}&password={name}+password", :form))
 }
 
+fn log_in(name: Str) -> TestClient {
+  as_user(name)
+    .with_login(anonymous().post("/login", "name={name}&password={name}+password", :form))
+}
+
 test "a show needs an account, a name and a positive limit" with scenarios {
   with_server(() => {
     ann = sign_up("ann")
@@ -62,18 +67,33 @@ fn give(organizer: TestClient, show: Str, member: Str, bytes: Int) -> Reply {
   organizer.post("{show}/transfers", json.object().put("to", member).put("bytes", bytes).finish())
 }
 
-// Ann organizes a show of 1,000 bytes, of which she and Bo have 400 each.
-fn start_show() -> (TestClient, TestClient, Text) {
-  (ann, bo) = (sign_up("ann"), sign_up("bo"))
-  show = create_show(ann, 1000)
-  expect add_member(ann, show, "bo").status() == 201
-  for name in ["ann", "bo"] { expect give(ann, show, name, 400).status() == 200 }
-  (ann, bo, show)
+// Adds these accounts to Ann's show, with their allowances.
+fn add_members(ann: TestClient, show: Str, allowances: [(Str, Int)]) {
+  for (name, bytes) in allowances {
+    if name != "ann" { expect add_member(ann, show, name).status() == 201 }
+    if bytes > 0 { expect give(ann, show, name, bytes).status() == 200 }
+  }
+}
+
+// Returns the organizer, Ann, and the path of a new show whose members have these allowances.
+fn start_show(
+  limit: Int = 1000,
+  allowances: [(Str, Int)] = [("ann", 400), ("bo", 400)],
+) -> (TestClient, Text) {
+  ann = sign_up("ann")
+  for (name, _) in allowances {
+    if name != "ann" { _ = sign_up(name) }
+  }
+
+  show = create_show(ann, limit)
+  add_members(ann, show, allowances)
+  (ann, show)
 }
 
 test "the organizer adds and removes members" with scenarios {
   with_server(() => {
-    (ann, bo, show) = start_show()
+    (ann, show) = start_show()
+    bo = log_in("bo")
     expect bo.get("/shows").text_at("shows.0.name") == "Nebula"
     expect add_member(ann, show, "BO").text_at("error") == "already_a_member"
     expect add_member(ann, show, "nobody").text_at("error") == "no_such_account"
@@ -125,7 +145,8 @@ test "a show may have 32 members, and no more" with scenarios {
 
 test "only the organizer reassigns bytes, and only those that are there" with scenarios {
   with_server(() => {
-    (ann, bo, show) = start_show()
+    (ann, show) = start_show()
+    bo = log_in("bo")
     moved = ann.post("{show}/transfers", `{"from":"bo","to":"ann","bytes":150}`)
     expect moved.int_at("members.0.allowance") == 550 and moved.int_at("members.1.allowance") == 250
     expect ann.post("{show}/transfers", `{"from":"ann","bytes":50}`).int_at("reserve.spare") == 250
@@ -140,7 +161,7 @@ test "only the organizer reassigns bytes, and only those that are there" with sc
 
 test "two transfers can't both take the same spare bytes" with scenarios {
   with_server(() => {
-    (ann, _, show) = start_show()
+    (ann, show) = start_show()
     statuses = simulate(
       only: [],
       () => tasks.map_index(2, i => give(ann, show, ["ann", "bo"][i], 150).status()),
@@ -170,7 +191,8 @@ fn upload(client: TestClient, show: Str, sent: Manifest) -> Reply {
 
 test "a build that fits is charged, and one that doesn't is only pending" with scenarios {
   with_server(() => {
-    (ann, bo, show) = start_show()
+    (ann, show) = start_show()
+    bo = log_in("bo")
     accepted = upload(ann, show, sample_build(70, 20))
     expect accepted.status() == 201 and accepted.int_at("reachable") == 740
     expect accepted.int_at("reserve.overhead") == 50
@@ -189,7 +211,7 @@ test "a build that fits is charged, and one that doesn't is only pending" with s
 
 test "a faulty manifest's refusal names the field" with scenarios {
   with_server(() => {
-    (ann, _, show) = start_show()
+    (ann, show) = start_show()
     dangling = upload(ann, show, manifest([piece("a", 1, "b")], []))
     expect dangling.status() == 400 and dangling.text_at("field") == "pieces[0].refs[0]"
     twins = upload(ann, show, manifest([piece("a", 1), piece("a", 1)], []))
@@ -203,7 +225,7 @@ test "a faulty manifest's refusal names the field" with scenarios {
 
 test "a member isn't refused when another stops sharing, even after a crash" with scenarios {
   with_server(() => {
-    (ann, _, show) = start_show()
+    (ann, show) = start_show()
     expect upload(ann, show, sample_build(70, 20)).status() == 201
     alone = upload(ann, show, sample_build(70, 20, bo_shares: false))
     expect alone.json_at("members.0")
@@ -220,29 +242,13 @@ test "a member isn't refused when another stops sharing, even after a crash" wit
 test "a member keeps her room in the build where another leaves, and not a byte more"
     with scenarios {
   with_server(() => {
-    (ann, _, show) = start_show()
+    (ann, show) = start_show()
     expect upload(ann, show, sample_build(70, 20)).status() == 201
     expect upload(ann, show, sample_build(101, 20, bo_shares: false)).json_at("problems")
       == `[{"kind":"over_allowance","member":"ann","needed":401,"allowed":400}]`
     expect upload(ann, show, sample_build(100, 20, bo_shares: false)).int_at("members.0.excused")
       == 300
   })
-}
-
-// Returns the organizer, Ann, and the path of a new show whose members have these allowances.
-fn show_with(limit: Int, allowances: [(Str, Int)]) -> (TestClient, Text) {
-  ann = sign_up("ann")
-  show = create_show(ann, limit)
-  for (name, bytes) in allowances {
-    if name != "ann" {
-      _ = sign_up(name)
-      expect add_member(ann, show, name).status() == 201
-    }
-
-    if bytes > 0 { expect give(ann, show, name, bytes).status() == 200 }
-  }
-
-  (ann, show)
 }
 
 // A build in which each piece has a name, a size and its users, among whom "common" is the common
@@ -264,7 +270,7 @@ fn used(uses: [(Str, Int, Str)]) -> Manifest {
 
 test "a leaver can't spend the bytes that another member is excused" with scenarios {
   with_server(() => {
-    (ann, show) = show_with(1000, [("ann", 300), ("bo", 300), ("cy", 400)])
+    (ann, show) = start_show(1000, [("ann", 300), ("bo", 300), ("cy", 400)])
     expect upload(ann, show, used([("n", 600, "ann bo")])).status() == 201
     refused = upload(ann, show, used([("n", 600, "ann"), ("tune", 300, "bo")]))
     expect refused.status() == 409 and refused.text_at("error") == "over_budget"
@@ -289,7 +295,7 @@ fn move_bytes(organizer: TestClient, show: Str, from: Str, to: Str, bytes: Int) 
 test "a leaver's hold can't be moved, outlasts a restart, and keeps others' spare bytes real"
     with scenarios {
   with_server(() => {
-    (ann, show) = show_with(1000, [("ann", 300), ("bo", 300), ("cy", 400)])
+    (ann, show) = start_show(1000, [("ann", 300), ("bo", 300), ("cy", 400)])
     expect upload(ann, show, used([("n", 600, "ann bo")])).status() == 201
     expect upload(ann, show, used([("n", 600, "ann")])).status() == 201
     for _ in 0..2 {
@@ -307,7 +313,7 @@ test "a leaver's hold can't be moved, outlasts a restart, and keeps others' spar
 
 test "the reserve is held for a piece that the common code leaves" with scenarios {
   with_server(() => {
-    (ann, show) = show_with(1000, [("ann", 0), ("bo", 900)])
+    (ann, show) = start_show(1000, [("ann", 0), ("bo", 900)])
     expect upload(ann, show, used([("p", 100, "common ann")])).status() == 201
     expect upload(ann, show, used([("p", 100, "ann")])).json_at("reserve")
       == `{"allowance":100,"overhead":0,"held":100,"spare":0}`
@@ -319,7 +325,7 @@ test "the reserve is held for a piece that the common code leaves" with scenario
 
 test "growth costs the same, whether it comes as someone leaves or afterward" with scenarios {
   with_server(() => {
-    (ann, show) = show_with(2000, [("ann", 1000), ("bo", 1000)])
+    (ann, show) = start_show(2000, [("ann", 1000), ("bo", 1000)])
     expect upload(ann, show, used([("n", 100, "ann bo")])).status() == 201
     if each(false, true) {
       expect upload(ann, show, used([("n", 100, "ann")])).status() == 201
@@ -333,7 +339,7 @@ test "growth costs the same, whether it comes as someone leaves or afterward" wi
 
 test "the organizer can move all of an excused member's spare bytes" with scenarios {
   with_server(() => {
-    (ann, show) = show_with(1300, [("ann", 1000), ("bo", 300)])
+    (ann, show) = start_show(1300, [("ann", 1000), ("bo", 300)])
     expect upload(ann, show, used([("n", 600, "ann bo")])).status() == 201
     expect upload(ann, show, used([("n", 600, "ann")])).int_at("members.0.spare") == 700
     expect move_bytes(ann, show, "ann", "bo", 701).text_at("error") == "too_few_spare"
@@ -344,7 +350,7 @@ test "the organizer can move all of an excused member's spare bytes" with scenar
 
 // The limit is 1,000. Ann has 300 and Bo 500, and Bo has left the piece of 600 that they shared.
 fn start_with_a_leaver() -> (TestClient, Text) {
-  (ann, show) = show_with(1000, [("ann", 300), ("bo", 500)])
+  (ann, show) = start_show(1000, [("ann", 300), ("bo", 500)])
   expect upload(ann, show, used([("n", 600, "ann bo")])).status() == 201
   expect upload(ann, show, used([("n", 600, "ann")])).status() == 201
   (ann, show)
@@ -392,7 +398,7 @@ fn held_on_first_piece(member: TestClient, show: Str) -> Text {
 
 // Ann, Bo and Cy have 400 each and shared a piece of 600, which Bo and Cy have left.
 fn start_with_two_leavers() -> (TestClient, Text) {
-  (ann, show) = show_with(1200, [("ann", 400), ("bo", 400), ("cy", 400)])
+  (ann, show) = start_show(1200, [("ann", 400), ("bo", 400), ("cy", 400)])
   expect upload(ann, show, used([("n", 600, "ann bo cy")])).status() == 201
   expect upload(ann, show, used([("n", 600, "ann")])).status() == 201
   expect held_on_first_piece(ann, show)
@@ -403,7 +409,7 @@ fn start_with_two_leavers() -> (TestClient, Text) {
 test "a piece that grows as the common code leaves it has to fit its user's allowance"
     with scenarios {
   with_server(() => {
-    (ann, show) = show_with(4096, [("ann", 100), ("bo", 1500)])
+    (ann, show) = start_show(4096, [("ann", 100), ("bo", 1500)])
     expect upload(ann, show, used([("n", 1, "common ann")])).status() == 201
     refused = upload(ann, show, used([("n", 3000, "ann")]))
     expect refused.status() == 409
@@ -445,7 +451,7 @@ test "a removed member's hold joins the reserve's, and leaves the others alone" 
 
 test "an upload and a transfer can't both take the same spare bytes" with scenarios {
   with_server(() => {
-    (ann, _, show) = start_show()
+    (ann, show) = start_show()
     statuses = simulate(only: [], () => tasks.map_index(2, i => {
       reply = if i == 0 {
         upload(ann, show, sample_build(100, 0))
@@ -462,7 +468,7 @@ test "an upload and a transfer can't both take the same spare bytes" with scenar
 
 test "a member isn't removed while a build with their scene is accepted" with scenarios {
   with_server(() => {
-    (ann, _, show) = start_show()
+    (ann, show) = start_show()
     statuses = simulate(only: [], () => tasks.map_index(2, i => {
       reply = if i == 0 {
         upload(ann, show, manifest([], [scene("blank", "bo", "")]))
@@ -480,7 +486,7 @@ test "a member isn't removed while a build with their scene is accepted" with sc
 test "of two uploads at once, the later is excused only by what the earlier one saved"
     with scenarios {
   with_server(() => {
-    (ann, _, show) = start_show()
+    (ann, show) = start_show()
     expect upload(ann, show, sample_build(70, 20)).status() == 201
 
     // In one, Bo leaves the synth to Ann. The other ends her use of it, and so any excuse.
@@ -502,7 +508,7 @@ test "of two uploads at once, the later is excused only by what the earlier one 
 // This runs many times, with a crash, a power loss or a disk fault at each write in turn.
 test "whatever fails, an acknowledged change is kept and a retry doesn't repeat it" with scenarios {
   with_server(() => {
-    (ann, _, show) = start_show()
+    (ann, show) = start_show()
     replies = simulate(() => tasks.map_index(2, i => keyed_change(ann, show, i)))
     if replies[0].end is :status(201) { expect ann.get(show).int_at("build") == 1 }
     if replies[1].end is :status(200) { expect ann.get(show).int_at("members.1.allowance") == 410 }
@@ -527,7 +533,8 @@ fn keyed_change(organizer: TestClient, show: Str, i: Int) -> Reply {
 
 test "members see what dropping scenes would free" with scenarios {
   with_server(() => {
-    (ann, bo, show) = start_show()
+    (ann, show) = start_show()
+    bo = log_in("bo")
     expect bo.get("{show}/scenes").body == `{"build":0,"scenes":[]}`
     _ = upload(ann, show, sample_build(70, 20))
     expect bo.get("{show}/scenes").json_at("scenes")
@@ -542,7 +549,8 @@ test "members see what dropping scenes would free" with scenarios {
 
 test "members see who pays for each piece, a page at a time" with scenarios {
   with_server(() => {
-    (ann, bo, show) = start_show()
+    (ann, show) = start_show()
+    bo = log_in("bo")
     _ = upload(ann, show, sample_build(70, 20))
     _ = upload(ann, show, sample_build(70, 20, bo_shares: false))
     first = bo.get("{show}/pieces?limit=5")
@@ -565,7 +573,8 @@ fn add_machine(organizer: TestClient, show: Str, label: Str = "farm") -> (TestCl
 test "a build machine's key only uploads, only to its show, and only until it's revoked"
     with scenarios {
   with_server(() => {
-    (ann, bo, show) = start_show()
+    (ann, show) = start_show()
+    bo = log_in("bo")
     (machine, key) = add_machine(ann, show)
     expect upload(machine, show, sample_build(70, 20)).status() == 201
     expect upload(machine, create_show(ann, 1000), manifest([], [])).status() == 404
@@ -580,7 +589,7 @@ test "a build machine's key only uploads, only to its show, and only until it's 
 
 test "an old session needs the password to make a key" with scenarios {
   with_server(() => {
-    (ann, _, show) = start_show()
+    (ann, show) = start_show()
     wait(11m)
     expect ann.post("{show}/keys", `{"label":"farm"}`).status() == 403
     expect ann.post("{show}/keys", `{"label":"farm","password":"ann password"}`).status() == 201
@@ -589,7 +598,8 @@ test "an old session needs the password to make a key" with scenarios {
 
 test "only the organizer is told that a show has too many keys" with scenarios {
   with_server(() => {
-    (ann, bo, show) = start_show()
+    (ann, show) = start_show()
+    bo = log_in("bo")
     cy = sign_up("cy")
     for _ in 0..100 { _ = add_machine(ann, show) }
     body = `{"label":"one more"}`
@@ -601,7 +611,8 @@ test "only the organizer is told that a show has too many keys" with scenarios {
 
 test "deleting a show ends its keys, and makes room for another show" with scenarios {
   with_server(() => {
-    (ann, bo, show) = start_show()
+    (ann, show) = start_show()
+    bo = log_in("bo")
     (machine, _) = add_machine(ann, show)
     expect upload(machine, show, sample_build(70, 20)).status() == 201
     for _ in 1..20 { _ = create_show(ann, 256) }
@@ -627,7 +638,7 @@ fn anns_piece(size: Int) -> Manifest { used([("art", size, "ann")]) }
 test "each refusal takes the next pending number, and an accepted build ends the pending one"
     with scenarios {
   with_server(() => {
-    (ann, show) = show_with(1000, [("ann", 100)])
+    (ann, show) = start_show(1000, [("ann", 100)])
     (machine, _) = add_machine(ann, show)
     expect upload(machine, show, anns_piece(300)).body
       == `{"error":"over_budget","message":"the build doesn't fit","pending":1,"problems":[{"kind":"over_allowance","member":"ann","needed":300,"allowed":100}]}`
@@ -647,7 +658,7 @@ test "each refusal takes the next pending number, and an accepted build ends the
 
 test "a keyed upload runs again after a refusal, and never once it's accepted" with scenarios {
   with_server(() => {
-    (ann, show) = show_with(1000, [("ann", 100)])
+    (ann, show) = start_show(1000, [("ann", 100)])
     keyed = ann.with_header("idempotency-key", "nightly")
     for number in 1..=2 {
       expect upload(keyed, show, anns_piece(300)).int_at("pending") == number
@@ -669,7 +680,7 @@ test "a keyed upload runs again after a refusal, and never once it's accepted" w
 test "a pending build ends with a removal only if the member owns one of its scenes"
     with scenarios {
   with_server(() => {
-    (ann, show) = show_with(1000, [("ann", 100), ("bo", 100), ("cy", 0), ("di", 0)])
+    (ann, show) = start_show(1000, [("ann", 100), ("bo", 100), ("cy", 0), ("di", 0)])
     expect upload(ann, show, used([("tune", 100, "bo")])).status() == 201
     scenes = [scene("song", "bo", "tune"), scene("blank", "cy", "")]
     expect upload(ann, show, manifest([piece("tune", 101)], scenes)).int_at("pending") == 1
@@ -681,7 +692,7 @@ test "a pending build ends with a removal only if the member owns one of its sce
 
 test "an upload that races a transfer is either accepted or pending" with scenarios {
   with_server(() => {
-    (ann, show) = show_with(1000, [("ann", 100)])
+    (ann, show) = start_show(1000, [("ann", 100)])
     replies = simulate(only: [], () => tasks.map_index(2, i => {
       if i == 0 { upload(ann, show, anns_piece(300)) } else { give(ann, show, "ann", 200) }
     }))
@@ -697,7 +708,7 @@ test "an upload that races a transfer is either accepted or pending" with scenar
 
 test "whatever fails, refusals at once take different numbers, which are kept" with scenarios {
   with_server(() => {
-    (ann, show) = show_with(1000, [("ann", 100)])
+    (ann, show) = start_show(1000, [("ann", 100)])
     replies = simulate(() => tasks.map_index(2, i => upload(ann, show, anns_piece(300 + i))))
     numbers =
       replies.filter(reply => reply.end is :status(409)).map(reply => reply.int_at("pending"))
@@ -709,7 +720,8 @@ test "whatever fails, refusals at once take different numbers, which are kept" w
 // Ann and Bo have 400 each of 1,000, and their first build is refused. This returns the refusal
 // too.
 fn start_over_the_limit() -> (TestClient, Text, Reply) {
-  (ann, bo, show) = start_show()
+  (ann, show) = start_show()
+  bo = log_in("bo")
   pieces = [piece("main", 100), piece("ray", 400, "n"), piece("synth", 350, "n"), piece("n", 300)]
   scenes = [scene("tunnel", "ann", "ray"), scene("song", "bo", "synth")]
   (bo, show, upload(ann, show, manifest(pieces, scenes, "main")))
@@ -779,7 +791,8 @@ const pending_reads: List<Text> = [
 
 test "each read of a pending build says when there's none" with scenarios {
   with_server(() => {
-    (ann, bo, show) = start_show()
+    (ann, show) = start_show()
+    bo = log_in("bo")
     expect upload(ann, show, sample_build(70, 20)).status() == 201
     for path in pending_reads {
       reply = bo.get("{show}/pending{path}")
@@ -790,7 +803,7 @@ test "each read of a pending build says when there's none" with scenarios {
 
 test "a forecast follows a removal, and ends with that of a scene's owner" with scenarios {
   with_server(() => {
-    (ann, show) = show_with(1000, [("ann", 300), ("bo", 300), ("cy", 100)])
+    (ann, show) = start_show(1000, [("ann", 300), ("bo", 300), ("cy", 100)])
     expect upload(ann, show, used([("n", 600, "ann bo")])).status() == 201
     expect upload(ann, show, used([("n", 600, "ann")])).status() == 201
     expect upload(ann, show, used([("n", 600, "ann"), ("art", 500, "cy")])).status() == 409
@@ -816,7 +829,7 @@ fn each_member(report: Reply, field: Str) -> List<Int> {
 
 // Ann and Bo have 500 each, and use it all. In the pending build she uses 300, and he 700.
 fn start_with_a_swap() -> (TestClient, Text) {
-  (ann, show) = show_with(1000, [("ann", 500), ("bo", 500)])
+  (ann, show) = start_show(1000, [("ann", 500), ("bo", 500)])
   expect upload(ann, show, used([("art", 500, "ann"), ("tune", 500, "bo")])).status() == 201
   expect upload(ann, show, used([("art", 300, "ann"), ("tune", 700, "bo")])).int_at("pending") == 1
   (ann, show)
@@ -851,7 +864,7 @@ test "settling moves bytes that only the pending build leaves spare, or does not
 test "a plan with several givers and takers settles the build" with scenarios {
   with_server(() => {
     (ann, show) =
-      show_with(1000, [("ann", 100), ("bo", 100), ("cy", 100), ("di", 300), ("ed", 350)])
+      start_show(1000, [("ann", 100), ("bo", 100), ("cy", 100), ("di", 300), ("ed", 350)])
     own = [
       ("a", 80, "ann"),
       ("b", 250, "bo"),
@@ -872,7 +885,7 @@ test "a plan with several givers and takers settles the build" with scenarios {
 
 test "a forecast and a settlement have the excuses and holds of an upload" with scenarios {
   with_server(() => {
-    (ann, show) = show_with(1000, [("ann", 300), ("bo", 300), ("cy", 400)])
+    (ann, show) = start_show(1000, [("ann", 300), ("bo", 300), ("cy", 400)])
     pieces = [piece("n", 600), piece("art", 200)]
     (tunnel, song, logo) =
       (scene("tunnel", "ann", "n"), scene("song", "bo", "n"), scene("logo", "bo", "art"))
@@ -898,7 +911,7 @@ test "a forecast and a settlement have the excuses and holds of an upload" with 
 test "a pending build that comes to fit waits to be settled, until another is accepted"
     with scenarios {
   with_server(() => {
-    (ann, show) = show_with(1000, [("ann", 100)])
+    (ann, show) = start_show(1000, [("ann", 100)])
     expect upload(ann, show, anns_piece(300)).status() == 409
     expect give(ann, show, "ann", 200).status() == 200
     fitting = ann.get("{show}/pending")
@@ -942,7 +955,8 @@ test "a settlement is checked in order, and each transfer after those before it"
 
 test "only the organizer settles, and only members see a pending build" with scenarios {
   with_server(() => {
-    (ann, bo, show) = start_show()
+    (ann, show) = start_show()
+    bo = log_in("bo")
     (cy, (machine, _)) = (sign_up("cy"), add_machine(ann, show))
     if each(false, true) {
       expect upload(machine, show, sample_build(70, 101)).status() == 409
@@ -993,7 +1007,7 @@ test "of two settlements at once, only one moves bytes" with scenarios {
 
 test "a settlement that races an upload accepts only the build that it names" with scenarios {
   with_server(() => {
-    (ann, show) = show_with(1000, [("ann", 100)])
+    (ann, show) = start_show(1000, [("ann", 100)])
     expect upload(ann, show, anns_piece(301)).int_at("pending") == 1
     number = each(1, 2)
     replies = simulate(only: [], () => tasks.map_index(2, i => {
@@ -1022,7 +1036,7 @@ test "a settlement that races an upload accepts only the build that it names" wi
 
 test "a removed member's scene is never settled or left pending" with scenarios {
   with_server(() => {
-    (ann, show) = show_with(1000, [("ann", 0), ("bo", 0)])
+    (ann, show) = start_show(1000, [("ann", 0), ("bo", 0)])
     bos = used([("tune", 100, "bo")])
     expect upload(ann, show, bos).status() == 409
     statuses = simulate(only: [], () => tasks.map_index(3, i => {
@@ -1046,7 +1060,7 @@ fn change_limit(organizer: TestClient, show: Str, limit: Int) -> Reply {
 
 // Ann and Bo have 400 each of 1,000. She uses 300, he uses 350, and the overhead is 100.
 fn start_with_own_pieces() -> (TestClient, Text) {
-  (ann, _, show) = start_show()
+  (ann, show) = start_show()
   expect upload(ann, show, own_pieces(350)).status() == 201
   (ann, show)
 }
@@ -1101,7 +1115,7 @@ test "a cut can't take the bytes that are held against the reserve" with scenari
 
 test "a pending build's forecast and plan follow the limit" with scenarios {
   with_server(() => {
-    (ann, show) = show_with(1000, [("ann", 500), ("bo", 500)])
+    (ann, show) = start_show(1000, [("ann", 500), ("bo", 500)])
     expect upload(ann, show, used([("art", 400, "ann"), ("tune", 700, "bo")])).status() == 409
     expect plan_in(ann.get("{show}/pending")) is none
 
@@ -1139,7 +1153,8 @@ test "a new limit has the range of a new show's, and may be the present one" wit
 
 test "only the organizer changes the limit" with scenarios {
   with_server(() => {
-    (ann, bo, show) = start_show()
+    (ann, show) = start_show()
+    bo = log_in("bo")
     (cy, (machine, _)) = (sign_up("cy"), add_machine(ann, show))
     for limit in [2000, 0] {
       expect change_limit(bo, show, limit).status() == 403
@@ -1181,7 +1196,7 @@ test "scaling keeps everyone's fraction, and later uploads are judged by it" wit
 
 test "scaling rounds members down, and the reserve gets the rest" with scenarios {
   with_server(() => {
-    (ann, show) = show_with(1000, [("ann", 333), ("bo", 333), ("cy", 334)])
+    (ann, show) = start_show(1000, [("ann", 333), ("bo", 333), ("cy", 334)])
     expect division(scale_to(ann, show, 4096)) == [1363, 1363, 1368, 2]
     expect change_limit(ann, show, 4093).text_at("error") == "too_few_spare"
     expect ann.get(show).int_at("limit") == 4096
@@ -1192,14 +1207,14 @@ test "scaling rounds members down, and the reserve gets the rest" with scenarios
 
 test "scaling is exact at the largest limit" with scenarios {
   with_server(() => {
-    (ann, show) = show_with(4_294_967_296, [("ann", 4_294_967_295)])
+    (ann, show) = start_show(4_294_967_296, [("ann", 4_294_967_295)])
     expect division(scale_to(ann, show, 4_294_967_295)) == [4_294_967_294, 1]
   })
 }
 
 test "scaling leaves charges, excuses, holds and quotes alone" with scenarios {
   with_server(() => {
-    (ann, show) = show_with(1000, [("ann", 300), ("bo", 300)])
+    (ann, show) = start_show(1000, [("ann", 300), ("bo", 300)])
     expect upload(ann, show, used([("n", 600, "ann bo")])).status() == 201
     expect upload(ann, show, used([("n", 600, "ann")])).status() == 201
     reads = ["pieces", "scenes", "saving?scene=ann-n"]
@@ -1242,7 +1257,7 @@ test "scaling can't take the bytes that are held against a member" with scenario
 test "scaling can't take the reserve's bytes in use, but the odd bytes count toward them"
     with scenarios {
   with_server(() => {
-    (ann, _, show) = start_show()
+    (ann, show) = start_show()
     expect upload(ann, show, used([("main", 100, "common")])).status() == 201
     expect scale_to(ann, show, 495).text_at("error") == "too_few_spare"
     expect division(scale_to(ann, show, 494)) == [197, 197, 100]
@@ -1266,7 +1281,7 @@ test "a refused scaling says who would be short" with scenarios {
 
 test "a refused scaling counts holds, and the reserve" with scenarios {
   with_server(() => {
-    (ann, show) = show_with(1000, [("ann", 300), ("bo", 300)])
+    (ann, show) = start_show(1000, [("ann", 300), ("bo", 300)])
     expect upload(ann, show, used([("n", 600, "ann bo")])).status() == 201
     expect upload(ann, show, used([("n", 600, "ann"), ("main", 400, "common")])).status() == 201
     expect scale_to(ann, show, 990).json_at("problems")
@@ -1277,7 +1292,7 @@ test "a refused scaling counts holds, and the reserve" with scenarios {
 test "a refused scaling lists members as a refused build does, even after a removal"
     with scenarios {
   with_server(() => {
-    (ann, show) = show_with(1000, [("ann", 100), ("bo", 100), ("cy", 100), ("di", 100)])
+    (ann, show) = start_show(1000, [("ann", 100), ("bo", 100), ("cy", 100), ("di", 100)])
     own = [("d", 100, "di"), ("c", 100, "cy")]
     expect upload(ann, show, used([("n", 200, "ann bo")] + own)).status() == 201
     expect upload(ann, show, used([("n", 200, "ann")] + own)).status() == 201
@@ -1312,7 +1327,7 @@ test "a cut can't take the same spare bytes as an upload or a transfer" with sce
 
 test "a settlement that races a cut is judged by the limit that it finds" with scenarios {
   with_server(() => {
-    (ann, show) = show_with(1000, [("ann", 100)])
+    (ann, show) = start_show(1000, [("ann", 100)])
     expect upload(ann, show, anns_piece(900)).status() == 409
     statuses = simulate(only: [], () => tasks.map_index(2, i => {
       reply = if i == 0 {
@@ -1357,7 +1372,7 @@ fn settle_for_ann(ann: TestClient, show: Str, pending: Int, bytes: Int) -> Reply
 
 // Ann has 100 of 1,000. This returns her, her build machine and the show's path.
 fn start_with_a_machine() -> (TestClient, TestClient, Text) {
-  (ann, show) = show_with(1000, [("ann", 100)])
+  (ann, show) = start_show(1000, [("ann", 100)])
   (machine, _) = add_machine(ann, show)
   (ann, machine, show)
 }
@@ -1458,7 +1473,7 @@ test "a settled upload's day starts at the settlement, and its receipt is then r
 
 test "an organizer who settles her upload under its own key can repeat either" with scenarios {
   with_server(() => {
-    (ann, show) = show_with(1000, [("ann", 100)])
+    (ann, show) = start_show(1000, [("ann", 100)])
     k1 = under_key(ann, "k1")
     expect upload(k1, show, anns_piece(300)).int_at("pending") == 1
     settled = settle_for_ann(k1, show, 1, 200)
@@ -1533,7 +1548,7 @@ test "in any series of writes, a key stands for its sender's first request for a
 
 test "no other write can have a settled upload's key" with scenarios {
   with_server(() => {
-    (ann, show) = show_with(1000, [("ann", 100), ("bo", 0)])
+    (ann, show) = start_show(1000, [("ann", 100), ("bo", 0)])
     (_, (_, machine_key)) = (sign_up("cy"), add_machine(ann, show))
     (k1, other_show) = (under_key(ann, "k1"), create_show(ann, 1000))
     expect upload(k1, show, anns_piece(300)).status() == 409
@@ -1609,7 +1624,7 @@ test "an upload isn't left pending once its twin has been accepted" with scenari
 
 test "a repeat gets its first reply after an owner of its scenes is removed" with scenarios {
   with_server(() => {
-    (ann, show) = show_with(1000, [("ann", 300), ("bo", 300)])
+    (ann, show) = start_show(1000, [("ann", 300), ("bo", 300)])
     (machine, _) = add_machine(ann, show)
     (k1, both) = (under_key(machine, "k1"), used([("n", 600, "ann bo")]))
     first = upload(k1, show, both)
@@ -1631,7 +1646,7 @@ test "whatever has happened to a show, an upload's key comes before any refusal 
   events: List<Event>,
 ) with scenarios {
   with_server(() => {
-    (ann, show) = show_with(1000, [("ann", if is_settled { 100 } else { 300 }), ("bo", 300)])
+    (ann, show) = start_show(1000, [("ann", if is_settled { 100 } else { 300 }), ("bo", 300)])
     (machine, machine_key) = add_machine(ann, show)
     (k1, both) = (under_key(machine, "k1"), used([("n", 600, "ann bo")]))
     var first = upload(k1, show, both)
@@ -1788,13 +1803,7 @@ fn edited_at_random(edit rng: random.Rng, sent: Manifest) -> Manifest {
   manifest(pieces, scenes, common)
 }
 
-// Returns the path of a new show, in which each of the model's members has this allowance.
-fn start_model_show(organizer: TestClient, limit: Int, allowance: Int) -> Text {
-  show = create_show(organizer, limit)
-  for name in ["bo", "cy"] { _ = add_member(organizer, show, name) }
-  for name in model.names { _ = give(organizer, show, name, allowance) }
-  show
-}
+fn each_with(allowance: Int) -> List<(Str, Int)> { model.names.map(name => (name[..], allowance)) }
 
 data ListedShare { member: Text, charged: Int, excused: Int }
 data ListedHold { member: Text?, bytes: Int }
@@ -1809,7 +1818,8 @@ fn listed_lines(member: TestClient, show: Str) -> List<ListedLine> {
 // shares every piece. The model then holds the server to that order, whatever the size and the
 // users are.
 fn find_turns(organizer: TestClient) -> Map<Text, List<Text>> {
-  show = start_model_show(organizer, 100, 10)
+  show = create_show(organizer, 100)
+  add_members(organizer, show, each_with(10))
   scenes = model.names.map(name => scene(name, name, "p0 p1 p2 p3 p4 p5"))
   var turns = Map<Text, List<Text>>()
   for size in 1..=3 {
@@ -1876,9 +1886,7 @@ test "a series of builds is charged, quoted and refused as the model says" (seed
     with scenarios {
   with_server(() => {
     (limit, allowance, reserve) = (200, 48, 56)
-    ann = sign_up("ann")
-    for name in ["bo", "cy"] { _ = sign_up(name) }
-    show = start_model_show(ann, limit, allowance)
+    (ann, show) = start_show(limit, each_with(allowance))
 
     var rng = random.new(seed)
     var current = Model {
@@ -1936,9 +1944,7 @@ fn expect_to_come_true(forecast: Reply, reply: Reply) {
 test "a series of refused builds is forecast, planned and settled as the model says" (seed: u64)
     with scenarios {
   with_server(() => {
-    ann = sign_up("ann")
-    for name in ["bo", "cy"] { _ = sign_up(name) }
-    show = start_model_show(ann, 140, 35)
+    (ann, show) = start_show(140, each_with(35))
 
     var rng = random.new(seed), allowances = allowances_in(ann.get(show)), refusals = 0
     var sent = manifest(
@@ -1993,9 +1999,7 @@ fn shortfalls_in(refusal: Reply) -> List<Shortfall> {
 
 test "among a series of builds, the limit changes as the model says" (seed: u64) with scenarios {
   with_server(() => {
-    ann = sign_up("ann")
-    for name in ["bo", "cy"] { _ = sign_up(name) }
-    show = start_model_show(ann, 200, 48)
+    (ann, show) = start_show(200, each_with(48))
 
     var rng = random.new(seed), allowances = allowances_in(ann.get(show))
     var current = Model {
@@ -2108,7 +2112,8 @@ test "an outsider can't tell that a show exists, or what's in it" with scenarios
 test "a removed member learns nothing of later builds" with scenarios {
   set_time_limit(5m)
   two_worlds.run(with_server, worlds => {
-    (ann, bo, show) = start_show()
+    (ann, show) = start_show()
+    bo = log_in("bo")
     expect ann.delete("{show}/members/bo").status() == 200
     _ = worlds.secretly(owner: ann, outsiders: [bo], () => {
       scenes = [scene("tunnel", "ann", "art")]
