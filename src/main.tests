@@ -1882,22 +1882,25 @@ fn expect_to_match(member: TestClient, show: Str, expected: Model) {
   expect pair.int_at("frees") == total - model.size_with(sent, sent.scenes[2..])
 }
 
+// Starts a show of the model's members, and uploads six pieces of this size, which no scene uses
+// yet. This returns the organizer, the show's path and its model.
+fn start_series(limit: Int, allowance: Int, size: Int) -> (TestClient, Text, Model) {
+  (ann, show) = start_show(limit, each_with(allowance))
+  first = manifest(
+    List.filled_by(6, at => piece("p{at}", size)),
+    List.filled_by(4, at => scene("s{at}", "ann", "")),
+  )
+
+  expect upload(ann, show, first).status() == 201
+  (ann, show, Model { turns: find_turns(ann), last: first })
+}
+
 test "a series of builds is charged, quoted and refused as the model says" (seed: u64)
     with scenarios {
   with_server(() => {
     (limit, allowance, reserve) = (200, 48, 56)
-    (ann, show) = start_show(limit, each_with(allowance))
-
-    var rng = random.new(seed)
-    var current = Model {
-      turns: find_turns(ann),
-      last: manifest(
-        List.filled_by(6, at => piece("p{at}", 35)),
-        List.filled_by(4, at => scene("s{at}", "ann", "")),
-      ),
-    }
-
-    expect upload(ann, show, current.last).status() == 201
+    (ann, show, first) = start_series(limit, allowance, size: 35)
+    var rng = random.new(seed), current = first
     for _ in 0..40 {
       sent = edited_at_random(edit rng, current.last)
       next = current.after(sent)
@@ -1944,15 +1947,9 @@ fn expect_to_come_true(forecast: Reply, reply: Reply) {
 test "a series of refused builds is forecast, planned and settled as the model says" (seed: u64)
     with scenarios {
   with_server(() => {
-    (ann, show) = start_show(140, each_with(35))
-
-    var rng = random.new(seed), allowances = allowances_in(ann.get(show)), refusals = 0
-    var sent = manifest(
-      List.filled_by(6, at => piece("p{at}", 30)),
-      List.filled_by(4, at => scene("s{at}", "ann", "")),
-    )
-    var current = Model { turns: find_turns(ann), last: sent }
-    expect upload(ann, show, sent).status() == 201
+    (ann, show, first) = start_series(limit: 140, allowance: 35, size: 30)
+    var rng = random.new(seed), current = first, sent = first.last
+    var allowances = allowances_in(ann.get(show)), refusals = 0
     for _ in 0..25 {
       sent = edited_at_random(edit rng, sent)
       next = current.after(sent)
@@ -1999,18 +1996,8 @@ fn shortfalls_in(refusal: Reply) -> List<Shortfall> {
 
 test "among a series of builds, the limit changes as the model says" (seed: u64) with scenarios {
   with_server(() => {
-    (ann, show) = start_show(200, each_with(48))
-
-    var rng = random.new(seed), allowances = allowances_in(ann.get(show))
-    var current = Model {
-      turns: find_turns(ann),
-      last: manifest(
-        List.filled_by(6, at => piece("p{at}", 30)),
-        List.filled_by(4, at => scene("s{at}", "ann", "")),
-      ),
-    }
-
-    expect upload(ann, show, current.last).status() == 201
+    (ann, show, first) = start_series(limit: 200, allowance: 48, size: 30)
+    var rng = random.new(seed), current = first, allowances = allowances_in(ann.get(show))
     for _ in 0..20 {
       next = current.after(edited_at_random(edit rng, current.last))
       fits = next.plan(allowances) == []
