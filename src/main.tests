@@ -6,19 +6,14 @@ import server/access_test { Customer }
 import server/request_search
 import server/scenarios { Call, Reply, TestClient, anonymous, as_user, kill, start, wait }
 import server/two_worlds
-import ./build { ListedScene, Manifest }
-import ./model { Keys, Model, Move, Sent, Shortfall }
-import ./samples { manifest, piece, scene }
-
-fn with_server(scenario: fn()) { scenarios.run(main, scenario) }
-
-fn sign_up(name: Str) -> TestClient {
-  as_user(name).with_login(anonymous().post("/join", "name={name}&password={name}+password", :form))
-}
-
-fn log_in(name: Str) -> TestClient {
-  as_user(name)
-    .with_login(anonymous().post("/login", "name={name}&password={name}+password", :form))
+import ./build { Manifest }
+import ./model { Keys, Model, Sent, Shortfall }
+import ./samples { anns_piece, manifest, piece, sample_build, scene, used }
+import ./scenarios/helpers {
+  ListedHold, ListedShare, add_machine, add_member, add_members, change_limit, create_show,
+  each_member, give, held_on_first_piece, listed_lines, log_in, move_bytes, pending_of,
+  pending_reads, plan_in, scale_to, settle, sign_up, standing, start_show, start_with_a_leaver,
+  start_with_a_machine, start_with_a_swap, swap_plan, under_key, upload, with_server,
 }
 
 test "a show needs an account, a name and a positive limit" with scenarios {
@@ -29,12 +24,6 @@ test "a show needs an account, a name and a positive limit" with scenarios {
     expect ann.post("/shows", `{"name":"Nebula","limit":0}`).status() == 400
     expect anonymous().post("/shows", `{"name":"Nebula","limit":4096}`).status() == 401
   })
-}
-
-// Returns the new show's path.
-fn create_show(organizer: TestClient, limit: Int, name: Str = "Nebula") -> Text {
-  body = json.object().put("name", name).put("limit", limit).finish()
-  "/shows/{organizer.post("/shows", body).text_at("id")}"
 }
 
 test "a new show's bytes are all in reserve, and only its organizer sees it" with scenarios {
@@ -57,37 +46,6 @@ test "shows are listed a page at a time" with scenarios {
     expect first.int_at("shows.size") == 2
     expect ann.get("/shows?from={first.text_at("next")}").text_at("shows.0.name") == "c"
   })
-}
-
-fn add_member(organizer: TestClient, show: Str, name: Str) -> Reply {
-  organizer.post("{show}/members", json.object().put("name", name).finish())
-}
-
-fn give(organizer: TestClient, show: Str, member: Str, bytes: Int) -> Reply {
-  organizer.post("{show}/transfers", json.object().put("to", member).put("bytes", bytes).finish())
-}
-
-// Adds these accounts to Ann's show, with their allowances.
-fn add_members(ann: TestClient, show: Str, allowances: [(Str, Int)]) {
-  for (name, bytes) in allowances {
-    if name != "ann" { expect add_member(ann, show, name).status() == 201 }
-    if bytes > 0 { expect give(ann, show, name, bytes).status() == 200 }
-  }
-}
-
-// Returns the organizer, Ann, and the path of a new show whose members have these allowances.
-fn start_show(
-  limit: Int = 1000,
-  allowances: [(Str, Int)] = [("ann", 400), ("bo", 400)],
-) -> (TestClient, Text) {
-  ann = sign_up("ann")
-  for (name, _) in allowances {
-    if name != "ann" { _ = sign_up(name) }
-  }
-
-  show = create_show(ann, limit)
-  add_members(ann, show, allowances)
-  (ann, show)
 }
 
 test "the organizer adds and removes members" with scenarios {
@@ -171,24 +129,6 @@ test "two transfers can't both take the same spare bytes" with scenarios {
   })
 }
 
-// Ann uses a synth of 600 bytes, and Bo may. The sizes are of their other work.
-fn sample_build(art: Int, tune: Int, bo_shares: Bool = true) -> Manifest {
-  pieces = [
-    piece("header", 50),
-    piece("synth", 500, "mixer"),
-    piece("mixer", 100, "synth"),
-    piece("art", art, "synth header"),
-    piece("tune", tune),
-    piece("sketch", 9000, "art"),
-  ]
-  song = scene("song", "bo", if bo_shares { "tune mixer" } else { "tune" })
-  manifest(pieces, [scene("tunnel", "ann", "art"), song], "header")
-}
-
-fn upload(client: TestClient, show: Str, sent: Manifest) -> Reply {
-  client.post("{show}/builds", json.encode(sent))
-}
-
 test "a build that fits is charged, and one that doesn't is only pending" with scenarios {
   with_server(() => {
     (ann, show) = start_show()
@@ -251,23 +191,6 @@ test "a member keeps her room in the build where another leaves, and not a byte 
   })
 }
 
-// A build in which each piece has a name, a size and its users, among whom "common" is the common
-// code. Each use is a scene of its own.
-fn used(uses: [(Str, Int, Str)]) -> Manifest {
-  var scenes = List<ListedScene>(), common = ""
-  for (name, _, users) in uses {
-    for user in users.words() {
-      if user == "common" {
-        common.add("{name} ")
-      } else {
-        scenes.push(scene("{user}-{name}", user, name))
-      }
-    }
-  }
-
-  manifest(uses.map(((name, size, _)) => piece(name, size)), scenes, common)
-}
-
 test "a leaver can't spend the bytes that another member is excused" with scenarios {
   with_server(() => {
     (ann, show) = start_show(1000, [("ann", 300), ("bo", 300), ("cy", 400)])
@@ -278,18 +201,6 @@ test "a leaver can't spend the bytes that another member is excused" with scenar
       == `[{"kind":"over_allowance","member":"bo","needed":600,"allowed":300}]`
     expect upload(ann, show, used([("n", 600, "ann bo"), ("art", 400, "cy")])).status() == 201
   })
-}
-
-// A member's allowance, and their charged, excused, held and spare bytes.
-fn standing(report: Reply, member: Int) -> List<Int> {
-  ["allowance", "charged", "excused", "held", "spare"].map(
-    field => report.int_at("members.{member}.{field}")
-  )
-}
-
-fn move_bytes(organizer: TestClient, show: Str, from: Str, to: Str, bytes: Int) -> Reply {
-  body = json.object().put("from", from).put("to", to).put("bytes", bytes).finish()
-  organizer.post("{show}/transfers", body)
 }
 
 test "a leaver's hold can't be moved, outlasts a restart, and keeps others' spare bytes real"
@@ -348,14 +259,6 @@ test "the organizer can move all of an excused member's spare bytes" with scenar
   })
 }
 
-// The limit is 1,000. Ann has 300 and Bo 500, and Bo has left the piece of 600 that they shared.
-fn start_with_a_leaver() -> (TestClient, Text) {
-  (ann, show) = start_show(1000, [("ann", 300), ("bo", 500)])
-  expect upload(ann, show, used([("n", 600, "ann bo")])).status() == 201
-  expect upload(ann, show, used([("n", 600, "ann")])).status() == 201
-  (ann, show)
-}
-
 test "a removed member's hold stays with the reserve until it's released" with scenarios {
   with_server(() => {
     (ann, show) = start_with_a_leaver()
@@ -390,10 +293,6 @@ test "whatever fails, the report and the piece list agree on who holds a piece" 
     expect listed_lines(ann, show)[0].held
       == [ListedHold { member: if is_removed { none } else { "bo" }, bytes }]
   })
-}
-
-fn held_on_first_piece(member: TestClient, show: Str) -> Text {
-  member.get("{show}/pieces").json_at("pieces.0.held")
 }
 
 // Ann, Bo and Cy have 400 each and shared a piece of 600, which Bo and Cy have left.
@@ -563,13 +462,6 @@ test "members see who pays for each piece, a page at a time" with scenarios {
   })
 }
 
-// Returns a client that signs in with a new key of the show's, and the path of that key.
-fn add_machine(organizer: TestClient, show: Str, label: Str = "farm") -> (TestClient, Text) {
-  made = organizer.post("{show}/keys", json.object().put("label", label).finish())
-  machine = as_user(label).with_header("authorization", "Bearer {made.text_at("key")}")
-  (machine, "{show}/keys/{made.text_at("id")}")
-}
-
 test "a build machine's key only uploads, only to its show, and only until it's revoked"
     with scenarios {
   with_server(() => {
@@ -625,15 +517,6 @@ test "deleting a show ends its keys, and makes room for another show" with scena
     expect ann.post("/shows", `{"name":"One more","limit":256}`).status() == 201
   })
 }
-
-data Numbered is Json { pending: Int? }
-
-// The pending build's number, as the report gives it.
-fn pending_of(member: TestClient, show: Str) -> Int? {
-  json.decode<Numbered>(member.get(show).body).pending
-}
-
-fn anns_piece(size: Int) -> Manifest { used([("art", size, "ann")]) }
 
 test "each refusal takes the next pending number, and an accepted build ends the pending one"
     with scenarios {
@@ -785,10 +668,6 @@ test "members see the pending build's pieces and quotes, apart from the accepted
   })
 }
 
-const pending_reads: List<Text> = [
-  "", "?drop=song", "/pieces", "/scenes", "/saving", "/saving?scene=song",
-]
-
 test "each read of a pending build says when there's none" with scenarios {
   with_server(() => {
     (ann, show) = start_show()
@@ -817,25 +696,6 @@ test "a forecast follows a removal, and ends with that of a scene's owner" with 
     expect ended.status() == 404 and ended.text_at("error") == "no_pending_build"
   })
 }
-
-// `transfers` is a list in JSON.
-fn settle(organizer: TestClient, show: Str, pending: Int, transfers: Str) -> Reply {
-  organizer.post("{show}/pending/accept", "\{\"pending\":{pending},\"transfers\":{transfers}}")
-}
-
-fn each_member(report: Reply, field: Str) -> List<Int> {
-  List.filled_by(report.int_at("members.size"), at => report.int_at("members.{at}.{field}"))
-}
-
-// Ann and Bo have 500 each, and use it all. In the pending build she uses 300, and he 700.
-fn start_with_a_swap() -> (TestClient, Text) {
-  (ann, show) = start_show(1000, [("ann", 500), ("bo", 500)])
-  expect upload(ann, show, used([("art", 500, "ann"), ("tune", 500, "bo")])).status() == 201
-  expect upload(ann, show, used([("art", 300, "ann"), ("tune", 700, "bo")])).int_at("pending") == 1
-  (ann, show)
-}
-
-const swap_plan = `[{"from":"ann","to":"bo","bytes":200}]`
 
 test "settling moves bytes that only the pending build leaves spare, or does nothing"
     with scenarios {
@@ -1054,10 +914,6 @@ test "a removed member's scene is never settled or left pending" with scenarios 
   })
 }
 
-fn change_limit(organizer: TestClient, show: Str, limit: Int) -> Reply {
-  organizer.post("{show}/limit", json.object().put("limit", limit).finish())
-}
-
 // Ann and Bo have 400 each of 1,000. She uses 300, he uses 350, and the overhead is 100.
 fn start_with_own_pieces() -> (TestClient, Text) {
   (ann, show) = start_show()
@@ -1165,10 +1021,6 @@ test "only the organizer changes the limit" with scenarios {
 
     expect ann.get(show).int_at("limit") == 1000
   })
-}
-
-fn scale_to(organizer: TestClient, show: Str, limit: Int) -> Reply {
-  organizer.post("{show}/limit", json.object().put("limit", limit).put("scale", true).finish())
 }
 
 // Each member's allowance, and then the reserve's.
@@ -1361,20 +1213,9 @@ test "whatever fails, a new limit is saved whole, and a late retry doesn't bring
   })
 }
 
-fn under_key(client: TestClient, key: Str) -> TestClient {
-  client.with_header("idempotency-key", key)
-}
-
 // Settles with this many bytes from the reserve for Ann.
 fn settle_for_ann(ann: TestClient, show: Str, pending: Int, bytes: Int) -> Reply {
   settle(ann, show, pending, "[{json.object().put("to", "ann").put("bytes", bytes).finish()}]")
-}
-
-// Ann has 100 of 1,000. This returns her, her build machine and the show's path.
-fn start_with_a_machine() -> (TestClient, TestClient, Text) {
-  (ann, show) = start_show(1000, [("ann", 100)])
-  (machine, _) = add_machine(ann, show)
-  (ann, machine, show)
 }
 
 test "a late repeat of a settled upload gets the settlement's report, and changes nothing"
@@ -1805,15 +1646,6 @@ fn edited_at_random(edit rng: random.Rng, sent: Manifest) -> Manifest {
 
 fn each_with(allowance: Int) -> List<(Str, Int)> { model.names.map(name => (name[..], allowance)) }
 
-data ListedShare { member: Text, charged: Int, excused: Int }
-data ListedHold { member: Text?, bytes: Int }
-data ListedLine { name: Text, size: Int, shares: List<ListedShare>, held: List<ListedHold> }
-data LineList is Json { pieces: List<ListedLine> }
-
-fn listed_lines(member: TestClient, show: Str) -> List<ListedLine> {
-  json.decode<LineList>(member.get("{show}/pieces").body).pieces
-}
-
 // Finds who takes each piece's first and second odd byte, in a show of its own where everyone
 // shares every piece. The model then holds the server to that order, whatever the size and the
 // users are.
@@ -1922,10 +1754,6 @@ test "a series of builds is charged, quoted and refused as the model says" (seed
     }
   })
 }
-
-data Planned is Json { plan: List<Move>? }
-
-fn plan_in(forecast: Reply) -> List<Move>? { json.decode<Planned>(forecast.body).plan }
 
 fn allowances_in(report: Reply) -> Map<Text, Int> {
   var allowances: Map<Text, Int> = Map.of_pairs([("reserve", report.int_at("reserve.allowance"))])
