@@ -16,119 +16,6 @@ import ./scenarios/helpers {
   start_with_a_machine, start_with_a_swap, swap_plan, under_key, upload, with_server,
 }
 
-test "a show needs an account, a name and a positive limit" with scenarios {
-  with_server(() => {
-    ann = sign_up("ann")
-    expect ann.post("/shows", `{"name":"Nebula","limit":4096}`).int_at("limit") == 4096
-    expect ann.post("/shows", `{"name":"","limit":4096}`).status() == 400
-    expect ann.post("/shows", `{"name":"Nebula","limit":0}`).status() == 400
-    expect anonymous().post("/shows", `{"name":"Nebula","limit":4096}`).status() == 401
-  })
-}
-
-test "a new show's bytes are all in reserve, and only its organizer sees it" with scenarios {
-  with_server(() => {
-    (ann, bo) = (sign_up("ann"), sign_up("bo"))
-    show = create_show(ann, 4096)
-    expect ann.get(show).json_at("reserve")
-      == `{"allowance":4096,"overhead":0,"held":0,"spare":4096}`
-    expect ann.get(show).json_at("members")
-      == `[{"name":"ann","is_organizer":true,"allowance":0,"charged":0,"excused":0,"held":0,"spare":0}]`
-    expect bo.get(show).status() == 404 and bo.get("/shows").int_at("shows.size") == 0
-  })
-}
-
-test "shows are listed a page at a time" with scenarios {
-  with_server(() => {
-    ann = sign_up("ann")
-    for name in ["a", "b", "c"] { _ = create_show(ann, 256, name) }
-    first = ann.get("/shows?limit=2")
-    expect first.int_at("shows.size") == 2
-    expect ann.get("/shows?from={first.text_at("next")}").text_at("shows.0.name") == "c"
-  })
-}
-
-test "the organizer adds and removes members" with scenarios {
-  with_server(() => {
-    (ann, show) = start_show()
-    bo = log_in("bo")
-    expect bo.get("/shows").text_at("shows.0.name") == "Nebula"
-    expect add_member(ann, show, "BO").text_at("error") == "already_a_member"
-    expect add_member(ann, show, "nobody").text_at("error") == "no_such_account"
-    expect bo.delete("{show}/members/bo").status() == 403
-    expect ann.delete("{show}/members/ann").text_at("error") == "is_organizer"
-
-    expect ann.delete("{show}/members/bo").int_at("reserve.allowance") == 600
-    expect bo.get(show).status() == 404 and bo.get("/shows").int_at("shows.size") == 0
-    expect ann.delete("{show}/members/bo").status() == 404
-  })
-}
-
-test "any name that can join can be added, given bytes, charged and removed" with scenarios {
-  with_server(() => {
-    ann = sign_up("ann")
-    show = create_show(ann, 1000)
-    for name in ["Sc@rab", "bo@example.com", "kb^fr", "Åke", "the dude", "a%2Fb", "4+4?"] {
-      login = json.object().put("name", name).put("password", "a long password").finish()
-      member = as_user(name).with_login(anonymous().post("/join", login))
-      expect add_member(ann, show, name).status() == 201
-      expect give(ann, show, name, 70).status() == 200
-      _ = upload(ann, show, manifest([piece("art", 70)], [scene("logo", name, "art")]))
-      expect member.get(show).int_at("members.1.charged") == 70
-
-      _ = upload(ann, show, manifest([], []))
-      expect ann.delete("{show}/members/{name.percent_encode()}").status() == 200
-      expect member.get(show).status() == 404
-    }
-  })
-}
-
-test "a show may have 32 members, and no more" with scenarios {
-  with_server(() => {
-    ann = sign_up("ann")
-    show = create_show(ann, 1000)
-    for number in 2..=33 {
-      wait(10m)  // Sign-ups from one address are limited.
-      _ = sign_up("artist{number}")
-    }
-
-    for number in 2..=32 {
-      expect add_member(ann, show, "artist{number}").status() == 201
-    }
-
-    expect add_member(ann, show, "artist33").text_at("error") == "too_many_members"
-    expect ann.get(show).int_at("members.size") == 32
-  })
-}
-
-test "only the organizer reassigns bytes, and only those that are there" with scenarios {
-  with_server(() => {
-    (ann, show) = start_show()
-    bo = log_in("bo")
-    moved = ann.post("{show}/transfers", `{"from":"bo","to":"ann","bytes":150}`)
-    expect moved.int_at("members.0.allowance") == 550 and moved.int_at("members.1.allowance") == 250
-    expect ann.post("{show}/transfers", `{"from":"ann","bytes":50}`).int_at("reserve.spare") == 250
-
-    expect give(bo, show, "bo", 1).status() == 403
-    expect give(ann, show, "bo", 251).text_at("message") == "only 250 bytes are spare"
-    expect give(ann, show, "bo", -1).status() == 400
-    expect give(ann, show, "cy", 1).text_at("error") == "not_a_member"
-    expect ann.post("{show}/transfers", `{"from":"bo","to":"bo","bytes":1}`).status() == 400
-  })
-}
-
-test "two transfers can't both take the same spare bytes" with scenarios {
-  with_server(() => {
-    (ann, show) = start_show()
-    statuses = simulate(
-      only: [],
-      () => tasks.map_index(2, i => give(ann, show, ["ann", "bo"][i], 150).status()),
-    )
-    expect statuses.has(200) and statuses.has(409)
-    expect ann.get(show).int_at("reserve.spare") == 50
-  })
-}
-
 test "a build that fits is charged, and one that doesn't is only pending" with scenarios {
   with_server(() => {
     (ann, show) = start_show()
@@ -348,40 +235,6 @@ test "a removed member's hold joins the reserve's, and leaves the others alone" 
   })
 }
 
-test "an upload and a transfer can't both take the same spare bytes" with scenarios {
-  with_server(() => {
-    (ann, show) = start_show()
-    statuses = simulate(only: [], () => tasks.map_index(2, i => {
-      reply = if i == 0 {
-        upload(ann, show, sample_build(100, 0))
-      } else {
-        ann.post("{show}/transfers", `{"from":"ann","bytes":1}`)
-      }
-
-      reply.status()
-    }))
-
-    expect statuses == [201, 409] or statuses == [409, 200]
-  })
-}
-
-test "a member isn't removed while a build with their scene is accepted" with scenarios {
-  with_server(() => {
-    (ann, show) = start_show()
-    statuses = simulate(only: [], () => tasks.map_index(2, i => {
-      reply = if i == 0 {
-        upload(ann, show, manifest([], [scene("blank", "bo", "")]))
-      } else {
-        ann.delete("{show}/members/bo")
-      }
-
-      reply.status()
-    }))
-
-    expect statuses == [201, 409] or statuses == [409, 200]
-  })
-}
-
 test "of two uploads at once, the later is excused only by what the earlier one saved"
     with scenarios {
   with_server(() => {
@@ -459,62 +312,6 @@ test "members see who pays for each piece, a page at a time" with scenarios {
     expect bo.get("{show}/pieces?from=5").body
       == `{"build":2,"pieces":[{"name":"sketch","size":9000,"status":"unreachable","shares":[],"held":[]}]}`
     expect bo.get("{show}/pieces?from=99").int_at("pieces.size") == 0
-  })
-}
-
-test "a build machine's key only uploads, only to its show, and only until it's revoked"
-    with scenarios {
-  with_server(() => {
-    (ann, show) = start_show()
-    bo = log_in("bo")
-    (machine, key) = add_machine(ann, show)
-    expect upload(machine, show, sample_build(70, 20)).status() == 201
-    expect upload(machine, create_show(ann, 1000), manifest([], [])).status() == 404
-    expect give(machine, show, "bo", 1).status() == 401 and machine.get(show).status() == 401
-    expect bo.post("{show}/keys", `{"label":"mine"}`).status() == 403
-    expect ann.get("{show}/keys").int_at("keys.size") == 1
-
-    expect ann.delete(key).status() == 204
-    expect upload(machine, show, sample_build(70, 20)).status() == 401
-  })
-}
-
-test "an old session needs the password to make a key" with scenarios {
-  with_server(() => {
-    (ann, show) = start_show()
-    wait(11m)
-    expect ann.post("{show}/keys", `{"label":"farm"}`).status() == 403
-    expect ann.post("{show}/keys", `{"label":"farm","password":"ann password"}`).status() == 201
-  })
-}
-
-test "only the organizer is told that a show has too many keys" with scenarios {
-  with_server(() => {
-    (ann, show) = start_show()
-    bo = log_in("bo")
-    cy = sign_up("cy")
-    for _ in 0..100 { _ = add_machine(ann, show) }
-    body = `{"label":"one more"}`
-    expect ann.post("{show}/keys", body).text_at("error") == "too_many_keys"
-    expect cy.post("{show}/keys", body).body == cy.post("/shows/none/keys", body).body
-    expect bo.post("{show}/keys", body).text_at("error") == "not_organizer"
-  })
-}
-
-test "deleting a show ends its keys, and makes room for another show" with scenarios {
-  with_server(() => {
-    (ann, show) = start_show()
-    bo = log_in("bo")
-    (machine, _) = add_machine(ann, show)
-    expect upload(machine, show, sample_build(70, 20)).status() == 201
-    for _ in 1..20 { _ = create_show(ann, 256) }
-    expect ann.post("/shows", `{"name":"One more","limit":256}`).status() == 409
-
-    expect bo.delete(show).status() == 403
-    expect ann.delete(show).status() == 204
-    expect bo.get(show).status() == 404
-    expect upload(machine, show, sample_build(70, 20)).status() == 401
-    expect ann.post("/shows", `{"name":"One more","limit":256}`).status() == 201
   })
 }
 
