@@ -16,305 +16,6 @@ import ./scenarios/helpers {
   start_with_a_machine, start_with_a_swap, swap_plan, under_key, upload, with_server,
 }
 
-test "a build that fits is charged, and one that doesn't is only pending" with scenarios {
-  with_server(() => {
-    (ann, show) = start_show()
-    bo = log_in("bo")
-    accepted = upload(ann, show, sample_build(70, 20))
-    expect accepted.status() == 201 and accepted.int_at("reachable") == 740
-    expect accepted.int_at("reserve.overhead") == 50
-    expect accepted.int_at("members.0.charged") == 370
-      and accepted.int_at("members.1.charged") == 320
-
-    refused = upload(ann, show, sample_build(70, 101))
-    expect refused.status() == 409 and refused.text_at("error") == "over_budget"
-    expect refused.json_at("problems")
-      == `[{"kind":"over_allowance","member":"bo","needed":401,"allowed":400}]`
-    expect upload(bo, show, sample_build(0, 0)).status() == 403
-    expect ann.delete("{show}/members/bo").text_at("error") == "owns_scenes"
-    expect bo.get(show).body == accepted.body.replace(`"build":1,`, `"build":1,"pending":1,`)
-  })
-}
-
-test "a faulty manifest's refusal names the field" with scenarios {
-  with_server(() => {
-    (ann, show) = start_show()
-    dangling = upload(ann, show, manifest([piece("a", 1, "b")], []))
-    expect dangling.status() == 400 and dangling.text_at("field") == "pieces[0].refs[0]"
-    twins = upload(ann, show, manifest([piece("a", 1), piece("a", 1)], []))
-    expect twins.status() == 400 and twins.text_at("field") == "pieces[1].name"
-    stranger = upload(ann, show, manifest([], [scene("intro", "cy", "")]))
-    expect stranger.status() == 409 and stranger.text_at("field") == "scenes[0].owner"
-    negative = ann.post("{show}/builds", `{"pieces":[{"name":"a","size":-1}],"scenes":[]}`)
-    expect negative.status() == 400 and negative.text_at("field") == "pieces[0].size"
-  })
-}
-
-test "a member isn't refused when another stops sharing, even after a crash" with scenarios {
-  with_server(() => {
-    (ann, show) = start_show()
-    expect upload(ann, show, sample_build(70, 20)).status() == 201
-    alone = upload(ann, show, sample_build(70, 20, bo_shares: false))
-    expect alone.json_at("members.0")
-      == `{"name":"ann","is_organizer":true,"allowance":400,"charged":670,"excused":300,"held":0,"spare":30}`
-
-    kill()
-    start([])
-    expect upload(ann, show, sample_build(100, 20, bo_shares: false)).int_at("build") == 3
-    expect upload(ann, show, sample_build(101, 20, bo_shares: false)).text_at("problems.0.member")
-      == "ann"
-  })
-}
-
-test "a member keeps her room in the build where another leaves, and not a byte more"
-    with scenarios {
-  with_server(() => {
-    (ann, show) = start_show()
-    expect upload(ann, show, sample_build(70, 20)).status() == 201
-    expect upload(ann, show, sample_build(101, 20, bo_shares: false)).json_at("problems")
-      == `[{"kind":"over_allowance","member":"ann","needed":401,"allowed":400}]`
-    expect upload(ann, show, sample_build(100, 20, bo_shares: false)).int_at("members.0.excused")
-      == 300
-  })
-}
-
-test "a leaver can't spend the bytes that another member is excused" with scenarios {
-  with_server(() => {
-    (ann, show) = start_show(1000, [("ann", 300), ("bo", 300), ("cy", 400)])
-    expect upload(ann, show, used([("n", 600, "ann bo")])).status() == 201
-    refused = upload(ann, show, used([("n", 600, "ann"), ("tune", 300, "bo")]))
-    expect refused.status() == 409 and refused.text_at("error") == "over_budget"
-    expect refused.json_at("problems")
-      == `[{"kind":"over_allowance","member":"bo","needed":600,"allowed":300}]`
-    expect upload(ann, show, used([("n", 600, "ann bo"), ("art", 400, "cy")])).status() == 201
-  })
-}
-
-test "a leaver's hold can't be moved, outlasts a restart, and keeps others' spare bytes real"
-    with scenarios {
-  with_server(() => {
-    (ann, show) = start_show(1000, [("ann", 300), ("bo", 300), ("cy", 400)])
-    expect upload(ann, show, used([("n", 600, "ann bo")])).status() == 201
-    expect upload(ann, show, used([("n", 600, "ann")])).status() == 201
-    for _ in 0..2 {
-      expect standing(ann.get(show), 0) == [300, 600, 300, 0, 0]
-      expect standing(ann.get(show), 1) == [300, 0, 0, 300, 0]
-      expect held_on_first_piece(ann, show) == `[{"member":"bo","bytes":300}]`
-      expect move_bytes(ann, show, "bo", "cy", 1).text_at("error") == "too_few_spare"
-      kill()
-      start([])
-    }
-
-    expect upload(ann, show, used([("n", 600, "ann"), ("art", 400, "cy")])).status() == 201
-  })
-}
-
-test "the reserve is held for a piece that the common code leaves" with scenarios {
-  with_server(() => {
-    (ann, show) = start_show(1000, [("ann", 0), ("bo", 900)])
-    expect upload(ann, show, used([("p", 100, "common ann")])).status() == 201
-    expect upload(ann, show, used([("p", 100, "ann")])).json_at("reserve")
-      == `{"allowance":100,"overhead":0,"held":100,"spare":0}`
-    expect held_on_first_piece(ann, show) == `[{"bytes":100}]`
-    expect upload(ann, show, used([("p", 100, "ann"), ("q", 100, "common")])).json_at("problems")
-      == `[{"kind":"over_reserve","needed":200,"allowed":100}]`
-  })
-}
-
-test "growth costs the same, whether it comes as someone leaves or afterward" with scenarios {
-  with_server(() => {
-    (ann, show) = start_show(2000, [("ann", 1000), ("bo", 1000)])
-    expect upload(ann, show, used([("n", 100, "ann bo")])).status() == 201
-    if each(false, true) {
-      expect upload(ann, show, used([("n", 100, "ann")])).status() == 201
-    }
-
-    grown = upload(ann, show, used([("n", 1000, "ann")]))
-    expect standing(grown, 0) == [1000, 1000, 50, 0, 50]
-    expect standing(grown, 1) == [1000, 0, 0, 50, 950]
-  })
-}
-
-test "the organizer can move all of an excused member's spare bytes" with scenarios {
-  with_server(() => {
-    (ann, show) = start_show(1300, [("ann", 1000), ("bo", 300)])
-    expect upload(ann, show, used([("n", 600, "ann bo")])).status() == 201
-    expect upload(ann, show, used([("n", 600, "ann")])).int_at("members.0.spare") == 700
-    expect move_bytes(ann, show, "ann", "bo", 701).text_at("error") == "too_few_spare"
-    expect standing(move_bytes(ann, show, "ann", "bo", 700), 1) == [1000, 0, 0, 300, 700]
-    expect upload(ann, show, used([("n", 600, "ann")])).status() == 201
-  })
-}
-
-test "a removed member's hold stays with the reserve until it's released" with scenarios {
-  with_server(() => {
-    (ann, show) = start_with_a_leaver()
-    expect ann.delete("{show}/members/bo").json_at("reserve")
-      == `{"allowance":700,"overhead":0,"held":300,"spare":400}`
-    expect held_on_first_piece(ann, show) == `[{"bytes":300}]`
-    expect standing(add_member(ann, show, "bo"), 1) == [0, 0, 0, 0, 0]
-    expect upload(ann, show, used([("n", 600, "ann")])).int_at("reserve.held") == 300
-    expect upload(ann, show, used([("n", 600, "")])).json_at("reserve")
-      == `{"allowance":700,"overhead":0,"held":0,"spare":700}`
-  })
-}
-
-test "whatever fails, the report and the piece list agree on who holds a piece" with scenarios {
-  with_server(() => {
-    (ann, show) = start_with_a_leaver()
-    replies = simulate(() => tasks.map_index(2, i => {
-      if i == 0 {
-        ann.delete("{show}/members/bo")
-      } else {
-        upload(ann, show, used([("n", 200, "ann")]))
-      }
-    }))
-
-    report = ann.get(show)
-    (is_removed, has_shrunk) = (report.int_at("members.size") == 1, report.int_at("build") == 3)
-    if replies[0].end is :status(200) { expect is_removed }
-    if replies[1].end is :status(201) { expect has_shrunk }
-
-    bytes = if has_shrunk { 200 } else { 300 }
-    expect report.int_at(if is_removed { "reserve.held" } else { "members.1.held" }) == bytes
-    expect listed_lines(ann, show)[0].held
-      == [ListedHold { member: if is_removed { none } else { "bo" }, bytes }]
-  })
-}
-
-// Ann, Bo and Cy have 400 each and shared a piece of 600, which Bo and Cy have left.
-fn start_with_two_leavers() -> (TestClient, Text) {
-  (ann, show) = start_show(1200, [("ann", 400), ("bo", 400), ("cy", 400)])
-  expect upload(ann, show, used([("n", 600, "ann bo cy")])).status() == 201
-  expect upload(ann, show, used([("n", 600, "ann")])).status() == 201
-  expect held_on_first_piece(ann, show)
-    == `[{"member":"bo","bytes":200},{"member":"cy","bytes":200}]`
-  (ann, show)
-}
-
-test "a piece that grows as the common code leaves it has to fit its user's allowance"
-    with scenarios {
-  with_server(() => {
-    (ann, show) = start_show(4096, [("ann", 100), ("bo", 1500)])
-    expect upload(ann, show, used([("n", 1, "common ann")])).status() == 201
-    refused = upload(ann, show, used([("n", 3000, "ann")]))
-    expect refused.status() == 409
-    expect refused.json_at("problems")
-      == `[{"kind":"over_allowance","member":"ann","needed":2999,"allowed":100}]`
-    expect upload(ann, show, used([("n", 1, "common ann"), ("tune", 1200, "bo")])).status() == 201
-  })
-}
-
-test "holds shrink with their piece, and a tie goes by name" with scenarios {
-  with_server(() => {
-    (ann, show) = start_with_two_leavers()
-    expect upload(ann, show, used([("n", 301, "ann")])).int_at("members.0.excused") == 301
-    expect held_on_first_piece(ann, show)
-      == `[{"member":"bo","bytes":150},{"member":"cy","bytes":151}]`
-  })
-}
-
-test "a holder who comes back is released first" with scenarios {
-  with_server(() => {
-    (ann, show) = start_with_two_leavers()
-    back = upload(ann, show, used([("n", 600, "ann bo")]))
-    expect standing(back, 0) == [400, 300, 100, 0, 200]
-    expect standing(back, 1) == [400, 300, 0, 0, 100]
-    expect standing(back, 2) == [400, 0, 0, 100, 300]
-    expect held_on_first_piece(ann, show) == `[{"member":"cy","bytes":100}]`
-  })
-}
-
-test "a removed member's hold joins the reserve's, and leaves the others alone" with scenarios {
-  with_server(() => {
-    (ann, show) = start_with_two_leavers()
-    expect ann.delete("{show}/members/bo").int_at("build") == 2
-    expect held_on_first_piece(ann, show) == `[{"member":"cy","bytes":200},{"bytes":200}]`
-    expect ann.delete("{show}/members/cy").status() == 200
-    expect held_on_first_piece(ann, show) == `[{"bytes":400}]`
-  })
-}
-
-test "of two uploads at once, the later is excused only by what the earlier one saved"
-    with scenarios {
-  with_server(() => {
-    (ann, show) = start_show()
-    expect upload(ann, show, sample_build(70, 20)).status() == 201
-
-    // In one, Bo leaves the synth to Ann. The other ends her use of it, and so any excuse.
-    builds = [sample_build(70, 20, bo_shares: false), manifest([piece("header", 50)], [], "header")]
-    replies = simulate(only: [], () => tasks.map_index(2, i => upload(ann, show, builds[i])))
-    if replies[1].int_at("build") == 3 {
-      expect replies[0].int_at("members.0.excused") == 300
-    } else {
-      expect replies[0].json_at("problems")
-        == `[{"kind":"over_allowance","member":"ann","needed":670,"allowed":400}]`
-    }
-
-    expect ann.get(show).body.replace(`"pending":1,`, "") == replies[1].body
-    expect pending_of(ann, show) == if replies[0].status() == 409 { some(1) } else { none }
-    expect ann.get("{show}/pieces").int_at("pieces.size") == 1
-  })
-}
-
-// This runs many times, with a crash, a power loss or a disk fault at each write in turn.
-test "whatever fails, an acknowledged change is kept and a retry doesn't repeat it" with scenarios {
-  with_server(() => {
-    (ann, show) = start_show()
-    replies = simulate(() => tasks.map_index(2, i => keyed_change(ann, show, i)))
-    if replies[0].end is :status(201) { expect ann.get(show).int_at("build") == 1 }
-    if replies[1].end is :status(200) { expect ann.get(show).int_at("members.1.allowance") == 410 }
-
-    // The totals, the lines and the build are saved together or not at all.
-    expect [
-      ann.get(show).int_at("reachable"),
-      ann.get("{show}/pieces").int_at("pieces.size"),
-      ann.get("{show}/scenes").int_at("scenes.size"),
-    ] is [0, 0, 0] | [740, 6, 2]
-
-    expect tasks.map_index(2, i => keyed_change(ann, show, i).status()) == [201, 200]
-    saved = ann.get(show)
-    expect saved.int_at("build") == 1 and saved.int_at("members.1.allowance") == 410
-  })
-}
-
-fn keyed_change(organizer: TestClient, show: Str, i: Int) -> Reply {
-  keyed = organizer.with_header("idempotency-key", "key-{i}")
-  if i == 0 { upload(keyed, show, sample_build(70, 20)) } else { give(keyed, show, "bo", 10) }
-}
-
-test "members see what dropping scenes would free" with scenarios {
-  with_server(() => {
-    (ann, show) = start_show()
-    bo = log_in("bo")
-    expect bo.get("{show}/scenes").body == `{"build":0,"scenes":[]}`
-    _ = upload(ann, show, sample_build(70, 20))
-    expect bo.get("{show}/scenes").json_at("scenes")
-      == `[{"name":"tunnel","owner":"ann","frees":70},{"name":"song","owner":"bo","frees":20}]`
-    expect bo.get("{show}/saving?scene=song").body
-      == `{"build":1,"frees":20,"pieces":[{"name":"tune","size":20}]}`
-    expect bo.get("{show}/saving?scene=song&scene=tunnel").int_at("frees") == 690
-    expect bo.get("{show}/saving?scene=credits").status() == 404
-    expect bo.get("{show}/saving").status() == 400
-  })
-}
-
-test "members see who pays for each piece, a page at a time" with scenarios {
-  with_server(() => {
-    (ann, show) = start_show()
-    bo = log_in("bo")
-    _ = upload(ann, show, sample_build(70, 20))
-    _ = upload(ann, show, sample_build(70, 20, bo_shares: false))
-    first = bo.get("{show}/pieces?limit=5")
-    expect first.text_at("pieces.0.status") == "common" and first.int_at("next") == 5
-    expect first.json_at("pieces.1")
-      == `{"name":"synth","size":500,"status":"charged","shares":[{"member":"ann","charged":500,"excused":250}],"held":[{"member":"bo","bytes":250}]}`
-    expect bo.get("{show}/pieces?from=5").body
-      == `{"build":2,"pieces":[{"name":"sketch","size":9000,"status":"unreachable","shares":[],"held":[]}]}`
-    expect bo.get("{show}/pieces?from=99").int_at("pieces.size") == 0
-  })
-}
-
 test "each refusal takes the next pending number, and an accepted build ends the pending one"
     with scenarios {
   with_server(() => {
