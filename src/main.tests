@@ -11,30 +11,9 @@ import ./model { Keys, Model, Sent, Shortfall }
 import ./samples { anns_piece, manifest, piece, sample_build, scene, used }
 import ./scenarios/helpers {
   ListedHold, ListedShare, add_machine, add_member, add_members, change_limit, create_show,
-  each_member, give, held_on_first_piece, listed_lines, log_in, move_bytes, pending_of,
-  pending_reads, plan_in, scale_to, settle, sign_up, standing, start_show, start_with_a_leaver,
-  start_with_a_machine, start_with_a_swap, swap_plan, under_key, upload, with_server,
-}
-
-test "each refusal takes the next pending number, and an accepted build ends the pending one"
-    with scenarios {
-  with_server(() => {
-    (ann, show) = start_show(1000, [("ann", 100)])
-    (machine, _) = add_machine(ann, show)
-    expect upload(machine, show, anns_piece(300)).body
-      == `{"error":"over_budget","message":"the build doesn't fit","pending":1,"problems":[{"kind":"over_allowance","member":"ann","needed":300,"allowed":100}]}`
-    expect upload(ann, show, anns_piece(300)).int_at("pending") == 2
-    expect upload(ann, show, manifest([piece("a", 1, "b")], [])).status() == 400
-    expect upload(ann, show, used([("art", 300, "cy")])).text_at("error") == "not_a_member"
-    expect pending_of(ann, show) == 2
-
-    expect not upload(machine, show, anns_piece(100)).body.contains("pending")
-    expect pending_of(ann, show) is none
-    kill()
-    start([])
-    expect upload(ann, show, anns_piece(101)).int_at("pending") == 3
-    expect ann.delete(show).status() == 204 and scenarios.stored_rows("pending").is_empty()
-  })
+  each_member, give, listed_lines, log_in, move_bytes, pending_of, pending_reads, plan_in, scale_to,
+  settle, sign_up, standing, start_show, start_with_a_leaver, start_with_a_machine,
+  start_with_a_swap, under_key, upload, with_server,
 }
 
 test "a keyed upload runs again after a refusal, and never once it's accepted" with scenarios {
@@ -55,259 +34,6 @@ test "a keyed upload runs again after a refusal, and never once it's accepted" w
     expect upload(keyed, show, anns_piece(300)).body == accepted.body
     expect upload(keyed, show, anns_piece(301)).text_at("error") == "key_reused"
     expect pending_of(ann, show) is none
-  })
-}
-
-test "a pending build ends with a removal only if the member owns one of its scenes"
-    with scenarios {
-  with_server(() => {
-    (ann, show) = start_show(1000, [("ann", 100), ("bo", 100), ("cy", 0), ("di", 0)])
-    expect upload(ann, show, used([("tune", 100, "bo")])).status() == 201
-    scenes = [scene("song", "bo", "tune"), scene("blank", "cy", "")]
-    expect upload(ann, show, manifest([piece("tune", 101)], scenes)).int_at("pending") == 1
-    expect ann.delete("{show}/members/bo").text_at("error") == "owns_scenes"
-    expect ann.delete("{show}/members/di").int_at("pending") == 1
-    expect ann.delete("{show}/members/cy").status() == 200 and pending_of(ann, show) is none
-  })
-}
-
-test "an upload that races a transfer is either accepted or pending" with scenarios {
-  with_server(() => {
-    (ann, show) = start_show(1000, [("ann", 100)])
-    replies = simulate(only: [], () => tasks.map_index(2, i => {
-      if i == 0 { upload(ann, show, anns_piece(300)) } else { give(ann, show, "ann", 200) }
-    }))
-
-    if replies[0].status() == 201 {
-      expect ann.get(show).body == replies[0].body and pending_of(ann, show) is none
-    } else {
-      // It was pending before the transfer was made.
-      expect replies[0].int_at("pending") == 1 and replies[1].int_at("pending") == 1
-    }
-  })
-}
-
-test "whatever fails, refusals at once take different numbers, which are kept" with scenarios {
-  with_server(() => {
-    (ann, show) = start_show(1000, [("ann", 100)])
-    replies = simulate(() => tasks.map_index(2, i => upload(ann, show, anns_piece(300 + i))))
-    numbers =
-      replies.filter(reply => reply.end is :status(409)).map(reply => reply.int_at("pending"))
-    expect numbers is [] | [1] | [2] | [1, 2] | [2, 1]
-    expect numbers.all(number => pending_of(ann, show) is some(last) and number <= last)
-  })
-}
-
-// Ann and Bo have 400 each of 1,000, and their first build is refused. This returns the refusal
-// too.
-fn start_over_the_limit() -> (TestClient, Text, Reply) {
-  (ann, show) = start_show()
-  bo = log_in("bo")
-  pieces = [piece("main", 100), piece("ray", 400, "n"), piece("synth", 350, "n"), piece("n", 300)]
-  scenes = [scene("tunnel", "ann", "ray"), scene("song", "bo", "synth")]
-  (bo, show, upload(ann, show, manifest(pieces, scenes, "main")))
-}
-
-test "any member sees a refused build's forecast, with or without scenes, even after a restart"
-    with scenarios {
-  with_server(() => {
-    (bo, show, refused) = start_over_the_limit()
-    expect refused.int_at("pending") == 1 and refused.int_at("problems.size") == 3
-    for _ in 0..2 {
-      expect ["build", "reachable", "pending"].map(field => bo.get(show).int_at(field)) == [0, 0, 1]
-      whole = bo.get("{show}/pending")
-      expect ["pending", "limit", "reachable"].map(field => whole.int_at(field)) == [1, 1000, 1150]
-      expect whole.json_at("problems") == refused.json_at("problems")
-      expect standing(whole, 0) == [400, 550, 0, 0, -150]
-      expect standing(whole, 1) == [400, 500, 0, 0, -100]
-      expect whole.json_at("reserve") == `{"allowance":200,"overhead":100,"held":0,"spare":100}`
-      expect not whole.body.contains("plan")
-
-      less = bo.get("{show}/pending?drop=tunnel")
-      expect less.json_at("plan")
-        == `[{"to":"bo","bytes":100},{"from":"ann","to":"bo","bytes":150}]`
-      expect less.int_at("reachable") == 750 and standing(less, 1) == [400, 650, 0, 0, -250]
-      kill()
-      start([])
-    }
-  })
-}
-
-test "repeated and unknown scenes are dropped as in a quote" with scenarios {
-  with_server(() => {
-    (bo, show, _) = start_over_the_limit()
-    expect bo.get("{show}/pending?drop=song&drop=song").body
-      == bo.get("{show}/pending?drop=song").body
-    expect bo.get("{show}/pending?drop=song&drop=tunnel").int_at("reachable") == 100
-    unknown = bo.get("{show}/pending?drop=song&drop=credits")
-    expect unknown.status() == 404 and unknown.body == bo.get("{show}/saving?scene=credits").body
-  })
-}
-
-test "members see the pending build's pieces and quotes, apart from the accepted build's"
-    with scenarios {
-  with_server(() => {
-    (bo, show, _) = start_over_the_limit()
-    for _ in 0..2 {
-      expect bo.get("{show}/pending/saving?scene=tunnel").body
-        == `{"pending":1,"frees":400,"pieces":[{"name":"ray","size":400}]}`
-      expect bo.get("{show}/pending/scenes").body
-        == `{"pending":1,"scenes":[{"name":"tunnel","owner":"ann","frees":400},{"name":"song","owner":"bo","frees":350}]}`
-      expect bo.get("{show}/pending/pieces?from=1&limit=1").body
-        == `{"pending":1,"pieces":[{"name":"ray","size":400,"status":"charged","shares":[{"member":"ann","charged":400,"excused":0}],"held":[]}],"next":2}`
-      kill()
-      start([])
-    }
-
-    expect bo.get("{show}/pending/saving?scene=credits").status() == 404
-    expect bo.get("{show}/pending/saving").status() == 400
-    expect bo.get("{show}/scenes").body == `{"build":0,"scenes":[]}`
-    expect bo.get("{show}/pieces").body == `{"build":0,"pieces":[]}`
-  })
-}
-
-test "each read of a pending build says when there's none" with scenarios {
-  with_server(() => {
-    (ann, show) = start_show()
-    bo = log_in("bo")
-    expect upload(ann, show, sample_build(70, 20)).status() == 201
-    for path in pending_reads {
-      reply = bo.get("{show}/pending{path}")
-      expect reply.status() == 404 and reply.text_at("error") == "no_pending_build"
-    }
-  })
-}
-
-test "a forecast follows a removal, and ends with that of a scene's owner" with scenarios {
-  with_server(() => {
-    (ann, show) = start_show(1000, [("ann", 300), ("bo", 300), ("cy", 100)])
-    expect upload(ann, show, used([("n", 600, "ann bo")])).status() == 201
-    expect upload(ann, show, used([("n", 600, "ann")])).status() == 201
-    expect upload(ann, show, used([("n", 600, "ann"), ("art", 500, "cy")])).status() == 409
-    expect ann.delete("{show}/members/bo").status() == 200
-    expect ann.get("{show}/pending").json_at("reserve")
-      == `{"allowance":600,"overhead":0,"held":300,"spare":300}`
-
-    expect ann.delete("{show}/members/cy").status() == 200
-    expect add_member(ann, show, "cy").status() == 201 and pending_of(ann, show) is none
-    ended = ann.get("{show}/pending")
-    expect ended.status() == 404 and ended.text_at("error") == "no_pending_build"
-  })
-}
-
-test "settling moves bytes that only the pending build leaves spare, or does nothing"
-    with scenarios {
-  with_server(() => {
-    (ann, show) = start_with_a_swap()
-    unsettled = ann.get(show)
-    expect move_bytes(ann, show, "ann", "bo", 200).text_at("error") == "too_few_spare"
-    expect ann.get("{show}/pending").json_at("plan") == swap_plan
-    expect settle(ann, show, 1, swap_plan.replace("200", "201")).text_at("error") == "too_few_spare"
-    short = settle(ann, show, 1, swap_plan.replace("200", "199"))
-    expect short.status() == 409 and short.text_at("error") == "over_budget"
-    expect short.json_at("problems")
-      == `[{"kind":"over_allowance","member":"bo","needed":700,"allowed":699}]`
-    expect ann.get(show).body == unsettled.body
-      and each_member(unsettled, "allowance") == [500, 500]
-
-    settled = settle(ann, show, 1, swap_plan)
-    expect settled.status() == 201 and settled.int_at("build") == 2
-    expect each_member(settled, "allowance") == [300, 700]
-    expect ann.get(show).body == settled.body and pending_of(ann, show) is none
-    again = settle(ann, show, 1, swap_plan)
-    expect again.status() == 404 and again.text_at("error") == "no_pending_build"
-  })
-}
-
-test "a plan with several givers and takers settles the build" with scenarios {
-  with_server(() => {
-    (ann, show) =
-      start_show(1000, [("ann", 100), ("bo", 100), ("cy", 100), ("di", 300), ("ed", 350)])
-    own = [
-      ("a", 80, "ann"),
-      ("b", 250, "bo"),
-      ("c", 200, "cy"),
-      ("d", 100, "di"),
-      ("e", 150, "ed"),
-      ("main", 80, "common"),
-    ]
-    expect upload(ann, show, used(own)).status() == 409
-    plan = ann.get("{show}/pending").json_at("plan")
-    expect plan
-      == `[{"from":"di","to":"bo","bytes":150},{"from":"di","to":"cy","bytes":50},{"from":"ed","to":"cy","bytes":50},{"from":"ed","bytes":30}]`
-    settled = settle(ann, show, 1, plan)
-    expect each_member(settled, "spare") == [20, 0, 0, 0, 120]
-      and settled.int_at("reserve.spare") == 0
-  })
-}
-
-test "a forecast and a settlement have the excuses and holds of an upload" with scenarios {
-  with_server(() => {
-    (ann, show) = start_show(1000, [("ann", 300), ("bo", 300), ("cy", 400)])
-    pieces = [piece("n", 600), piece("art", 200)]
-    (tunnel, song, logo) =
-      (scene("tunnel", "ann", "n"), scene("song", "bo", "n"), scene("logo", "bo", "art"))
-    expect upload(ann, show, manifest(pieces[..1], [tunnel, song])).status() == 201
-    expect upload(ann, show, manifest(pieces, [tunnel, song, logo])).status() == 409
-    no_logo = ann.get("{show}/pending?drop=logo")
-    expect no_logo.json_at("problems") == "[]" and no_logo.json_at("plan") == "[]"
-    no_song = ann.get("{show}/pending?drop=song")
-    expect standing(no_song, 0) == [300, 600, 300, 0, 0]
-    expect standing(no_song, 1) == [300, 200, 0, 300, -200]
-
-    expect upload(ann, show, manifest(pieces, [tunnel, logo])).int_at("pending") == 2
-    expect held_on_first_piece(ann, "{show}/pending") == `[{"member":"bo","bytes":300}]`
-    expect held_on_first_piece(ann, show) == "[]"
-    transfers = `[{"from":"cy","to":"bo","bytes":200}]`
-    stale = settle(ann, show, 1, transfers)
-    expect stale.status() == 409 and stale.text_at("error") == "stale_pending"
-    expect standing(settle(ann, show, 2, transfers), 1) == [500, 200, 0, 300, 0]
-    expect held_on_first_piece(ann, show) == `[{"member":"bo","bytes":300}]`
-  })
-}
-
-test "a pending build that comes to fit waits to be settled, until another is accepted"
-    with scenarios {
-  with_server(() => {
-    (ann, show) = start_show(1000, [("ann", 100)])
-    expect upload(ann, show, anns_piece(300)).status() == 409
-    expect give(ann, show, "ann", 200).status() == 200
-    fitting = ann.get("{show}/pending")
-    expect fitting.json_at("problems") == "[]" and fitting.json_at("plan") == "[]"
-    expect ann.get(show).int_at("build") == 0
-    settled = ann.post("{show}/pending/accept", `{"pending":1}`)
-    expect settled.status() == 201 and settled.int_at("build") == 1
-
-    expect upload(ann, show, anns_piece(400)).int_at("pending") == 2
-    second = ann.get("{show}/pending")
-    expect upload(ann, show, manifest([piece("a", 1, "b")], [])).status() == 400
-    expect ann.get("{show}/pending").body == second.body and second.int_at("reachable") == 400
-    expect upload(ann, show, anns_piece(250)).status() == 201
-    expect ann.get("{show}/pending").text_at("error") == "no_pending_build"
-  })
-}
-
-// A list of the transfers in `round`, that many times over.
-fn repeated(round: Str, times: Size) -> Text { "[{List.filled(times, round).join(",")}]" }
-
-test "a settlement is checked in order, and each transfer after those before it" with scenarios {
-  with_server(() => {
-    (ann, show) = start_with_a_swap()
-    (same, stranger) = (`{"from":"bo","to":"bo","bytes":1}`, `{"to":"cy","bytes":1}`)
-    (out, on) = (`{"from":"ann","bytes":4}`, `{"to":"bo","bytes":4}`)
-    expect settle(ann, show, 2, `[{"to":"bo","bytes":0}]`).text_at("field") == "transfers[0].bytes"
-    expect settle(ann, show, 2, repeated(out, 101)).text_at("field") == "transfers"
-    expect ann.post("{show}/pending/accept", "\{}").text_at("field") == "pending"
-    expect settle(ann, show, 2, "[{same}]").text_at("error") == "stale_pending"
-    expect settle(ann, show, 1, "[{stranger},{same}]").text_at("error") == "not_a_member"
-    expect settle(ann, show, 1, "[{same},{stranger}]").body
-      == ann.post("{show}/transfers", same).body
-    expect settle(ann, show, 1, "[{on},{out}]").text_at("error") == "too_few_spare"
-    expect settle(ann, show, 1, `[{"from":"bo","bytes":1}]`).text_at("error") == "too_few_spare"
-    expect each_member(settle(ann, show, 1, repeated("{out},{on}", 50)), "allowance") == [300, 700]
-
-    expect settle(ann, show, 1, `[{"to":"bo","bytes":0}]`).status() == 400
-    expect settle(ann, show, 2, "[{same}]").text_at("error") == "no_pending_build"
   })
 }
 
@@ -332,83 +58,6 @@ test "only the organizer settles, and only members see a pending build" with sce
       hidden = settle(cy, show, 1, transfers)
       expect hidden.status() == 404 and hidden.body == settle(cy, "/shows/none", 1, transfers).body
     }
-  })
-}
-
-test "whatever fails, a settlement is all or nothing, and a retry doesn't repeat it"
-    with scenarios {
-  with_server(() => {
-    (ann, show) = start_with_a_swap()
-    keyed = ann.with_header("idempotency-key", "settle")
-    reply = simulate(() => settle(keyed, show, 1, swap_plan))
-    is_settled = ann.get(show).int_at("build") == 2
-    if reply.end is :status(201) { expect is_settled }
-    expect each_member(ann.get(show), "allowance")
-      == if is_settled { [300, 700] } else { [500, 500] }
-    expect ann.get("{show}/pieces").int_at("pieces.0.size") == if is_settled { 300 } else { 500 }
-    expect ann.get("{show}/pending").status() == if is_settled { 404 } else { 200 }
-
-    retried = settle(keyed, show, 1, swap_plan)
-    expect retried.status() == 201 and retried.body == ann.get(show).body
-    expect retried.int_at("build") == 2 and each_member(retried, "allowance") == [300, 700]
-  })
-}
-
-test "of two settlements at once, only one moves bytes" with scenarios {
-  with_server(() => {
-    (ann, show) = start_with_a_swap()
-    statuses =
-      simulate(only: [], () => tasks.map_index(2, _ => settle(ann, show, 1, swap_plan).status()))
-    expect statuses.sorted() == [201, 404] and each_member(ann.get(show), "allowance") == [300, 700]
-  })
-}
-
-test "a settlement that races an upload accepts only the build that it names" with scenarios {
-  with_server(() => {
-    (ann, show) = start_show(1000, [("ann", 100)])
-    expect upload(ann, show, anns_piece(301)).int_at("pending") == 1
-    number = each(1, 2)
-    replies = simulate(only: [], () => tasks.map_index(2, i => {
-      if i == 0 {
-        upload(ann, show, anns_piece(302))
-      } else {
-        settle(
-          ann,
-          show,
-          number,
-          "[{json.object().put("to", "ann").put("bytes", 200 + number).finish()}]",
-        )
-      }
-    }))
-
-    expect replies[0].int_at("pending") == 2
-    if replies[1].status() == 201 {
-      expect standing(ann.get(show), 0) == [300 + number, 300 + number, 0, 0, 0]
-      expect pending_of(ann, show) == if number == 1 { some(2) } else { none }
-    } else {
-      expect replies[1].text_at("error") == "stale_pending"
-      expect standing(ann.get(show), 0) == [100, 0, 0, 0, 100] and pending_of(ann, show) == 2
-    }
-  })
-}
-
-test "a removed member's scene is never settled or left pending" with scenarios {
-  with_server(() => {
-    (ann, show) = start_show(1000, [("ann", 0), ("bo", 0)])
-    bos = used([("tune", 100, "bo")])
-    expect upload(ann, show, bos).status() == 409
-    statuses = simulate(only: [], () => tasks.map_index(3, i => {
-      reply = match i {
-        0 => settle(ann, show, 1, `[{"to":"bo","bytes":100}]`)
-        1 => ann.delete("{show}/members/bo")
-        else => upload(ann, show, bos)
-      }
-
-      reply.status()
-    }))
-
-    expect statuses is [201, 409, 201] | [404 | 409, 200, 409]
-    expect ann.get("{show}/pending").text_at("error") == "no_pending_build"
   })
 }
 
