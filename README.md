@@ -137,7 +137,7 @@ Only `POST /shows/:show/limit` can call the code that changes a budget's limit, 
 - That the routes act on the build, transfers or limit that was sent, scale only when asked to, and save and send the answers that were worked out. The server is compared with a plain model over random series of builds, odd bytes, holds, forecasts, plans, settlements and changes of limit included.
 - The `build` and `pending` numbers in reports, piece lists and quotes, the order of problems after `over_limit`, and the reserve's negative `spare` in a forecast.
 - That an upload which is refused for any other reason saves nothing, that a removal ends a pending build only if the member owns one of its scenes and is never stopped by it, and the order of a settlement's checks.
-- That data saved before there were pending builds, or before they kept their keys, still opens (test/old_data.stet, test/old_pending.stet).
+- That data saved before there were pending builds, or before they kept their keys, still opens (test/old_data.stet).
 - That a repeat of an accepted or settled upload gets its first reply and changes nothing, through restarts, races with the settlement and later changes to the show, and that no other write can have its key. Random series of keyed writes are compared with a model.
 - That no route under `/shows` ignores a name in its query. The test covers any route that's added later.
 - That nothing acknowledged is lost or done twice through crashes, disk faults and simultaneous requests.

@@ -1,5 +1,5 @@
-// A slow, plain model of a show, written from NOTES.md, for src/main.tests to compare the server
-// with. It takes only the manifest's types from the code.
+// A slow, plain model of a show, written from NOTES.md, for the tests in src/scenarios/ to compare
+// the server with. It takes only the manifest's types from the code.
 import ./build { ListedScene, Manifest }
 
 pub const names: List<Text> = ["ann", "bo", "cy"]
