@@ -3,14 +3,24 @@ import ./ledger
 import ./samples { linked, piece, scene }
 import ./totals
 
-// Returns whether the rules let `user_id` make this edit, when Ann organizes the show "0".
-fn is_allowed(user_id: Str, make_edit: fn(edit State)) -> Bool {
+// Returns whether the rules let `user_id` make this edit to the state that `set_up` makes.
+fn rules_allow(
+  set_up: fn(edit State),
+  make_edit: fn(edit State),
+  user_id: Str = "ann",
+  now: Moment = Moment.epoch(),
+) -> Bool {
   var before = State {}
-  put_show(edit before, "0", "ann")
-  var after = copy before, tx = saved_state.fake_tx(user_id, Moment.epoch())
+  set_up(edit before)
+  var after = copy before, tx = saved_state.fake_tx(user_id, now)
   make_edit(edit after)
   saved_state.run_rules(before, after, edit tx)
   tx.broken_rule is none
+}
+
+// The edit starts from a new show "0", which Ann organizes.
+fn is_allowed(user_id: Str, make_edit: fn(edit State)) -> Bool {
+  rules_allow(state => put_show(edit state, "0", "ann"), make_edit, user_id)
 }
 
 fn new_show(organizer: Str) -> Show {
@@ -20,6 +30,8 @@ fn new_show(organizer: Str) -> Show {
 fn put_show(edit state: State, id: Str, organizer: Str) {
   state.shows.put(id, Private(id, new_show(organizer)))
 }
+
+fn save(edit state: State, show: Show) { state.shows.put("0", Private("0", show)) }
 
 test "only its organizer changes a show" {
   expect is_allowed("ann", state => state.shows.remove("0"))
@@ -36,9 +48,9 @@ test "an organizer has at most 20 shows" {
 test "an account and an allowance are added together" {
   var show = new_show("ann")
   show.accounts["bo"] = "bo's id"
-  expect not is_allowed("ann", state => state.shows.put("0", Private("0", show)))
+  expect not is_allowed("ann", state => save(edit state, show))
   show.budget.add_member("bo")
-  expect is_allowed("ann", state => state.shows.put("0", Private("0", show)))
+  expect is_allowed("ann", state => save(edit state, show))
 }
 
 fn put_build(edit state: State, id: Str) {
@@ -50,20 +62,21 @@ test "with the same members, a build changes only along with its show's build nu
   expect not is_allowed("ann", state => put_build(edit state, "no show"))
   expect is_allowed("ann", state => {
     put_build(edit state, "0")
-    state.shows.put("0", Private("0", Show { ..new_show("ann"), build_number: 1 }))
+    save(edit state, Show { ..new_show("ann"), build_number: 1 })
   })
 }
 
 // Returns whether the rules let `user_id` change a build as Ann's show goes from one set of members
 // to another.
 fn may_change_build(user_id: Str, from: Str, to: Str) -> Bool {
-  var before = State {}, tx = saved_state.fake_tx(user_id, Moment.epoch())
-  before.shows.put("0", Private("0", show_with(from)))
-  var after = copy before
-  after.shows.put("0", Private("0", show_with(to)))
-  put_build(edit after, "0")
-  saved_state.run_rules(before, after, edit tx)
-  tx.broken_rule is none
+  rules_allow(
+    state => save(edit state, show_with(from)),
+    state => {
+      save(edit state, show_with(to))
+      put_build(edit state, "0")
+    },
+    user_id,
+  )
 }
 
 fn show_with(members: Str) -> Show {
@@ -108,30 +121,30 @@ test "a pending build changes only along with its number, and by the show's own 
   for user in ["ann", "bo"] {
     expect (user == "ann") == is_allowed(user, state => {
       put_pending(edit state, "0")
-      state.shows.put("0", Private("0", refused))
+      save(edit state, refused)
     })
   }
 }
 
 test "a deleted show leaves no pending build behind" {
-  var before = State {}, tx = saved_state.fake_tx("ann", Moment.epoch())
-  before.shows.put("0", Private("0", Show { ..new_show("ann"), refusals: 1, has_pending: true }))
-  put_pending(edit before, "0")
-  var after = copy before
-  after.shows.remove("0")
-  saved_state.run_rules(before, after, edit tx)
-  expect tx.broken_rule is not none
+  expect not rules_allow(
+    state => {
+      save(edit state, Show { ..new_show("ann"), refusals: 1, has_pending: true })
+      put_pending(edit state, "0")
+    },
+    state => state.shows.remove("0"),
+  )
 }
 
 test "even its organizer can't change a show's name" {
   renamed = Show { ..new_show("ann"), name: "Quasar" }
-  expect not is_allowed("ann", state => state.shows.put("0", Private("0", renamed)))
+  expect not is_allowed("ann", state => save(edit state, renamed))
 }
 
 test "only its organizer changes a show's limit" {
   enlarged = Show { ..new_show("ann"), budget: Budget(8192) }
-  expect is_allowed("ann", state => state.shows.put("0", Private("0", enlarged)))
-  expect not is_allowed("bo", state => state.shows.put("0", Private("0", enlarged)))
+  expect is_allowed("ann", state => save(edit state, enlarged))
+  expect not is_allowed("bo", state => save(edit state, enlarged))
 }
 
 // Bo has this allowance, and Cy has 30. They shared a piece of 60 bytes, and now Bo has it alone.
@@ -148,12 +161,7 @@ fn show_where_bo_has(allowance: Int, size: Int) -> Show {
 }
 
 fn may_change(from: Show, to: Show) -> Bool {
-  var before = State {}, tx = saved_state.fake_tx("ann", Moment.epoch())
-  before.shows.put("0", Private("0", from))
-  var after = copy before
-  after.shows.put("0", Private("0", to))
-  saved_state.run_rules(before, after, edit tx)
-  tx.broken_rule is none
+  rules_allow(state => save(edit state, from), state => save(edit state, to))
 }
 
 // Bo was charged 60 bytes, of which 30 were excused. A budget can't have him over his allowance, so
@@ -172,19 +180,17 @@ test may_change_allowance {
 
 // Bo uses 30 bytes, and is left with 29 as an empty build is accepted.
 fn may_settle(pending: Build?, build_number: Int) -> Bool {
-  var before = State {}, tx = saved_state.fake_tx("ann", Moment.epoch())
-  before.shows.put("0", Private("0", Show {
-    ..show_where_bo_has(30, 60),
-    has_pending: pending is not none,
-  }))
-
-  if pending is some(refused) { before.pending.put("0", Private("0", refused)) }
-  put_build(edit before, "0")
-  var after = copy before
-  after.shows.put("0", Private("0", Show { ..show_where_bo_has(29, 2), build_number }))
-  after.pending.remove("0")
-  saved_state.run_rules(before, after, edit tx)
-  tx.broken_rule is none
+  rules_allow(
+    state => {
+      save(edit state, Show { ..show_where_bo_has(30, 60), has_pending: pending is not none })
+      if pending is some(refused) { state.pending.put("0", Private("0", refused)) }
+      put_build(edit state, "0")
+    },
+    state => {
+      save(edit state, Show { ..show_where_bo_has(29, 2), build_number })
+      state.pending.remove("0")
+    },
+  )
 }
 
 test "only accepting the pending build may take bytes that the last one used" {
@@ -222,13 +228,15 @@ test "a new limit comes with no new totals, members, build or pending build" {
 // Returns whether the rules let a receipt be removed or replaced, this long after it was issued.
 fn may_end_receipt(age: Duration, is_replaced: Bool) -> Bool {
   upload: KeyedUpload = (receipts.Key { sender: "ann", text: [0; 32] }, [0; 32])
-  var before = State {}, tx = saved_state.fake_tx("ann", Moment.epoch() + age)
-  receipts.issue(edit before, upload, "0", "first", Moment.epoch())
-  var after = copy before
-  after.receipts.remove(upload)
-  if is_replaced { receipts.issue(edit after, upload, "0", "second", tx.now) }
-  saved_state.run_rules(before, after, edit tx)
-  tx.broken_rule is none
+  now = Moment.epoch() + age
+  rules_allow(
+    state => receipts.issue(edit state, upload, "0", "first", Moment.epoch()),
+    state => {
+      state.receipts.remove(upload)
+      if is_replaced { receipts.issue(edit state, upload, "0", "second", now) }
+    },
+    now: now,
+  )
 }
 
 test "a receipt can't be removed or replaced within a day" {
