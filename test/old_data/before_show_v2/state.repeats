@@ -1,0 +1,1 @@
+Oÿ^@ºŒ.aFÅïËV@I+AªzÚQe3UtqR8ã–`ŸzÊ
