@@ -36,6 +36,19 @@ test "a member keeps her room in the build where another leaves, and not a byte 
   })
 }
 
+test "changes on either side of a refused build count as one" {
+  with_server(() => {
+    (ann, show) = start_show(1000, [("ann", 300), ("bo", 600), ("cy", 100)])
+    expect upload(ann, show, used([("n", 600, "bo")])).status() == 201
+    expect upload(ann, show, used([("n", 600, "ann bo"), ("art", 101, "cy")])).json_at("problems")
+      == `[{"kind":"over_allowance","member":"cy","needed":101,"allowed":100}]`
+
+    // Ann only shared the piece in the refused build, so she's new to it as Bo leaves.
+    expect upload(ann, show, used([("n", 600, "ann"), ("art", 100, "cy")])).json_at("problems")
+      == `[{"kind":"over_allowance","member":"ann","needed":600,"allowed":300}]`
+  })
+}
+
 test "a leaver can't spend the bytes that another member is excused" {
   with_server(() => {
     (ann, show) = start_show(1000, [("ann", 300), ("bo", 300), ("cy", 400)])

@@ -42,6 +42,21 @@ test "any name that can join can be added, given bytes, charged and removed" {
   })
 }
 
+test "capitals don't matter in adding a member, but do from then on" {
+  with_server(() => {
+    (ann, show) = start_show(1000, [])
+    _ = sign_up("bo")
+    expect add_member(ann, show, "BO").text_at("members.1.name") == "bo"
+
+    transfer = give(ann, show, "BO", 1)
+    expect transfer.status() == 409 and transfer.text_at("error") == "not_a_member"
+    build = upload(ann, show, manifest([], [scene("song", "BO", "")]))
+    expect build.status() == 409 and build.text_at("error") == "not_a_member"
+    expect build.text_at("field") == "scenes[0].owner"
+    expect ann.delete("{show}/members/BO").status() == 404
+  })
+}
+
 test "a show may have 32 members, and no more" {
   with_server(() => {
     ann = sign_up("ann")

@@ -1,9 +1,9 @@
-// Names in a query that the route doesn't take.
+// What a query may have in it.
 import json
 import server/scenarios { Reply, anonymous }
 import ../samples { anns_piece, manifest, piece, scene }
 import ./helpers {
-  add_machine, sign_up, start_with_a_machine, start_with_a_swap, upload, with_server,
+  add_machine, sign_up, start_show, start_with_a_machine, start_with_a_swap, upload, with_server,
 }
 
 with scenarios
@@ -26,6 +26,20 @@ test "a read refuses a mistaken name in its query" {
     expect unknown_name(ann.get("{show}/pieces?limt=1")) == "limt"
     expect ann.call("HEAD", "{show}/pieces?limt=1", "").status() == 400
     expect ann.call("HEAD", "{show}/pieces?%6cimit=1&", "").status() == 200
+  })
+}
+
+test "a page's limit has a range, which is checked after the names" {
+  with_server(() => {
+    (ann, show) = start_show(1000, [])
+    for target in ["{show}/pieces?limit=0", "{show}/pieces?limit=1001", "/shows?limit=201"] {
+      refused = ann.get(target)
+      expect refused.status() == 400 and refused.text_at("error") == "bad_request"
+      expect refused.text_at("field") == "limit"
+    }
+
+    expect ann.get("/shows?limit=200").status() == 200
+    expect unknown_name(ann.get("{show}/pieces?limit=0&b=1&a=1")) == "b"
   })
 }
 

@@ -4,7 +4,7 @@ import random
 import tasks
 import server/scenarios { Call, Reply, TestClient, kill, start, wait }
 import ../model { Keys, Sent }
-import ../samples { anns_piece, manifest, used }
+import ../samples { anns_piece, manifest, piece, used }
 import ./helpers {
   add_machine, add_member, change_limit, create_show, give, pending_of, scale_to, settle, sign_up,
   start_show, start_with_a_machine, under_key, upload, with_server,
@@ -99,6 +99,20 @@ test "a refused upload runs again if another's pending build was settled" {
       == `[{"kind":"over_allowance","member":"ann","needed":300,"allowed":280}]`
     expect give(ann, show, "ann", 20).status() == 200
     expect upload(k1, show, anns_piece(300)).int_at("build") == 2
+  })
+}
+
+test "a refused upload runs again if its settlement was refused too" {
+  with_server(() => {
+    (ann, show) = start_show(1000, [("ann", 100)])
+    k1 = under_key(ann, "k1")
+    expect upload(k1, show, anns_piece(300)).int_at("pending") == 1
+    short = settle_for_ann(ann, show, 1, 199)
+    expect short.status() == 409 and short.text_at("error") == "over_budget"
+    expect short.int_at("pending") == 1
+
+    again = upload(k1, show, anns_piece(300))
+    expect again.status() == 409 and again.int_at("pending") == 2
   })
 }
 
@@ -234,6 +248,24 @@ test "no other write can have a settled upload's key" {
 
     expect scenarios.stored_rows("shows") == saved
       and ann.get("{show}/keys").int_at("keys.size") == 1
+  })
+}
+
+test "a settled upload's key is checked between a build's form and its owners, and outlasts its show" {
+  with_server(() => {
+    (ann, show) = start_show(1000, [("ann", 100)])
+    k2 = under_key(ann, "k2")
+    expect upload(k2, show, anns_piece(300)).status() == 409
+    expect settle_for_ann(ann, show, 1, 200).status() == 201
+
+    dangling = upload(k2, show, manifest([piece("a", 1, "b")], []))
+    expect dangling.status() == 400 and dangling.text_at("error") == "unknown_piece"
+    strangers = upload(k2, show, used([("art", 1, "cy")]))
+    expect strangers.status() == 409 and strangers.text_at("error") == "key_reused"
+
+    expect ann.delete(show).status() == 204
+    new_show = k2.post("/shows", `{"name":"Quasar","limit":256}`)
+    expect new_show.status() == 409 and new_show.text_at("error") == "key_reused"
   })
 }
 

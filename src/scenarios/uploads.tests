@@ -40,6 +40,48 @@ test "a faulty manifest's refusal names the field" {
   })
 }
 
+// A build of this many pieces and scenes. It's JSON, since a Manifest can't be too large.
+fn build_with(pieces: Size, scenes: Size, prefix: Str = "p") -> Text {
+  listed_pieces = List.filled_by(pieces, at => "\{\"name\":\"{prefix}{at}\",\"size\":1}")
+  listed_scenes =
+    List.filled_by(scenes, at => "\{\"name\":\"s{at}\",\"owner\":\"ann\",\"roots\":[]}")
+  "\{\"pieces\":[{listed_pieces.join(",")}],\"scenes\":[{listed_scenes.join(",")}]}"
+}
+
+test "a build with too many pieces or scenes, or too long a name, isn't kept" {
+  with_server(() => {
+    (ann, show) = start_show(1000, [])
+    too_large = [
+      (build_with(10_001, 0), "pieces"),
+      (build_with(0, 201), "scenes"),
+      (build_with(1, 0, prefix: "p".repeat(500)), "pieces[0].name"),
+    ]
+
+    for (body, field) in too_large {
+      refused = ann.post("{show}/builds", body)
+      expect refused.status() == 400 and refused.text_at("field") == field
+    }
+
+    expect pending_of(ann, show) is none
+    longest = build_with(1, 0, prefix: "p".repeat(499))
+    expect ann.post("{show}/builds", longest).int_at("build") == 1
+  })
+}
+
+test "odd bytes can put a member over an exactly even split" {
+  with_server(() => {
+    (ann, show) = start_show(4096, [("ann", 1100), ("bo", 1100)])
+    pieces = List.filled_by(200, at => piece("r{at}", 11))
+    roots = pieces.map(listed => listed.name).join(" ")
+    scenes = [scene("tunnel", "ann", roots), scene("song", "bo", roots)]
+    refused = upload(ann, show, manifest(pieces, scenes))
+    expect refused.status() == 409
+    expect refused.json_at("problems")
+      == `[{"kind":"over_allowance","member":"ann","needed":1106,"allowed":1100}]`
+    expect ann.get("{show}/pending").json_at("plan") == `[{"to":"ann","bytes":6}]`
+  })
+}
+
 test "of two uploads at once, the later is excused only by what the earlier one saved" {
   with_server(() => {
     (ann, show) = start_show()
