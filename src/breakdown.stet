@@ -8,6 +8,7 @@ import ./access { Viewer }
 import ./build { Build, Piece }
 import ./consistency { saved_build, saved_pending }
 import ./ledger { Divided, Line }
+import ./refusals
 import ./savings
 import ./state { database, Show, State }
 import ./usage { is_needed, needed_bytes }
@@ -44,7 +45,7 @@ spec fn Subject.saved(self, state: State, show: Text) -> Build? {
 fn Subject.build(self, state: State, viewer: Viewer) -> Build {
   match self {
     :accepted => viewer.last_build(state).build
-    :pending => viewer.pending_build(state) else fail no_pending_build()
+    :pending => viewer.pending_build(state) else fail refusals.no_pending_build()
   }
 }
 
@@ -271,7 +272,7 @@ pub fn saving_for(
   viewer = access.viewer_for(state, caller, show)
   build = subject.build(state, viewer)
   error.check(not names.is_empty(), "name at least one scene")
-  positions = positions_of(build, names) else fail no_such_scene()
+  positions = positions_of(build, names) else fail refusals.no_such_scene()
   saving = savings.quote(build, usage.needs_of(build), positions)
   pieces =
     saving.pieces.map(at => FreedPiece { name: build.pieces[at].name, size: build.pieces[at].size })
@@ -299,10 +300,4 @@ fn positions_of(build: Build, names: [Text]) -> List<Size>? {
   }
 
   positions
-}
-
-pub fn no_such_scene() -> error.Error { error.not_found("the build has no scene by that name") }
-
-pub fn no_pending_build() -> error.Error {
-  error.new(404, "the show has no pending build", code: "no_pending_build")
 }

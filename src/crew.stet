@@ -5,12 +5,13 @@ import server/http { Request, Response, SignedIn }
 import server/private_rows { Private }
 import server/verbs { Verbs }
 import ./access { Viewer }
-import ./budget { BudgetError, SizeLimit }
+import ./budget { SizeLimit }
 import ./consistency { all_are_consistent, excuses_carry_over, is_consistent, saved_show }
-import ./draft { Problem, Transfer }
+import ./draft { Transfer }
 import ./intake { agrees }
 import ./ledger
 import ./receipts
+import ./refusals
 import ./report
 import ./state { Show, State }
 
@@ -52,7 +53,7 @@ fn save_with(edit state: State, id: Str, viewer: Viewer, name: Str, account: Str
     and show.budget.keeps_bytes_used_in(viewer.show.budget)
 
   var edited = copy viewer.show
-  edited.add_member(name, account) catch e { fail refusal(e) }
+  edited.add_member(name, account) catch e { fail refusals.from_budget(e) }
   if edited.accounts.size > max_members {
     fail error.conflict("a show may have at most {max_members} members", code: "too_many_members")
   }
@@ -85,8 +86,8 @@ fn save_without(edit state: State, id: Str, viewer: Viewer, name: Str) -> Respon
   var edited = copy viewer.show, last = viewer.last_build(state)
 
   // A scene that reaches no piece has no charge, but still needs its owner.
-  if last.build.scenes.any(scene => scene.owner == name) { fail refusal(:is_charged) }
-  edited.remove_member(name) catch e { fail refusal(e) }
+  if last.build.scenes.any(scene => scene.owner == name) { fail refusals.owns_scenes() }
+  edited.remove_member(name) catch e { fail refusals.from_budget(e) }
 
   spec before = last
   has_changed = ledger.pass_holds_to_reserve(edit last.lines, name)
@@ -110,14 +111,13 @@ fn save_without(edit state: State, id: Str, viewer: Viewer, name: Str) -> Respon
 fn transfer(caller: SignedIn<Text>, request: Request, show: Str, wanted: Transfer) -> Response {
   receipts.write(request, caller, (state, _) => {
     var edited = access.organizer_for(state, caller, show).show
-    (from, to) = wanted.sides() catch e { fail refusal(e) }
-    edited.budget.reassign(from, to, wanted.bytes) catch e { fail refusal(e) }
+    (from, to) = wanted.sides() catch e { fail refusals.from_budget(e) }
+    edited.budget.reassign(from, to, wanted.bytes) catch e { fail refusals.from_budget(e) }
     save(edit state, show, edited, 200)
   })
 }
 
 data NewLimit is Json { limit: SizeLimit, scale: Bool = false }
-data ScalingRefusal is Json { error: Text, message: Text, problems: List<Problem> }
 
 fn change_limit(
   caller: SignedIn<Text>,
@@ -147,16 +147,9 @@ fn save_with_limit(edit state: State, id: Str, viewer: Viewer, wanted: NewLimit)
   var edited = copy viewer.show
   if wanted.scale {
     problems = edited.budget.scale_to(wanted.limit)
-    if not problems.is_empty() {
-      message = "scaling would take bytes that are in use"
-      return http.json(409, json.encode(ScalingRefusal {
-        error: "too_few_spare",
-        message,
-        problems,
-      }))
-    }
+    if not problems.is_empty() { return refusals.cannot_scale(problems) }
   } else {
-    edited.budget.change_limit(wanted.limit) catch e { fail refusal(e) }
+    edited.budget.change_limit(wanted.limit) catch e { fail refusals.from_budget(e) }
   }
 
   save(edit state, id, edited, 200)
@@ -165,14 +158,4 @@ fn save_with_limit(edit state: State, id: Str, viewer: Viewer, wanted: NewLimit)
 fn save(edit state: State, id: Str, show: Show, status: http.Success) -> Response {
   state.shows.put(id, Private(id, show))
   http.json_of(status, report.of(id, show))
-}
-
-pub fn refusal(reason: BudgetError) -> error.Error {
-  match reason {
-    :not_a_member => error.conflict("the show has no member by that name", code: "not_a_member")
-    :already_a_member => error.conflict("they're already a member", code: "already_a_member")
-    :is_charged => error.conflict("the last build has scenes of theirs", code: "owns_scenes")
-    :same_sides => error.bad_request("from and to must differ")
-    :too_few_spare(spare) => error.conflict("only {spare} bytes are spare", code: "too_few_spare")
-  }
 }

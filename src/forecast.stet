@@ -3,12 +3,12 @@ import json { Json }
 import server/http { Request, SignedIn }
 import server/verbs { Verbs }
 import ./access
-import ./breakdown
 import ./consistency { saved_build, saved_pending, saved_show }
 import ./draft { Draft, Problem, Transfer }
 import ./intake
 import ./ledger { Divided }
 import ./plan
+import ./refusals
 import ./report { Member, Reserve }
 import ./state { database, Show, State }
 
@@ -46,8 +46,8 @@ pub fn for_caller(state: State, caller: SignedIn<Text>, id: Str, dropped: [Text]
   }
 
   viewer = access.viewer_for(state, caller, id)
-  pending = viewer.pending_build(state) else fail breakdown.no_pending_build()
-  kept = pending.without(dropped) else fail breakdown.no_such_scene()
+  pending = viewer.pending_build(state) else fail refusals.no_pending_build()
+  kept = pending.without(dropped) else fail refusals.no_such_scene()
   of(viewer.show, intake.draft_for(viewer.show, viewer.last_build(state), Divided.of_saved(kept)))
 }
 

@@ -5,19 +5,17 @@ import server/http { Request, Response, SignedIn }
 import server/private_rows { Private }
 import server/verbs { Verbs }
 import ./access { Viewer }
-import ./breakdown
 import ./build { Build }
 import ./consistency {
   all_are_consistent, excuses_carry_over, is_consistent, saved_build, saved_pending, saved_show,
 }
-import ./crew
 import ./draft { Transfer }
 import ./intake
 import ./ledger { Divided }
 import ./receipts
+import ./refusals
 import ./report
 import ./state { database, State }
-import ./uploads
 
 pub fn add_routes(edit router: http.Router<Text>) {
   router.with(http.Options { cpu: 2s }, group => {
@@ -46,7 +44,7 @@ fn accept(
 
   receipts.write(request, caller, (state, tx) => {
     viewer = access.organizer_for(state, caller, show)
-    pending = viewer.pending_build(state) else fail breakdown.no_pending_build()
+    pending = viewer.pending_build(state) else fail refusals.no_pending_build()
     if wanted.pending != viewer.show.refusals {
       fail error.conflict(
         "the pending build is number {viewer.show.refusals}",
@@ -93,11 +91,11 @@ fn save_if_it_fits(
 
   var show = copy viewer.show
   verdict = intake.settle(edit show, viewer.last_build(state), new, transfers) catch e {
-    fail crew.refusal(e)
+    fail refusals.from_budget(e)
   }
 
   match take verdict {
-    :refused(problems) => http.json(409, json.encode(uploads.over_budget(show.refusals, problems)))
+    :refused(problems) => refusals.over_budget(show.refusals, problems)
     :accepted(accepted) => {
       state.builds.put(id, Private(id, accepted))
       state.pending.remove(id)

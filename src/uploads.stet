@@ -1,11 +1,11 @@
 // The route that checks a new build, and saves it as accepted if it fits, or else as pending.
 import error
-import json { Json }
+import json
 import server/http { Request, Response, SignedIn }
 import server/private_rows { Private }
 import server/verbs { Verbs }
 import ./access { Viewer }
-import ./build { LinkError, Manifest, Name }
+import ./build { Manifest, Name }
 import ./consistency {
   all_are_consistent, excuses_carry_over, is_consistent, saved_pending, saved_show,
 }
@@ -13,6 +13,7 @@ import ./draft { Problem }
 import ./intake
 import ./ledger { Divided }
 import ./receipts { KeyedUpload }
+import ./refusals
 import ./report { Report }
 import ./state { database, Show, State }
 
@@ -21,12 +22,6 @@ pub fn add_routes(edit router: http.Router<Text>) {
     http.Options { max_body: 8 << 20, cpu: 2s, caller_kinds: ["_", "team_key"] },
     group => { group.write("POST /shows/:show/builds", upload) },
   )
-}
-
-pub data Refusal is Json { error: Text, message: Text, pending: Int, problems: List<Problem> }
-
-pub fn over_budget(pending: Int, take problems: List<Problem>) -> Refusal {
-  Refusal { error: "over_budget", message: "the build doesn't fit", pending, problems }
 }
 
 fn upload(
@@ -71,7 +66,7 @@ fn judge(
   }
 
   divided = request.compute(() => {
-    linked = build.link(manifest) catch e { fail refusal(e) }
+    linked = build.link(manifest) catch e { fail refusals.from_link(e) }
     Frozen.of(Divided(linked))
   })
 
@@ -98,7 +93,7 @@ fn judge(
       keep_if_over_budget(edit state, show, viewer, divided, keyed)
     })
 
-    if refused is some(reply) { return http.json(409, json.encode(reply)) }
+    if refused is some((number, problems)) { return refusals.over_budget(number, problems) }
   }
 }
 
@@ -126,14 +121,14 @@ fn save_if_it_fits(edit state: State, id: Str, viewer: Viewer, new: Divided) -> 
   report.of(id, show)
 }
 
-// Makes the build the show's pending one, unless it fits.
+// Makes the build the show's pending one, unless it fits. This returns its number and its problems.
 fn keep_if_over_budget(
   edit state: State,
   id: Str,
   viewer: Viewer,
   new: Divided,
   keyed: KeyedUpload?,
-) -> Refusal? {
+) -> (Int, List<Problem>)? {
   proved require viewer.is_for(state, id)
   claim if all_are_consistent(old state) {
     all_are_consistent(state) and excuses_carry_over(old state, state)
@@ -150,9 +145,9 @@ fn keep_if_over_budget(
     last_refused: show.last_refused,
   })
 
-  claim if succeeds and result is some(reply) {
-    reply.pending == viewer.show.refusals + 1
-      and saved_show(state, id)?.pending() == reply.pending
+  claim if succeeds and result is some((number, _)) {
+    number == viewer.show.refusals + 1
+      and saved_show(state, id)?.pending() == number
       and identical(saved_pending(state, id), some(new.build))
       and saved_show(state, id) is some(show)
       and show.last_refused == keyed
@@ -172,7 +167,7 @@ fn keep_if_over_budget(
   state.pending.put(id, Private(id, new.build))
   state.shows.put(id, Private(id, show))
   prove if all_are_consistent(old state) { is_consistent(state, id) }
-  over_budget(show.refusals, problems)
+  (show.refusals, problems)
 }
 
 fn check_owners(owners: [Name], show: Show) {
@@ -182,21 +177,6 @@ fn check_owners(owners: [Name], show: Show) {
     fail error.with_field(
       error.conflict("isn't a member of the show", code: "not_a_member"),
       "scenes[{at}].owner",
-    )
-  }
-}
-
-fn refusal(reason: LinkError) -> error.Error {
-  match reason {
-    :repeated_name(field) =>
-      error.with_field(error.bad_request("is used twice", code: "repeated_name"), field)
-    :unknown_piece(field) => error.with_field(
-      error.bad_request("isn't a piece of this build", code: "unknown_piece"),
-      field,
-    )
-    :too_many_references => error.bad_request(
-      "a build may have at most {build.max_references} references",
-      code: "too_many_references",
     )
   }
 }
