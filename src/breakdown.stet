@@ -31,7 +31,7 @@ pub type Subject = accepted | pending
 fn Subject.numbers(self, show: Show) -> (Int?, Int?) {
   match self {
     :accepted => (show.build_number, none)
-    :pending => (none, show.pending())
+    :pending => (none, show.pending.number())
   }
 }
 

@@ -34,7 +34,8 @@ pub spec fn is_consistent(state: State, id: Text) -> Bool {
   state.builds.row(id)?.owner == (if show.build_number > 0 { some(id) } else { none })
     and agrees(show, last)
     and has_every_owner(show, last.build)
-    and state.pending.row(id)?.owner == (if show.has_pending { some(id) } else { none })
+    and state.pending.row(id)?.owner
+      == (if show.pending.number() is none { none } else { some(id) })
     and if saved_pending(state, id) is some(pending) { has_every_owner(show, pending) }
 }
 

@@ -97,7 +97,7 @@ fn save_without(edit state: State, id: Str, viewer: Viewer, name: Str) -> Respon
 
   if viewer.pending_build(state) is some(pending)
       and pending.scenes.any(scene => scene.owner == name) {
-    edited.has_pending = false
+    edited.pending = edited.pending.ended()
     state.pending.remove(id)
   }
 

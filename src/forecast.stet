@@ -53,7 +53,7 @@ pub fn for_caller(state: State, caller: SignedIn<Text>, id: Str, dropped: [Text]
 
 // Whether this has the draft's problems and plan, and the figures that a report would give it.
 spec fn Forecast.shows(self, draft: Draft, show: Show) -> Bool {
-  @pending == show.refusals
+  @pending == show.pending.number()
     and @limit == draft.limit
     and @reachable == draft.totals.reachable
     and (if draft.problems() returns problems { @problems == problems })
@@ -66,7 +66,7 @@ fn of(show: Show, draft: Draft) -> Forecast {
   claim result.shows(draft, show)
 
   Forecast {
-    pending: show.refusals,
+    pending: show.pending.number() else panic("a pending build has a number"),
     limit: draft.limit,
     reachable: draft.totals.reachable,
     problems: draft.problems(),

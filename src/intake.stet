@@ -60,7 +60,7 @@ pub fn submit(edit show: Show, last: Accepted, new: Divided) -> Verdict {
         ..old show,
         budget: show.budget,
         build_number: show.build_number,
-        has_pending: false,
+        pending: (old show).pending.ended(),
       })
       and show.budget.limit == old show.budget.limit
       and identical(show.budget.allowances, old show.budget.allowances)
@@ -145,7 +145,7 @@ pub fn submit(edit show: Show, last: Accepted, new: Divided) -> Verdict {
   problems = show.budget.submit(sums)
   if not problems.is_empty() { return :refused(problems) }
   show.build_number += 1
-  show.has_pending = false
+  show.pending = show.pending.ended()
   :accepted(Accepted { build: new.build, lines })
 }
 
@@ -158,7 +158,7 @@ pub fn settle(edit show: Show, last: Accepted, new: Divided, transfers: [Transfe
       ..old show,
       budget: show.budget,
       build_number: old show.build_number + 1,
-      has_pending: false,
+      pending: (old show).pending.ended(),
     })
       and show.budget.limit == old show.budget.limit
       and (every name: Text {
@@ -201,6 +201,6 @@ pub fn settle(edit show: Show, last: Accepted, new: Divided, transfers: [Transfe
   if not problems.is_empty() { return :refused(problems) }
   show.budget = Budget.of(draft)
   show.build_number += 1
-  show.has_pending = false
+  show.pending = show.pending.ended()
   :accepted(Accepted { build: new.build, lines })
 }

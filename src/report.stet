@@ -106,7 +106,7 @@ pub fn of(id: Str, show: Show) -> Report {
     name: show.name,
     limit: draft.limit,
     build: show.build_number,
-    pending: show.pending(),
+    pending: show.pending.number(),
     reachable: draft.totals.reachable,
     reserve: reserve_in(draft),
     members: members_in(draft, show),

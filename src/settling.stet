@@ -44,17 +44,16 @@ fn accept(
 
   receipts.write(request, caller, (state, tx) => {
     viewer = access.organizer_for(state, caller, show)
-    pending = viewer.pending_build(state) else fail refusals.no_pending_build()
-    if wanted.pending != viewer.show.refusals {
-      fail error.conflict(
-        "the pending build is number {viewer.show.refusals}",
-        code: "stale_pending",
-      )
+    number = viewer.show.pending.number() else fail refusals.no_pending_build()
+    if wanted.pending != number {
+      fail error.conflict("the pending build is number {number}", code: "stale_pending")
     }
+
+    pending = viewer.pending_build(state) else panic("a pending number has a build")
 
     // It may have been uploaded since the search.
     new = if early.build == pending { early } else { Frozen.of(Divided.of_saved(pending)) }
-    save_if_it_fits(edit state, show, viewer, new, wanted.transfers, tx.now)
+    save_if_it_fits(edit state, show, viewer, new, wanted, tx.now)
   })
 }
 
@@ -63,7 +62,7 @@ fn save_if_it_fits(
   id: Str,
   viewer: Viewer,
   new: Divided,
-  transfers: [Transfer],
+  wanted: Settlement,
   now: Moment,
 ) -> Response {
   proved require viewer.is_for(state, id), saved_pending(state, id) == new.build
@@ -85,24 +84,24 @@ fn save_if_it_fits(
       and state.pending.row(id) is none)
 
   // The upload that it settles counts as accepted for a day.
-  claim if succeeds and result.status == 201 and viewer.show.last_refused is some(upload) {
+  claim if succeeds and result.status == 201 and viewer.show.pending.upload() is some(upload) {
     state.receipts.row(upload)?.until == now + 24h
   }
 
   var show = copy viewer.show
-  verdict = intake.settle(edit show, viewer.last_build(state), new, transfers) catch e {
+  verdict = intake.settle(edit show, viewer.last_build(state), new, wanted.transfers) catch e {
     fail refusals.from_budget(e)
   }
 
   match take verdict {
-    :refused(problems) => refusals.over_budget(show.refusals, problems)
+    :refused(problems) => refusals.over_budget(wanted.pending, problems)
     :accepted(accepted) => {
       state.builds.put(id, Private(id, accepted))
       state.pending.remove(id)
       state.shows.put(id, Private(id, show))
       prove if all_are_consistent(old state) { is_consistent(state, id) }
       reply = json.encode(report.of(id, show))
-      receipts.issue(edit state, show.last_refused, id, reply, now)
+      receipts.issue(edit state, viewer.show.pending.upload(), id, reply, now)
       http.json(201, reply)
     }
   }

@@ -7,6 +7,7 @@ import ./budget { Budget }
 import ./build { Build }
 import ./consistency { all_are_consistent, excuses_carry_over }
 import ./ledger { Line }
+import ./pending { Pending }
 import ./receipts { KeyedUpload, Receipt, ReceiptIndexes }
 
 const max_shows_per_organizer = 20
@@ -18,19 +19,41 @@ pub data Show {
   organizer: Text,            // an account's id
   accounts: Map<Text, Text>,  // the id of each member's account, by the member's name
   budget: Budget,
-  build_number: Size = 0,             // how many builds have been accepted
-  refusals: Size = 0,                 // how many have been refused as over budget
-  has_pending: Bool = false,          // whether the last of those is still pending
-  last_refused: KeyedUpload? = none,  // the last of those, if it had a key
+  build_number: Size = 0,  // how many builds have been accepted
+  pending: Pending = Pending(),
 }
+
+pub Show is store.Row {
+  version = 2
+
+  fn upgrade(take old: ShowV1) -> Show {
+    Show {
+      name: old.name,
+      organizer: old.organizer,
+      accounts: old.accounts,
+      budget: old.budget,
+      build_number: old.build_number,
+      pending: Pending.from_v1(old.refusals, old.has_pending, old.last_refused),
+    }
+  }
+}
+
+// This is only for opening older data.
+data ShowV1 {
+  name: ShowName,
+  organizer: Text,
+  accounts: Map<Text, Text>,
+  budget: Budget,
+  build_number: Size = 0,
+  refusals: Size = 0,
+  has_pending: Bool = false,
+  last_refused: KeyedUpload? = none,
+}
+
+pub ShowV1 is store.Row
 
 // A show's last accepted build, with a line for each piece. It's large, so it has a row of its own.
 pub data Accepted { build: Build, lines: List<Line> }
-
-// The pending build's number, if there is one.
-pub fn Show.pending(self) -> Size? {
-  if @has_pending { @refusals } else { none }
-}
 
 pub fn Show.add_member(edit self, name: Str, account: Str) {
   @budget.add_member(name)
@@ -181,7 +204,7 @@ fn State.build_number(self, reader: Reader) -> Size? {
 }
 
 fn State.pending_number(self, reader: Reader) -> Size? {
-  @shows.get(reader.owner)?.read(reader)?.pending()
+  @shows.get(reader.owner)?.read(reader)?.pending.number()
 }
 
 // Whether the show's accepted build is now the one that was pending.
@@ -197,14 +220,7 @@ fn is_build_machine(tx: Tx, show_id: Str) -> Bool {
 
 // Whether two versions of a show differ only in what an upload changes.
 fn Show.is_set_up_as(self, other: Show) -> Bool {
-  self == Show {
-    ..other,
-    budget: @budget,
-    build_number: @build_number,
-    refusals: @refusals,
-    has_pending: @has_pending,
-    last_refused: @last_refused,
-  }
+  self == Show { ..other, budget: @budget, build_number: @build_number, pending: @pending }
     and @budget.limit == other.budget.limit
     and @budget.allowances == other.budget.allowances
 }

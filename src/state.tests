@@ -111,10 +111,15 @@ test "a deleted show leaves no build behind" {
   })
 }
 
+fn with_pending(take show: Show) -> Show {
+  _ = show.pending.replace(none)
+  show
+}
+
 fn put_pending(edit state: State, id: Str) { state.pending.put(id, Private(id, Build.empty())) }
 
 test "a pending build changes only along with its number, and by the show's own people" {
-  refused = Show { ..new_show("ann"), refusals: 1, has_pending: true }
+  refused = with_pending(new_show("ann"))
   expect refused.is_set_up_as(new_show("ann"))
   expect not is_allowed("ann", state => put_pending(edit state, "0"))
   expect not is_allowed("ann", state => put_pending(edit state, "no show"))
@@ -129,7 +134,7 @@ test "a pending build changes only along with its number, and by the show's own 
 test "a deleted show leaves no pending build behind" {
   expect not rules_allow(
     state => {
-      save(edit state, Show { ..new_show("ann"), refusals: 1, has_pending: true })
+      save(edit state, with_pending(new_show("ann")))
       put_pending(edit state, "0")
     },
     state => state.shows.remove("0"),
@@ -182,7 +187,8 @@ test may_change_allowance {
 fn may_settle(pending: Build?, build_number: Int) -> Bool {
   rules_allow(
     state => {
-      save(edit state, Show { ..show_where_bo_has(30, 60), has_pending: pending is not none })
+      show = show_where_bo_has(30, 60)
+      save(edit state, if pending is none { show } else { with_pending(show) })
       if pending is some(refused) { state.pending.put("0", Private("0", refused)) }
       put_build(edit state, "0")
     },
@@ -220,7 +226,7 @@ test "a new limit comes with no new totals, members, build or pending build" {
   shrunk.budget.change_limit(8192)
   expect may_change(held, enlarged) and not may_change(held, shrunk)
   expect not may_change(held, Show { ..enlarged, build_number: 1 })
-  expect not may_change(held, Show { ..enlarged, refusals: 1, has_pending: true })
+  expect not may_change(held, with_pending(enlarged))
   enlarged.add_member("di", "di's id")
   expect not may_change(held, enlarged)
 }

@@ -138,36 +138,27 @@ fn keep_if_over_budget(
   claim identical(state.builds, old state.builds)
     and identical(state.receipts, old state.receipts)
     and state.shows.differs_only_at(old state.shows, id)
-  claim saved_show(state, id) is some(show) and identical(show, Show {
-    ..viewer.show,
-    refusals: show.refusals,
-    has_pending: show.has_pending,
-    last_refused: show.last_refused,
-  })
+  claim saved_show(state, id) is some(show)
+    and identical(show, Show { ..viewer.show, pending: show.pending })
 
   claim if succeeds and result is some((number, _)) {
-    number == viewer.show.refusals + 1
-      and saved_show(state, id)?.pending() == number
+    number == viewer.show.pending.next_number()
       and identical(saved_pending(state, id), some(new.build))
       and saved_show(state, id) is some(show)
-      and show.last_refused == keyed
+      and show.pending.number() == number
+      and show.pending.upload() == keyed
   }
 
   check_owners(new.build.scenes.map(scene => scene.owner), viewer.show)
   problems = intake.draft_for(viewer.show, viewer.last_build(state), new).problems()
   if problems.is_empty() { return none }
 
-  show = Show {
-    ..viewer.show,
-    refusals: viewer.show.refusals + 1,
-    has_pending: true,
-    last_refused: keyed,
-  }
-
+  var show = copy viewer.show
+  number = show.pending.replace(keyed)
   state.pending.put(id, Private(id, new.build))
   state.shows.put(id, Private(id, show))
   prove if all_are_consistent(old state) { is_consistent(state, id) }
-  (show.refusals, problems)
+  (number, problems)
 }
 
 fn check_owners(owners: [Name], show: Show) {
