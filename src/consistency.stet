@@ -73,6 +73,13 @@ pub spec fn excuses_carry_over(before: State, after: State) -> Bool {
   }
 }
 
+// `State.rules` asks this of every change.
+pub spec fn stays_consistent(before: State, after: State) -> Bool {
+  if all_are_consistent(before) {
+    all_are_consistent(after) and excuses_carry_over(before, after)
+  }
+}
+
 // So a report that lists the members leaves out no charge.
 pub spec fn charges_only_members(show: Show) -> Bool {
   every name: Text {

@@ -6,7 +6,7 @@ import server/private_rows { Private }
 import server/verbs { Verbs }
 import ./access { Viewer }
 import ./budget { SizeLimit }
-import ./consistency { all_are_consistent, excuses_carry_over, is_consistent, saved_show }
+import ./consistency { all_are_consistent, is_consistent, saved_show, stays_consistent }
 import ./draft { Transfer }
 import ./intake { agrees }
 import ./ledger
@@ -43,10 +43,7 @@ fn add_member(caller: SignedIn<Text>, request: Request, show: Str, new: NewMembe
 
 fn save_with(edit state: State, id: Str, viewer: Viewer, name: Str, account: Str) -> Response {
   proved require viewer.is_for(state, id)
-  claim if all_are_consistent(old state) {
-    all_are_consistent(state) and excuses_carry_over(old state, state)
-  }
-
+  claim stays_consistent(old state, state)
   claim state.shows.differs_only_at(old state.shows, id)
   claim saved_show(state, id) is some(show)
     and show.has_terms_of(viewer.show)
@@ -74,10 +71,7 @@ fn remove_member(caller: SignedIn<Text>, request: Request, show: Str, name: Str)
 
 fn save_without(edit state: State, id: Str, viewer: Viewer, name: Str) -> Response {
   proved require viewer.is_for(state, id)
-  claim if all_are_consistent(old state) {
-    all_are_consistent(state) and excuses_carry_over(old state, state)
-  }
-
+  claim stays_consistent(old state, state)
   claim state.shows.differs_only_at(old state.shows, id)
   claim saved_show(state, id) is some(show)
     and show.has_terms_of(viewer.show)
@@ -140,9 +134,7 @@ fn save_with_limit(edit state: State, id: Str, viewer: Viewer, wanted: NewLimit)
     and identical(show, Show { ..viewer.show, budget: show.budget })
     and identical(show.budget.totals, viewer.show.budget.totals)
     and show.budget.keeps_bytes_used_in(viewer.show.budget)
-  claim if all_are_consistent(old state) {
-    all_are_consistent(state) and excuses_carry_over(old state, state)
-  }
+  claim stays_consistent(old state, state)
 
   var edited = copy viewer.show
   if wanted.scale {

@@ -7,7 +7,7 @@ import server/verbs { Verbs }
 import ./access { Viewer }
 import ./build { Build }
 import ./consistency {
-  all_are_consistent, excuses_carry_over, is_consistent, saved_build, saved_pending, saved_show,
+  all_are_consistent, is_consistent, saved_build, saved_pending, saved_show, stays_consistent,
 }
 import ./draft { Transfer }
 import ./intake
@@ -66,9 +66,7 @@ fn save_if_it_fits(
   now: Moment,
 ) -> Response {
   proved require viewer.is_for(state, id), saved_pending(state, id) == new.build
-  claim if all_are_consistent(old state) {
-    all_are_consistent(state) and excuses_carry_over(old state, state)
-  }
+  claim stays_consistent(old state, state)
 
   // It's all or nothing.
   claim state.shows.differs_only_at(old state.shows, id)

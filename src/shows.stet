@@ -7,7 +7,7 @@ import server/verbs { Verbs }
 import ./access
 import ./budget { Budget, SizeLimit }
 import ./build { Build }
-import ./consistency { all_are_consistent, excuses_carry_over, is_consistent }
+import ./consistency { all_are_consistent, is_consistent, stays_consistent }
 import ./intake { agrees }
 import ./receipts
 import ./report { Report }
@@ -31,10 +31,7 @@ fn create(caller: SignedIn<Text>, request: Request, new: NewShow) -> Response {
 }
 
 fn save_new(edit state: State, id: Str, new: NewShow, organizer: Str, account: Str) -> Report {
-  claim if all_are_consistent(old state) {
-    all_are_consistent(state) and excuses_carry_over(old state, state)
-  }
-
+  claim stays_consistent(old state, state)
   claim (old state).shows.row(id) is none and state.shows.differs_only_at(old state.shows, id)
 
   var show = Show { name: new.name, organizer: account, accounts: Map(), budget: Budget(new.limit) }

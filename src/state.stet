@@ -5,7 +5,7 @@ import server/saved_state { Tx }
 import server/store
 import ./budget { Budget }
 import ./build { Build }
-import ./consistency { all_are_consistent, excuses_carry_over }
+import ./consistency { stays_consistent }
 import ./ledger { Line }
 import ./pending { Pending }
 import ./receipts { KeyedUpload, Receipt, ReceiptIndexes }
@@ -184,10 +184,9 @@ pub State is saved_state.Stored {
       message: "You organize too many shows.",
     )
 
-    // These two are only proved, since testing them would repeat an upload's search.
+    // This one is only proved, since testing it would repeat an upload's search.
     if not tx.skips_proof {
-      proved require if all_are_consistent(before) { all_are_consistent(after) }
-      proved require if all_are_consistent(before) { excuses_carry_over(before, after) }
+      proved require stays_consistent(before, after)
     }
   }
 }

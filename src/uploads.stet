@@ -7,7 +7,7 @@ import server/verbs { Verbs }
 import ./access { Viewer }
 import ./build { Manifest, Name }
 import ./consistency {
-  all_are_consistent, excuses_carry_over, is_consistent, saved_pending, saved_show,
+  all_are_consistent, is_consistent, saved_pending, saved_show, stays_consistent,
 }
 import ./draft { Problem }
 import ./intake
@@ -99,10 +99,7 @@ fn judge(
 
 fn save_if_it_fits(edit state: State, id: Str, viewer: Viewer, new: Divided) -> Report? {
   proved require viewer.is_for(state, id)
-  claim if all_are_consistent(old state) {
-    all_are_consistent(state) and excuses_carry_over(old state, state)
-  }
-
+  claim stays_consistent(old state, state)
   claim state.shows.differs_only_at(old state.shows, id)
   claim saved_show(state, id) is some(show)
     and show.has_terms_of(viewer.show)
@@ -130,9 +127,7 @@ fn keep_if_over_budget(
   keyed: KeyedUpload?,
 ) -> (Int, List<Problem>)? {
   proved require viewer.is_for(state, id)
-  claim if all_are_consistent(old state) {
-    all_are_consistent(state) and excuses_carry_over(old state, state)
-  }
+  claim stays_consistent(old state, state)
 
   // It changes the pending build, and nothing else.
   claim identical(state.builds, old state.builds)
