@@ -36,7 +36,7 @@ pub type BudgetError =
 
 pub fn Budget.new(limit: SizeLimit) -> Budget { Budget { limit, reserve: limit } }
 
-// Settling or scaling replaces a show's budget with a draft that fits.
+// Accepting a build or scaling replaces a show's budget with a draft that fits.
 pub fn Budget.of(draft: Draft) -> Budget {
   proved require draft.fits()
 
@@ -185,48 +185,5 @@ pub fn Budget.scale_to(edit self, limit: SizeLimit) -> List<Problem> {
   proof fits_unless_someone_is_short(draft)
   problems = draft.problems()
   if problems.is_empty() { self = Budget.of(draft) }
-  problems
-}
-
-// Takes a new build's totals if they fit. Otherwise it returns every reason why they don't.
-pub fn Budget.submit(edit self, take totals: Totals) -> List<Problem> {
-  claim result.is_empty()
-    == (old totals.reachable <= @limit
-      and (old totals).used(:reserve) <= @reserve
-      and every member, charge in old totals.charges {
-        charge.used() <= (@allowances.get(member) else 0)
-      })
-
-  claim identical(self, Budget {
-    ..old self,
-    totals: if result.is_empty() { old totals } else { old @totals },
-  })
-
-  // An allowance is a promise: the limit alone never refuses a build.
-  claim result.is_empty() or any problem in result { problem is not :over_limit(_) }
-
-  // A member is only blamed if more counts against them than in the last accepted build.
-  claim every problem in result {
-    if problem is :over_allowance(over) {
-      (old totals).charge(over.member).used() > (old @totals).charge(over.member).used()
-    }
-  }
-
-  // A member is blamed exactly when what counts against them is over their allowance.
-  claim every problem in result {
-    if problem is :over_allowance(over) {
-      over.needed == (old totals).charge(over.member).used()
-        and over.allowed == (@allowances.get(over.member) else 0)
-        and over.needed > over.allowed
-    }
-  }
-
-  claim every member, charge in old totals.charges {
-    charge.used() <= (@allowances.get(member) else 0)
-      or any problem in result { problem is :over_allowance(over) and over.member == member }
-  }
-
-  problems = Draft(self, totals).problems()
-  if problems.is_empty() { @totals = totals }
   problems
 }

@@ -50,10 +50,17 @@ fn lines_of(ann: Int, bo: Int, bo_shares: Bool = true, header: Int = 0) -> List<
   ledger.divide(linked(pieces, scenes, "header"))
 }
 
+// Takes the lines' totals if they fit, as an upload does. Otherwise it returns why they don't.
+fn submit(edit budget: Budget, lines: [Line]) -> List<Problem> {
+  next = Draft(budget, totals.add_up(lines))
+  if next.problems().is_empty() { budget = Budget.of(next) }
+  next.problems()
+}
+
 test "a build may fill every allowance, and one more byte is refused" {
   var budget = shared_budget()
-  expect budget.submit(totals.add_up(lines_of(100, 100, header: 200))) == []
-  expect budget.submit(totals.add_up(lines_of(101, 100, header: 201))) == [
+  expect submit(edit budget, lines_of(100, 100, header: 200)) == []
+  expect submit(edit budget, lines_of(101, 100, header: 201)) == [
     :over_limit(Overrun { needed: 1002, allowed: 1000 }),
     :over_reserve(Overrun { needed: 201, allowed: 200 }),
     :over_allowance(MemberOverrun { member: "ann", needed: 401, allowed: 400 }),
@@ -63,7 +70,7 @@ test "a build may fill every allowance, and one more byte is refused" {
 
 test "bytes in use aren't spare, and their user can't be removed" {
   var budget = shared_budget()
-  expect budget.submit(totals.add_up(lines_of(70, 0, header: 190))) == []
+  expect submit(edit budget, lines_of(70, 0, header: 190)) == []
   expect budget.reassign(:member("ann"), :reserve, 31) fails :too_few_spare(30)
   expect budget.reassign(:reserve, :member("ann"), 11) fails :too_few_spare(10)
   expect budget.remove_member("ann") fails :is_charged
@@ -72,14 +79,14 @@ test "bytes in use aren't spare, and their user can't be removed" {
 test "a member who is left with a routine keeps the room that she had, and the leaver pays" {
   var budget = shared_budget()
   shared = lines_of(70, 0)
-  expect budget.submit(totals.add_up(shared)) == []
+  expect submit(edit budget, shared) == []
 
-  expect budget.submit(totals.add_up(ledger.excuse(lines_of(100, 0, false), shared))) == []
+  expect submit(edit budget, ledger.excuse(lines_of(100, 0, false), shared)) == []
   expect budget.totals.charge("ann").bytes == 700
   expect Draft(budget, budget.totals).spare(:member("ann")) == 0
-  expect budget.submit(totals.add_up(ledger.excuse(lines_of(101, 0, false), shared)))
+  expect submit(edit budget, ledger.excuse(lines_of(101, 0, false), shared))
     == [:over_allowance(MemberOverrun { member: "ann", needed: 401, allowed: 400 })]
-  expect budget.submit(totals.add_up(ledger.excuse(lines_of(100, 400, false), shared))) == [
+  expect submit(edit budget, ledger.excuse(lines_of(100, 400, false), shared)) == [
     :over_limit(Overrun { needed: 1100, allowed: 1000 }),
     :over_allowance(MemberOverrun { member: "bo", needed: 700, allowed: 400 }),
   ]
@@ -87,7 +94,7 @@ test "a member who is left with a routine keeps the room that she had, and the l
 
 test "a draft's spare bytes are those of its own build, and may be negative" {
   var budget = shared_budget()
-  expect budget.submit(totals.add_up(lines_of(100, 100))) == []
+  expect submit(edit budget, lines_of(100, 100)) == []
 
   var next = Draft(budget, totals.add_up(lines_of(40, 150)))
   expect next.spare(:member("ann")) == 60 and next.spare(:member("bo")) == -50

@@ -181,9 +181,11 @@ pub spec fn Draft.follows(self, earlier: Draft, transfers: [Transfer]) -> Bool {
 pub fn Draft.make(edit self, transfers: [Transfer]) {
   claim succeeds == (old self).allows(transfers)
   claim if succeeds { @follows(old self, transfers) }
+  claim if transfers.is_empty() { identical(self, old self) }
 
   for at, transfer in transfers {
     invariant (old self).allows(transfers[..at]) and @follows(old self, transfers[..at])
+    invariant at > 0 or identical(self, old self)
 
     (from, to) = transfer.sides()
     @reassign(from, to, transfer.bytes)

@@ -39,8 +39,8 @@ pub fn for_caller(state: State, caller: SignedIn<Text>, id: Str, dropped: [Text]
     saved_show(state, id) is some(show)
       and saved_pending(state, id) is some(pending)
       and if pending.without(dropped) returns some(kept) and Divided.of_saved(kept) returns new {
-        if intake.draft_for(show, saved_build(state, id), new) returns draft {
-          result.shows(draft, show)
+        if intake.preview(show, saved_build(state, id), new) returns preview {
+          result.shows(preview.draft, show)
         }
       }
   }
@@ -48,7 +48,8 @@ pub fn for_caller(state: State, caller: SignedIn<Text>, id: Str, dropped: [Text]
   viewer = access.viewer_for(state, caller, id)
   pending = viewer.pending_build(state) else fail refusals.no_pending_build()
   kept = pending.without(dropped) else fail refusals.no_such_scene()
-  of(viewer.show, intake.draft_for(viewer.show, viewer.last_build(state), Divided.of_saved(kept)))
+  preview = intake.preview(viewer.show, viewer.last_build(state), Divided.of_saved(kept))
+  of(viewer.show, preview.draft)
 }
 
 // Whether this has the draft's problems and plan, and the figures that a report would give it.

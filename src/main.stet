@@ -37,11 +37,11 @@ claim never uses private_rows.read_as except [
 ]
 
 // Only one route changes a show's limit. Every other method of a budget or a draft keeps it, and
-// so does settling.
+// so does accepting a build.
 claim never uses budget.Budget.change_limit except [crew.change_limit]
 claim never uses draft.Draft.scale_to except [crew.change_limit]
 claim never uses budget.Budget.new except [shows.create]
-claim never uses budget.Budget.of except [crew.change_limit, intake.settle]
+claim never uses budget.Budget.of except [crew.change_limit, intake.submit]
 
 // The library holds a show's keys, and these are the routes that are proved to ask who may see
 // them.

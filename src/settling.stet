@@ -87,7 +87,7 @@ fn save_if_it_fits(
   }
 
   var show = copy viewer.show
-  verdict = intake.settle(edit show, viewer.last_build(state), new, wanted.transfers) catch e {
+  verdict = intake.submit(edit show, viewer.last_build(state), new, wanted.transfers) catch e {
     fail refusals.from_budget(e)
   }
 

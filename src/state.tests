@@ -1,4 +1,5 @@
 // These tests break each rule in `State.rules` on purpose, since the routes never do.
+import ./draft { Draft }
 import ./ledger
 import ./samples { linked, piece, scene }
 import ./totals
@@ -161,7 +162,9 @@ fn show_where_bo_has(allowance: Int, size: Int) -> Show {
   scenes = [scene("song", "bo", "synth"), scene("scope", "cy", "synth")]
   shared = ledger.divide(linked([piece("synth", 60)], scenes))
   alone = ledger.excuse(ledger.divide(linked([piece("synth", size)], scenes[..1])), shared)
-  expect show.budget.submit(totals.add_up(alone)) == []
+  next = Draft(show.budget, totals.add_up(alone))
+  expect next.problems() == []
+  show.budget = Budget.of(next)
   show
 }
 

@@ -195,18 +195,6 @@ pub fn Totals.pass_holds_to_reserve(edit self, member: Str) {
   @charges.retain((name, _) => name != member)
 }
 
-// The total that the charges and the overhead add up to is the size of all that's reachable.
-pub proof fn total_is_the_reachable_bytes(build: Build, earlier: [Line]) {
-  claim if ledger.divide(build) returns divided {
-    if ledger.excuse(divided, earlier) returns excused {
-      if add_up(excused) returns totals { totals.reachable == needed_bytes(build, []) }
-    }
-  }
-
-  lines = ledger.excuse(ledger.divide(build), earlier)
-  lines_are_needed(build, lines, lines.size)
-}
-
 pub proof fn lines_are_needed(build: Build, lines: [Line], end: Int) {
   require 0 <= end <= lines.size, every at, line in lines { line.is_for(build, at) }
   claim lines[..end].sum(line => if line.is_reachable() { line.size } else { 0 })

@@ -109,8 +109,11 @@ fn save_if_it_fits(edit state: State, id: Str, viewer: Viewer, new: Divided) -> 
 
   // One may have been removed since they were first checked.
   check_owners(new.build.scenes.map(scene => scene.owner), show)
-  :accepted(accepted) =
-    take intake.submit(edit show, viewer.last_build(state), new) else return none
+  verdict = intake.submit(edit show, viewer.last_build(state), new, []) catch e {
+    fail refusals.from_budget(e)
+  }
+
+  :accepted(accepted) = take verdict else return none
   state.builds.put(id, Private(id, accepted))
   state.pending.remove(id)
   state.shows.put(id, Private(id, show))
@@ -145,7 +148,7 @@ fn keep_if_over_budget(
   }
 
   check_owners(new.build.scenes.map(scene => scene.owner), viewer.show)
-  problems = intake.draft_for(viewer.show, viewer.last_build(state), new).problems()
+  problems = intake.preview(viewer.show, viewer.last_build(state), new).draft.problems()
   if problems.is_empty() { return none }
 
   var show = copy viewer.show
