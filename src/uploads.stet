@@ -1,9 +1,9 @@
 // The route that checks a new build, and saves it as accepted if it fits, or else as pending.
 import error
-import json
 import server/http { Request, Response, SignedIn }
 import server/private_rows { Private }
 import server/verbs { Verbs }
+import ./acceptance
 import ./access { Viewer }
 import ./build { Manifest, Name }
 import ./consistency {
@@ -14,7 +14,6 @@ import ./intake
 import ./ledger { Divided }
 import ./receipts { KeyedUpload }
 import ./refusals
-import ./report { Report }
 import ./state { database, Show, State }
 
 pub fn add_routes(edit router: http.Router<Text>) {
@@ -76,11 +75,12 @@ fn judge(
   loop {
     response = receipts.write(request, caller, (state, tx) => {
       viewer = access.uploader_for(state, tx.members, caller, show)
-      if save_if_it_fits(edit state, show, viewer, divided) is some(saved) {
-        reply = json.encode(saved)
-        receipts.issue(edit state, keyed, show, reply, tx.now)
-        return http.json(201, reply)
-      }
+
+      // One may have been removed since they were first checked.
+      check_owners(divided.build.scenes.map(scene => scene.owner), viewer.show)
+      outcome =
+        acceptance.accept_if_it_fits(edit state, show, viewer, divided, :upload(keyed), tx.now)
+      if outcome is :accepted(report) { return http.json(201, report) }
 
       tx.rollback()  // This lets the request write again.
       http.empty(409)
@@ -95,30 +95,6 @@ fn judge(
 
     if refused is some((number, problems)) { return refusals.over_budget(number, problems) }
   }
-}
-
-fn save_if_it_fits(edit state: State, id: Str, viewer: Viewer, new: Divided) -> Report? {
-  proved require viewer.is_for(state, id)
-  claim stays_consistent(old state, state)
-  claim state.shows.differs_only_at(old state.shows, id)
-  claim saved_show(state, id) is some(show)
-    and show.has_terms_of(viewer.show)
-    and show.budget.keeps_bytes_used_in(viewer.show.budget)
-
-  var show = copy viewer.show
-
-  // One may have been removed since they were first checked.
-  check_owners(new.build.scenes.map(scene => scene.owner), show)
-  verdict = intake.submit(edit show, viewer.last_build(state), new, []) catch e {
-    fail refusals.from_budget(e)
-  }
-
-  :accepted(accepted) = take verdict else return none
-  state.builds.put(id, Private(id, accepted))
-  state.pending.remove(id)
-  state.shows.put(id, Private(id, show))
-  prove if all_are_consistent(old state) { is_consistent(state, id) }
-  report.of(id, show)
 }
 
 // Makes the build the show's pending one, unless it fits. This returns its number and its problems.
