@@ -49,11 +49,13 @@ claim never uses api_keys.create except [machines.create]
 claim never uses api_keys.list except [machines.list, state.State.rules]
 claim never uses api_keys.revoke except [machines.create, machines.revoke]
 
-// So no write can have the key of an upload that was settled.
+// So no write can have the key of an upload that was settled. The routes for uploads and for new
+// keys call `receipts.check_unused` themselves.
 claim never uses saved_state.Database.write except [
   receipts.write,
   accounts.add_routes,
   machines.create,
+  uploads.save,
 ]
 
 fn add_routes(edit router: http.Router<Text>) {

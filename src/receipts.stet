@@ -64,12 +64,15 @@ pub fn find(state: State, upload: KeyedUpload, now: Moment) -> Receipt? {
   if now < receipt.until { receipt } else { none }
 }
 
-pub fn check_unused(state: State, key: Key?, now: Moment) {
-  claim if succeeds {
-    every upload: KeyedUpload {
-      if key == upload.0 and state.receipts.row(upload) is some(receipt) { receipt.until <= now }
-    }
+// Whether no receipt that's still in its day has this key.
+pub spec fn is_unused(state: State, key: Key?, now: Moment) -> Bool {
+  every upload: KeyedUpload {
+    if key == upload.0 and state.receipts.row(upload) is some(receipt) { receipt.until <= now }
   }
+}
+
+pub fn check_unused(state: State, key: Key?, now: Moment) {
+  claim if succeeds { is_unused(state, key, now) }
 
   sent = key else return
   if state.receipts.all().under(sent).keys().any(upload => find(state, upload, now) is not none) {

@@ -1,16 +1,16 @@
-// The route that checks a new build, and saves it as accepted if it fits, or else as pending.
+// The route that takes a new build. `decide` says what becomes of it.
 import error
 import server/http { Request, Response, SignedIn }
+import server/members { Members }
 import server/private_rows { Private }
 import server/verbs { Verbs }
 import ./acceptance
 import ./access { Viewer }
-import ./build { Manifest, Name }
+import ./build { Build, Manifest, Name }
 import ./consistency {
-  all_are_consistent, is_consistent, saved_pending, saved_show, stays_consistent,
+  all_are_consistent, has_every_owner, is_consistent, saved_pending, saved_show, stays_consistent,
 }
 import ./draft { Problem }
-import ./intake
 import ./ledger { Divided }
 import ./receipts { KeyedUpload }
 import ./refusals
@@ -23,6 +23,15 @@ pub fn add_routes(edit router: http.Router<Text>) {
   )
 }
 
+data Upload { show: Text, keyed: KeyedUpload?, search: Search }
+
+// A build isn't searched if one of its scenes is a non-member's. That case has the scene's
+// position.
+type Search = done(Frozen<Divided>) | skipped(Size)
+
+// A repeat and an accepted build each have a report, in JSON.
+type Outcome = repeat(Text) | accepted(Text) | pending(number: Size, problems: List<Problem>)
+
 fn upload(
   caller: SignedIn<Text>,
   request: Request,
@@ -32,116 +41,162 @@ fn upload(
 ) -> Response {
   keyed = receipts.upload_of(request, caller, sent.bytes)
 
-  // A key that has a receipt is refused whatever was sent, so a repeat is told apart here. This
-  // looks in a change, since the receipt may be too new for `database.state()`.
-  judge(caller, request, show, body, keyed) catch e {
-    if e.status != 409 { fail e }
-    repeated = keyed else fail e
-    first = database.change(caller, (state, tx) => {
-      viewer = access.uploader_for(state, tx.members, caller, show)
-      viewer.report_in(receipts.find(state, repeated, tx.now) else fail e)
-    })
-
-    http.json(201, first).as_repeat()
-  }
-}
-
-fn judge(
-  caller: SignedIn<Text>,
-  request: Request,
-  show: Str,
-  body: http.Later<Manifest>,
-  keyed: KeyedUpload?,
-) -> Response {
   // The search is slow, so it runs before the change. Checking the caller and the owners first
   // limits who can start one, and how many shares it makes.
-  checked = access.uploader_for(database.state(), database.members(), caller, show).show
+  viewer = access.uploader_for(database.state(), database.members(), caller, show)
   manifest = body.read()
-  check_owners(manifest.scenes.map(scene => scene.owner), checked) catch e {
-    if keyed is none { fail e }
+  search: Search = match find_non_member(manifest.scenes.map(scene => scene.owner), viewer.show) {
+    none => :done(request.compute(() => {
+      linked = build.link(manifest) catch e { fail refusals.from_link(e) }
+      Frozen.of(Divided(linked))
+    }))
 
-    // An owner may have been removed since this key was used, and only a write looks at the key.
-    return receipts.write(request, caller, (_, _) => fail e)
+    // The key is checked first, since this owner may have been removed after it was used.
+    some(at) if keyed is not none => :skipped(at)
+    some(at) => fail not_a_member(at)
   }
 
-  divided = request.compute(() => {
-    linked = build.link(manifest) catch e { fail refusals.from_link(e) }
-    Frozen.of(Divided(linked))
-  })
+  save(request, caller, Upload { show, keyed, search })
+}
 
-  // A write that refuses its request saves nothing, so a pending build takes a second change. The
-  // write goes first, since it answers a repeat of an accepted upload. Each decides afresh, and
-  // this only goes round again if another request made the build fit between the two.
-  loop {
-    response = receipts.write(request, caller, (state, tx) => {
-      viewer = access.uploader_for(state, tx.members, caller, show)
+// Makes each check in turn, and then the upload's edits. It fails if the upload is refused for any
+// reason but its size.
+fn decide(
+  edit state: State,
+  accounts: Members,
+  caller: SignedIn<Text>,
+  sent: Upload,
+  now: Moment,
+) -> Outcome {
+  claim stays_consistent(old state, state)
+  claim state.shows.differs_only_at(old state.shows, sent.show)
+  claim if fails or result is :repeat(_) { identical(state, old state) }
+  claim if succeeds {
+    saved_show(old state, sent.show) is some(earlier)
+      and saved_show(state, sent.show) is some(show)
+      and show.has_terms_of(earlier)
+      and show.budget.keeps_bytes_used_in(earlier.budget)
+  }
 
-      // One may have been removed since they were first checked.
-      check_owners(divided.build.scenes.map(scene => scene.owner), viewer.show)
-      outcome =
-        acceptance.accept_if_it_fits(edit state, show, viewer, divided, :upload(keyed), tx.now)
-      if outcome is :accepted(report) { return http.json(201, report) }
+  // Nothing is accepted or left pending under a key that has a receipt.
+  claim if succeeds and result is not :repeat(_) {
+    receipts.is_unused(old state, sent.keyed?.0, now)
+  }
 
-      tx.rollback()  // This lets the request write again.
-      http.empty(409)
-    })
+  viewer = access.uploader_for(state, accounts, caller, sent.show)
+  if first_report(state, viewer, sent, now) is some(report) { return :repeat(report) }
+  receipts.check_unused(state, sent.keyed?.0, now)
 
-    if response.status != 409 { return response }
-    refused = database.change(caller, (state, tx) => {
-      viewer = access.uploader_for(state, tx.members, caller, show)
-      receipts.check_unused(state, keyed?.0, tx.now)
-      keep_if_over_budget(edit state, show, viewer, divided, keyed)
-    })
+  new = match sent.search {
+    :done(divided) => divided
+    :skipped(at) => fail not_a_member(at)
+  }
 
-    if refused is some((number, problems)) { return refusals.over_budget(number, problems) }
+  // An owner may have been removed during the search.
+  if find_non_member(new.build.scenes.map(scene => scene.owner), viewer.show) is some(at) {
+    fail not_a_member(at)
+  }
+
+  match acceptance.accept_if_it_fits(edit state, sent.show, viewer, new, :upload(sent.keyed), now) {
+    :accepted(report) => :accepted(report)
+    :over_budget(problems) =>
+      :pending(keep_as_pending(edit state, sent.show, viewer, new.build, sent.keyed), problems)
   }
 }
 
-// Makes the build the show's pending one, unless it fits. This returns its number and its problems.
-fn keep_if_over_budget(
+// Saves what `decide` does. The store has two kinds of change, and each can save only one outcome:
+// - A `write` checks the key against the sender's other writes, and then uses it up. So it goes
+//   first, and saves an accepted build. It saves nothing if it refuses its request.
+// - A plain `change` knows no keys, and saves a pending build.
+fn save(request: Request, caller: SignedIn<Text>, sent: Upload) -> Response {
+  loop {
+    response = database.write(request, caller, (state, tx) => {
+      outcome = decide(edit state, tx.members, caller, sent, tx.now)
+      if outcome is not :accepted(_) { tx.rollback() }
+      outcome.response()
+    }) catch e {
+      return repeat_despite(e, caller, sent)
+    }
+
+    if response.status != 409 { return response }
+    outcome = database.change(caller, (state, tx) => {
+      again = decide(edit state, tx.members, caller, sent, tx.now)
+      if again is :accepted(_) { tx.rollback() }
+      again
+    })
+
+    // It only goes round again if another request made the build fit between the two.
+    if outcome is not :accepted(_) { return outcome.response() }
+  }
+}
+
+// The store may refuse a key before `decide` runs, though the upload has a receipt. It may not have
+// kept the reply, or the organizer may have settled her own upload under the same key.
+fn repeat_despite(refusal: error.Error, caller: SignedIn<Text>, sent: Upload) -> Response {
+  if refusal.code is not "key_reused" | "already_done" { fail refusal }
+
+  // This looks in a change, since the receipt may be too new for `database.state()`.
+  report = database.change(caller, (state, tx) => {
+    viewer = access.uploader_for(state, tx.members, caller, sent.show)
+    first_report(state, viewer, sent, tx.now) else fail refusal
+  })
+
+  Outcome.repeat(report).response()
+}
+
+fn Outcome.response(self) -> Response {
+  match self {
+    :repeat(report) => http.json(201, report).as_repeat()
+    :accepted(report) => http.json(201, report)
+    :pending(number, problems) => refusals.over_budget(number, problems)
+  }
+}
+
+// What this very upload was told, if it has been accepted or settled in the last day.
+fn first_report(state: State, viewer: Viewer, sent: Upload, now: Moment) -> Text? {
+  viewer.report_in(try receipts.find(state, try sent.keyed, now))
+}
+
+// Returns the pending build's number.
+fn keep_as_pending(
   edit state: State,
   id: Str,
   viewer: Viewer,
-  new: Divided,
+  refused: Build,
   keyed: KeyedUpload?,
-) -> (Int, List<Problem>)? {
-  proved require viewer.is_for(state, id)
+) -> Size {
+  proved require viewer.is_for(state, id), has_every_owner(viewer.show, refused)
   claim stays_consistent(old state, state)
 
   // It changes the pending build, and nothing else.
   claim identical(state.builds, old state.builds)
     and identical(state.receipts, old state.receipts)
     and state.shows.differs_only_at(old state.shows, id)
+  claim result == viewer.show.pending.next_number()
+    and identical(saved_pending(state, id), some(refused))
   claim saved_show(state, id) is some(show)
     and identical(show, Show { ..viewer.show, pending: show.pending })
-
-  claim if succeeds and result is some((number, _)) {
-    number == viewer.show.pending.next_number()
-      and identical(saved_pending(state, id), some(new.build))
-      and saved_show(state, id) is some(show)
-      and show.pending.number() == number
-      and show.pending.upload() == keyed
-  }
-
-  check_owners(new.build.scenes.map(scene => scene.owner), viewer.show)
-  problems = intake.preview(viewer.show, viewer.last_build(state), new).draft.problems()
-  if problems.is_empty() { return none }
+    and show.pending.number() == result
+    and show.pending.upload() == keyed
 
   var show = copy viewer.show
   number = show.pending.replace(keyed)
-  state.pending.put(id, Private(id, new.build))
+  state.pending.put(id, Private(id, refused))
   state.shows.put(id, Private(id, show))
   prove if all_are_consistent(old state) { is_consistent(state, id) }
-  (number, problems)
+  number
 }
 
-fn check_owners(owners: [Name], show: Show) {
-  claim succeeds == every owner in owners { show.budget.allowances.has(owner) }
+// Returns the position of the first owner who isn't one of the show's members.
+fn find_non_member(owners: [Name], show: Show) -> Size? {
+  claim (result is none) == every owner in owners { show.budget.allowances.has(owner) }
 
-  if owners.find_where(owner => not show.budget.allowances.has(owner)) is some(at) {
-    fail error.with_field(
-      error.conflict("isn't a member of the show", code: "not_a_member"),
-      "scenes[{at}].owner",
-    )
-  }
+  owners.find_where(owner => not show.budget.allowances.has(owner))
+}
+
+fn not_a_member(scene: Size) -> error.Error {
+  error.with_field(
+    error.conflict("isn't a member of the show", code: "not_a_member"),
+    "scenes[{scene}].owner",
+  )
 }

@@ -291,6 +291,21 @@ test "whatever fails, a repeat that arrives with the settlement isn't accepted a
   })
 }
 
+test "an upload and a transfer at once under one key aren't both done" {
+  with_server(() => {
+    (ann, show) = start_show(1000, [("ann", 100)])
+    k1 = under_key(ann, "k1")
+
+    // Only the transfer would make the build fit, and it uses up the key.
+    replies = simulate(only: [], () => tasks.map_index(2, i => {
+      if i == 0 { upload(k1, show, anns_piece(300)) } else { give(k1, show, "ann", 200) }
+    }))
+
+    expect replies[0].text_at("error") is "over_budget" | "key_reused"
+    expect replies[1].status() == 200 and ann.get(show).int_at("build") == 0
+  })
+}
+
 test "an upload isn't left pending once its twin has been accepted" {
   with_server(() => {
     (ann, machine, show) = start_with_a_machine()
