@@ -34,6 +34,9 @@ pub type BudgetError =
   | same_sides
   | too_few_spare(Int)
 
+// This refuses a scaling, with every reason why the accepted build wouldn't fit.
+pub data WouldNotFit { problems: List<Problem> }
+
 pub fn Budget.new(limit: SizeLimit) -> Budget { Budget { limit, reserve: limit } }
 
 // Accepting a build or scaling replaces a show's budget with a draft that fits.
@@ -139,14 +142,12 @@ pub fn Budget.change_limit(edit self, limit: SizeLimit) {
   @limit = limit
 }
 
-// Scales every allowance, unless that would take a byte that's in use. It then returns every reason
-// why the accepted build wouldn't fit.
-pub fn Budget.scale_to(edit self, limit: SizeLimit) -> List<Problem> {
+// Scales every allowance, unless that would take a byte that's in use.
+pub fn Budget.scale_to(edit self, limit: SizeLimit) {
   spec was = Draft(old self, old @totals)
-  claim result.is_empty()
-    == every holder: Holder { was.scaled(holder, limit) >= was.totals.used(holder) }
-  claim if not result.is_empty() { identical(self, old self) }
-  claim if result.is_empty() {
+  claim succeeds == every holder: Holder { was.scaled(holder, limit) >= was.totals.used(holder) }
+  claim if fails { identical(self, old self) }
+  claim if succeeds {
     @limit == limit
       and every holder: Holder { (@allowance(holder) else 0) == was.scaled(holder, limit) }
   }
@@ -155,28 +156,32 @@ pub fn Budget.scale_to(edit self, limit: SizeLimit) -> List<Problem> {
   claim every name: Text { @allowances.has(name) == (old @allowances).has(name) }
 
   // A refusal names exactly those who would be short, with what they use and would be left.
-  claim every problem in result {
-    match problem {
-      :over_limit(over) =>
-        over.needed == was.totals.reachable and over.allowed == limit and over.needed > limit
-      :over_reserve(over) => was.would_be_short(:reserve, limit, over.needed, over.allowed)
-      :over_allowance(over) =>
-        was.would_be_short(:member(over.member), limit, over.needed, over.allowed)
+  claim if fails WouldNotFit { problems } {
+    every problem in problems {
+      match problem {
+        :over_limit(over) =>
+          over.needed == was.totals.reachable and over.allowed == limit and over.needed > limit
+        :over_reserve(over) => was.would_be_short(:reserve, limit, over.needed, over.allowed)
+        :over_allowance(over) =>
+          was.would_be_short(:member(over.member), limit, over.needed, over.allowed)
+      }
     }
   }
 
-  claim was.totals.reachable <= limit or result.first() is some(:over_limit(_))
-  claim was.totals.used(:reserve) <= was.scaled(:reserve, limit)
-    or any problem in result { problem is :over_reserve(_) }
-  claim every member, charge in was.totals.charges {
-    charge.used() <= was.scaled(:member(member), limit)
-      or any problem in result { problem is :over_allowance(over) and over.member == member }
+  claim if fails WouldNotFit { problems } {
+    (was.totals.reachable <= limit or problems.first() is some(:over_limit(_)))
+      and (was.totals.used(:reserve) <= was.scaled(:reserve, limit)
+        or any problem in problems { problem is :over_reserve(_) })
+      and every member, charge in was.totals.charges {
+        charge.used() <= was.scaled(:member(member), limit)
+          or any problem in problems { problem is :over_allowance(over) and over.member == member }
+      }
   }
 
   // The present limit changes nothing, and a higher one takes no byte from anyone.
-  claim if limit == old @limit { result.is_empty() and self == old self }
+  claim if limit == old @limit { succeeds and self == old self }
   claim if limit >= old @limit {
-    result.is_empty() and every holder: Holder { @spare(holder) >= (old self).spare(holder) }
+    succeeds and every holder: Holder { @spare(holder) >= (old self).spare(holder) }
   }
 
   var draft = Draft(self, copy @totals)
@@ -184,6 +189,6 @@ pub fn Budget.scale_to(edit self, limit: SizeLimit) -> List<Problem> {
   draft.scale_to(limit)
   proof fits_unless_someone_is_short(draft)
   problems = draft.problems()
-  if problems.is_empty() { self = Budget.of(draft) }
-  problems
+  if not problems.is_empty() { fail WouldNotFit { problems } }
+  self = Budget.of(draft)
 }

@@ -138,8 +138,7 @@ fn save_with_limit(edit state: State, id: Str, viewer: Viewer, wanted: NewLimit)
 
   var edited = copy viewer.show
   if wanted.scale {
-    problems = edited.budget.scale_to(wanted.limit)
-    if not problems.is_empty() { return refusals.cannot_scale(problems) }
+    edited.budget.scale_to(wanted.limit) catch e { return refusals.cannot_scale(e.problems) }
   } else {
     edited.budget.change_limit(wanted.limit) catch e { fail refusals.from_budget(e) }
   }
