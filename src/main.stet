@@ -16,16 +16,18 @@ import ./accounts
 import ./breakdown
 import ./budget
 import ./ceiling
-import ./crew
 import ./draft
 import ./forecast
 import ./intake
 import ./machines
+import ./membership
 import ./privacy
 import ./queries
 import ./receipts
 import ./settling
 import ./shows
+import ./size_limit
+import ./transfers
 import ./uploads
 import ./state { database }
 
@@ -38,10 +40,10 @@ claim never uses private_rows.read_as except [
 
 // Only one route changes a show's limit. Every other method of a budget or a draft keeps it, and
 // so does accepting a build.
-claim never uses budget.Budget.change_limit except [crew.change_limit]
-claim never uses draft.Draft.scale_to except [crew.change_limit]
+claim never uses budget.Budget.change_limit except [size_limit.change]
+claim never uses draft.Draft.scale_to except [size_limit.change]
 claim never uses budget.Budget.new except [shows.create]
-claim never uses budget.Budget.of except [crew.change_limit, intake.submit]
+claim never uses budget.Budget.of except [size_limit.change, intake.submit]
 
 // The library holds a show's keys, and these are the routes that are proved to ask who may see
 // them.
@@ -61,7 +63,9 @@ claim never uses saved_state.Database.write except [
 fn add_routes(edit router: http.Router<Text>) {
   accounts.add_routes(edit router)
   shows.add_routes(edit router)
-  crew.add_routes(edit router)
+  membership.add_routes(edit router)
+  transfers.add_routes(edit router)
+  size_limit.add_routes(edit router)
   machines.add_routes(edit router)
   uploads.add_routes(edit router)
   breakdown.add_routes(edit router)
