@@ -26,11 +26,11 @@ data NewShow is Json { name: ShowName, limit: SizeLimit }
 fn create(caller: SignedIn<Text>, request: Request, new: NewShow) -> Response {
   receipts.write(request, caller, (state, tx) => {
     organizer = tx.members.get(tx.user_id) else panic("accounts are never deleted")
-    Created(save_new(edit state, tx.new_id(), new, organizer.name, organizer.id)).respond()
+    Created(save_new_show(edit state, tx.new_id(), new, organizer.name, organizer.id)).respond()
   })
 }
 
-fn save_new(edit state: State, id: Str, new: NewShow, organizer: Str, account: Str) -> Report {
+fn save_new_show(edit state: State, id: Str, new: NewShow, organizer: Str, account: Str) -> Report {
   claim stays_consistent(old state, state)
   claim (old state).shows.row(id) is none and state.shows.differs_only_at(old state.shows, id)
 
@@ -66,10 +66,17 @@ fn get(caller: SignedIn<Text>, show: Str) -> Report {
 fn delete(caller: SignedIn<Text>, request: Request, show: Str) -> Response {
   receipts.write(request, caller, (state, tx) => {
     _ = access.organizer_for(state, caller, show)
-    state.shows.remove(show)
-    state.builds.remove(show)
-    state.pending.remove(show)
+    save_deletion(edit state, show)
     api_keys.revoke_team_keys(edit tx, show)
     http.empty(204)
   })
+}
+
+fn save_deletion(edit state: State, id: Str) {
+  claim stays_consistent(old state, state)
+  claim state.shows.row(id) is none and state.shows.differs_only_at(old state.shows, id)
+
+  state.shows.remove(id)
+  state.builds.remove(id)
+  state.pending.remove(id)
 }

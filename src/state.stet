@@ -91,6 +91,9 @@ pub const database = saved_state.Database<State>.new()
 pub State is saved_state.Stored {
   keeps_members = true
 
+  // The rules with a `proved require` are proved again at each write. So every route that changes a
+  // show makes its edits in a function of their own, whose claims say what those rules need. The
+  // proof at the write then only reads those claims, which is quicker and steadier.
   fn rules(before: State, after: State, edit tx: Tx) {
     // A new table won't compile until it's listed here.
     State { shows, builds, pending, receipts } = after
