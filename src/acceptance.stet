@@ -42,7 +42,7 @@ pub fn accept_if_it_fits(
   claim if fails or result is :over_budget(_) { identical(state, old state) }
   claim if succeeds and result is :accepted(_) {
     saved_show(state, id) is some(show)
-      and show.has_terms_of(viewer.show)
+      and show.has_name_organizer_and_limit_of(viewer.show)
       and show.build_number == viewer.show.build_number + 1
       and state.builds.row(id)?.owner == id
       and saved_build(state, id).build == new.build

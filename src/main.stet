@@ -71,7 +71,7 @@ fn add_routes(edit router: http.Router<Text>) {
   breakdown.add_routes(edit router)
   forecast.add_routes(edit router)
   settling.add_routes(edit router)
-  receipts.add_routes(edit router)
+  receipts.add_expiry_job(edit router)
   router.health("/healthz", () => true)
 }
 

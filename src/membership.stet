@@ -42,7 +42,7 @@ fn save_new_member(edit state: State, id: Str, viewer: Viewer, name: Str, accoun
   claim stays_consistent(old state, state)
   claim state.shows.differs_only_at(old state.shows, id)
   claim saved_show(state, id) is some(show)
-    and show.has_terms_of(viewer.show)
+    and show.has_name_organizer_and_limit_of(viewer.show)
     and show.budget.keeps_bytes_used_in(viewer.show.budget)
 
   var edited = copy viewer.show
@@ -71,7 +71,7 @@ fn save_removal(edit state: State, id: Str, viewer: Viewer, name: Str) -> Report
   claim stays_consistent(old state, state)
   claim state.shows.differs_only_at(old state.shows, id)
   claim saved_show(state, id) is some(show)
-    and show.has_terms_of(viewer.show)
+    and show.has_name_organizer_and_limit_of(viewer.show)
     and show.budget.keeps_bytes_used_in(viewer.show.budget)
 
   var edited = copy viewer.show, last = viewer.last_build(state)

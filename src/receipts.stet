@@ -29,7 +29,8 @@ pub ReceiptIndexes is store.Indexes<KeyedUpload, Receipt> {
   fn add_keys(edit self, _upload: KeyedUpload, receipt: Receipt) { @ends.add(receipt.until) }
 }
 
-pub fn add_routes(edit router: http.Router<Text>) {
+// Adds the background job that removes each receipt when its day is over.
+pub fn add_expiry_job(edit router: http.Router<Text>) {
   router.background(
     () => jobs.when_due(
       database,

@@ -118,14 +118,15 @@ pub State is saved_state.Stored {
 
     tx.guard_rule("those who have an allowance are those who may see the show", same_people)
 
-    same_terms = shows.all_changes(before.shows, (id, old_row, new_row) => {
+    same_name_and_organizer = shows.all_changes(before.shows, (id, old_row, new_row) => {
       earlier = old_row?.read(private_rows.read_as(id)) else return true
       later = new_row?.read(private_rows.read_as(id)) else return true
       later.name == earlier.name and later.organizer == earlier.organizer
     })
 
-    kept_terms = tx.keeps_rule("a show's name and organizer never change", same_terms)
-    proved require kept_terms
+    kept_name_and_organizer =
+      tx.keeps_rule("a show's name and organizer never change", same_name_and_organizer)
+    proved require kept_name_and_organizer
 
     // The rules below then keep its builds as they are too, and so its holds and quotes.
     only_allowances = shows.all_changes(before.shows, (id, old_row, new_row) => {
@@ -227,6 +228,6 @@ fn Show.is_set_up_as(self, other: Show) -> Bool {
     and @budget.allowances == other.budget.allowances
 }
 
-pub fn Show.has_terms_of(self, other: Show) -> Bool {
+pub spec fn Show.has_name_organizer_and_limit_of(self, other: Show) -> Bool {
   @name == other.name and @organizer == other.organizer and @budget.limit == other.budget.limit
 }

@@ -26,7 +26,7 @@ fn save_transfer(edit state: State, id: Str, viewer: Viewer, wanted: Transfer) -
   claim stays_consistent(old state, state)
   claim state.shows.differs_only_at(old state.shows, id)
   claim saved_show(state, id) is some(show)
-    and show.has_terms_of(viewer.show)
+    and show.has_name_organizer_and_limit_of(viewer.show)
     and show.budget.keeps_bytes_used_in(viewer.show.budget)
 
   var edited = copy viewer.show

@@ -74,7 +74,7 @@ fn decide(
   claim if succeeds {
     saved_show(old state, sent.show) is some(earlier)
       and saved_show(state, sent.show) is some(show)
-      and show.has_terms_of(earlier)
+      and show.has_name_organizer_and_limit_of(earlier)
       and show.budget.keeps_bytes_used_in(earlier.budget)
   }
 
