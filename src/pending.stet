@@ -22,18 +22,17 @@ pub fn Pending.number(self) -> Size? {
 // This is none unless a build is pending that was sent under a key.
 pub fn Pending.upload(self) -> KeyedUpload? { @waiting?.upload }
 
-pub spec fn Pending.next_number(self) -> Int { @last_number + 1 }
+pub fn Pending.next_number(self) -> Int { @last_number + 1 }
 
-// Puts a refused build in the place of any that's pending, and returns its number.
-pub fn Pending.replace(edit self, upload: KeyedUpload?) -> Size {
-  claim result == (old self).next_number() and @next_number() == result + 1
-  claim @number() == result and @upload() == upload
+// Returns this after a refused build has taken the place of any that's pending.
+pub fn Pending.replaced(self, upload: KeyedUpload?) -> Pending {
+  claim result.number() == @next_number() and result.upload() == upload
+  claim result.next_number() == @next_number() + 1
 
-  @last_number += 1
-  @waiting = Waiting { upload }
-  @last_number
+  Pending { last_number: @next_number(), waiting: Waiting { upload } }
 }
 
+// Returns this after any build is accepted, or the pending one is discarded.
 pub fn Pending.ended(self) -> Pending {
   claim result.number() is none and result.upload() is none
   claim result.next_number() == @next_number()

@@ -112,10 +112,7 @@ test "a deleted show leaves no build behind" {
   })
 }
 
-fn with_pending(take show: Show) -> Show {
-  _ = show.pending.replace(none)
-  show
-}
+fn with_pending(show: Show) -> Show { Show { ..show, pending: show.pending.replaced(none) } }
 
 fn put_pending(edit state: State, id: Str) { state.pending.put(id, Private(id, Build.empty())) }
 

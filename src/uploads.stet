@@ -30,7 +30,7 @@ data Upload { show: Text, keyed: KeyedUpload?, search: Search }
 type Search = done(Frozen<Divided>) | skipped(Size)
 
 // A repeat and an accepted build each have a report, in JSON.
-type Outcome = repeat(Text) | accepted(Text) | pending(number: Size, problems: List<Problem>)
+type Outcome = repeat(Text) | accepted(Text) | pending(number: Int, problems: List<Problem>)
 
 fn upload(
   caller: SignedIn<Text>,
@@ -60,13 +60,14 @@ fn upload(
 }
 
 // Makes each check in turn, and then the upload's edits. It fails if the upload is refused for any
-// reason but its size.
+// reason but its size. A pending build is large, so it's only copied in if it can be saved.
 fn decide(
   edit state: State,
   accounts: Members,
   caller: SignedIn<Text>,
   sent: Upload,
   now: Moment,
+  can_save_pending: Bool,
 ) -> Outcome {
   claim stays_consistent(old state, state)
   claim state.shows.differs_only_at(old state.shows, sent.show)
@@ -76,6 +77,12 @@ fn decide(
       and saved_show(state, sent.show) is some(show)
       and show.has_name_organizer_and_limit_of(earlier)
       and show.budget.keeps_bytes_used_in(earlier.budget)
+  }
+
+  claim if succeeds and can_save_pending and result is :pending(number, _) {
+    saved_show(state, sent.show) is some(show)
+      and show.pending.number() == number
+      and show.pending.upload() == sent.keyed
   }
 
   // Nothing is accepted or left pending under a key that has a receipt.
@@ -99,8 +106,13 @@ fn decide(
 
   match acceptance.accept_if_it_fits(edit state, sent.show, viewer, new, :upload(sent.keyed), now) {
     :accepted(report) => :accepted(report)
-    :over_budget(problems) =>
-      :pending(keep_as_pending(edit state, sent.show, viewer, new.build, sent.keyed), problems)
+    :over_budget(problems) => {
+      if can_save_pending {
+        keep_as_pending(edit state, sent.show, viewer, new.build, sent.keyed)
+      }
+
+      :pending(viewer.show.pending.next_number(), problems)
+    }
   }
 }
 
@@ -111,7 +123,7 @@ fn decide(
 fn save(request: Request, caller: SignedIn<Text>, sent: Upload) -> Response {
   loop {
     response = database.write(request, caller, (state, tx) => {
-      outcome = decide(edit state, tx.members, caller, sent, tx.now)
+      outcome = decide(edit state, tx.members, caller, sent, tx.now, can_save_pending: false)
       if outcome is not :accepted(_) { tx.rollback() }
       outcome.response()
     }) catch e {
@@ -120,7 +132,7 @@ fn save(request: Request, caller: SignedIn<Text>, sent: Upload) -> Response {
 
     if response.status != 409 { return response }
     outcome = database.change(caller, (state, tx) => {
-      again = decide(edit state, tx.members, caller, sent, tx.now)
+      again = decide(edit state, tx.members, caller, sent, tx.now, can_save_pending: true)
       if again is :accepted(_) { tx.rollback() }
       again
     })
@@ -157,14 +169,13 @@ fn first_report(state: State, viewer: Viewer, sent: Upload, now: Moment) -> Text
   viewer.report_in(try receipts.find(state, try sent.keyed, now))
 }
 
-// Returns the pending build's number.
 fn keep_as_pending(
   edit state: State,
   id: Str,
   viewer: Viewer,
   refused: Build,
   keyed: KeyedUpload?,
-) -> Size {
+) {
   proved require viewer.is_for(state, id), has_every_owner(viewer.show, refused)
   claim stays_consistent(old state, state)
 
@@ -172,19 +183,16 @@ fn keep_as_pending(
   claim identical(state.builds, old state.builds)
     and identical(state.receipts, old state.receipts)
     and state.shows.differs_only_at(old state.shows, id)
-  claim result == viewer.show.pending.next_number()
-    and identical(saved_pending(state, id), some(refused))
+  claim identical(saved_pending(state, id), some(refused))
   claim saved_show(state, id) is some(show)
     and identical(show, Show { ..viewer.show, pending: show.pending })
-    and show.pending.number() == result
+    and show.pending.number() == viewer.show.pending.next_number()
     and show.pending.upload() == keyed
 
-  var show = copy viewer.show
-  number = show.pending.replace(keyed)
+  show = Show { ..viewer.show, pending: viewer.show.pending.replaced(keyed) }
   state.pending.put(id, Private(id, refused))
   state.shows.put(id, Private(id, show))
   prove if all_are_consistent(old state) { is_consistent(state, id) }
-  number
 }
 
 // Returns the position of the first owner who isn't one of the show's members.
