@@ -124,10 +124,7 @@ pub proof fn used_adds_up(holder: Holder, sums: Totals, lines: [Line]) {
   require sums.are_of(lines)
   claim sums.used(holder) == lines.sum(line => line.takes_from(holder))
 
-  prove sums.used(holder) - sums.held(holder)
-      == lines.sum(line => line.counted_against(holder)) by {
-    cases holder
-  }
+  prove sums.used(holder) - sums.held(holder) == lines.sum(line => line.counted_against(holder))
 }
 
 // Whether the line takes nothing, or no more than an earlier line of the same name.
