@@ -42,6 +42,13 @@ pub fn Pending.ended(self) -> Pending {
 
 // Version 1 of a show had these three fields, and kept the key after its build had gone.
 pub fn Pending.from_v1(refusals: Size, has_pending: Bool, last_refused: KeyedUpload?) -> Pending {
+  claim result.next_number() == refusals + 1
+  claim if has_pending {
+    result.number() == refusals and result.upload() == last_refused
+  } else {
+    result.number() is none
+  }
+
   waiting = if has_pending { some(Waiting { upload: last_refused }) } else { none }
   Pending { last_number: refusals, waiting }
 }
