@@ -1,5 +1,5 @@
 // The proof that a member isn't refused merely because someone else stopped sharing a routine.
-// `Budget.submit` only blames a member for the bytes that they use, and this shows that nothing but
+// `intake.submit` only blames a member for the bytes that they use, and this shows that nothing but
 // their own changes can add to those.
 import ./holds { Holder }
 import ./ledger { Line, are_excused_after }
